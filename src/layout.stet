@@ -1,0 +1,43 @@
+// What a layout description says, with every name looked up and every position worked out.
+import ./slot { Slot }
+
+// The sections are in the order that they're written in, and the first is the header. Everything
+// else refers to a section by its position here.
+pub data Layout { sections: List<Section> }
+
+// The count, the offset and the size are slots in the header. A section with no offset follows the
+// one before it.
+pub data Section {
+  name: Text,
+  role: Role,
+  shape: Shape,
+  alignment: Length = 1,
+  count: Slot? = none,
+  offset: Slot? = none,
+  size: Slot? = none,
+}
+
+pub type Role = header(file_size: Slot?) | table(key_column: Size, is_sorted: Bool)
+
+// Every record has a fixed size. A byte that no field or magic covers is padding.
+pub data Shape { size: RecordSize, fields: List<Field>, magics: List<Magic> }
+
+pub const max_record_size = 1 << 20
+pub type RecordSize = Int where 0 <= it <= max_record_size
+pub type Length = Int where 1 <= it <= max_record_size
+
+pub data Magic { at: Size, bytes: List<u8> }
+
+// A field is the unit of merging: its value comes whole from one copy. Counts and offsets aren't
+// fields, since they're rebuilt.
+pub data Field { name: Text, kind: Kind }
+
+pub type Kind = number(Slot, Format) | string(Storage, Encoding)
+
+pub type Format = unsigned | signed | float
+
+// Text ends at its first zero byte.
+pub type Encoding = text | bytes
+
+// Where a string is.
+pub data Storage { at: Size, capacity: Length }

@@ -1,0 +1,204 @@
+// Turns a layout description into a Layout. README.md describes the language.
+import ./layout { Field, Format, Kind, Layout, Magic, RecordSize, Section, Shape, Storage }
+import ./outline { LayoutError, Line }
+import ./slot { Endian, Slot, Width }
+
+table NumberType | width: Width | format: Format {
+  u8             | :one         | :unsigned
+  u16            | :two         | :unsigned
+  u32            | :four        | :unsigned
+  u64            | :eight       | :unsigned
+  i8             | :one         | :signed
+  i16            | :two         | :signed
+  i32            | :four        | :signed
+  i64            | :eight       | :signed
+  f32            | :four        | :float
+  f64            | :eight       | :float
+}
+
+// A line such as `count of items: u16`, whose number describes something else and is rebuilt.
+type Derived { measure: Measure, subject: Text, slot: Slot, line: Int }
+type Measure = count | offset | size
+
+// A record, as far as its lines have been read.
+type Draft {
+  size: RecordSize = 0,
+  fields: List<Field> = [],
+  magics: List<Magic> = [],
+  derived: List<Derived> = [],
+  key_column: Size? = none,
+}
+
+// What's known of the whole description before its records are read.
+type Parser { endian: Endian }
+
+pub fn parse(text: Str) -> Layout fails LayoutError {
+  lines = outline.parse(text)
+  [first, header_line, ..] = lines
+    else fail LayoutError { line: 1, message: "a layout needs an `endian` line and then a header" }
+
+  parser = Parser { endian: parse_endian(first) }
+  if header_line.words != ["header"] { fail header_line.error("expected `header \{`") }
+  var header = parser.draft(header_line, allows_key: false)
+  file_size = header.take_derived(:size, "file")
+
+  var sections = List<Section>(), names: List<Text> = ["header", "file"]
+  for line in lines[2..] {
+    section = parser.section(line, edit header)
+    if names.has(section.name) { fail line.error("the name `{section.name}` is taken") }
+    names.push(section.name)
+    sections.push(section)
+  }
+
+  sections.insert(0, Section { name: "header", role: :header(file_size), shape: header.finish() })
+  Layout { sections }
+}
+
+fn parse_endian(line: Line) -> Endian {
+  if line.words is ["endian", name]
+      and line.block is none
+      and Endian.from_name(name) is some(endian) {
+    return endian
+  }
+
+  fail line.error("expected `endian little` or `endian big`")
+}
+
+fn Parser.section(self, line: Line, edit header: Draft) -> Section {
+  ["table", name, ..] = line.words else fail line.error("expected `table NAME \{`")
+  var options = copy line.words[2..]
+  alignment = take_alignment(line, edit options)
+  is_sorted = take_option(edit options, "sorted")
+  if options.first() is some(word) { fail line.error("unexpected `{word}`") }
+
+  draft = @draft(line, allows_key: true)
+  key_column = draft.key_column else fail line.error("`{name}` needs a `key` field")
+  section = Section {
+    name,
+    role: :table(key_column, is_sorted),
+    shape: draft.finish(),
+    alignment,
+    count: header.take_derived(:count, name),
+    offset: header.take_derived(:offset, name),
+    size: header.take_derived(:size, name),
+  }
+
+  if section.count is none and section.size is none {
+    fail line.error("the header needs `count of {name}` or `size of {name}`")
+  }
+
+  section
+}
+
+fn take_option(edit options: List<Text>, word: Str) -> Bool {
+  options.remove(options.find(word) else return false)
+  true
+}
+
+fn take_alignment(line: Line, edit options: List<Text>) -> layout.Length {
+  at = options.find("align") else return 1
+  alignment = parse_size(line, options.get(at + 1) else fail line.error("`align` needs a number"))
+  options.remove_range(at, at + 2)
+  alignment
+}
+
+// Reads the block that `opener` opens, as the lines of a record.
+fn Parser.draft(self, opener: Line, allows_key: Bool) -> Draft fails LayoutError {
+  var draft = Draft {}
+  for line in opener.block else fail opener.error("expected `\{` at the end of the line") {
+    if line.block is not none { fail line.error("this line can't have a block") }
+    match line.words {
+      ["pad", size] => _ = draft.reserve(line, parse_size(line, size))
+      ["key", name, ":", ..] => {
+        if not allows_key { fail line.error("only a table's own fields can be its key") }
+        if draft.key_column is not none { fail line.error("a table has only one key") }
+        draft.key_column = draft.fields.size
+        @add_field(edit draft, line, name, line.words[3..])
+        if draft.fields[draft.fields.size - 1].kind is :number(_, :float) {
+          fail line.error("a key has to be an integer, text or bytes")
+        }
+      }
+      [name, ":", ..] => @add_field(edit draft, line, name, line.words[2..])
+      [word, "of", subject, ":", type_name] if Measure.from_name(word) is some(measure) => {
+        if draft.derived.any(each => each.measure == measure and each.subject == subject) {
+          fail line.error("`{word} of {subject}` appears twice")
+        }
+
+        slot = @slot(edit draft, line, unsigned_width(line, type_name))
+        draft.derived.push(Derived { measure, subject, slot, line: line.number })
+      }
+      ["magic", _, ..] => {
+        bytes = line.words[1..].flat_map(word => parse_magic(line, word))
+        draft.magics.push(Magic { at: draft.reserve(line, bytes.size), bytes })
+      }
+      else => fail line.error("expected a field, as in `weight: u16`")
+    }
+  }
+
+  draft
+}
+
+fn Parser.add_field(self, edit draft: Draft, line: Line, name: Str, type_words: [Text]) {
+  if draft.fields.any(field => field.name == name) { fail line.error("the name `{name}` is taken") }
+
+  kind: Kind = match type_words {
+    [word] if NumberType.from_name(word) is some(number) =>
+      :number(@slot(edit draft, line, number.width), number.format)
+    [word, "[", size, "]"] if layout.Encoding.from_name(word) is some(encoding) => {
+      capacity = parse_size(line, size)
+      :string(Storage { at: draft.reserve(line, capacity), capacity }, encoding)
+    }
+    else => fail line.error("`{type_words.join(" ")}` isn't a type")
+  }
+
+  draft.fields.push(Field { name, kind })
+}
+
+fn Parser.slot(self, edit draft: Draft, line: Line, width: Width) -> Slot {
+  Slot { at: draft.reserve(line, width.size), width, endian: @endian }
+}
+
+// Adds bytes to the end of the record, and returns where they start.
+fn Draft.reserve(edit self, line: Line, size: Size) -> Size {
+  at = @size
+  @size = RecordSize.of(at + size) else fail line.error("the record is larger than 1 MiB")
+  at
+}
+
+fn Draft.take_derived(edit self, measure: Measure, subject: Str) -> Slot? {
+  at = try @derived.find_where(each => each.measure == measure and each.subject == subject)
+  @derived.remove(at).slot
+}
+
+fn Draft.finish(take self) -> Shape {
+  // A number that nothing rebuilds would be written as zero.
+  if @derived.first() is some(unused) {
+    message = "nothing here has a use for `{unused.measure.name} of {unused.subject}`"
+    fail LayoutError { line: unused.line, message }
+  }
+
+  Shape { size: @size, fields: @fields, magics: @magics }
+}
+
+fn unsigned_width(line: Line, word: Str) -> Width {
+  if NumberType.from_name(word) is some(number) and number.format is :unsigned {
+    return number.width
+  }
+
+  fail line.error("expected u8, u16, u32 or u64, but found `{word}`")
+}
+
+fn parse_magic(line: Line, word: Str) -> List<u8> {
+  if word.starts_with("\"") { return copy word.bytes[1..word.size - 1] }
+  if parse_natural(word) is some(number) and u8.of(number) is some(byte) { return [byte] }
+  fail line.error("expected a quoted text or a byte, but found `{word}`")
+}
+
+fn parse_size(line: Line, word: Str) -> layout.Length {
+  if parse_natural(word) is some(size) and 1 <= size <= layout.max_record_size { return Int(size) }
+  fail line.error("expected a number from 1 to {layout.max_record_size}, but found `{word}`")
+}
+
+fn parse_natural(word: Str) -> u64? {
+  if word.strip_prefix("0x") is some(digits) { digits.parse_digits_u64(16) } else { word.to_u64() }
+}

@@ -1,0 +1,81 @@
+// These write a layout on one line, with `;` for a line break, and `(` and `)` for braces.
+fn parse_short(short: Str) -> Layout {
+  parse(short.replace(";", "\n").replace("(", "\{\n").replace(")", "\n}\n"))
+}
+
+fn mistake(short: Str) -> Text {
+  _ = parse_short(short) catch e { return e.message }
+  "no mistake"
+}
+
+// The mistake in the lines of a table's record.
+fn record_mistake(lines: Str) -> Text {
+  mistake("endian big; header (count of t: u8) table t (key id: u8; {lines})")
+}
+
+fn big(at: Size, width: Width) -> Slot { Slot { at, width, endian: :big } }
+
+test "fields follow each other, with no padding but what's written" {
+  parsed = parse_short(`
+    endian big
+    header (magic 0x89 "EQ"; count of items: u16; pad 1; size of file: u32)
+    table items sorted align 8 (weight: f32; key code: text[3]; bonus: i64)
+    `)
+  expect parsed.sections == [
+    Section {
+      name: "header",
+      role: :header(big(6, :four)),
+      shape: Shape { size: 10, fields: [], magics: [Magic { at: 0, bytes: [0x89, 'E', 'Q'] }] },
+    },
+    Section {
+      name: "items",
+      role: :table(1, true),
+      alignment: 8,
+      count: big(3, :two),
+      shape: Shape {
+        size: 15,
+        magics: [],
+        fields: [
+          Field { name: "weight", kind: :number(big(0, :four), :float) },
+          Field { name: "code", kind: :string(Storage { at: 4, capacity: 3 }, :text) },
+          Field { name: "bonus", kind: :number(big(7, :eight), :signed) },
+        ],
+      },
+    },
+  ]
+}
+
+test "a mistake has its line" {
+  expect parse("endian big\nheader \{\n\n  a: u7\n}") fails LayoutError {
+    line: 4,
+    message: "`u7` isn't a type",
+  }
+}
+
+test mistake {
+  ""                                    => "a layout needs an `endian` line and then a header"
+  "endian middle; header ()"            => "expected `endian little` or `endian big`"
+  "endian big; table t ()"              => "expected `header \{`"
+  "endian big; header"                  => "expected `\{` at the end of the line"
+  "endian big; header (key a: u8)"      => "only a table's own fields can be its key"
+  "endian big; header (count of t: u8)" => "nothing here has a use for `count of t`"
+  "endian big; header (count of t: i8)" => "expected u8, u16, u32 or u64, but found `i8`"
+  "endian big; header (size of t: u8; size of t: u8)" => "`size of t` appears twice"
+  "endian big; header () table t (key a: u8)" => "the header needs `count of t` or `size of t`"
+  "endian big; header (size of t: u8) table t (a: u8)" => "`t` needs a `key` field"
+  "endian big; header () table t (key a: f32)" => "a key has to be an integer, text or bytes"
+  "endian big; header () table t shuffled (key a: u8)" => "unexpected `shuffled`"
+  "endian big; header () table t align (key a: u8)" => "`align` needs a number"
+  "endian big; header (count of file: u8) table file (key a: u8)" => "the name `file` is taken"
+}
+
+test record_mistake {
+  "a: u8"       => "no mistake"
+  "id: u8"      => "the name `id` is taken"
+  "key a: u8"   => "a table has only one key"
+  "a u8"        => "expected a field, as in `weight: u16`"
+  "a: u8 ()"    => "this line can't have a block"
+  "a: text[0]"  => "expected a number from 1 to 1048576, but found `0`"
+  "pad 1048576" => "the record is larger than 1 MiB"
+  "magic 256"   => "expected a quoted text or a byte, but found `256`"
+}
