@@ -1,10 +1,7 @@
-// These write a layout on one line, with `;` for a line break, and `(` and `)` for braces.
-fn parse_short(short: Str) -> Layout {
-  parse(short.replace(";", "\n").replace("(", "\{\n").replace(")", "\n}\n"))
-}
+import ./fixtures { short_layout }
 
 fn mistake(short: Str) -> Text {
-  _ = parse_short(short) catch e { return e.message }
+  _ = short_layout(short) catch e { return e.message }
   "no mistake"
 }
 
@@ -16,7 +13,7 @@ fn record_mistake(lines: Str) -> Text {
 fn big(at: Size, width: Width) -> Slot { Slot { at, width, endian: :big } }
 
 test "fields follow each other, with no padding but what's written" {
-  parsed = parse_short(`
+  parsed = short_layout(`
     endian big
     header (magic 0x89 "EQ"; count of items: u16; pad 1; size of file: u32)
     table items sorted align 8 (weight: f32; key code: text[3]; bonus: i64)

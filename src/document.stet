@@ -1,0 +1,39 @@
+// What a file means, with its padding, counts and offsets gone.
+//
+// Every field's value is one 64-bit cell. A number is its bits, and anything longer is an id in a
+// Dictionary. The files in a merge share one Dictionary, so two fields mean the same exactly when
+// their cells are equal.
+
+// There's a table for each of the layout's sections. The header is a table of one record.
+pub type Document = List<Table>
+
+// A record's number in the Dictionary, which is the same in every file that has its key.
+pub type Key = Size
+
+// `order` lists the records as the file does. The rest is indexed by Key, so matching two files'
+// records needs no search. A cell means nothing if the table doesn't have its record.
+pub data Table { order: List<Key> = [], is_present: List<Bool> = [], columns: List<List<u64>> = [] }
+  where every column in columns { column.size == is_present.size }
+
+pub fn Table.has(self, key: Key) -> Bool { key < @is_present.size and @is_present[key] }
+
+pub type Dictionary { strings: Map<List<u8>, ()> = Map(), keys: List<Map<u64, ()>> }
+
+pub fn Dictionary.new(section_count: Size) -> Dictionary {
+  Dictionary { keys: List.filled(section_count, Map<u64, ()>()) }
+}
+
+pub fn Dictionary.add_string(edit self, bytes: [u8]) -> u64 {
+  u64(@strings.position_or_insert(bytes, ()))
+}
+
+pub fn Dictionary.string(self, cell: u64) -> [u8] { @strings.key_at(Int(cell)) }
+
+// `cell` is the value of the record's key field.
+pub fn Dictionary.add_key(edit self, section: Size, cell: u64) -> Key {
+  @keys[section].position_or_insert(cell, ())
+}
+
+pub fn Dictionary.key_cell(self, section: Size, key: Key) -> u64 { @keys[section].key_at(key) }
+
+pub fn Dictionary.key_count(self, section: Size) -> Size { @keys[section].size }

@@ -1,0 +1,28 @@
+// Helpers that let a test write its layout and its files in a line or two.
+import codec
+import ./display { Display }
+import ./document { Dictionary }
+import ./layout { Layout }
+import ./layout_parser
+import ./reader
+
+// Takes `;` for a line break, and `(` and `)` for braces.
+pub fn short_layout(short: Str) -> Layout {
+  layout_parser.parse(short.replace(";", "\n").replace("(", "\{\n").replace(")", "\n}\n"))
+}
+
+// Takes words of hex digits, and words such as 'axe for ASCII.
+pub fn hex(words: Str) -> List<u8> {
+  words.words().list().flat_map(word => match word.strip_prefix("'") {
+    some(text) => copy text.bytes
+    none => codec.from_hex(word) else panic("{word} isn't hex")
+  })
+}
+
+// Returns what the file holds, or why it's refused.
+pub fn shown(short: Str, file: [u8]) -> Text {
+  layout = short_layout(short)
+  var dictionary = Dictionary.new(layout.sections.size)
+  reading = reader.read_document(layout, file, edit dictionary) catch e { return e.message }
+  Display { layout, dictionary }.document(reading.document)
+}

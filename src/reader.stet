@@ -1,0 +1,81 @@
+// Reads a file into a Document, and refuses one that doesn't match its layout.
+import ./document { Dictionary, Document, Key, Table }
+import ./layout { Field, Layout, Section, Shape }
+import ./sections { Damaged, Span }
+
+// Stray bytes aren't zero, and aren't part of anything that the layout describes.
+pub data Reading { document: Document, stray_bytes: Size }
+
+// `undescribed` is a copy of the file, in which each part is zeroed as it's read.
+type Reader { layout: read Layout, file: [u8], spans: List<Span>, undescribed: List<u8> }
+
+pub fn read_document(layout: Layout, file: [u8], edit dictionary: Dictionary) -> Reading
+    fails Damaged {
+  // A file of another kind is better reported by its magic than by its counts.
+  header = layout.sections[0].shape
+  if file.size >= header.size { check_magics(header, file) }
+
+  var reader = Reader { layout, file, spans: sections.locate(layout, file), undescribed: copy file }
+  var document = Document()
+  for section in 0..layout.sections.size { document.push(reader.table(section, edit dictionary)) }
+
+  Reading { document, stray_bytes: reader.undescribed.count(byte => byte != 0) }
+}
+
+fn Reader.table(edit self, index: Size, edit dictionary: Dictionary) -> Table {
+  section = @layout.sections[index]
+  span = @spans[index]
+  @undescribed[span.start..span.end].fill(0)
+  records = @file[span.start..span.end]
+  size = section.shape.size
+
+  var order = List<Key>()
+  match section.role {
+    :header(_) => order.push(dictionary.add_key(index, 0))
+    :table(key_column, _) => for row in 0..records.size / size {
+      cell = @cell(section.shape.fields[key_column], records.chunk(row, size), edit dictionary)
+      order.push(dictionary.add_key(index, cell))
+    }
+  }
+
+  var is_present = List.filled(dictionary.key_count(index), false)
+  var columns = section.shape.fields.map(_ => List.filled(is_present.size, u64(0)))
+  for row, key in order {
+    if is_present[key] {
+      first = order.find(key) else panic("the key is in the list")
+      fail in_row(section, row, Damaged { message: "it has the same key as row {first}" })
+    }
+
+    is_present[key] = true
+    record = records.chunk(row, size)
+    check_magics(section.shape, record) catch e { fail in_row(section, row, e) }
+    for column, field in section.shape.fields {
+      columns[column][key] = @cell(field, record, edit dictionary)
+    }
+  }
+
+  Table { order, is_present, columns }
+}
+
+fn Reader.cell(self, field: Field, record: [u8], edit dictionary: Dictionary) -> u64 {
+  match field.kind {
+    :number(slot, _) => slot.load(record)
+    :string(storage, encoding) => {
+      room = record[storage.at..storage.at + storage.capacity]
+      dictionary.add_string(if encoding is :text { room[..room.find_or_end(0)] } else { room })
+    }
+  }
+}
+
+fn check_magics(shape: Shape, record: [u8]) fails Damaged {
+  for magic in shape.magics {
+    if not record[magic.at..].starts_with(magic.bytes) {
+      fail Damaged { message: "the magic at byte {magic.at} doesn't match the layout" }
+    }
+  }
+}
+
+fn in_row(section: Section, row: Int, damage: Damaged) -> Damaged {
+  place = if section.role is :header(_) { "header" } else { "{section.name} row {row}" }
+  Damaged { message: "{place}: {damage.message}" }
+}

@@ -1,0 +1,56 @@
+import ./fixtures { hex, short_layout, shown }
+
+const items = `
+  endian little
+  header (magic "EQ"; version: u8; count of items: u8; offset of items: u8; size of file: u8)
+  table items (key id: u16; pad 1; bonus: i8; code: text[4])
+  `
+
+test "padding, the bytes after a text's end, and offsets aren't part of the meaning" {
+  expected = `
+    header {version: 3}
+    items[258] {id: 258, bonus: -1, code: "ax"}
+    items[7] {id: 7, bonus: 5, code: "mace"}
+
+    `
+  expect shown(items, hex("'EQ 03 02 06 16  0201 00 ff 'ax 0000  0700 00 05 'mace")) == expected
+  expect shown(items, hex("'EQ 03 02 08 18 0000  0201 cc ff 'ax 00cc  0700 cc 05 'mace"))
+    == expected
+}
+
+test "bytes that nothing describes are counted, unless they're zero" {
+  var dictionary = Dictionary.new(2)
+  file = hex("'EQ 03 01 08 11 00cc  0700 cc 05 'mace dd")
+  expect read_document(short_layout(items), file, edit dictionary).stray_bytes == 2
+}
+
+test "a table with no offset follows the one before, at its alignment" {
+  two = `
+    endian big; header (size of a: u8; count of b: u8)
+    table a (key id: u8); table b align 4 (key id: bytes[2]; magic 9)
+    `
+  expect shown(two, hex("01 01  05 00  beef 09"))
+    == "header \{}\na[5] \{id: 5}\nb[<beef>] \{id: <beef>}\n"
+  expect shown(two, hex("01 01  05 00  beef 08"))
+    == "b row 0: the magic at byte 2 doesn't match the layout"
+}
+
+fn items_file(words: Str) -> Text { shown(items, hex(words)) }
+
+test items_file {
+  "'EQ 03 00 00 06"                               => "header \{version: 3}\n"
+  "'EQ 03"                                        => "it's shorter than its header"
+  "'PK 03 09 09 09"                               => "the magic at byte 0 doesn't match the layout"
+  "'EQ 03 00 06 07"                               => "it has 6 bytes, but its header says 7"
+  "'EQ 03 01 06 06"                               => "items would end at byte 14, past the end of the file"
+  "'EQ 03 01 05 0d 00 00 00 'mace"                => "items overlaps header"
+  "'EQ 03 02 06 16 07000000 'club 07000000 'mace" => "items row 1: it has the same key as row 0"
+}
+
+test "a table's count and size have to agree, however large they are" {
+  both = "endian big; header (count of t: u64; size of t: u8) table t (key id: u16)"
+  expect shown(both, hex("8000000000000001 02 0007"))
+    == "the size of t is 2, but its count needs 18446744073709551618"
+  expect shown("endian big; header (size of t: u8) table t (key id: u16)", hex("03 000700"))
+    == "the size of t isn't a whole number of records"
+}
