@@ -1,0 +1,38 @@
+import ./fixtures { hex, short_layout }
+
+fn rewritten(short: Str, file: [u8]) -> List<u8> {
+  layout = short_layout(short)
+  var dictionary = Dictionary.new(layout.sections.size)
+  reading = reader.read_document(layout, file, edit dictionary)
+  write_document(layout, reading.document, edit dictionary)
+}
+
+const two_tables = `
+  endian big
+  header (magic "EQ"; size of file: u8; count of a: u8; offset of a: u8; size of b: u8; offset of b: u8)
+  table a (key id: u8; pad 1; code: text[3])
+  table b align 8 (key id: u16; magic 9)
+  `
+
+const tidy = hex("'EQ 16 01 07 06 10  01 00 'x 0000  00000000  0005 09 0004 09")
+
+test "sections are written in the layout's order, aligned, and padded with zeros" {
+  expect rewritten(two_tables, hex("'EQ 14 01 0f 06 08 cc  0005 09 0004 09 cc  01 cc 'x 00cc"))
+    == tidy
+  expect rewritten(two_tables, tidy) == tidy
+}
+
+test "an offset that has outgrown its field is refused" {
+  far = "endian big; header (count of a: u8; offset of a: u8) table a align 256 (key id: u8)"
+  expect rewritten(far, hex("01 02 07")) fails DoesNotFit { subject: "the offset of a", value: 256 }
+}
+
+test "reading back notices a change to any byte that isn't padding" {
+  layout = short_layout(two_tables)
+  var dictionary = Dictionary.new(3)
+  document = reader.read_document(layout, tidy, edit dictionary).document
+  at = each(0..tidy.size)
+  var changed = copy tidy
+  changed[at] ^= 1
+  expect reads_back(layout, changed, document, edit dictionary) == (at is 8 | 11)
+}
