@@ -4,7 +4,9 @@ import ./display { Display }
 import ./document { Dictionary }
 import ./layout { Layout }
 import ./layout_parser
+import ./merge
 import ./reader
+import ./writer
 
 // Takes `;` for a line break, and `(` and `)` for braces.
 pub fn short_layout(short: Str) -> Layout {
@@ -25,4 +27,15 @@ pub fn shown(short: Str, file: [u8]) -> Text {
   var dictionary = Dictionary.new(layout.sections.size)
   reading = reader.read_document(layout, file, edit dictionary) catch e { return e.message }
   Display { layout, dictionary }.document(reading.document)
+}
+
+// Takes three files in hex. Returns the merged file, and a line for each conflict.
+pub fn merged(short: Str, original: Str, ours: Str, theirs: Str) -> (List<u8>, List<Text>) {
+  layout = short_layout(short)
+  var dictionary = Dictionary.new(layout.sections.size)
+  first = reader.read_document(layout, hex(original), edit dictionary).document
+  second = reader.read_document(layout, hex(ours), edit dictionary).document
+  third = reader.read_document(layout, hex(theirs), edit dictionary).document
+  outcome = merge.merge_documents(layout, dictionary, first, second, third)
+  (writer.write_document(layout, outcome.document, edit dictionary), outcome.conflicts)
 }

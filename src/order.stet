@@ -1,12 +1,29 @@
 // Merges the order of a table's records.
-import ./document { Key, Table }
-import ./records { Copies }
+import ./document { Dictionary, Key, Table }
+import ./layout { Layout }
+import ./records { Copies, Merged }
 
 pub data Order { keys: List<Key>, is_conflict: Bool }
 
+pub fn of_section(layout: Layout, dictionary: Dictionary, section: Size, merged: Merged) -> Order {
+  described = layout.sections[section]
+  :table(key_column, true) = described.role else return merge(merged.copies, merged.is_kept)
+
+  var keys = weave(merged.copies.ours, merged.copies.theirs)
+  keys.retain(key => merged.is_kept[key])
+  cells = merged.columns[key_column]
+  match described.shape.fields[key_column].kind {
+    :number(slot, :signed) => keys.sort_by(key => slot.width.signed(cells[key]))
+    :number(_, _) => keys.sort_by(key => cells[key])
+    else => keys.sort_by(key => dictionary.string(cells[key]))
+  }
+
+  Order { keys, is_conflict: false }
+}
+
 // One side leads, which is the one that moved records, or else ours. A record that only the other
 // side has goes after the one that it follows there, and after the leader's own additions.
-pub fn merge(copies: Copies, is_kept: [Bool]) -> Order {
+fn merge(copies: Copies, is_kept: [Bool]) -> Order {
   original = shared_keys(copies, copies.original)
   ours = shared_keys(copies, copies.ours)
   theirs = shared_keys(copies, copies.theirs)

@@ -1,5 +1,3 @@
-import ./records { Merged }
-
 // Each letter is a record.
 fn table_of(letters: Str) -> Table {
   order = letters.bytes.map(letter => Key(letter))

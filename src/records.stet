@@ -33,6 +33,10 @@ pub fn Merged.new(take copies: Copies) -> Merged {
   Merged { copies, is_kept, columns, conflicts }
 }
 
+pub fn Merged.into_table(take self, take order: List<Key>) -> Table {
+  Table { order, is_present: @is_kept, columns: @columns }
+}
+
 fn Copies.keeps(self, key: Key) -> Bool {
   match (@ours.has(key), @theirs.has(key)) {
     (true, true) => true

@@ -1,0 +1,55 @@
+import ./fixtures { hex, merged }
+
+const items = `
+  endian little
+  header (version: u8; count of items: u8; offset of items: u8)
+  table items (key id: u8; attack: u8; pad 1; code: text[2])
+  `
+
+test "independent changes are combined, wherever their records are" {
+  expect merged(
+    items,
+    "01 02 03  01 0a 00 'a 00  02 0b 00 'b 00",
+    "02 03 03  03 0c 00 'c 00  01 0d 00 'a 00  02 0b 00 'b 00",
+    "01 01 05 cccc  01 0a cc 'ax",
+  ) == (hex("02 02 03  03 0c 00 'c 00  01 0d 00 'ax"), [])
+}
+
+test "each conflict is listed with its values, and the rest is still merged" {
+  expect merged(
+    items,
+    "01 03 03  01 0a 00 'aa  02 0b 00 'bb  03 0c 00 'cc",
+    "02 03 03  01 14 00 'aa  02 0b 00 'bo  04 01 00 'dd",
+    "03 03 03  01 1e 00 'at  03 0d 00 'ct  04 02 00 'dd",
+  )
+    == (
+      hex("02 04 03  01 14 00 'at  02 0b 00 'bo  03 0d 00 'ct  04 01 00 'dd"),
+      [
+        "header.version: both changed it from 1, ours to 2 and theirs to 3; kept ours",
+        "items[1].attack: both changed it from 10, ours to 20 and theirs to 30; kept ours",
+        `items[2]: theirs removed it, but ours changed code from "bb" to "bo"; kept the record`,
+        `items[3]: ours removed it, but theirs changed attack from 12 to 13, code from "cc" to "ct"; kept the record`,
+        "items[4].attack: both added the record, ours with 1 and theirs with 2; kept ours",
+      ],
+    )
+}
+
+fn keys_only(options: Str, key_type: Str) -> Text {
+  "endian big; header (count of t: u16) table t {options} (key id: {key_type})"
+}
+
+test "two different orders conflict, unless the table is sorted" {
+  expect merged(keys_only("", "u8"), "0003 010203", "0003 020103", "0003 010302")
+    == (hex("0003 020103"), ["t: both ordered the records differently; kept the order of ours"])
+  expect merged(keys_only("sorted", "u8"), "0003 010203", "0003 020103", "0003 010302")
+    == (hex("0003 010203"), [])
+}
+
+test "a sorted table is in the order of its keys' values" {
+  expect merged(keys_only("sorted", "u8"), "0001 05", "0002 05ff", "0002 0507").0
+    == hex("0003 0507ff")
+  expect merged(keys_only("sorted", "i8"), "0001 05", "0002 0507", "0002 ff05").0
+    == hex("0003 ff0507")
+  expect merged(keys_only("sorted", "text[2]"), "0001 'mm", "0002 'mmzz", "0002 'mm 'z 00").0
+    == hex("0003 'mm 'z 00 'zz")
+}

@@ -1,0 +1,70 @@
+// Puts conflicts into words. Each line starts with the field, the record or the table that it's
+// about, and ends with what the merged file has.
+import ./display { Display }
+import ./document { Key, Table }
+import ./order { Order }
+import ./records { Conflict, Merged }
+
+pub data Report { display: Display, tables: [Merged] }
+
+pub fn Report.lines(self, orders: [Order]) -> List<Text> {
+  var lines = List<Text>()
+  for section, table in @tables {
+    for conflict in table.conflicts { lines.push(@line(section, conflict)) }
+    if orders[section].is_conflict {
+      name = @display.layout.sections[section].name
+      lines.push("{name}: both ordered the records differently; kept the order of ours")
+    }
+  }
+
+  lines
+}
+
+fn Report.line(self, section: Size, conflict: Conflict) -> Text {
+  match conflict {
+    :field(key, column) => @field_line(section, key, column)
+    :removal(key) => @removal_line(section, key, @changes(section, key))
+  }
+}
+
+fn Report.field_line(self, section: Size, key: Key, column: Size) -> Text {
+  copies = @tables[section].copies
+  ours = @value(section, copies.ours, key, column)
+  theirs = @value(section, copies.theirs, key, column)
+  cause = if copies.original.has(key) {
+    "both changed it from {@value(section, copies.original, key, column)}, ours to {ours} and theirs to {theirs}"
+  } else {
+    "both added the record, ours with {ours} and theirs with {theirs}"
+  }
+
+  "{@field_path(section, key, column)}: {cause}; kept ours"
+}
+
+fn Report.removal_line(self, section: Size, key: Key, objection: Str) -> Text {
+  remover = if @tables[section].copies.ours.has(key) { "theirs" } else { "ours" }
+  "{@display.record_name(section, key)}: {remover} removed it, but {objection}; kept the record"
+}
+
+// What the side that still has the record did to it.
+fn Report.changes(self, section: Size, key: Key) -> Text {
+  copies = @tables[section].copies
+  is_ours = copies.ours.has(key)
+  side = if is_ours { copies.ours } else { copies.theirs }
+  var changes = List<Text>()
+  for column, field in @display.layout.sections[section].shape.fields {
+    if side.columns[column][key] == copies.original.columns[column][key] { continue }
+    before = @value(section, copies.original, key, column)
+    changes.push("{field.name} from {before} to {@value(section, side, key, column)}")
+  }
+
+  "{if is_ours { "ours" } else { "theirs" }} changed {changes.join(", ")}"
+}
+
+fn Report.field_path(self, section: Size, key: Key, column: Size) -> Text {
+  field = @display.layout.sections[section].shape.fields[column]
+  "{@display.record_name(section, key)}.{field.name}"
+}
+
+fn Report.value(self, section: Size, table: Table, key: Key, column: Size) -> Text {
+  @display.value(@display.layout.sections[section].shape.fields[column], table.columns[column][key])
+}
