@@ -1,5 +1,8 @@
 // These tests run the real main on a simulated machine.
-import server/scenarios { CommandResult, run_command, write_file }
+import server/scenarios {
+  CommandResult, check_all_or_nothing, check_concurrent, read_file_bytes, run_command,
+  start_command, write_file,
+}
 import ./fixtures { hex }
 
 const small_layout = `
@@ -16,9 +19,18 @@ const small_layout = `
   `
 
 const original = hex("'EQ 02  01 0a 14  02 0b 15")
+const stronger = hex("'EQ 02  01 0c 14  02 0b 15")
+const dearer = hex("'EQ 01  01 0a 1e")
+const weaker = hex("'EQ 02  01 08 14  02 0b 16")
 
 fn with_tool(scene: fn()) {
-  files = [("layout", small_layout.bytes), ("original", original[..])]
+  files = [
+    ("layout", small_layout.bytes),
+    ("original", original[..]),
+    ("stronger", stronger[..]),
+    ("dearer", dearer[..]),
+    ("weaker", weaker[..]),
+  ]
   scenarios.run(main, autostart: false, files: files, scene)
 }
 
@@ -52,4 +64,77 @@ test "a file that can't be used is named" with scenarios {
       == trouble("typo: the magic at byte 0 doesn't match the layout")
     expect run_command("show layout").exit_code == 2
   })
+}
+
+const clean_merge = "merge layout original stronger dearer -o merged"
+const conflicting_merge = "merge layout original stronger weaker -o merged"
+
+test "a clean merge prints nothing" with scenarios {
+  with_tool(() => {
+    expect run_command(clean_merge) == CommandResult {}
+    expect read_file_bytes("merged") == hex("'EQ 01  01 0c 1e")
+  })
+}
+
+test "a merge with conflicts lists them, writes its file, and exits with 1" with scenarios {
+  stdout = "items[1].attack: both changed it from 10, ours to 12 and theirs to 8; kept ours\n"
+  with_tool(() => {
+    expect run_command(conflicting_merge) == CommandResult { exit_code: 1, stdout }
+    expect read_file_bytes("merged") == hex("'EQ 02  01 0c 14  02 0b 16")
+  })
+}
+
+test "nothing is written if the conflicts can't be printed" with scenarios {
+  with_tool(() => {
+    process = start_command(conflicting_merge)
+    process.close_output()
+    expect process.wait_for_exit(1m) == 2
+    expect read_file_bytes("merged") is none
+  })
+}
+
+test "an input is never overwritten" with scenarios {
+  with_tool(() => {
+    for name in ["layout", "original", "./stronger", "dearer"] {
+      before = read_file_bytes(name.trim_prefix("./"))
+      expect run_command("merge layout original stronger dearer -o {name}")
+        == trouble("{name} is one of the inputs")
+      expect read_file_bytes(name.trim_prefix("./")) == before
+    }
+  })
+}
+
+fn file_with_ids(from: Int, to: Int) -> List<u8> {
+  concat([
+    "EQ",
+    [u8(to - from)],
+    List.filled_by(to - from, i => [u8(from + i), 0, 0].list()).flatten(),
+  ])
+}
+
+test "records that would overflow their count are refused, and nothing is written" with scenarios {
+  with_tool(() => {
+    write_file("none", file_with_ids(0, 0))
+    write_file("low", file_with_ids(0, 128))
+    write_file("high", file_with_ids(128, 256))
+    write_file("one_less", file_with_ids(128, 255))
+    expect run_command("merge layout none low high -o merged") == trouble(
+      "the merged records don't fit the layout: the count of items would be 256, which its field can't hold"
+    )
+    expect read_file_bytes("merged") is none
+
+    expect run_command("merge layout none low one_less -o merged") == CommandResult {}
+    expect read_file_bytes("merged") == file_with_ids(0, 255)
+  })
+}
+
+test "whatever fails, the merged file is the old one or the new one" with scenarios {
+  with_tool(() => {
+    write_file("merged", original)
+    check_all_or_nothing(clean_merge, reads: ["show layout merged"])
+  })
+}
+
+test "two merges to one file act as if one ran after the other" with scenarios {
+  with_tool(() => check_concurrent(clean_merge, conflicting_merge))
 }

@@ -30,9 +30,19 @@ table items {
 }
 END
 printf '\001\007\012\024' > original
+printf '\001\007\014\024' > stronger
+printf '\001\007\010\036' > weaker
 
 expect_exit 0 "$PROGRAM" show layout original
 expect_text out 'items[7] {id: 7, attack: 10, price: 20}'
+
+expect_exit 1 "$PROGRAM" merge layout original stronger weaker -o merged
+expect_text out 'items[7].attack: both changed it from 10, ours to 12 and theirs to 8; kept ours'
+printf '\001\007\014\036' | cmp - merged
+
+ln -s stronger link
+expect_exit 2 "$PROGRAM" merge layout original stronger weaker -o link
+expect_text err 'link is one of the inputs'
 
 expect_exit 2 "$PROGRAM" show layout missing
 expect_text err 'no such file or folder'
