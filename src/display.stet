@@ -32,6 +32,7 @@ pub fn Display.record_name(self, section: Size, key: Key) -> Text {
 pub fn Display.value(self, field: Field, cell: u64) -> Text {
   match field.kind {
     :number(slot, format) => number(cell, slot.width, format)
+    :bits(_, _, _) => "{cell}"
     :string(_, :text) => quoted(@dictionary.string(cell))
     :string(_, :bytes) => "<{codec.hex(@dictionary.string(cell))}>"
   }

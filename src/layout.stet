@@ -32,7 +32,10 @@ pub data Magic { at: Size, bytes: List<u8> }
 // fields, since they're rebuilt.
 pub data Field { name: Text, kind: Kind }
 
-pub type Kind = number(Slot, Format) | string(Storage, Encoding)
+pub type Kind =
+  | number(Slot, Format)
+  | bits(Slot, shift: Size, mask: u64)
+  | string(Storage, Encoding)
 
 pub type Format = unsigned | signed | float
 

@@ -24,6 +24,7 @@ type Measure = count | offset | size
 type Draft {
   size: RecordSize = 0,
   fields: List<Field> = [],
+  names: Set<Text> = Set(),
   magics: List<Magic> = [],
   derived: List<Derived> = [],
   key_column: Size? = none,
@@ -105,18 +106,30 @@ fn take_alignment(line: Line, edit options: List<Text>) -> layout.Length {
 // Reads the block that `opener` opens, as the lines of a record.
 fn Parser.draft(self, opener: Line, allows_key: Bool) -> Draft fails LayoutError {
   var draft = Draft {}
-  for line in opener.block else fail opener.error("expected `\{` at the end of the line") {
-    if line.block is not none { fail line.error("this line can't have a block") }
+  for line in opener.inner_lines() {
+    if line.block is not none and not takes_block(line) {
+      fail line.error("this line can't have a block")
+    }
+
     match line.words {
       ["pad", size] => _ = draft.reserve(line, parse_size(line, size))
       ["key", name, ":", ..] => {
         if not allows_key { fail line.error("only a table's own fields can be its key") }
         if draft.key_column is not none { fail line.error("a table has only one key") }
-        draft.key_column = draft.fields.size
-        @add_field(edit draft, line, name, line.words[3..])
-        if draft.fields[draft.fields.size - 1].kind is :number(_, :float) {
+        kind = @kind(edit draft, line, line.words[3..])
+        if kind is not :number(_, :unsigned | :signed) | :string(_, _) {
           fail line.error("a key has to be an integer, text or bytes")
         }
+
+        draft.key_column = draft.fields.size
+        draft.add_field(line, name, kind)
+      }
+      [name, ":", type_name, "bits"] => {
+        slot = @slot(edit draft, line, unsigned_width(line, type_name))
+        add_bits(edit draft, line, name, slot)
+      }
+      [name, "[", count, "]", ":", ..] => for index in 0..parse_size(line, count) {
+        @add_field(edit draft, line, "{name}[{index}]", line.words[5..])
       }
       [name, ":", ..] => @add_field(edit draft, line, name, line.words[2..])
       [word, "of", subject, ":", type_name] if Measure.from_name(word) is some(measure) => {
@@ -138,10 +151,16 @@ fn Parser.draft(self, opener: Line, allows_key: Bool) -> Draft fails LayoutError
   draft
 }
 
-fn Parser.add_field(self, edit draft: Draft, line: Line, name: Str, type_words: [Text]) {
-  if draft.fields.any(field => field.name == name) { fail line.error("the name `{name}` is taken") }
+fn takes_block(line: Line) -> Bool { line.words is [_, ":", _, "bits"] }
 
-  kind: Kind = match type_words {
+fn Parser.add_field(self, edit draft: Draft, line: Line, name: Str, type_words: [Text]) {
+  kind = @kind(edit draft, line, type_words)
+  draft.add_field(line, name, kind)
+}
+
+// Reads a field's type, and makes room for it in the record.
+fn Parser.kind(self, edit draft: Draft, line: Line, type_words: [Text]) -> Kind {
+  match type_words {
     [word] if NumberType.from_name(word) is some(number) =>
       :number(@slot(edit draft, line, number.width), number.format)
     [word, "[", size, "]"] if layout.Encoding.from_name(word) is some(encoding) => {
@@ -150,12 +169,39 @@ fn Parser.add_field(self, edit draft: Draft, line: Line, name: Str, type_words: 
     }
     else => fail line.error("`{type_words.join(" ")}` isn't a type")
   }
+}
 
-  draft.fields.push(Field { name, kind })
+// Each run of bits is a field of its own. They're listed from the lowest bit.
+fn add_bits(edit draft: Draft, opener: Line, group: Str, slot: Slot) {
+  total = 8 * slot.width.size
+  var shift = 0
+  for line in opener.inner_lines() {
+    if line.words is not ["pad", _] | [_, ":", _] or line.block is not none {
+      fail line.error("expected a name and a number of bits, as in `tier: 3`")
+    }
+
+    size = parse_size(line, line.words[line.words.size - 1])
+    if shift + size > total { fail line.error("`{group}` has only {total} bits") }
+    if line.words is [name, ":", _] {
+      draft.add_field(line, "{group}.{name}", :bits(slot, shift, u64.max_value() >> (64 - size)))
+    }
+
+    shift += size
+  }
+
+  // Padding is dropped, so a bit only counts as padding if the layout says so.
+  if shift < total {
+    fail opener.error("only {shift} of the {total} bits are listed")
+  }
 }
 
 fn Parser.slot(self, edit draft: Draft, line: Line, width: Width) -> Slot {
   Slot { at: draft.reserve(line, width.size), width, endian: @endian }
+}
+
+fn Draft.add_field(edit self, line: Line, name: Str, take kind: Kind) {
+  if not @names.add(name) { fail line.error("the name `{name}` is taken") }
+  @fields.push(Field { name, kind })
 }
 
 // Adds bytes to the end of the record, and returns where they start.

@@ -53,3 +53,17 @@ test "a sorted table is in the order of its keys' values" {
   expect merged(keys_only("sorted", "text[2]"), "0001 'mm", "0002 'mmzz", "0002 'mm 'z 00").0
     == hex("0003 'mm 'z 00 'zz")
 }
+
+test "each run of bits and each item of an array is merged by itself" {
+  packed =
+    "endian big; header (flags: u16 bits (cursed: 1; pad 3; tier: 8; rare: 4); resist[3]: i8)"
+  expect merged(packed, "0120 010203", "012f ff0203", "3120 0102fe") == (hex("3121 ff02fe"), [])
+  expect merged(packed, "0120 010203", "0130 01ff03", "0221 01fe03")
+    == (
+      hex("0131 01ff03"),
+      [
+        "header.flags.tier: both changed it from 18, ours to 19 and theirs to 34; kept ours",
+        "header.resist[1]: both changed it from 2, ours to -1 and theirs to -2; kept ours",
+      ],
+    )
+}

@@ -11,6 +11,11 @@ const word_bytes = ascii_set_where(c => c is 'a'..='z' | 'A'..='Z' | '0'..='9' |
 
 pub fn Line.error(self, message: Str) -> LayoutError { LayoutError { line: @number, message } }
 
+pub fn Line.inner_lines(self) -> [Line] fails LayoutError {
+  if @block is some(lines) { return lines }
+  fail @error("expected `\{` at the end of the line")
+}
+
 pub fn parse(text: Str) -> List<Line> fails LayoutError {
   // `lines` is the innermost open block. `open` has each open line, and the lines before it.
   var lines = List<Line>(), open = List<(Line, List<Line>)>()

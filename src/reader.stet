@@ -60,6 +60,7 @@ fn Reader.table(edit self, index: Size, edit dictionary: Dictionary) -> Table {
 fn Reader.cell(self, field: Field, record: [u8], edit dictionary: Dictionary) -> u64 {
   match field.kind {
     :number(slot, _) => slot.load(record)
+    :bits(slot, shift, mask) => (slot.load(record) >> shift) & mask
     :string(storage, encoding) => {
       room = record[storage.at..storage.at + storage.capacity]
       dictionary.add_string(if encoding is :text { room[..room.find_or_end(0)] } else { room })

@@ -61,6 +61,11 @@ fn encode(layout: Layout, document: Document, dictionary: Dictionary) -> List<u8
 fn Writer.put_cell(edit self, field: Field, cell: u64, section: Size, base: Size) {
   match field.kind {
     :number(slot, _) => slot.store(edit @parts[section][base..], cell)
+    :bits(slot, shift, _) => {
+      edit record = @parts[section][base..]
+      bits = slot.load(record) | (cell << shift)
+      slot.store(edit record, bits)
+    }
     :string(storage, _) => @put_bytes(@dictionary.string(cell), section, base + storage.at)
   }
 }
