@@ -35,6 +35,15 @@ pub fn Display.value(self, field: Field, cell: u64) -> Text {
     :bits(_, _, _) => "{cell}"
     :string(_, :text) => quoted(@dictionary.string(cell))
     :string(_, :bytes) => "<{codec.hex(@dictionary.string(cell))}>"
+    :union(_, _, cases) => {
+      group = @dictionary.group(cell)
+      case = cases[Int(group[0])]
+      if group.size == 1 {
+        case.name
+      } else {
+        "{case.name} {@record(case.shape.fields, group[1..])}"
+      }
+    }
   }
 }
 

@@ -17,7 +17,11 @@ pub data Table { order: List<Key> = [], is_present: List<Bool> = [], columns: Li
 
 pub fn Table.has(self, key: Key) -> Bool { key < @is_present.size and @is_present[key] }
 
-pub type Dictionary { strings: Map<List<u8>, ()> = Map(), keys: List<Map<u64, ()>> }
+pub type Dictionary {
+  strings: Map<List<u8>, ()> = Map(),
+  groups: Map<List<u64>, ()> = Map(),
+  keys: List<Map<u64, ()>>,
+}
 
 pub fn Dictionary.new(section_count: Size) -> Dictionary {
   Dictionary { keys: List.filled(section_count, Map<u64, ()>()) }
@@ -28,6 +32,14 @@ pub fn Dictionary.add_string(edit self, bytes: [u8]) -> u64 {
 }
 
 pub fn Dictionary.string(self, cell: u64) -> [u8] { @strings.key_at(Int(cell)) }
+
+// A union is a group of cells: the position of its case in the layout, and then that case's fields.
+// So its tag and its contents make one cell, which can only be merged whole.
+pub fn Dictionary.add_group(edit self, cells: [u64]) -> u64 {
+  u64(@groups.position_or_insert(cells, ()))
+}
+
+pub fn Dictionary.group(self, cell: u64) -> [u64] { @groups.key_at(Int(cell)) }
 
 // `cell` is the value of the record's key field.
 pub fn Dictionary.add_key(edit self, section: Size, cell: u64) -> Key {

@@ -36,6 +36,9 @@ pub type Kind =
   | number(Slot, Format)
   | bits(Slot, shift: Size, mask: u64)
   | string(Storage, Encoding)
+  | union(tag: Slot, at: Size, cases: List<Case>)
+
+pub data Case { tag: u64, name: Text, shape: Shape }
 
 pub type Format = unsigned | signed | float
 

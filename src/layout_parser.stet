@@ -1,5 +1,5 @@
 // Turns a layout description into a Layout. README.md describes the language.
-import ./layout { Field, Format, Kind, Layout, Magic, RecordSize, Section, Shape, Storage }
+import ./layout { Case, Field, Format, Kind, Layout, Magic, RecordSize, Section, Shape, Storage }
 import ./outline { LayoutError, Line }
 import ./slot { Endian, Slot, Width }
 
@@ -18,12 +18,16 @@ table NumberType | width: Width | format: Format {
 
 // A line such as `count of items: u16`, whose number describes something else and is rebuilt.
 type Derived { measure: Measure, subject: Text, slot: Slot, line: Int }
-type Measure = count | offset | size
+type Measure = count | offset | size | tag
+
+// A field's tag may come later in its record, so some kinds are only completed at the record's end.
+type DraftField { name: Text, kind: DraftKind, line: Int }
+type DraftKind = complete(Kind) | union(at: Size, cases: List<Case>)
 
 // A record, as far as its lines have been read.
 type Draft {
   size: RecordSize = 0,
-  fields: List<Field> = [],
+  fields: List<DraftField> = [],
   names: Set<Text> = Set(),
   magics: List<Magic> = [],
   derived: List<Derived> = [],
@@ -117,7 +121,7 @@ fn Parser.draft(self, opener: Line, allows_key: Bool) -> Draft fails LayoutError
         if not allows_key { fail line.error("only a table's own fields can be its key") }
         if draft.key_column is not none { fail line.error("a table has only one key") }
         kind = @kind(edit draft, line, line.words[3..])
-        if kind is not :number(_, :unsigned | :signed) | :string(_, _) {
+        if kind is not :complete(:number(_, :unsigned | :signed) | :string(_, _)) {
           fail line.error("a key has to be an integer, text or bytes")
         }
 
@@ -151,7 +155,7 @@ fn Parser.draft(self, opener: Line, allows_key: Bool) -> Draft fails LayoutError
   draft
 }
 
-fn takes_block(line: Line) -> Bool { line.words is [_, ":", _, "bits"] }
+fn takes_block(line: Line) -> Bool { line.words is [_, ":", _, "bits"] | [_, ":", "union"] }
 
 fn Parser.add_field(self, edit draft: Draft, line: Line, name: Str, type_words: [Text]) {
   kind = @kind(edit draft, line, type_words)
@@ -159,16 +163,37 @@ fn Parser.add_field(self, edit draft: Draft, line: Line, name: Str, type_words: 
 }
 
 // Reads a field's type, and makes room for it in the record.
-fn Parser.kind(self, edit draft: Draft, line: Line, type_words: [Text]) -> Kind {
+fn Parser.kind(self, edit draft: Draft, line: Line, type_words: [Text]) -> DraftKind {
   match type_words {
     [word] if NumberType.from_name(word) is some(number) =>
-      :number(@slot(edit draft, line, number.width), number.format)
+      :complete(:number(@slot(edit draft, line, number.width), number.format))
     [word, "[", size, "]"] if layout.Encoding.from_name(word) is some(encoding) => {
       capacity = parse_size(line, size)
-      :string(Storage { at: draft.reserve(line, capacity), capacity }, encoding)
+      :complete(:string(Storage { at: draft.reserve(line, capacity), capacity }, encoding))
+    }
+    ["union"] => {
+      cases = @cases(line)
+      size = cases.map(case => case.shape.size).max() else fail line.error("a union needs a case")
+      :union(draft.reserve(line, size), cases)
     }
     else => fail line.error("`{type_words.join(" ")}` isn't a type")
   }
+}
+
+fn Parser.cases(self, opener: Line) -> List<Case> {
+  var cases = List<Case>()
+  for line in opener.inner_lines() {
+    [word, name] = line.words else fail line.error("expected a tag and a name, as in `1 weapon`")
+    tag = parse_natural(word) else fail line.error("expected a tag, but found `{word}`")
+    if cases.any(case => case.tag == tag or case.name == name) {
+      fail line.error("another case has this tag or this name")
+    }
+
+    contents = if line.block is none { Draft {} } else { @draft(line, allows_key: false) }
+    cases.push(Case { tag, name, shape: contents.finish() })
+  }
+
+  cases
 }
 
 // Each run of bits is a field of its own. They're listed from the lowest bit.
@@ -183,7 +208,8 @@ fn add_bits(edit draft: Draft, opener: Line, group: Str, slot: Slot) {
     size = parse_size(line, line.words[line.words.size - 1])
     if shift + size > total { fail line.error("`{group}` has only {total} bits") }
     if line.words is [name, ":", _] {
-      draft.add_field(line, "{group}.{name}", :bits(slot, shift, u64.max_value() >> (64 - size)))
+      mask = u64.max_value() >> (64 - size)
+      draft.add_field(line, "{group}.{name}", :complete(:bits(slot, shift, mask)))
     }
 
     shift += size
@@ -199,9 +225,9 @@ fn Parser.slot(self, edit draft: Draft, line: Line, width: Width) -> Slot {
   Slot { at: draft.reserve(line, width.size), width, endian: @endian }
 }
 
-fn Draft.add_field(edit self, line: Line, name: Str, take kind: Kind) {
+fn Draft.add_field(edit self, line: Line, name: Str, take kind: DraftKind) {
   if not @names.add(name) { fail line.error("the name `{name}` is taken") }
-  @fields.push(Field { name, kind })
+  @fields.push(DraftField { name, kind, line: line.number })
 }
 
 // Adds bytes to the end of the record, and returns where they start.
@@ -216,14 +242,37 @@ fn Draft.take_derived(edit self, measure: Measure, subject: Str) -> Slot? {
   @derived.remove(at).slot
 }
 
+fn Draft.need_derived(edit self, measure: Measure, field: DraftField) -> Slot {
+  @take_derived(measure, field.name)
+    else fail field.error("the record needs `{measure.name} of {field.name}`")
+}
+
+fn DraftField.error(self, message: Str) -> LayoutError { LayoutError { line: @line, message } }
+
+fn Draft.complete(edit self, field: DraftField) -> Kind {
+  match field.kind {
+    :complete(kind) => kind
+    :union(at, cases) => {
+      tag = @need_derived(:tag, field)
+      if cases.first_where(case => case.tag > tag.width.largest) is some(case) {
+        fail field.error("the tag of `{case.name}` is too large for `tag of {field.name}`")
+      }
+
+      :union(tag, at, cases)
+    }
+  }
+}
+
 fn Draft.finish(take self) -> Shape {
+  fields = @fields.take().map(field => Field { name: field.name, kind: @complete(field) })
+
   // A number that nothing rebuilds would be written as zero.
   if @derived.first() is some(unused) {
     message = "nothing here has a use for `{unused.measure.name} of {unused.subject}`"
     fail LayoutError { line: unused.line, message }
   }
 
-  Shape { size: @size, fields: @fields, magics: @magics }
+  Shape { size: @size, fields, magics: @magics }
 }
 
 fn unsigned_width(line: Line, word: Str) -> Width {

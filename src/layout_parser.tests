@@ -67,17 +67,24 @@ test mistake {
 }
 
 test record_mistake {
-  "a: u8"                    => "no mistake"
-  "id: u8"                   => "the name `id` is taken"
-  "key a: u8"                => "a table has only one key"
-  "a u8"                     => "expected a field, as in `weight: u16`"
-  "a: u8 ()"                 => "this line can't have a block"
-  "a: text[0]"               => "expected a number from 1 to 1048576, but found `0`"
-  "pad 1048576"              => "the record is larger than 1 MiB"
-  "a: u8 bits (b: 7)"        => "only 7 of the 8 bits are listed"
-  "a: u8 bits (b: 7; pad 2)" => "`a` has only 8 bits"
-  "a: u8 bits (b 8)"         => "expected a name and a number of bits, as in `tier: 3`"
-  "a: u64 bits (b: 64)"      => "no mistake"
-  "a[2]: u8; a[3]: u8"       => "the name `a[0]` is taken"
-  "magic 256"                => "expected a quoted text or a byte, but found `256`"
+  "a: u8"                          => "no mistake"
+  "id: u8"                         => "the name `id` is taken"
+  "key a: u8"                      => "a table has only one key"
+  "a u8"                           => "expected a field, as in `weight: u16`"
+  "a: u8 ()"                       => "this line can't have a block"
+  "a: text[0]"                     => "expected a number from 1 to 1048576, but found `0`"
+  "pad 1048576"                    => "the record is larger than 1 MiB"
+  "a: u8 bits (b: 7)"              => "only 7 of the 8 bits are listed"
+  "a: u8 bits (b: 7; pad 2)"       => "`a` has only 8 bits"
+  "a: u8 bits (b 8)"               => "expected a name and a number of bits, as in `tier: 3`"
+  "a: u64 bits (b: 64)"            => "no mistake"
+  "a[2]: u8; a[3]: u8"             => "the name `a[0]` is taken"
+  "a: union (0 b)"                 => "the record needs `tag of a`"
+  "a: union ()"                    => "a union needs a case"
+  "a: union (b)"                   => "expected a tag and a name, as in `1 weapon`"
+  "a: union (b c)"                 => "expected a tag, but found `b`"
+  "a: union (0 b; 0 c)"            => "another case has this tag or this name"
+  "a: union (256 b); tag of a: u8" => "the tag of `b` is too large for `tag of a`"
+  "a: union (0 b (key c: u8))"     => "only a table's own fields can be its key"
+  "magic 256"                      => "expected a quoted text or a byte, but found `256`"
 }

@@ -67,3 +67,27 @@ test "each run of bits and each item of an array is merged by itself" {
       ],
     )
 }
+
+const effects = `
+  endian big
+  header (tag of effect: u8; price: u8; effect: union (1 weapon (damage: u8; reach: u8); 2 armor (defense: u8)))
+  `
+
+test "a union's unused bytes are padding, and a new case brings its contents" {
+  expect merged(effects, "02 05 0a00", "02 06 0acc", "01 05 0a00") == (hex("01 06 0a00"), [])
+  expect merged(effects, "01 05 0a03", "01 06 0a03", "02 05 0a03") == (hex("02 06 0a00"), [])
+}
+
+test "a union's tag and contents are one decision" {
+  // Byte by byte, these would merge cleanly into armor that has a weapon's damage.
+  expect merged(effects, "01 05 0a00", "02 05 0a00", "01 05 6300")
+    == (
+      hex("02 05 0a00"),
+      [
+        `header.effect: both changed it from weapon {damage: 10, reach: 0}, ours to armor {defense: 10} and theirs to weapon {damage: 99, reach: 0}; kept ours`,
+      ],
+    )
+
+  (file, conflicts) = merged(effects, "01 05 0a00", "01 05 0a02", "01 05 6300")
+  expect file == hex("01 05 0a02") and conflicts.size == 1
+}

@@ -6,8 +6,13 @@ import ./sections { Damaged, Span }
 // Stray bytes aren't zero, and aren't part of anything that the layout describes.
 pub data Reading { document: Document, stray_bytes: Size }
 
-// `undescribed` is a copy of the file, in which each part is zeroed as it's read.
-type Reader { layout: read Layout, file: [u8], spans: List<Span>, undescribed: List<u8> }
+type Reader {
+  layout: read Layout,
+  file: [u8],
+  spans: List<Span>,
+  undescribed: List<u8>,  // A copy of the file, in which each part is zeroed as it's read.
+  stack: List<u64> = [],  // The cells so far of the groups that are being read.
+}
 
 pub fn read_document(layout: Layout, file: [u8], edit dictionary: Dictionary) -> Reading
     fails Damaged {
@@ -33,7 +38,11 @@ fn Reader.table(edit self, index: Size, edit dictionary: Dictionary) -> Table {
   match section.role {
     :header(_) => order.push(dictionary.add_key(index, 0))
     :table(key_column, _) => for row in 0..records.size / size {
-      cell = @cell(section.shape.fields[key_column], records.chunk(row, size), edit dictionary)
+      key_field = section.shape.fields[key_column]
+      cell = @cell(key_field, records.chunk(row, size), edit dictionary) catch e {
+        fail in_row(section, row, e)
+      }
+
       order.push(dictionary.add_key(index, cell))
     }
   }
@@ -50,14 +59,17 @@ fn Reader.table(edit self, index: Size, edit dictionary: Dictionary) -> Table {
     record = records.chunk(row, size)
     check_magics(section.shape, record) catch e { fail in_row(section, row, e) }
     for column, field in section.shape.fields {
-      columns[column][key] = @cell(field, record, edit dictionary)
+      columns[column][key] = @cell(field, record, edit dictionary) catch e {
+        fail in_row(section, row, e)
+      }
     }
   }
 
   Table { order, is_present, columns }
 }
 
-fn Reader.cell(self, field: Field, record: [u8], edit dictionary: Dictionary) -> u64 {
+fn Reader.cell(edit self, field: Field, record: [u8], edit dictionary: Dictionary) -> u64
+    fails Damaged {
   match field.kind {
     :number(slot, _) => slot.load(record)
     :bits(slot, shift, mask) => (slot.load(record) >> shift) & mask
@@ -65,7 +77,38 @@ fn Reader.cell(self, field: Field, record: [u8], edit dictionary: Dictionary) ->
       room = record[storage.at..storage.at + storage.capacity]
       dictionary.add_string(if encoding is :text { room[..room.find_or_end(0)] } else { room })
     }
+    :union(tag_slot, at, cases) => {
+      tag = tag_slot.load(record)
+      case = cases.find_where(each => each.tag == tag)
+        else fail Damaged { message: "{field.name} has no case with the tag {tag}" }
+      @group(case, cases[case].shape, record[at..], 1, edit dictionary)
+    }
   }
+}
+
+// Makes a group of `head` and the fields of the first `count` records.
+fn Reader.group(
+  edit self,
+  head: Size,
+  shape: Shape,
+  records: [u8],
+  count: Size,
+  edit dictionary: Dictionary,
+) -> u64 fails Damaged {
+  start = @stack.size
+  @stack.push(u64(head))
+  for index in 0..count {
+    record = records.chunk(index, shape.size)
+    check_magics(shape, record)
+    for field in shape.fields {
+      cell = @cell(field, record, edit dictionary)
+      @stack.push(cell)
+    }
+  }
+
+  group = dictionary.add_group(@stack[start..])
+  @stack.truncate(start)
+  group
 }
 
 fn check_magics(shape: Shape, record: [u8]) fails Damaged {

@@ -54,3 +54,13 @@ test "a table's count and size have to agree, however large they are" {
   expect shown("endian big; header (size of t: u8) table t (key id: u16)", hex("03 000700"))
     == "the size of t isn't a whole number of records"
 }
+
+test "a union is read by its tag, wherever that is" {
+  nested = `
+    endian big
+    header (a: union (7 empty; 9 outer (tag of b: u8; b: union (1 inner (c: u16)))); tag of a: u8)
+    `
+  expect shown(nested, hex("01 0102 09")) == "header \{a: outer \{b: inner \{c: 258}}}\n"
+  expect shown(nested, hex("cc cccc 07")) == "header \{a: empty}\n"
+  expect shown(nested, hex("02 0102 09")) == "header: b has no case with the tag 2"
+}

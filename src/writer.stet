@@ -67,7 +67,18 @@ fn Writer.put_cell(edit self, field: Field, cell: u64, section: Size, base: Size
       slot.store(edit record, bits)
     }
     :string(storage, _) => @put_bytes(@dictionary.string(cell), section, base + storage.at)
+    :union(tag_slot, at, cases) => {
+      group = @dictionary.group(cell)
+      case = cases[Int(group[0])]
+      tag_slot.store(edit @parts[section][base..], case.tag)
+      @put_record(case.shape, group[1..], section, base + at)
+    }
   }
+}
+
+fn Writer.put_record(edit self, shape: Shape, cells: [u64], section: Size, base: Size) {
+  @put_magics(shape, section, base)
+  for index, field in shape.fields { @put_cell(field, cells[index], section, base) }
 }
 
 fn Writer.put_magics(edit self, shape: Shape, section: Size, base: Size) {
