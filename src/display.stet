@@ -1,7 +1,7 @@
 // Puts records and their values into words.
 import codec
 import printf
-import ./document { Dictionary, Document, Key }
+import ./document { Dictionary, Document, Key, nothing }
 import ./layout { Field, Format, Layout }
 import ./slot { Width }
 
@@ -33,6 +33,7 @@ pub fn Display.value(self, field: Field, cell: u64) -> Text {
   match field.kind {
     :number(slot, format) => number(cell, slot.width, format)
     :bits(_, _, _) => "{cell}"
+    :string(_, _) if cell == nothing => "none"
     :string(_, :text) => quoted(@dictionary.string(cell))
     :string(_, :bytes) => "<{codec.hex(@dictionary.string(cell))}>"
     :union(_, _, cases) => {

@@ -4,11 +4,15 @@
 // Dictionary. The files in a merge share one Dictionary, so two fields mean the same exactly when
 // their cells are equal.
 
-// There's a table for each of the layout's sections. The header is a table of one record.
+// There's a table for each of the layout's sections. The header's has one record, and a pool's has
+// none.
 pub type Document = List<Table>
 
 // A record's number in the Dictionary, which is the same in every file that has its key.
 pub type Key = Size
+
+// The cell of a text that's absent, as opposed to empty.
+pub const nothing = u64.max_value()
 
 // `order` lists the records as the file does. The rest is indexed by Key, so matching two files'
 // records needs no search. A cell means nothing if the table doesn't have its record.

@@ -17,9 +17,13 @@ pub data Section {
   size: Slot? = none,
 }
 
-pub type Role = header(file_size: Slot?) | table(key_column: Size, is_sorted: Bool)
+pub type Role =
+  | header(file_size: Slot?)
+  | table(key_column: Size, is_sorted: Bool)
+  | pool(is_relative: Bool, is_shared: Bool)
 
-// Every record has a fixed size. A byte that no field or magic covers is padding.
+// Every record has a fixed size, and a pool's is one byte. A byte that no field or magic covers is
+// padding.
 pub data Shape { size: RecordSize, fields: List<Field>, magics: List<Magic> }
 
 pub const max_record_size = 1 << 20
@@ -42,8 +46,18 @@ pub data Case { tag: u64, name: Text, shape: Shape }
 
 pub type Format = unsigned | signed | float
 
-// Text ends at its first zero byte.
+// Text that has no count ends at its first zero byte.
 pub type Encoding = text | bytes
 
-// Where a string is.
-pub data Storage { at: Size, capacity: Length }
+// Where a string is, and its count if the record has one.
+pub data Storage { place: Place, count: Slot? }
+
+pub type Place = in_record(at: Size, capacity: Length) | in_pool(Link)
+
+// A number that leads to something in the section `target`, unless it's `null`.
+pub data Link { field_name: Text, slot: Slot, target: Size, null: u64? }
+
+// A relative pool's offsets count from its own start. All others count from the file's.
+pub fn Section.offset_bias(self, start: Size) -> Size {
+  if @role is :pool(true, _) { 0 } else { start }
+}

@@ -1,48 +1,22 @@
 // Turns a layout description into a Layout. README.md describes the language.
-import ./layout { Case, Field, Format, Kind, Layout, Magic, RecordSize, Section, Shape, Storage }
+import ./layout {
+  Case, Encoding, Field, Format, Kind, Layout, Length, Link, Magic, Place, RecordSize, Section,
+  Shape, Storage,
+}
 import ./outline { LayoutError, Line }
 import ./slot { Endian, Slot, Width }
 
-table NumberType | width: Width | format: Format {
-  u8             | :one         | :unsigned
-  u16            | :two         | :unsigned
-  u32            | :four        | :unsigned
-  u64            | :eight       | :unsigned
-  i8             | :one         | :signed
-  i16            | :two         | :signed
-  i32            | :four        | :signed
-  i64            | :eight       | :signed
-  f32            | :four        | :float
-  f64            | :eight       | :float
-}
-
-// A line such as `count of items: u16`, whose number describes something else and is rebuilt.
-type Derived { measure: Measure, subject: Text, slot: Slot, line: Int }
-type Measure = count | offset | size | tag
-
-// A field's tag may come later in its record, so some kinds are only completed at the record's end.
-type DraftField { name: Text, kind: DraftKind, line: Int }
-type DraftKind = complete(Kind) | union(at: Size, cases: List<Case>)
-
-// A record, as far as its lines have been read.
-type Draft {
-  size: RecordSize = 0,
-  fields: List<DraftField> = [],
-  names: Set<Text> = Set(),
-  magics: List<Magic> = [],
-  derived: List<Derived> = [],
-  key_column: Size? = none,
-}
+part record_parser
 
 // What's known of the whole description before its records are read.
-type Parser { endian: Endian }
+type Parser { endian: Endian, section_lines: [Line] }
 
 pub fn parse(text: Str) -> Layout fails LayoutError {
   lines = outline.parse(text)
   [first, header_line, ..] = lines
     else fail LayoutError { line: 1, message: "a layout needs an `endian` line and then a header" }
 
-  parser = Parser { endian: parse_endian(first) }
+  parser = Parser { endian: parse_endian(first), section_lines: lines[2..] }
   if header_line.words != ["header"] { fail header_line.error("expected `header \{`") }
   var header = parser.draft(header_line, allows_key: false)
   file_size = header.take_derived(:size, "file")
@@ -51,6 +25,10 @@ pub fn parse(text: Str) -> Layout fails LayoutError {
   for line in lines[2..] {
     section = parser.section(line, edit header)
     if names.has(section.name) { fail line.error("the name `{section.name}` is taken") }
+    if sections.last() is some(last) and last.count is none and last.size is none {
+      fail line.error("`{last.name}` isn't last, so the header needs `size of {last.name}`")
+    }
+
     names.push(section.name)
     sections.push(section)
   }
@@ -70,29 +48,54 @@ fn parse_endian(line: Line) -> Endian {
 }
 
 fn Parser.section(self, line: Line, edit header: Draft) -> Section {
-  ["table", name, ..] = line.words else fail line.error("expected `table NAME \{`")
-  var options = copy line.words[2..]
-  alignment = take_alignment(line, edit options)
-  is_sorted = take_option(edit options, "sorted")
-  if options.first() is some(word) { fail line.error("unexpected `{word}`") }
-
-  draft = @draft(line, allows_key: true)
-  key_column = draft.key_column else fail line.error("`{name}` needs a `key` field")
-  section = Section {
-    name,
-    role: :table(key_column, is_sorted),
-    shape: draft.finish(),
-    alignment,
-    count: header.take_derived(:count, name),
-    offset: header.take_derived(:offset, name),
-    size: header.take_derived(:size, name),
+  if line.words is not ["table" | "pool", _, ..] {
+    fail line.error("expected `table NAME \{` or `pool NAME`")
   }
 
-  if section.count is none and section.size is none {
+  name = line.words[1]
+  var options = copy line.words[2..]
+  alignment = take_alignment(line, edit options)
+  section = if line.words[0] == "pool" {
+    pool(line, name, edit options)
+  } else {
+    Section { ..@table(line, name, edit options), count: header.take_derived(:count, name) }
+  }
+
+  if options.first() is some(word) { fail line.error("unexpected `{word}`") }
+  size = header.take_derived(:size, name)
+  if section.role is :table(_, _) and section.count is none and size is none {
     fail line.error("the header needs `count of {name}` or `size of {name}`")
   }
 
-  section
+  Section { ..section, alignment, size, offset: header.take_derived(:offset, name) }
+}
+
+fn Parser.table(self, line: Line, name: Str, edit options: List<Text>) -> Section {
+  draft = @draft(line, allows_key: true)
+  key_column = draft.key_column else fail line.error("`{name}` needs a `key` field")
+  Section {
+    name,
+    role: :table(key_column, take_option(edit options, "sorted")),
+    shape: draft.finish(),
+  }
+}
+
+fn pool(line: Line, name: Str, edit options: List<Text>) -> Section {
+  if line.block is not none { fail line.error("this line can't have a block") }
+  is_relative = take_option(edit options, "relative")
+  is_shared = take_option(edit options, "shared")
+  Section {
+    name,
+    role: :pool(is_relative, is_shared),
+    shape: Shape { size: 1, fields: [], magics: [] },
+  }
+}
+
+// `keyword` is "table" or "pool". The section may be declared later than the line that names it.
+fn Parser.find_section(self, line: Line, keyword: Str, name: Str) -> Size {
+  at = @section_lines.find_where(each => each.words is [a, b, ..] and a == keyword and b == name)
+    else fail line.error("there's no {keyword} named `{name}`")
+  at + 1  // The header comes first.
 }
 
 fn take_option(edit options: List<Text>, word: Str) -> Bool {
@@ -100,196 +103,14 @@ fn take_option(edit options: List<Text>, word: Str) -> Bool {
   true
 }
 
-fn take_alignment(line: Line, edit options: List<Text>) -> layout.Length {
+fn take_alignment(line: Line, edit options: List<Text>) -> Length {
   at = options.find("align") else return 1
   alignment = parse_size(line, options.get(at + 1) else fail line.error("`align` needs a number"))
   options.remove_range(at, at + 2)
   alignment
 }
 
-// Reads the block that `opener` opens, as the lines of a record.
-fn Parser.draft(self, opener: Line, allows_key: Bool) -> Draft fails LayoutError {
-  var draft = Draft {}
-  for line in opener.inner_lines() {
-    if line.block is not none and not takes_block(line) {
-      fail line.error("this line can't have a block")
-    }
-
-    match line.words {
-      ["pad", size] => _ = draft.reserve(line, parse_size(line, size))
-      ["key", name, ":", ..] => {
-        if not allows_key { fail line.error("only a table's own fields can be its key") }
-        if draft.key_column is not none { fail line.error("a table has only one key") }
-        kind = @kind(edit draft, line, line.words[3..])
-        if kind is not :complete(:number(_, :unsigned | :signed) | :string(_, _)) {
-          fail line.error("a key has to be an integer, text or bytes")
-        }
-
-        draft.key_column = draft.fields.size
-        draft.add_field(line, name, kind)
-      }
-      [name, ":", type_name, "bits"] => {
-        slot = @slot(edit draft, line, unsigned_width(line, type_name))
-        add_bits(edit draft, line, name, slot)
-      }
-      [name, "[", count, "]", ":", ..] => for index in 0..parse_size(line, count) {
-        @add_field(edit draft, line, "{name}[{index}]", line.words[5..])
-      }
-      [name, ":", ..] => @add_field(edit draft, line, name, line.words[2..])
-      [word, "of", subject, ":", type_name] if Measure.from_name(word) is some(measure) => {
-        if draft.derived.any(each => each.measure == measure and each.subject == subject) {
-          fail line.error("`{word} of {subject}` appears twice")
-        }
-
-        slot = @slot(edit draft, line, unsigned_width(line, type_name))
-        draft.derived.push(Derived { measure, subject, slot, line: line.number })
-      }
-      ["magic", _, ..] => {
-        bytes = line.words[1..].flat_map(word => parse_magic(line, word))
-        draft.magics.push(Magic { at: draft.reserve(line, bytes.size), bytes })
-      }
-      else => fail line.error("expected a field, as in `weight: u16`")
-    }
-  }
-
-  draft
-}
-
-fn takes_block(line: Line) -> Bool { line.words is [_, ":", _, "bits"] | [_, ":", "union"] }
-
-fn Parser.add_field(self, edit draft: Draft, line: Line, name: Str, type_words: [Text]) {
-  kind = @kind(edit draft, line, type_words)
-  draft.add_field(line, name, kind)
-}
-
-// Reads a field's type, and makes room for it in the record.
-fn Parser.kind(self, edit draft: Draft, line: Line, type_words: [Text]) -> DraftKind {
-  match type_words {
-    [word] if NumberType.from_name(word) is some(number) =>
-      :complete(:number(@slot(edit draft, line, number.width), number.format))
-    [word, "[", size, "]"] if layout.Encoding.from_name(word) is some(encoding) => {
-      capacity = parse_size(line, size)
-      :complete(:string(Storage { at: draft.reserve(line, capacity), capacity }, encoding))
-    }
-    ["union"] => {
-      cases = @cases(line)
-      size = cases.map(case => case.shape.size).max() else fail line.error("a union needs a case")
-      :union(draft.reserve(line, size), cases)
-    }
-    else => fail line.error("`{type_words.join(" ")}` isn't a type")
-  }
-}
-
-fn Parser.cases(self, opener: Line) -> List<Case> {
-  var cases = List<Case>()
-  for line in opener.inner_lines() {
-    [word, name] = line.words else fail line.error("expected a tag and a name, as in `1 weapon`")
-    tag = parse_natural(word) else fail line.error("expected a tag, but found `{word}`")
-    if cases.any(case => case.tag == tag or case.name == name) {
-      fail line.error("another case has this tag or this name")
-    }
-
-    contents = if line.block is none { Draft {} } else { @draft(line, allows_key: false) }
-    cases.push(Case { tag, name, shape: contents.finish() })
-  }
-
-  cases
-}
-
-// Each run of bits is a field of its own. They're listed from the lowest bit.
-fn add_bits(edit draft: Draft, opener: Line, group: Str, slot: Slot) {
-  total = 8 * slot.width.size
-  var shift = 0
-  for line in opener.inner_lines() {
-    if line.words is not ["pad", _] | [_, ":", _] or line.block is not none {
-      fail line.error("expected a name and a number of bits, as in `tier: 3`")
-    }
-
-    size = parse_size(line, line.words[line.words.size - 1])
-    if shift + size > total { fail line.error("`{group}` has only {total} bits") }
-    if line.words is [name, ":", _] {
-      mask = u64.max_value() >> (64 - size)
-      draft.add_field(line, "{group}.{name}", :complete(:bits(slot, shift, mask)))
-    }
-
-    shift += size
-  }
-
-  // Padding is dropped, so a bit only counts as padding if the layout says so.
-  if shift < total {
-    fail opener.error("only {shift} of the {total} bits are listed")
-  }
-}
-
-fn Parser.slot(self, edit draft: Draft, line: Line, width: Width) -> Slot {
-  Slot { at: draft.reserve(line, width.size), width, endian: @endian }
-}
-
-fn Draft.add_field(edit self, line: Line, name: Str, take kind: DraftKind) {
-  if not @names.add(name) { fail line.error("the name `{name}` is taken") }
-  @fields.push(DraftField { name, kind, line: line.number })
-}
-
-// Adds bytes to the end of the record, and returns where they start.
-fn Draft.reserve(edit self, line: Line, size: Size) -> Size {
-  at = @size
-  @size = RecordSize.of(at + size) else fail line.error("the record is larger than 1 MiB")
-  at
-}
-
-fn Draft.take_derived(edit self, measure: Measure, subject: Str) -> Slot? {
-  at = try @derived.find_where(each => each.measure == measure and each.subject == subject)
-  @derived.remove(at).slot
-}
-
-fn Draft.need_derived(edit self, measure: Measure, field: DraftField) -> Slot {
-  @take_derived(measure, field.name)
-    else fail field.error("the record needs `{measure.name} of {field.name}`")
-}
-
-fn DraftField.error(self, message: Str) -> LayoutError { LayoutError { line: @line, message } }
-
-fn Draft.complete(edit self, field: DraftField) -> Kind {
-  match field.kind {
-    :complete(kind) => kind
-    :union(at, cases) => {
-      tag = @need_derived(:tag, field)
-      if cases.first_where(case => case.tag > tag.width.largest) is some(case) {
-        fail field.error("the tag of `{case.name}` is too large for `tag of {field.name}`")
-      }
-
-      :union(tag, at, cases)
-    }
-  }
-}
-
-fn Draft.finish(take self) -> Shape {
-  fields = @fields.take().map(field => Field { name: field.name, kind: @complete(field) })
-
-  // A number that nothing rebuilds would be written as zero.
-  if @derived.first() is some(unused) {
-    message = "nothing here has a use for `{unused.measure.name} of {unused.subject}`"
-    fail LayoutError { line: unused.line, message }
-  }
-
-  Shape { size: @size, fields, magics: @magics }
-}
-
-fn unsigned_width(line: Line, word: Str) -> Width {
-  if NumberType.from_name(word) is some(number) and number.format is :unsigned {
-    return number.width
-  }
-
-  fail line.error("expected u8, u16, u32 or u64, but found `{word}`")
-}
-
-fn parse_magic(line: Line, word: Str) -> List<u8> {
-  if word.starts_with("\"") { return copy word.bytes[1..word.size - 1] }
-  if parse_natural(word) is some(number) and u8.of(number) is some(byte) { return [byte] }
-  fail line.error("expected a quoted text or a byte, but found `{word}`")
-}
-
-fn parse_size(line: Line, word: Str) -> layout.Length {
+fn parse_size(line: Line, word: Str) -> Length {
   if parse_natural(word) is some(size) and 1 <= size <= layout.max_record_size { return Int(size) }
   fail line.error("expected a number from 1 to {layout.max_record_size}, but found `{word}`")
 }

@@ -7,7 +7,7 @@ fn mistake(short: Str) -> Text {
 
 // The mistake in the lines of a table's record.
 fn record_mistake(lines: Str) -> Text {
-  mistake("endian big; header (count of t: u8) table t (key id: u8; {lines})")
+  mistake("endian big; header (count of t: u8) table t (key id: u8; {lines}) pool p")
 }
 
 fn big(at: Size, width: Width) -> Slot { Slot { at, width, endian: :big } }
@@ -34,7 +34,10 @@ test "fields follow each other, with no padding but what's written" {
         magics: [],
         fields: [
           Field { name: "weight", kind: :number(big(0, :four), :float) },
-          Field { name: "code", kind: :string(Storage { at: 4, capacity: 3 }, :text) },
+          Field {
+            name: "code",
+            kind: :string(Storage { place: :in_record(4, 3), count: none }, :text),
+          },
           Field { name: "bonus", kind: :number(big(7, :eight), :signed) },
         ],
       },
@@ -50,41 +53,50 @@ test "a mistake has its line" {
 }
 
 test mistake {
-  ""                                    => "a layout needs an `endian` line and then a header"
-  "endian middle; header ()"            => "expected `endian little` or `endian big`"
-  "endian big; table t ()"              => "expected `header \{`"
-  "endian big; header"                  => "expected `\{` at the end of the line"
-  "endian big; header (key a: u8)"      => "only a table's own fields can be its key"
-  "endian big; header (count of t: u8)" => "nothing here has a use for `count of t`"
-  "endian big; header (count of t: i8)" => "expected u8, u16, u32 or u64, but found `i8`"
+  ""                                     => "a layout needs an `endian` line and then a header"
+  "endian middle; header ()"             => "expected `endian little` or `endian big`"
+  "endian big; table t ()"               => "expected `header \{`"
+  "endian big; header () pool a; pool b" => "`a` isn't last, so the header needs `size of a`"
+  "endian big; header () pool a ()"      => "this line can't have a block"
+  "endian big; header () heap a"         => "expected `table NAME \{` or `pool NAME`"
+  "endian big; header"                   => "expected `\{` at the end of the line"
+  "endian big; header (key a: u8)"       => "only a table's own fields can be its key"
+  "endian big; header (count of t: u8)"  => "nothing here has a use for `count of t`"
+  "endian big; header (count of t: i8)"  => "expected u8, u16, u32 or u64, but found `i8`"
   "endian big; header (size of t: u8; size of t: u8)" => "`size of t` appears twice"
   "endian big; header () table t (key a: u8)" => "the header needs `count of t` or `size of t`"
   "endian big; header (size of t: u8) table t (a: u8)" => "`t` needs a `key` field"
-  "endian big; header () table t (key a: f32)" => "a key has to be an integer, text or bytes"
+  "endian big; header () table t (key a: f32)" => "a key has to be an integer, text or bytes, with no `or`"
   "endian big; header () table t shuffled (key a: u8)" => "unexpected `shuffled`"
   "endian big; header () table t align (key a: u8)" => "`align` needs a number"
   "endian big; header (count of file: u8) table file (key a: u8)" => "the name `file` is taken"
 }
 
 test record_mistake {
-  "a: u8"                          => "no mistake"
-  "id: u8"                         => "the name `id` is taken"
-  "key a: u8"                      => "a table has only one key"
-  "a u8"                           => "expected a field, as in `weight: u16`"
-  "a: u8 ()"                       => "this line can't have a block"
-  "a: text[0]"                     => "expected a number from 1 to 1048576, but found `0`"
-  "pad 1048576"                    => "the record is larger than 1 MiB"
-  "a: u8 bits (b: 7)"              => "only 7 of the 8 bits are listed"
-  "a: u8 bits (b: 7; pad 2)"       => "`a` has only 8 bits"
-  "a: u8 bits (b 8)"               => "expected a name and a number of bits, as in `tier: 3`"
-  "a: u64 bits (b: 64)"            => "no mistake"
-  "a[2]: u8; a[3]: u8"             => "the name `a[0]` is taken"
-  "a: union (0 b)"                 => "the record needs `tag of a`"
-  "a: union ()"                    => "a union needs a case"
-  "a: union (b)"                   => "expected a tag and a name, as in `1 weapon`"
-  "a: union (b c)"                 => "expected a tag, but found `b`"
-  "a: union (0 b; 0 c)"            => "another case has this tag or this name"
-  "a: union (256 b); tag of a: u8" => "the tag of `b` is too large for `tag of a`"
-  "a: union (0 b (key c: u8))"     => "only a table's own fields can be its key"
-  "magic 256"                      => "expected a quoted text or a byte, but found `256`"
+  "a: u8"                                 => "no mistake"
+  "id: u8"                                => "the name `id` is taken"
+  "key a: u8"                             => "a table has only one key"
+  "a u8"                                  => "expected a field, as in `weight: u16`"
+  "a: u8 ()"                              => "this line can't have a block"
+  "a: text[0]"                            => "expected a number from 1 to 1048576, but found `0`"
+  "pad 1048576"                           => "the record is larger than 1 MiB"
+  "a: u8 bits (b: 7)"                     => "only 7 of the 8 bits are listed"
+  "a: u8 bits (b: 7; pad 2)"              => "`a` has only 8 bits"
+  "a: u8 bits (b 8)"                      => "expected a name and a number of bits, as in `tier: 3`"
+  "a: u64 bits (b: 64)"                   => "no mistake"
+  "a[2]: u8; a[3]: u8"                    => "the name `a[0]` is taken"
+  "a: union (0 b)"                        => "the record needs `tag of a`"
+  "a: union ()"                           => "a union needs a case"
+  "a: union (b)"                          => "expected a tag and a name, as in `1 weapon`"
+  "a: union (b c)"                        => "expected a tag, but found `b`"
+  "a: union (0 b; 0 c)"                   => "another case has this tag or this name"
+  "a: union (256 b); tag of a: u8"        => "the tag of `b` is too large for `tag of a`"
+  "a: union (0 b (key c: u8))"            => "only a table's own fields can be its key"
+  "a: text in t"                          => "there's no pool named `t`"
+  "a: text in p"                          => "the record needs `offset of a`"
+  "a: bytes in p; offset of a: u8"        => "the record needs `count of a`"
+  "a: text in p or 256; offset of a: u8"  => "`256` isn't a number that fits here"
+  "a: text in p or -129; offset of a: u8" => "`-129` isn't a number that fits here"
+  "a: text in p maybe"                    => "unexpected `maybe`"
+  "magic 256"                             => "expected a quoted text or a byte, but found `256`"
 }

@@ -91,3 +91,16 @@ test "a union's tag and contents are one decision" {
   (file, conflicts) = merged(effects, "01 05 0a00", "01 05 0a02", "01 05 6300")
   expect file == hex("01 05 0a02") and conflicts.size == 1
 }
+
+test "a longer name shifts the others' offsets, which changes none of them" {
+  named = `
+    endian big; header (count of t: u8; size of p: u8)
+    table t (key id: u8; offset of name: u8; name: text in p); pool p
+    `
+  expect merged(
+    named,
+    "02 06 0106 0209 'ax 00 'bo 00",
+    "02 08 0106 020b 'adze 00 'bo 00",
+    "02 07 010a 0206 'bow 00 'ax 00",
+  ) == (hex("02 09 0106 020b 'adze 00 'bow 00"), [])
+}

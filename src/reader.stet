@@ -1,6 +1,6 @@
 // Reads a file into a Document, and refuses one that doesn't match its layout.
-import ./document { Dictionary, Document, Key, Table }
-import ./layout { Field, Layout, Section, Shape }
+import ./document { Dictionary, Document, Key, Table, nothing }
+import ./layout { Encoding, Field, Layout, Link, Place, Section, Shape, Storage }
 import ./sections { Damaged, Span }
 
 // Stray bytes aren't zero, and aren't part of anything that the layout describes.
@@ -29,14 +29,14 @@ pub fn read_document(layout: Layout, file: [u8], edit dictionary: Dictionary) ->
 
 fn Reader.table(edit self, index: Size, edit dictionary: Dictionary) -> Table {
   section = @layout.sections[index]
+  if section.role is :pool(_, _) { return Table {} }
   span = @spans[index]
-  @undescribed[span.start..span.end].fill(0)
-  records = @file[span.start..span.end]
+  records = @describe(span.start, span.size())
   size = section.shape.size
 
   var order = List<Key>()
   match section.role {
-    :header(_) => order.push(dictionary.add_key(index, 0))
+    :header(_) | :pool(_, _) => order.push(dictionary.add_key(index, 0))
     :table(key_column, _) => for row in 0..records.size / size {
       key_field = section.shape.fields[key_column]
       cell = @cell(key_field, records.chunk(row, size), edit dictionary) catch e {
@@ -74,8 +74,8 @@ fn Reader.cell(edit self, field: Field, record: [u8], edit dictionary: Dictionar
     :number(slot, _) => slot.load(record)
     :bits(slot, shift, mask) => (slot.load(record) >> shift) & mask
     :string(storage, encoding) => {
-      room = record[storage.at..storage.at + storage.capacity]
-      dictionary.add_string(if encoding is :text { room[..room.find_or_end(0)] } else { room })
+      bytes = @string(field, storage, encoding, record) else return nothing
+      dictionary.add_string(bytes)
     }
     :union(tag_slot, at, cases) => {
       tag = tag_slot.load(record)
@@ -84,6 +84,77 @@ fn Reader.cell(edit self, field: Field, record: [u8], edit dictionary: Dictionar
       @group(case, cases[case].shape, record[at..], 1, edit dictionary)
     }
   }
+}
+
+fn Reader.string(
+  edit self,
+  field: Field,
+  storage: Storage,
+  encoding: Encoding,
+  record: [u8],
+) -> [u8]? {
+  if storage.count is some(count) {
+    return @items(field, storage.place, count.load(record), 1, record)
+  }
+
+  match storage.place {
+    :in_record(at, capacity) => {
+      room = record[at..at + capacity]
+      if encoding is :text { room[..room.find_or_end(0)] } else { room }
+    }
+    :in_pool(link) => {
+      if link.slot.load(record) == link.null { return none }
+      start = @follow(link, record)
+      size = @file[start..@spans[link.target].end].find(0) else fail @outside(link)
+      @describe(start, size)
+    }
+  }
+}
+
+// Returns the bytes of `count` items.
+fn Reader.items(
+  edit self,
+  field: Field,
+  place: Place,
+  count: u64,
+  item_size: Size,
+  record: [u8],
+) -> [u8] {
+  match place {
+    :in_record(at, capacity) => {
+      if count > capacity {
+        fail Damaged {
+          message: "the count of {field.name} is {count}, but it has room for {capacity}",
+        }
+      }
+
+      record[at..at + Int(count) * item_size]
+    }
+    :in_pool(link) => {
+      if count == 0 { return [] }  // Its offset doesn't matter.
+      start = @follow(link, record)
+      if i128(count) * item_size > @spans[link.target].end - start { fail @outside(link) }
+      @describe(start, Int(count) * item_size)
+    }
+  }
+}
+
+// Returns where an offset leads in the file, which is inside its target.
+fn Reader.follow(self, link: Link, record: [u8]) -> Size fails Damaged {
+  offset = link.slot.load(record)
+  span = @spans[link.target]
+  position = i128(offset) - @layout.sections[link.target].offset_bias(span.start)
+  if offset == link.null or not 0 <= position < span.size() { fail @outside(link) }
+  span.start + Int(position)
+}
+
+fn Reader.outside(self, link: Link) -> Damaged {
+  Damaged { message: "{link.field_name} doesn't lie within {@layout.sections[link.target].name}" }
+}
+
+fn Reader.describe(edit self, start: Size, size: Size) -> [u8] {
+  @undescribed[start..start + size].fill(0)
+  @file[start..start + size]
 }
 
 // Makes a group of `head` and the fields of the first `count` records.

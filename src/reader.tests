@@ -64,3 +64,28 @@ test "a union is read by its tag, wherever that is" {
   expect shown(nested, hex("cc cccc 07")) == "header \{a: empty}\n"
   expect shown(nested, hex("02 0102 09")) == "header: b has no case with the tag 2"
 }
+
+fn pooled_file(words: Str) -> Text {
+  pooled = `
+    endian big
+    header (size of p: u8; offset of a: u8; offset of b: u8; count of b: u8; a: text in p or 0; b: bytes in p or -1)
+    pool p
+    `
+  shown(pooled, hex(words)).trim()
+}
+
+test pooled_file {
+  "04 05 04 02 'xyz 00" => `header {a: "yz", b: <7879>}`
+  "01 04 09 00 00"      => `header {a: "", b: <>}`
+  "00 00 ff 00"         => `header {a: none, b: <>}`
+  "01 03 04 00 00"      => "header: a doesn't lie within p"
+  "01 04 04 00 'x 00"   => "header: a doesn't lie within p"
+  "01 00 04 02 'xy"     => "header: b doesn't lie within p"
+  "01 00 ff 01 'x"      => "header: b doesn't lie within p"
+}
+
+test "a count in a record says how much of the room is used" {
+  counted = "endian big; header (a: text[3]; count of a: u8)"
+  expect shown(counted, hex("'abc 02")) == "header \{a: \"ab\"}\n"
+  expect shown(counted, hex("'abc 04")) == "header: the count of a is 4, but it has room for 3"
+}

@@ -22,7 +22,8 @@ pub fn locate(layout: Layout, file: [u8]) -> List<Span> fails Damaged {
       none => i128(spans[spans.size - 1].end.round_up(section.alignment))
     }
 
-    end = start + stated_size(section, file)
+    // Only a pool at the end of the file can leave its size unsaid.
+    end = start + (stated_size(section, file) else max(file.size - start, 0))
     if end > file.size {
       fail Damaged { message: "{section.name} would end at byte {end}, past the end of the file" }
     }
@@ -39,12 +40,10 @@ pub fn locate(layout: Layout, file: [u8]) -> List<Span> fails Damaged {
   spans
 }
 
-fn stated_size(section: Section, file: [u8]) -> i128 fails Damaged {
+fn stated_size(section: Section, file: [u8]) -> i128? fails Damaged {
   record_size = section.shape.size
   by_count = section.count.map(slot => i128(slot.load(file)) * record_size)
-  size = section.size.map(slot => i128(slot.load(file)))
-    else by_count
-    else panic("the layout gives every table a count or a size")
+  size = section.size.map(slot => i128(slot.load(file))) else by_count else return none
   if by_count is some(expected) and size != expected {
     fail Damaged { message: "the size of {section.name} is {size}, but its count needs {expected}" }
   }

@@ -1,6 +1,6 @@
 // Writes a Document as a file, working out every count, size and offset afresh. Padding is zero.
-import ./document { Dictionary, Document }
-import ./layout { Field, Layout, Shape }
+import ./document { Dictionary, Document, nothing }
+import ./layout { Field, Layout, Link, Shape, Storage }
 import ./reader
 import ./slot { Slot }
 
@@ -11,8 +11,22 @@ DoesNotFit is Shown {
   fn text(self) -> Text { "{@subject} would be {@value}, which its field can't hold" }
 }
 
-// `parts` has each section's bytes, which are joined once all their sizes are known.
-type Writer { layout: read Layout, dictionary: read Dictionary, parts: List<List<u8>> }
+// A byte's position in a section.
+type Address { section: Size, at: Size }
+
+// An offset in the record at `record`, that's waiting for the sections' starts to be known.
+type Fixup { link: read Link, record: Address, position: Size }
+
+// The pool, the string's cell, and its size with any zero that ends it.
+type SharedString = (Size, u64, Size)
+
+type Writer {
+  layout: read Layout,
+  dictionary: read Dictionary,
+  parts: List<List<u8>> = [],  // Each section's bytes, which are joined at the end.
+  fixups: List<Fixup> = [],
+  shared: Map<SharedString, Size> = Map(),
+}
 
 // The dictionary is only edited to read the file back, which adds nothing to it.
 pub fn write_document(layout: Layout, document: Document, edit dictionary: Dictionary) -> List<u8>
@@ -39,7 +53,7 @@ fn reads_back(layout: Layout, file: [u8], expected: Document, edit dictionary: D
 }
 
 fn encode(layout: Layout, document: Document, dictionary: Dictionary) -> List<u8> fails DoesNotFit {
-  var writer = Writer { layout, dictionary, parts: [] }
+  var writer = Writer { layout, dictionary }
   for section, table in document {
     writer.parts.push(List.filled(table.order.size * layout.sections[section].shape.size, u8(0)))
   }
@@ -47,9 +61,10 @@ fn encode(layout: Layout, document: Document, dictionary: Dictionary) -> List<u8
   for section, table in document {
     shape = layout.sections[section].shape
     for row, key in table.order {
-      writer.put_magics(shape, section, row * shape.size)
+      record = Address { section, at: row * shape.size }
+      writer.put_magics(shape, record)
       for column, field in shape.fields {
-        writer.put_cell(field, table.columns[column][key], section, row * shape.size)
+        writer.put_cell(field, table.columns[column][key], record)
       }
     }
   }
@@ -57,43 +72,104 @@ fn encode(layout: Layout, document: Document, dictionary: Dictionary) -> List<u8
   writer.join()
 }
 
-// `base` is where the record starts in its section.
-fn Writer.put_cell(edit self, field: Field, cell: u64, section: Size, base: Size) {
+fn Writer.put_cell(edit self, field: Field, cell: u64, record: Address) fails DoesNotFit {
+  from field
+
   match field.kind {
-    :number(slot, _) => slot.store(edit @parts[section][base..], cell)
+    :number(slot, _) => slot.store(edit @bytes(record), cell)
     :bits(slot, shift, _) => {
-      edit record = @parts[section][base..]
-      bits = slot.load(record) | (cell << shift)
-      slot.store(edit record, bits)
+      bits = slot.load(@bytes(record)) | (cell << shift)
+      slot.store(edit @bytes(record), bits)
     }
-    :string(storage, _) => @put_bytes(@dictionary.string(cell), section, base + storage.at)
+    :string(storage, _) => @put_string(field, storage, cell, record)
     :union(tag_slot, at, cases) => {
       group = @dictionary.group(cell)
       case = cases[Int(group[0])]
-      tag_slot.store(edit @parts[section][base..], case.tag)
-      @put_record(case.shape, group[1..], section, base + at)
+      tag_slot.store(edit @bytes(record), case.tag)
+      @put_record(case.shape, group[1..], record.plus(at))
     }
   }
 }
 
-fn Writer.put_record(edit self, shape: Shape, cells: [u64], section: Size, base: Size) {
-  @put_magics(shape, section, base)
-  for index, field in shape.fields { @put_cell(field, cells[index], section, base) }
+fn Writer.put_record(edit self, shape: Shape, cells: [u64], record: Address) fails DoesNotFit {
+  from shape
+
+  @put_magics(shape, record)
+  for index, field in shape.fields { @put_cell(field, cells[index], record) }
 }
 
-fn Writer.put_magics(edit self, shape: Shape, section: Size, base: Size) {
-  for magic in shape.magics { @put_bytes(magic.bytes, section, base + magic.at) }
+fn Writer.put_magics(edit self, shape: Shape, record: Address) {
+  for magic in shape.magics { @put_bytes(magic.bytes, record.plus(magic.at)) }
 }
 
-fn Writer.put_bytes(edit self, bytes: [u8], section: Size, at: Size) {
-  @parts[section][at..at + bytes.size].copy_from(bytes)
+fn Writer.put_string(edit self, field: Field, storage: Storage, cell: u64, record: Address) {
+  from storage
+
+  if cell == nothing and storage.place is :in_pool(link) { return @put_null(link, record) }
+  bytes = @dictionary.string(cell)
+  if storage.count is some(slot) {
+    put_derived(slot, edit @bytes(record), bytes.size, "count", field.name)
+  }
+
+  match storage.place {
+    :in_record(at, _) => @put_bytes(bytes, record.plus(at))
+    :in_pool(link) => {
+      size = if storage.count is none { bytes.size + 1 } else { bytes.size }
+      is_shared = size > 0 and @layout.sections[link.target].role is :pool(_, true)
+      if is_shared
+          and @shared.get((link.target, cell, size)) is some(position)
+          and not @is_null(link, position) {
+        @fixups.push(Fixup { link, record, position })
+        return
+      }
+
+      start = @allocate(link, size, record)
+      @put_bytes(bytes, start)
+      if is_shared { @shared[(link.target, cell, size)] = start.at }
+    }
+  }
 }
 
-// Joins the sections, and fills in what the header says about them.
+// Makes room at the end of a pool, and points the record's offset at it.
+fn Writer.allocate(edit self, link: Link, size: Size, record: Address) -> Address {
+  from link
+
+  if size == 0 and link.null is not none {
+    @put_null(link, record)
+    return Address { section: link.target, at: 0 }
+  }
+
+  alignment = @layout.sections[link.target].alignment
+  var position = @parts[link.target].size.round_up(alignment)
+  if @is_null(link, position) { position += alignment }
+  @parts[link.target].grow_to(position + size, 0)
+  @fixups.push(Fixup { link, record, position })
+  Address { section: link.target, at: position }
+}
+
+// If 0 means none, nothing can go at the very start of a relative pool.
+fn Writer.is_null(self, link: Link, position: Size) -> Bool {
+  @layout.sections[link.target].role is :pool(true, _) and link.null == u64(position)
+}
+
+fn Writer.put_null(edit self, link: Link, record: Address) {
+  link.slot.store(edit @bytes(record), link.null else panic("only a link with `or` can be empty"))
+}
+
+fn Writer.put_bytes(edit self, bytes: [u8], to: Address) {
+  @bytes(to)[..bytes.size].copy_from(bytes)
+}
+
+fn Writer.bytes(self, from: Address) -> edit [u8] { @parts[from.section][from.at..] }
+
+fn Address.plus(self, distance: Size) -> Address { Address { ..self, at: @at + distance } }
+
+// Joins the sections, and fills in every number that depends on where they are.
 fn Writer.join(self) -> List<u8> fails DoesNotFit {
-  var file = List<u8>()
+  var file = List<u8>(), starts = List<Size>()
   for index, section in @layout.sections {
     start = file.size.round_up(section.alignment)
+    starts.push(start)
     file.grow_to(start, 0)
     file.extend(@parts[index])
 
@@ -106,12 +182,31 @@ fn Writer.join(self) -> List<u8> fails DoesNotFit {
     if section.offset is some(slot) { put_derived(slot, edit file, start, "offset", section.name) }
   }
 
+  for fixup in @fixups {
+    target = fixup.link.target
+    offset = @layout.sections[target].offset_bias(starts[target]) + fixup.position
+    put_link(
+      fixup.link,
+      edit file[starts[fixup.record.section] + fixup.record.at..],
+      offset,
+      "offset",
+    )
+  }
+
   size = file.size
   if @layout.sections[0].role is :header(some(slot)) {
     put_derived(slot, edit file, size, "size", "file")
   }
 
   file
+}
+
+fn put_link(link: Link, edit record: [u8], value: Size, measure: Str) fails DoesNotFit {
+  if link.null == u64(value) {
+    fail DoesNotFit { subject: "the {measure} of {link.field_name}", value }
+  }
+
+  put_derived(link.slot, edit record, value, measure, link.field_name)
 }
 
 fn put_derived(slot: Slot, edit record: [u8], value: Size, measure: Str, name: Str)

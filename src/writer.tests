@@ -36,3 +36,36 @@ test "reading back notices a change to any byte that isn't padding" {
   changed[at] ^= 1
   expect reads_back(layout, changed, document, edit dictionary) == (at is 8 | 11)
 }
+
+fn names(pool_options: Str) -> Text {
+  "endian big; header (count of t: u8) table t (key id: u8; offset of a: u8; a: text in p or 0) pool p {pool_options}"
+}
+
+test "a pool's options decide where its strings go" {
+  absolute = hex("03 0108 0200 0308 cc 'ax 00")
+  expect rewritten(names(""), absolute) == hex("03 0107 0200 030a 'ax 00 'ax 00")
+  expect rewritten(names("shared"), absolute) == hex("03 0107 0200 0307 'ax 00")
+  expect rewritten(names("align 4"), absolute) == hex("03 0108 0200 030c 00 'ax 0000 'ax 00")
+
+  // Here the offset 0 means none, so the pool's first byte is skipped.
+  expect rewritten(names("relative"), hex("02 0102 0200 cccc 'ax 00"))
+    == hex("02 0101 0200 00 'ax 00")
+}
+
+test "a string isn't shared from an offset that means none, or without its zero" {
+  mixed = `
+    endian big
+    header (offset of a: u8; offset of b: u8; offset of c: u8; count of c: u8; c: text in p; a: text in p or 1; b: text in p)
+    pool p relative shared
+    `
+  expect rewritten(mixed, hex("00 00 00 01 'x 00")) == hex("02 02 00 01 'x 00 'x 00")
+}
+
+test "an offset that would mean none is refused" {
+  last = "endian big; header (offset of a: u8; offset of b: u8; a: text in p; b: text in p or 255) pool p"
+  expect rewritten(last, hex("02 02 '{"x".repeat(251)} 00")) succeeds
+  expect rewritten(last, hex("02 02 '{"x".repeat(252)} 00")) fails DoesNotFit {
+    subject: "the offset of b",
+    value: 255,
+  }
+}
