@@ -36,6 +36,14 @@ pub fn Display.value(self, field: Field, cell: u64) -> Text {
     :string(_, _) if cell == nothing => "none"
     :string(_, :text) => quoted(@dictionary.string(cell))
     :string(_, :bytes) => "<{codec.hex(@dictionary.string(cell))}>"
+    :list(_, item) => {
+      group = @dictionary.group(cell)
+      items = List.filled_by(
+        Int(group[0]),
+        i => @record(item.fields, group[1..].chunk(i, item.fields.size)),
+      )
+      "[{items.join(", ")}]"
+    }
     :union(_, _, cases) => {
       group = @dictionary.group(cell)
       case = cases[Int(group[0])]

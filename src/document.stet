@@ -38,7 +38,8 @@ pub fn Dictionary.add_string(edit self, bytes: [u8]) -> u64 {
 pub fn Dictionary.string(self, cell: u64) -> [u8] { @strings.key_at(Int(cell)) }
 
 // A union is a group of cells: the position of its case in the layout, and then that case's fields.
-// So its tag and its contents make one cell, which can only be merged whole.
+// So its tag and its contents make one cell, which can only be merged whole. A list is a
+// group too: its count, and then each item's fields.
 pub fn Dictionary.add_group(edit self, cells: [u64]) -> u64 {
   u64(@groups.position_or_insert(cells, ()))
 }

@@ -40,6 +40,7 @@ pub type Kind =
   | number(Slot, Format)
   | bits(Slot, shift: Size, mask: u64)
   | string(Storage, Encoding)
+  | list(Storage, item: Shape)
   | union(tag: Slot, at: Size, cases: List<Case>)
 
 pub data Case { tag: u64, name: Text, shape: Shape }
@@ -49,7 +50,7 @@ pub type Format = unsigned | signed | float
 // Text that has no count ends at its first zero byte.
 pub type Encoding = text | bytes
 
-// Where a string is, and its count if the record has one.
+// Where a string or a list is, and its count if the record has one. A list always does.
 pub data Storage { place: Place, count: Slot? }
 
 pub type Place = in_record(at: Size, capacity: Length) | in_pool(Link)

@@ -98,5 +98,9 @@ test record_mistake {
   "a: text in p or 256; offset of a: u8"  => "`256` isn't a number that fits here"
   "a: text in p or -129; offset of a: u8" => "`-129` isn't a number that fits here"
   "a: text in p maybe"                    => "unexpected `maybe`"
+  "a: list[2] (b: u8)"                    => "the record needs `count of a`"
+  "a: list[2] ()"                         => "a list's items can't be empty"
+  "a: list[1024] (pad 1024)"              => "the record is larger than 1 MiB"
+  "a[2]: list[2] (b: u8)"                 => "this line can't have a block"
   "magic 256"                             => "expected a quoted text or a byte, but found `256`"
 }

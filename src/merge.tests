@@ -104,3 +104,15 @@ test "a longer name shifts the others' offsets, which changes none of them" {
     "02 07 010a 0206 'bow 00 'ax 00",
   ) == (hex("02 09 0106 020b 'adze 00 'bow 00"), [])
 }
+
+test "a list is one field, and its unused room is padding" {
+  slots = "endian big; header (gems: list[3] (id: u8); count of gems: u8)"
+  expect merged(slots, "010000 01", "01cccc 01", "010200 02") == (hex("010200 02"), [])
+  expect merged(slots, "010000 01", "010000 00", "010200 02")
+    == (
+      hex("000000 00"),
+      [
+        "header.gems: both changed it from [\{id: 1}], ours to [] and theirs to [\{id: 1}, \{id: 2}]; kept ours",
+      ],
+    )
+}

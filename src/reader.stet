@@ -77,6 +77,11 @@ fn Reader.cell(edit self, field: Field, record: [u8], edit dictionary: Dictionar
       bytes = @string(field, storage, encoding, record) else return nothing
       dictionary.add_string(bytes)
     }
+    :list(storage, item) => {
+      count = (storage.count else panic("a list has a count")).load(record)
+      items = @items(field, storage.place, count, item.size, record)
+      @group(Int(count), item, items, Int(count), edit dictionary)
+    }
     :union(tag_slot, at, cases) => {
       tag = tag_slot.load(record)
       case = cases.find_where(each => each.tag == tag)

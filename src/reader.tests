@@ -89,3 +89,10 @@ test "a count in a record says how much of the room is used" {
   expect shown(counted, hex("'abc 02")) == "header \{a: \"ab\"}\n"
   expect shown(counted, hex("'abc 04")) == "header: the count of a is 4, but it has room for 3"
 }
+
+test "a list's count can't claim more than its pool has" {
+  listed = "endian big; header (count of a: u64; offset of a: u8; a: list in p (b: u16)) pool p"
+  expect shown(listed, hex("0000000000000001 09 0007")) == "header \{a: [\{b: 7}]}\n"
+  expect shown(listed, hex("0000000000000002 09 0007")) == "header: a doesn't lie within p"
+  expect shown(listed, hex("8000000000000001 09 0007")) == "header: a doesn't lie within p"
+}

@@ -21,7 +21,13 @@ type Measure = count | offset | size | tag
 // A field's tag, count or offset may come after it, so some kinds are completed at the record's
 // end.
 type DraftField { name: Text, kind: DraftKind, line: Int }
-type DraftKind = complete(Kind) | string(DraftPlace, Encoding) | union(at: Size, cases: List<Case>)
+
+type DraftKind =
+  | complete(Kind)
+  | string(DraftPlace, Encoding)
+  | list(DraftPlace, Shape)
+  | union(at: Size, cases: List<Case>)
+
 type DraftPlace = in_record(at: Size, capacity: Length) | in_pool(pool: Size, null: Text?)
 
 // A record, as far as its lines have been read.
@@ -83,7 +89,9 @@ fn Parser.draft(self, opener: Line, allows_key: Bool) -> Draft fails LayoutError
   draft
 }
 
-fn takes_block(line: Line) -> Bool { line.words is [_, ":", _, "bits"] | [_, ":", "union"] }
+fn takes_block(line: Line) -> Bool {
+  line.words is [_, ":", _, "bits"] | [_, ":", "union" | "list", ..]
+}
 
 fn Parser.add_field(self, edit draft: Draft, line: Line, name: Str, type_words: [Text]) {
   kind = @kind(edit draft, line, type_words)
@@ -99,10 +107,14 @@ fn Parser.kind(self, edit draft: Draft, line: Line, type_words: [Text]) -> Draft
       capacity = parse_size(line, size)
       :string(:in_record(draft.reserve(line, capacity), capacity), encoding)
     }
-    [word, "in", pool, ..] if Encoding.from_name(word) is some(encoding) => :string(
-      :in_pool(@find_section(line, "pool", pool), null_word(line, type_words[3..])),
-      encoding,
-    )
+    [word, "in", pool, ..] if Encoding.from_name(word) is some(encoding) =>
+      :string(@pool_place(line, pool, type_words[3..]), encoding)
+    ["list", "[", size, "]"] => {
+      item = @item_shape(line)
+      capacity = parse_size(line, size)
+      :list(:in_record(draft.reserve(line, capacity * item.size), capacity), item)
+    }
+    ["list", "in", pool, ..] => :list(@pool_place(line, pool, type_words[3..]), @item_shape(line))
     ["union"] => {
       cases = @cases(line)
       size = cases.map(case => case.shape.size).max() else fail line.error("a union needs a case")
@@ -110,6 +122,16 @@ fn Parser.kind(self, edit draft: Draft, line: Line, type_words: [Text]) -> Draft
     }
     else => fail line.error("`{type_words.join(" ")}` isn't a type")
   }
+}
+
+fn Parser.pool_place(self, line: Line, pool: Str, rest: [Text]) -> DraftPlace {
+  :in_pool(@find_section(line, "pool", pool), null_word(line, rest))
+}
+
+fn Parser.item_shape(self, opener: Line) -> Shape {
+  shape = @draft(opener, allows_key: false).finish()
+  if shape.size == 0 { fail opener.error("a list's items can't be empty") }
+  shape
 }
 
 fn Parser.cases(self, opener: Line) -> List<Case> {
@@ -188,6 +210,7 @@ fn Draft.complete(edit self, field: DraftField) -> Kind {
       needs_count = encoding is :bytes and place is :in_pool(_, _)
       :string(@storage(field, place, needs_count), encoding)
     }
+    :list(place, item) => :list(@storage(field, place, needs_count: true), item)
     :union(at, cases) => {
       tag = @need_derived(:tag, field)
       if cases.first_where(case => case.tag > tag.width.largest) is some(case) {

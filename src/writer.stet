@@ -82,6 +82,7 @@ fn Writer.put_cell(edit self, field: Field, cell: u64, record: Address) fails Do
       slot.store(edit @bytes(record), bits)
     }
     :string(storage, _) => @put_string(field, storage, cell, record)
+    :list(storage, item) => @put_list(field, storage, item, @dictionary.group(cell), record)
     :union(tag_slot, at, cases) => {
       group = @dictionary.group(cell)
       case = cases[Int(group[0])]
@@ -127,6 +128,29 @@ fn Writer.put_string(edit self, field: Field, storage: Storage, cell: u64, recor
       @put_bytes(bytes, start)
       if is_shared { @shared[(link.target, cell, size)] = start.at }
     }
+  }
+}
+
+fn Writer.put_list(
+  edit self,
+  field: Field,
+  storage: Storage,
+  item: Shape,
+  group: [u64],
+  record: Address,
+) {
+  from storage, item
+
+  count = Int(group[0])
+  slot = storage.count else panic("a list has a count")
+  put_derived(slot, edit @bytes(record), count, "count", field.name)
+  start = match storage.place {
+    :in_record(at, _) => record.plus(at)
+    :in_pool(link) => @allocate(link, count * item.size, record)
+  }
+
+  for index in 0..count {
+    @put_record(item, group[1..].chunk(index, item.fields.size), start.plus(index * item.size))
   }
 }
 

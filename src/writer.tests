@@ -69,3 +69,13 @@ test "an offset that would mean none is refused" {
     value: 255,
   }
 }
+
+test "a list's items can have offsets of their own" {
+  nested = `
+    endian big
+    header (count of a: u8; offset of a: u8; a: list in p (offset of b: u8; b: text in p; magic 9))
+    pool p
+    `
+  expect rewritten(nested, hex("02 06 'y 00 'x 00 0409 0209")) == hex("02 02 0609 0809 'x 00 'y 00")
+  expect rewritten(nested, hex("00 63")) == hex("00 02")
+}
