@@ -24,8 +24,7 @@ pub fn Display.document(self, document: Document) -> Text {
 // As in `items[7]`, where 7 is the value of the record's key field.
 pub fn Display.record_name(self, section: Size, key: Key) -> Text {
   described = @layout.sections[section]
-  :table(key_column, _) = described.role else return described.name
-  key_field = described.shape.fields[key_column]
+  key_field = described.key_field() else return described.name
   "{described.name}[{@value(key_field, @dictionary.key_cell(section, key))}]"
 }
 
@@ -33,7 +32,8 @@ pub fn Display.value(self, field: Field, cell: u64) -> Text {
   match field.kind {
     :number(slot, format) => number(cell, slot.width, format)
     :bits(_, _, _) => "{cell}"
-    :string(_, _) if cell == nothing => "none"
+    :reference(_, _) | :string(_, _) if cell == nothing => "none"
+    :reference(link, _) => @record_name(link.target, Key(cell))
     :string(_, :text) => quoted(@dictionary.string(cell))
     :string(_, :bytes) => "<{codec.hex(@dictionary.string(cell))}>"
     :list(_, item) => {

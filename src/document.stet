@@ -1,8 +1,8 @@
 // What a file means, with its padding, counts and offsets gone.
 //
-// Every field's value is one 64-bit cell. A number is its bits, and anything longer is an id in a
-// Dictionary. The files in a merge share one Dictionary, so two fields mean the same exactly when
-// their cells are equal.
+// Every field's value is one 64-bit cell. A number is its bits, a reference is its record's Key,
+// and anything longer is an id in a Dictionary. The files in a merge share one Dictionary, so two
+// fields mean the same exactly when their cells are equal.
 
 // There's a table for each of the layout's sections. The header's has one record, and a pool's has
 // none.
@@ -11,7 +11,7 @@ pub type Document = List<Table>
 // A record's number in the Dictionary, which is the same in every file that has its key.
 pub type Key = Size
 
-// The cell of a text that's absent, as opposed to empty.
+// The cell of a reference to no record, or of a text that's absent, as opposed to empty.
 pub const nothing = u64.max_value()
 
 // `order` lists the records as the file does. The rest is indexed by Key, so matching two files'
@@ -50,6 +50,8 @@ pub fn Dictionary.group(self, cell: u64) -> [u64] { @groups.key_at(Int(cell)) }
 pub fn Dictionary.add_key(edit self, section: Size, cell: u64) -> Key {
   @keys[section].position_or_insert(cell, ())
 }
+
+pub fn Dictionary.find_key(self, section: Size, cell: u64) -> Key? { @keys[section].position(cell) }
 
 pub fn Dictionary.key_cell(self, section: Size, key: Key) -> u64 { @keys[section].key_at(key) }
 

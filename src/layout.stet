@@ -39,11 +39,15 @@ pub data Field { name: Text, kind: Kind }
 pub type Kind =
   | number(Slot, Format)
   | bits(Slot, shift: Size, mask: u64)
+  | reference(Link, Addressing)
   | string(Storage, Encoding)
   | list(Storage, item: Shape)
   | union(tag: Slot, at: Size, cases: List<Case>)
 
 pub data Case { tag: u64, name: Text, shape: Shape }
+
+// How a reference picks out a record. Rows count from 0.
+pub type Addressing = key | row | offset
 
 pub type Format = unsigned | signed | float
 
@@ -57,6 +61,11 @@ pub type Place = in_record(at: Size, capacity: Length) | in_pool(Link)
 
 // A number that leads to something in the section `target`, unless it's `null`.
 pub data Link { field_name: Text, slot: Slot, target: Size, null: u64? }
+
+pub fn Section.key_field(self) -> read Field? {
+  :table(key_column, _) = @role else return none
+  @shape.fields[key_column]
+}
 
 // A relative pool's offsets count from its own start. All others count from the file's.
 pub fn Section.offset_bias(self, start: Size) -> Size {

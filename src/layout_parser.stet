@@ -1,7 +1,7 @@
 // Turns a layout description into a Layout. README.md describes the language.
 import ./layout {
-  Case, Encoding, Field, Format, Kind, Layout, Length, Link, Magic, Place, RecordSize, Section,
-  Shape, Storage,
+  Addressing, Case, Encoding, Field, Format, Kind, Layout, Length, Link, Magic, Place, RecordSize,
+  Section, Shape, Storage,
 }
 import ./outline { LayoutError, Line }
 import ./slot { Endian, Slot, Width }

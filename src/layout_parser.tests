@@ -102,5 +102,8 @@ test record_mistake {
   "a: list[2] ()"                         => "a list's items can't be empty"
   "a: list[1024] (pad 1024)"              => "the record is larger than 1 MiB"
   "a[2]: list[2] (b: u8)"                 => "this line can't have a block"
+  "a: u8 row of p"                        => "there's no table named `p`"
+  "a: u16 key of t"                       => "the key of `t` isn't a u16"
+  "a: i8 row of t"                        => "expected u8, u16, u32 or u64, but found `i8`"
   "magic 256"                             => "expected a quoted text or a byte, but found `256`"
 }

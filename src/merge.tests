@@ -116,3 +116,14 @@ test "a list is one field, and its unused room is padding" {
       ],
     )
 }
+
+const upgrades = `
+  endian big; header (count of t: u8)
+  table t (key id: u8; by_row: u8 row of t or 255; by_offset: u8 offset of t or 0)
+  `
+
+test "a reference follows its record to a new row or offset" {
+  // Ours inserts a record, which renumbers a reference. Theirs changes it, and adds another.
+  expect merged(upgrades, "02 010100 02ff00", "03 09ff00 010200 02ff00", "02 010004 02ff00")
+    == (hex("03 09ff00 010107 02ff00"), [])
+}

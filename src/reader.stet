@@ -1,15 +1,19 @@
 // Reads a file into a Document, and refuses one that doesn't match its layout.
 import ./document { Dictionary, Document, Key, Table, nothing }
-import ./layout { Encoding, Field, Layout, Link, Place, Section, Shape, Storage }
+import ./layout { Addressing, Encoding, Field, Layout, Link, Place, Section, Shape, Storage }
 import ./sections { Damaged, Span }
 
 // Stray bytes aren't zero, and aren't part of anything that the layout describes.
 pub data Reading { document: Document, stray_bytes: Size }
 
+// Which records a table has, as in a Table.
+type Index { order: List<Key> = [], is_present: List<Bool> = [] }
+
 type Reader {
   layout: read Layout,
   file: [u8],
   spans: List<Span>,
+  indexes: List<Index> = [],
   undescribed: List<u8>,  // A copy of the file, in which each part is zeroed as it's read.
   stack: List<u64> = [],  // The cells so far of the groups that are being read.
 }
@@ -21,51 +25,73 @@ pub fn read_document(layout: Layout, file: [u8], edit dictionary: Dictionary) ->
   if file.size >= header.size { check_magics(header, file) }
 
   var reader = Reader { layout, file, spans: sections.locate(layout, file), undescribed: copy file }
+
+  // A reference may lead to any record, so all the keys are read first.
+  for section in 0..layout.sections.size {
+    index = reader.index(section, edit dictionary)
+    reader.indexes.push(index)
+  }
+
+  var columns = List.filled_by(layout.sections.size, i => reader.columns(i, edit dictionary))
   var document = Document()
-  for section in 0..layout.sections.size { document.push(reader.table(section, edit dictionary)) }
+  for section, index in reader.indexes.take() {
+    document.push(Table {
+      order: index.order,
+      is_present: index.is_present,
+      columns: columns[section].take(),
+    })
+  }
 
   Reading { document, stray_bytes: reader.undescribed.count(byte => byte != 0) }
 }
 
-fn Reader.table(edit self, index: Size, edit dictionary: Dictionary) -> Table {
-  section = @layout.sections[index]
-  if section.role is :pool(_, _) { return Table {} }
-  span = @spans[index]
-  records = @describe(span.start, span.size())
-  size = section.shape.size
+fn Reader.index(edit self, section: Size, edit dictionary: Dictionary) -> Index {
+  described = @layout.sections[section]
+  if described.role is :pool(_, _) { return Index {} }
+  records = @describe(@spans[section].start, @spans[section].size())
+  key_field = described.key_field() else return Index { order: [0], is_present: [true] }
 
-  var order = List<Key>()
-  match section.role {
-    :header(_) | :pool(_, _) => order.push(dictionary.add_key(index, 0))
-    :table(key_column, _) => for row in 0..records.size / size {
-      key_field = section.shape.fields[key_column]
-      cell = @cell(key_field, records.chunk(row, size), edit dictionary) catch e {
-        fail in_row(section, row, e)
-      }
-
-      order.push(dictionary.add_key(index, cell))
+  size = described.shape.size
+  order = List.filled_by(records.size / size, row => {
+    cell = @cell(key_field, records.chunk(row, size), edit dictionary) catch e {
+      fail in_row(described, row, e)
     }
-  }
 
-  var is_present = List.filled(dictionary.key_count(index), false)
-  var columns = section.shape.fields.map(_ => List.filled(is_present.size, u64(0)))
+    dictionary.add_key(section, cell)
+  })
+
+  var is_present = List.filled(dictionary.key_count(section), false)
   for row, key in order {
     if is_present[key] {
       first = order.find(key) else panic("the key is in the list")
-      fail in_row(section, row, Damaged { message: "it has the same key as row {first}" })
+      fail in_row(described, row, Damaged { message: "it has the same key as row {first}" })
     }
 
     is_present[key] = true
-    record = records.chunk(row, size)
-    check_magics(section.shape, record) catch e { fail in_row(section, row, e) }
-    for column, field in section.shape.fields {
-      columns[column][key] = @cell(field, record, edit dictionary) catch e {
-        fail in_row(section, row, e)
+  }
+
+  Index { order, is_present }
+}
+
+fn Reader.columns(edit self, section: Size, edit dictionary: Dictionary) -> List<List<u64>> {
+  described = @layout.sections[section]
+  shape = described.shape
+  records = @file[@spans[section].start..@spans[section].end]
+  var columns = shape.fields.map(_ => List.filled(@indexes[section].is_present.size, u64(0)))
+  for row in 0..@indexes[section].order.size {
+    key = @indexes[section].order[row]
+    record = records.chunk(row, shape.size)
+    {
+      check_magics(shape, record)
+      for column, field in shape.fields {
+        columns[column][key] = @cell(field, record, edit dictionary)
       }
+    } catch e {
+      fail in_row(described, row, e)
     }
   }
 
-  Table { order, is_present, columns }
+  columns
 }
 
 fn Reader.cell(edit self, field: Field, record: [u8], edit dictionary: Dictionary) -> u64
@@ -73,6 +99,18 @@ fn Reader.cell(edit self, field: Field, record: [u8], edit dictionary: Dictionar
   match field.kind {
     :number(slot, _) => slot.load(record)
     :bits(slot, shift, mask) => (slot.load(record) >> shift) & mask
+    :reference(link, addressing) => {
+      number = link.slot.load(record)
+      if number == link.null { return nothing }
+      key = @referent(link.target, addressing, number, dictionary) else {
+        table = @layout.sections[link.target].name
+        fail Damaged {
+          message: "{field.name} refers to {addressing.name} {number}, where {table} has no record",
+        }
+      }
+
+      u64(key)
+    }
     :string(storage, encoding) => {
       bytes = @string(field, storage, encoding, record) else return nothing
       dictionary.add_string(bytes)
@@ -87,6 +125,28 @@ fn Reader.cell(edit self, field: Field, record: [u8], edit dictionary: Dictionar
       case = cases.find_where(each => each.tag == tag)
         else fail Damaged { message: "{field.name} has no case with the tag {tag}" }
       @group(case, cases[case].shape, record[at..], 1, edit dictionary)
+    }
+  }
+}
+
+fn Reader.referent(
+  self,
+  table: Size,
+  addressing: Addressing,
+  number: u64,
+  dictionary: Dictionary,
+) -> Key? {
+  index = @indexes[table]
+  match addressing {
+    :key => {
+      key = try dictionary.find_key(table, number)
+      if index.is_present.get(key) == true { key } else { none }
+    }
+    :row => index.order.get(try Size.of(number))
+    :offset => {
+      size = @layout.sections[table].shape.size
+      position = (try Size.of(number)) - @spans[table].start
+      if position % size == 0 { index.order.get(position / size) } else { none }
     }
   }
 }

@@ -96,3 +96,29 @@ test "a list's count can't claim more than its pool has" {
   expect shown(listed, hex("0000000000000002 09 0007")) == "header: a doesn't lie within p"
   expect shown(listed, hex("8000000000000001 09 0007")) == "header: a doesn't lie within p"
 }
+
+fn linked_file(words: Str) -> Text {
+  linked = `
+    endian big
+    header (count of t: u8; a: u8 key of t or 0; b: u8 row of t or -1; c: u8 offset of t or 0)
+    table t (key id: u8; pad 1)
+    `
+  shown(linked, hex("02 {words} 0900 0700")).lines()[0]
+}
+
+test linked_file {
+  "07 00 06" => "header \{a: t[7], b: t[9], c: t[7]}"
+  "00 ff 00" => "header \{a: none, b: none, c: none}"
+  "08 ff 00" => "header: a refers to key 8, where t has no record"
+  "00 02 00" => "header: b refers to row 2, where t has no record"
+  "00 ff 02" => "header: c refers to offset 2, where t has no record"
+  "00 ff 05" => "header: c refers to offset 5, where t has no record"
+  "00 ff 08" => "header: c refers to offset 8, where t has no record"
+}
+
+test "a record that only an earlier file has can't be referred to" {
+  layout = short_layout("endian big; header (count of t: u8; a: u8 key of t) table t (key id: u8)")
+  var dictionary = Dictionary.new(2)
+  expect read_document(layout, hex("02 07 0709"), edit dictionary) succeeds
+  expect read_document(layout, hex("01 07 09"), edit dictionary) fails Damaged { .. }
+}

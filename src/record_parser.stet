@@ -24,6 +24,7 @@ type DraftField { name: Text, kind: DraftKind, line: Int }
 
 type DraftKind =
   | complete(Kind)
+  | reference(Slot, Addressing, table: Size, null: Text?)
   | string(DraftPlace, Encoding)
   | list(DraftPlace, Shape)
   | union(at: Size, cases: List<Case>)
@@ -109,6 +110,21 @@ fn Parser.kind(self, edit draft: Draft, line: Line, type_words: [Text]) -> Draft
     }
     [word, "in", pool, ..] if Encoding.from_name(word) is some(encoding) =>
       :string(@pool_place(line, pool, type_words[3..]), encoding)
+    [type_name, word, "of", table, ..] if Addressing.from_name(word) is some(addressing) => {
+      width = if addressing is :key {
+        @key_width(line, table, type_name)
+      } else {
+        unsigned_width(line, type_name)
+      }
+
+      slot = @slot(edit draft, line, width)
+      :reference(
+        slot,
+        addressing,
+        @find_section(line, "table", table),
+        null_word(line, type_words[4..]),
+      )
+    }
     ["list", "[", size, "]"] => {
       item = @item_shape(line)
       capacity = parse_size(line, size)
@@ -122,6 +138,14 @@ fn Parser.kind(self, edit draft: Draft, line: Line, type_words: [Text]) -> Draft
     }
     else => fail line.error("`{type_words.join(" ")}` isn't a type")
   }
+}
+
+// A reference by key has the same integer type as that key, so their bits can be compared.
+fn Parser.key_width(self, line: Line, table: Str, type_name: Str) -> Width {
+  lines = @section_lines[@find_section(line, "table", table) - 1].inner_lines()
+  has_type = lines.any(each => each.words is ["key", _, ":", word] and word == type_name)
+  if has_type and NumberType.from_name(type_name) is some(number) { return number.width }
+  fail line.error("the key of `{table}` isn't a {type_name}")
 }
 
 fn Parser.pool_place(self, line: Line, pool: Str, rest: [Text]) -> DraftPlace {
@@ -206,6 +230,8 @@ fn DraftField.error(self, message: Str) -> LayoutError { LayoutError { line: @li
 fn Draft.complete(edit self, field: DraftField) -> Kind {
   match field.kind {
     :complete(kind) => kind
+    :reference(slot, addressing, table, null) =>
+      :reference(field.link(slot, table, null), addressing)
     :string(place, encoding) => {
       needs_count = encoding is :bytes and place is :in_pool(_, _)
       :string(@storage(field, place, needs_count), encoding)

@@ -1,6 +1,6 @@
 // Writes a Document as a file, working out every count, size and offset afresh. Padding is zero.
-import ./document { Dictionary, Document, nothing }
-import ./layout { Field, Layout, Link, Shape, Storage }
+import ./document { Dictionary, Document, Key, Table, nothing }
+import ./layout { Addressing, Field, Layout, Link, Shape, Storage }
 import ./reader
 import ./slot { Slot }
 
@@ -23,6 +23,7 @@ type SharedString = (Size, u64, Size)
 type Writer {
   layout: read Layout,
   dictionary: read Dictionary,
+  rows: List<List<Size>>,      // Each table's row for each Key.
   parts: List<List<u8>> = [],  // Each section's bytes, which are joined at the end.
   fixups: List<Fixup> = [],
   shared: Map<SharedString, Size> = Map(),
@@ -53,7 +54,7 @@ fn reads_back(layout: Layout, file: [u8], expected: Document, edit dictionary: D
 }
 
 fn encode(layout: Layout, document: Document, dictionary: Dictionary) -> List<u8> fails DoesNotFit {
-  var writer = Writer { layout, dictionary }
+  var writer = Writer { layout, dictionary, rows: document.map(rows_by_key) }
   for section, table in document {
     writer.parts.push(List.filled(table.order.size * layout.sections[section].shape.size, u8(0)))
   }
@@ -72,6 +73,12 @@ fn encode(layout: Layout, document: Document, dictionary: Dictionary) -> List<u8
   writer.join()
 }
 
+fn rows_by_key(table: Table) -> List<Size> {
+  var rows = List.filled(table.is_present.size, Size(0))
+  for row, key in table.order { rows[key] = row }
+  rows
+}
+
 fn Writer.put_cell(edit self, field: Field, cell: u64, record: Address) fails DoesNotFit {
   from field
 
@@ -81,6 +88,8 @@ fn Writer.put_cell(edit self, field: Field, cell: u64, record: Address) fails Do
       bits = slot.load(@bytes(record)) | (cell << shift)
       slot.store(edit @bytes(record), bits)
     }
+    :reference(link, _) if cell == nothing => @put_null(link, record)
+    :reference(link, addressing) => @put_reference(link, addressing, Key(cell), record)
     :string(storage, _) => @put_string(field, storage, cell, record)
     :list(storage, item) => @put_list(field, storage, item, @dictionary.group(cell), record)
     :union(tag_slot, at, cases) => {
@@ -101,6 +110,18 @@ fn Writer.put_record(edit self, shape: Shape, cells: [u64], record: Address) fai
 
 fn Writer.put_magics(edit self, shape: Shape, record: Address) {
   for magic in shape.magics { @put_bytes(magic.bytes, record.plus(magic.at)) }
+}
+
+fn Writer.put_reference(edit self, link: Link, addressing: Addressing, key: Key, record: Address) {
+  from link
+
+  row = @rows[link.target][key]
+  match addressing {
+    :key => link.slot.store(edit @bytes(record), @dictionary.key_cell(link.target, key))
+    :row => put_link(link, edit @bytes(record), row, "row")
+    :offset =>
+      @fixups.push(Fixup { link, record, position: row * @layout.sections[link.target].shape.size })
+  }
 }
 
 fn Writer.put_string(edit self, field: Field, storage: Storage, cell: u64, record: Address) {
