@@ -4,6 +4,7 @@ import ./document { Dictionary, Document }
 import ./layout { Layout }
 import ./order
 import ./records { Copies, Merged }
+import ./references
 import ./report { Report }
 
 pub data Outcome { document: Document, conflicts: List<Text> }
@@ -15,12 +16,13 @@ pub fn merge_documents(
   take ours: Document,
   take theirs: Document,
 ) -> Outcome {
-  tables = List.filled_by(layout.sections.size, _ => Merged(Copies {
+  var tables = List.filled_by(layout.sections.size, _ => Merged(Copies {
     original: original.remove(0),
     ours: ours.remove(0),
     theirs: theirs.remove(0),
   }))
 
+  references.keep_referenced(layout, dictionary, edit tables)
   var orders = List.filled_by(tables.size, i => order.of_section(layout, dictionary, i, tables[i]))
   conflicts = Report { display: Display { layout, dictionary }, tables }.lines(orders)
 

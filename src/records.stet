@@ -4,9 +4,21 @@ import ./document { Key, Table }
 pub data Copies { original: Table, ours: Table, theirs: Table }
   where ours.columns.size == original.columns.size, theirs.columns.size == original.columns.size
 
+pub data RecordId { section: Size, key: Key }
+
 pub type Conflict =
-  | field(key: Key, column: Size)  // The two sides gave it different new values. Ours is kept.
-  | removal(key: Key)              // One side removed a record that the other changed. It's kept.
+  // The two sides gave a field different new values. Ours is kept.
+  | field(key: Key, column: Size)
+  // One side removed a record that the other changed. It's kept.
+  | removal(key: Key)
+  // One side removed a record that a field of another record refers to. It's kept.
+  | reference(key: Key, referrer: RecordId, column: Size)
+
+pub fn Conflict.key(self) -> Key {
+  match self {
+    :field(key, _) | :removal(key) | :reference(key, _, _) => key
+  }
+}
 
 // `columns` also has the cells of a record that one side removed, so that it can be kept after all.
 pub type Merged {
@@ -24,6 +36,10 @@ pub fn Copies.key_count(self) -> Size {
   max(@original.is_present.size, max(@ours.is_present.size, @theirs.is_present.size))
 }
 
+pub fn Copies.is_removed_by_one(self, key: Key) -> Bool {
+  @original.has(key) and @ours.has(key) != @theirs.has(key)
+}
+
 pub fn Merged.new(take copies: Copies) -> Merged {
   key_count = copies.key_count()
   is_kept = List.filled_by(key_count, key => copies.keeps(key))
@@ -31,6 +47,13 @@ pub fn Merged.new(take copies: Copies) -> Merged {
   var conflicts = List<Conflict>()
   for key in 0..key_count { copies.add_conflicts(key, edit conflicts) }
   Merged { copies, is_kept, columns, conflicts }
+}
+
+pub fn Merged.keep_for_reference(edit self, key: Key, referrer: RecordId, column: Size) {
+  require @copies.is_removed_by_one(key)
+
+  @is_kept[key] = true
+  @conflicts.push(:reference(key, referrer, column))
 }
 
 pub fn Merged.into_table(take self, take order: List<Key>) -> Table {

@@ -4,13 +4,17 @@ import ./display { Display }
 import ./document { Key, Table }
 import ./order { Order }
 import ./records { Conflict, Merged }
+import ./references
 
 pub data Report { display: Display, tables: [Merged] }
 
 pub fn Report.lines(self, orders: [Order]) -> List<Text> {
   var lines = List<Text>()
   for section, table in @tables {
-    for conflict in table.conflicts { lines.push(@line(section, conflict)) }
+    for conflict in table.conflicts.sorted_by(each => each.key()) {
+      lines.push(@line(section, conflict))
+    }
+
     if orders[section].is_conflict {
       name = @display.layout.sections[section].name
       lines.push("{name}: both ordered the records differently; kept the order of ours")
@@ -24,13 +28,18 @@ fn Report.line(self, section: Size, conflict: Conflict) -> Text {
   match conflict {
     :field(key, column) => @field_line(section, key, column)
     :removal(key) => @removal_line(section, key, @changes(section, key))
+    :reference(key, referrer, column) => @removal_line(
+      section,
+      key,
+      "{@field_path(referrer.section, referrer.key, column)} refers to it",
+    )
   }
 }
 
 fn Report.field_line(self, section: Size, key: Key, column: Size) -> Text {
   copies = @tables[section].copies
   ours = @value(section, copies.ours, key, column)
-  theirs = @value(section, copies.theirs, key, column)
+  theirs = @value(section, copies.theirs, key, column) + @removal_note(section, key, column)
   cause = if copies.original.has(key) {
     "both changed it from {@value(section, copies.original, key, column)}, ours to {ours} and theirs to {theirs}"
   } else {
@@ -38,6 +47,15 @@ fn Report.field_line(self, section: Size, key: Key, column: Size) -> Text {
   }
 
   "{@field_path(section, key, column)}: {cause}; kept ours"
+}
+
+// Their value isn't in the merged file, so the records that it refers to may not be either.
+fn Report.removal_note(self, section: Size, key: Key, column: Size) -> Text {
+  field = @display.layout.sections[section].shape.fields[column]
+  cell = @tables[section].copies.theirs.columns[column][key]
+  names = references.removed_targets(field, cell, @display.dictionary, @tables)
+    .map(target => @display.record_name(target.section, target.key))
+  if names.is_empty() { "" } else { " (but ours removed {names.join(", ")})" }
 }
 
 fn Report.removal_line(self, section: Size, key: Key, objection: Str) -> Text {
