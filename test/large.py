@@ -1,0 +1,62 @@
+#!/usr/bin/env python3
+"""Merges large equipment tables with $PROGRAM, and compares every byte with what's expected.
+
+It takes the number of records as an optional argument, and writes its files in the current folder.
+"""
+import os
+import subprocess
+import sys
+import time
+from pathlib import Path
+
+EXAMPLES = Path(__file__).resolve().parent.parent / "examples"
+sys.dont_write_bytecode = True
+sys.path.insert(0, str(EXAMPLES))
+from equipment import Item, encode
+
+count = int(sys.argv[1]) if len(sys.argv) > 1 else 200_000
+
+
+def check(title, original, ours, theirs, expected, conflict_count):
+    Path("original").write_bytes(encode(original))
+    Path("ours").write_bytes(encode(ours, junk=0xCC))
+    Path("theirs").write_bytes(encode(theirs, junk=0x55, gap=48))
+    files = [EXAMPLES / "equipment.layout", "original", "ours", "theirs", "-o", "merged"]
+    start = time.monotonic()
+    run = subprocess.run([os.environ["PROGRAM"], "merge", *files], capture_output=True)
+    print(f"{title}: {count} records in {time.monotonic() - start:.2f} s")
+    assert (run.returncode, run.stderr) == (1, b""), (run.returncode, run.stderr)
+    assert run.stdout.count(b"\n") == conflict_count, run.stdout.count(b"\n")
+    assert Path("merged").read_bytes() == encode(expected)
+
+
+def item(key):
+    # Only records whose keys end in 0 are referred to.
+    return Item(
+        f"Item number {key}", key % 1000, effect=("weapon", key % 50, key % 3),
+        parts=((key // 20 * 10, 2),) * (key % 3), upgrade=key // 10 * 10,
+    )
+
+
+def change(key, copies, **fields):
+    for items in copies:
+        items[key] = items[key]._replace(**fields)
+
+
+# Each record of the chain refers to the one before. Ours removes them all, and theirs adds a last
+# link, so they have to be brought back one by one.
+chain = {key: Item("Link", 1, upgrade=key - 1 if key else None) for key in range(count)}
+longer = chain | {count: Item("Last", 1, upgrade=count - 1)}
+check("a chain of references", chain, {}, longer, longer, count)
+
+original = {key: item(key) for key in range(count)}
+ours, theirs, expected = dict(original), dict(original), dict(original)
+for key in range(0, count, 100):
+    change(key + 1, [ours, expected], name=f"Renamed item number {key}")
+    change(key + 1, [theirs, expected], tier=3)
+    change(key + 2, [ours, expected], price=5000)
+    change(key + 2, [theirs], price=6000)
+    del ours[key + 3], expected[key + 3]
+    del theirs[key + 4], expected[key + 4]
+    theirs[count + key] = expected[count + key] = item(key + 5)
+check("scattered edits", original, ours, theirs, expected, count // 100)
