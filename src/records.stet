@@ -27,8 +27,102 @@ pub type Merged {
   pub readonly columns: List<List<u64>>,
   pub readonly conflicts: List<Conflict>,
 }
-  claim @is_kept.size == @copies.key_count() and @columns.size == @copies.width()
+  claim @is_kept.size == @copies.key_count() and @columns.size == @copies.original.columns.size
+  claim @is_kept.size >= @copies.ours.is_present.size
+    and @is_kept.size >= @copies.theirs.is_present.size
   claim every cells in @columns { cells.size == @is_kept.size }
+
+  // Every field of every record obeys the rules below.
+  claim every key in 0..@is_kept.size {
+    every column in 0..@columns.size {
+      obeys_rules(
+        value(@copies.original, key, column),
+        value(@copies.ours, key, column),
+        value(@copies.theirs, key, column),
+        merged: if @is_kept[key] { @columns[column][key] } else { none },
+        is_named: @conflicts.any(conflict => names(conflict, key, column)),
+      )
+    }
+  }
+
+  // The cells don't depend on `is_kept`, so keeping a record later can't break those rules.
+  claim every key in 0..@is_kept.size {
+    every column in 0..@columns.size { @columns[column][key] == chosen(@copies, key, column) }
+  }
+
+  // Naming everything would satisfy the rules, so each conflict also has to have a cause.
+  claim every conflict in @conflicts { has_cause(conflict, @copies) }
+
+// A field has no value in a copy that lacks its record, so adding or removing a record is a change
+// to each of its fields.
+spec fn value(table: Table, key: Int, column: Int) -> u64? {
+  if 0 <= key < table.is_present.size
+      and table.is_present[key]
+      and 0 <= column < table.columns.size {
+    table.columns[column][key]
+  } else {
+    none
+  }
+}
+
+spec fn obeys_rules(
+  original: u64?,
+  ours: u64?,
+  theirs: u64?,
+  merged: u64?,
+  is_named: Bool,
+) -> Bool {
+  // A change made on only one side is kept unless it's named in a conflict.
+  keeps_ours = theirs != original or merged == ours or is_named
+  keeps_theirs = ours != original or merged == theirs or is_named
+
+  // Different changes to the same field are never settled silently.
+  reports_clash = ours == original or theirs == original or ours == theirs or is_named
+
+  // Conflict or not, nobody finds a value that neither of them had.
+  keeps_ours and keeps_theirs and reports_clash and (merged == ours or merged == theirs)
+}
+
+spec fn names(conflict: Conflict, key: Int, column: Int) -> Bool {
+  match conflict {
+    :field(its_key, its_column) => its_key == key and its_column == column
+    :removal(its_key) | :reference(its_key, _, _) => its_key == key
+  }
+}
+
+spec fn all_differ(copies: Copies, key: Int, column: Int) -> Bool {
+  original = value(copies.original, key, column)
+  ours = value(copies.ours, key, column)
+  theirs = value(copies.theirs, key, column)
+  ours != original and theirs != original and ours != theirs
+}
+
+spec fn has_cause(conflict: Conflict, copies: Copies) -> Bool {
+  match conflict {
+    :field(key, column) => all_differ(copies, key, column)
+    :removal(key) => any column in 0..copies.original.columns.size {
+      all_differ(copies, key, column)
+    }
+    :reference(key, _, _) =>
+      copies.original.has(key) and copies.ours.has(key) != copies.theirs.has(key)
+  }
+}
+
+spec fn Copies.is_reported(self, key: Int, conflicts: [Conflict]) -> Bool {
+  every column in 0..@original.columns.size {
+    if all_differ(self, key, column) { conflicts.any(conflict => names(conflict, key, column)) }
+  }
+}
+
+spec fn chosen(copies: Copies, key: Int, column: Int) -> u64 {
+  ours = value(copies.ours, key, column)
+  theirs = value(copies.theirs, key, column)
+  if ours == value(copies.original, key, column) {
+    theirs else ours else 0
+  } else {
+    ours else theirs else 0
+  }
+}
 
 pub fn Copies.width(self) -> Size { @original.columns.size }
 
@@ -45,7 +139,13 @@ pub fn Merged.new(take copies: Copies) -> Merged {
   is_kept = List.filled_by(key_count, key => copies.keeps(key))
   columns = List.filled_by(copies.width(), column => copies.merged_column(column))
   var conflicts = List<Conflict>()
-  for key in 0..key_count { copies.add_conflicts(key, edit conflicts) }
+  for key in 0..key_count {
+    invariant every done in 0..key { copies.is_reported(done, conflicts) }
+    invariant every conflict in conflicts { has_cause(conflict, copies) }
+
+    copies.add_conflicts(key, edit conflicts)
+  }
+
   Merged { copies, is_kept, columns, conflicts }
 }
 
@@ -57,6 +157,9 @@ pub fn Merged.keep_for_reference(edit self, key: Key, referrer: RecordId, column
 }
 
 pub fn Merged.into_table(take self, take order: List<Key>) -> Table {
+  claim result.is_present == old @is_kept and result.columns == old @columns
+
+  // allow(slow-guard): the check is one comparison for each column.
   Table { order, is_present: @is_kept, columns: @columns }
 }
 
@@ -72,6 +175,10 @@ fn Copies.keeps(self, key: Key) -> Bool {
 fn Copies.is_new_or_changed(self, side: Table, key: Key) -> Bool {
   require side.has(key), side.columns.size == @width()
 
+  claim result
+    == (not @original.has(key)
+      or any column in 0..@width() { value(side, key, column) != value(@original, key, column) })
+
   if not @original.has(key) { return true }
   for column, cells in side.columns {
     if cells[key] != @original.columns[column][key] { return true }
@@ -82,6 +189,9 @@ fn Copies.is_new_or_changed(self, side: Table, key: Key) -> Bool {
 
 fn Copies.merged_column(self, column: Size) -> List<u64> {
   require column < @width()
+
+  claim result.size == @key_count()
+  claim every key in 0..result.size { result[key] == chosen(self, key, column) }
 
   original = @original.columns[column]
   ours = @ours.columns[column]
@@ -95,6 +205,10 @@ fn Copies.merged_column(self, column: Size) -> List<u64> {
 }
 
 fn Copies.add_conflicts(self, key: Key, edit conflicts: List<Conflict>) {
+  claim every conflict in old conflicts { conflicts.has(conflict) }
+  claim every conflict in conflicts { (old conflicts).has(conflict) or has_cause(conflict, self) }
+  claim @is_reported(key, conflicts)
+
   if not (@ours.has(key) and @theirs.has(key)) {
     if @original.has(key) and @keeps(key) { conflicts.push(:removal(key)) }
     return
