@@ -44,6 +44,12 @@ fn reads_back(layout: Layout, file: [u8], expected: Document, edit dictionary: D
   reading = reader.read_document(layout, file, edit dictionary) catch _ { return false }
   for section, table in reading.document {
     if table.order != expected[section].order { return false }
+
+    // This catches a record that was merged, and then left out of the order.
+    for key, is_present in expected[section].is_present {
+      if table.has(key) != is_present { return false }
+    }
+
     for column, cells in table.columns {
       expected_cells = expected[section].columns[column]
       if table.order.any(key => cells[key] != expected_cells[key]) { return false }

@@ -79,3 +79,12 @@ test "a list's items can have offsets of their own" {
   expect rewritten(nested, hex("02 06 'y 00 'x 00 0409 0209")) == hex("02 02 0609 0809 'x 00 'y 00")
   expect rewritten(nested, hex("00 63")) == hex("00 02")
 }
+
+test "reading back notices a record that's missing from the order" {
+  layout = short_layout(two_tables)
+  var dictionary = Dictionary.new(3)
+  var document = reader.read_document(layout, tidy, edit dictionary).document
+  document[2].order.pop()
+  file = encode(layout, document, dictionary)
+  expect not reads_back(layout, file, document, edit dictionary)
+}
