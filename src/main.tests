@@ -138,3 +138,23 @@ test "whatever fails, the merged file is the old one or the new one" with scenar
 test "two merges to one file act as if one ran after the other" with scenarios {
   with_tool(() => check_concurrent(clean_merge, conflicting_merge))
 }
+
+const examples = embed "../examples/"
+
+test "the example in README.md" with scenarios {
+  stdout = `
+    items[2]: ours removed it, but items[21].parts refers to it; kept the record
+    items[11].price: both changed it from 90, ours to 120 and theirs to 75; kept ours
+    items[20].effect: both changed it from armor {defense: 3}, ours to weapon {damage: 3, reach: 1} and theirs to armor {defense: 5}; kept ours
+
+    `
+  scenarios.run(main, autostart: false, files: examples, () => {
+    expect run_command("merge equipment.layout original.bin ann.bin bo.bin -o merged.bin")
+      == CommandResult { exit_code: 1, stdout }
+
+    shown = run_command("show equipment.layout merged.bin").stdout
+    expect shown.contains(`name: "Rusty dagger", price: 20, weight: 0.5, flags.cursed: 1`)
+    expect shown.contains("price: 120, weight: 1.75")
+    expect shown.contains("parts: [\{item: items[2], amount: 6}]")
+  })
+}
