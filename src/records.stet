@@ -140,6 +140,7 @@ pub fn Merged.new(take copies: Copies) -> Merged {
   columns = List.filled_by(copies.width(), column => copies.merged_column(column))
   var conflicts = List<Conflict>()
   for key in 0..key_count {
+    // Each clash so far is named, and nothing else is.
     invariant every done in 0..key { copies.is_reported(done, conflicts) }
     invariant every conflict in conflicts { has_cause(conflict, copies) }
 
