@@ -5,12 +5,26 @@ SPEC.md is a short brief, so these were decided here.
 - **What does the merged file hold where there's a conflict?** A binary file has no room for conflict markers. It holds the value from OURS, and the list of conflicts shows all three values.
 - **What if one person removed a record that the other changed or referred to?** It's a conflict, and the record stays, since removing it again is easier than typing it in again.
 - **What if the combined records don't fit the format,** as when a one-byte count would have to be 256? No valid file has both people's changes, so the command names the field and writes nothing.
+- **Are bytes that the layout doesn't describe padding?** They're taken to be, as with the gaps between sections and unused strings in a pool, and are left out. If any isn't zero there's a warning, since the layout may be incomplete.
 
 ## Rules that must always hold
 1. A change that only one of us made is in the merged file, unless a conflict names it.
 2. If we changed the same field in different ways, a conflict says so.
 3. Every count, size and offset in the merged file agrees exactly with its contents.
 4. A union's tag and contents always come from the same person.
-5. Every reference in the merged file leads to the record that its author meant. If the other person removed that record, a conflict says so.
+5. Every reference in the merged file leads to the record with the key that its author meant. If the other person removed that record, a conflict says so.
 6. Different padding or shifted offsets never count as a change.
 7. Our own files are never changed, and the merged file is written whole or not at all.
+
+## Other rules
+- An input that doesn't match its layout is refused. That includes a repeated key, an unknown tag, overlapping sections, and a reference to a record that the same file doesn't have.
+- The merged file can't be one of the inputs, even through a link.
+- If the conflicts can't be printed, as into a closed pipe, nothing is written.
+- Changing a record's key counts as removing it and adding another.
+- Floats are compared by their bits, so 0 and -0 differ. Text is compared by its bytes, in any encoding.
+- An absent text differs from an empty one. A string or a list with a count of 0 is empty, whatever its offset.
+- Only the order of records that both copies have can conflict. Moving a record doesn't protect it from the other side's removal.
+- If both added the same key, any difference between their orders is a conflict.
+- A new record goes after the one that it followed in its copy. If both added records at one place, ours come first, unless only theirs moved records.
+- A `sorted` table is accepted in any order, and written in key order.
+- If their value loses a conflict and refers to a record that ours removed, the conflict says so, but that doesn't bring the record back.
