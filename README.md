@@ -66,11 +66,11 @@ These hold for every table and for the header, once the files have been read int
 - Each merged value is one side's or the other's, whole.
 - A conflict over a field or a changed record is only raised if both sides changed it differently, and one over a reference only if one side removed the record.
 
-Also, the function that stores counts, sizes and offsets stores exactly the number that it's given, or refuses one that's too large. And the merged file is never saved before the list of conflicts has been printed.
+Also, the function that stores counts, sizes and offsets stores exactly the number that it's given, or refuses one that's too large. And the merged file is only saved after a write to standard output, where the conflicts go, has succeeded.
 
 **Checked on every run:** before it's saved, the merged file is read back. Its counts, sizes, offsets and references have to be valid, and it has to hold exactly the merged records.
 
-**Only tested:** parsing layouts, reading files (which is what ignores padding and offsets, and makes a union one value), finding references, the order of records, the wording of conflicts, and saving safely. The tests compare whole merges with a plain model, and with a separate encoder in Python.
+**Only tested:** parsing layouts, reading files (which is what ignores padding and offsets, and makes a union one value), finding references, the order of records, turning each conflict into a printed line, and saving safely. The tests compare whole merges with a plain model, and with a separate encoder in Python.
 
 ## Speed
 Three files of a million records and 60 MB each merge in about 3 seconds and 550 MB of memory. Data that many records share is read once for each of them.
