@@ -39,3 +39,10 @@ pub fn merged(short: Str, original: Str, ours: Str, theirs: Str) -> (List<u8>, L
   outcome = merge.merge_documents(layout, dictionary, first, second, third)
   (writer.write_document(layout, outcome.document, edit dictionary), outcome.conflicts)
 }
+
+// What a conflict's line is about, without its values.
+pub fn subject(line: Str) -> Text {
+  (name, rest) = line.cut(':')
+  (_, some(objection)) = (rest else "").cut_text(" removed it, but ") else return name
+  if objection.contains(" changed ") { "{name} changed" } else { "{name} {objection.cut(' ').0}" }
+}

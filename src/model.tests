@@ -1,7 +1,7 @@
 // Compares the whole merge with a plain model, which has its own records, encoder and merge, and
 // calls none of the program's.
 import codec
-import ./fixtures { merged }
+import ./fixtures { merged, subject }
 
 const model_layout = `
   endian little
@@ -153,12 +153,6 @@ fn plain_merge(original: Items, ours: Items, theirs: Items) -> (Items, List<Text
   }
 
   (items, conflicts)
-}
-
-fn subject(line: Str) -> Text {
-  (name, rest) = line.cut(':')
-  (_, some(objection)) = (rest else "").cut_text(" removed it, but ") else return name
-  if objection.contains(" changed ") { "{name} changed" } else { "{name} {objection.cut(' ').0}" }
 }
 
 test "a merge gives the model's bytes and the model's conflicts" (

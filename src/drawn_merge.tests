@@ -1,0 +1,149 @@
+// Compares whole merges in drawn formats with a plain merge that's written from NOTES.md.
+import random
+import ./drawn_contents { Contents, Id, Record, draw_contents, edited, key_value, sorted, targets }
+import ./drawn_file { Style, encode, merged_copies }
+import ./drawn_format { Format, draw_format, table_name }
+import ./fixtures { subject }
+
+type Merge {
+  format: read Format,
+  original: read Contents,
+  ours: read Contents,
+  theirs: read Contents,
+  records: Map<(Size, Id), Record> = Map(),
+  conflicts: List<Text> = [],  // What each one is about.
+}
+
+fn Merge.run(edit self) -> Contents {
+  for table in 0..@original.size {
+    for id in 0..6 { @merge_record(table, id) }
+  }
+
+  // Each pass may bring back records that refer to others.
+  loop {
+    count = @records.size
+    for (table, id) in @records.keys() { @keep_targets(table, id) }
+    if @records.size == count { break }
+  }
+
+  contents = List.filled_by(@original.size, table => {
+    @order(table).filter_map(id => @records.get((table, id)))
+  })
+
+  sorted(@format, contents)
+}
+
+fn Merge.merge_record(edit self, table: Size, id: Id) {
+  before = find(@original, table, id)
+  match (find(@ours, table, id), find(@theirs, table, id)) {
+    (none, none) => {}
+    (some(only), none) | (none, some(only)) => if before != only {
+      @records[(table, id)] = only
+      if before is not none { @conflicts.push("{@record_name(table, id)} changed") }
+    }
+    (some(mine), some(other)) => {
+      values = List.filled_by(mine.values.size, column => {
+        changed = [mine.values[column], other.values[column]].filter(
+          value => before is not some(record) or record.values[column] != value
+        )
+        if changed is [a, b] and a != b { @conflicts.push(@field_name(table, id, column)) }
+        changed.first() else mine.values[column]
+      })
+
+      @records[(table, id)] = Record { id, values }
+    }
+  }
+}
+
+fn Merge.keep_targets(edit self, table: Size, id: Id) {
+  for column, value in copy @records[(table, id)].values {
+    for (its_table, target) in targets(value) {
+      survivors =
+        [find(@ours, its_table, target), find(@theirs, its_table, target)].filter_map(it => it)
+      if find(@original, its_table, target) is not none and survivors is [only] {
+        @records[(its_table, target)] = only
+        @conflicts.push_unique("{@record_name(its_table, target)} {@field_name(table, id, column)}")
+      }
+    }
+  }
+}
+
+// Returns the ids in either copy, in their merged order.
+fn Merge.order(edit self, table: Size) -> List<Id> {
+  ours = ids(@ours, table)
+  theirs = ids(@theirs, table)
+  original = ids(@original, table).filter(id => ours.has(id) and theirs.has(id))
+  our_order = ours.filter(id => theirs.has(id))
+  their_order = theirs.filter(id => ours.has(id))
+  if not @format.tables[table].is_sorted
+      and our_order != original
+      and their_order != original
+      and our_order != their_order {
+    @conflicts.push(table_name(table))
+  }
+
+  only_theirs_moved = our_order == original and their_order != original
+  (first, second) = if only_theirs_moved { (theirs, ours) } else { (ours, theirs) }
+  var order = copy first
+  for row, id in second {
+    if first.has(id) { continue }
+    var at = if row == 0 { 0 } else { 1 + (order.find(second[row - 1]) else panic("it's placed")) }
+    while at < order.size and not second.has(order[at]) { at += 1 }
+    order.insert(at, id)
+  }
+
+  order
+}
+
+fn ids(contents: Contents, table: Size) -> List<Id> { contents[table].map(record => record.id) }
+
+fn find(contents: Contents, table: Size, id: Id) -> Record? {
+  contents[table].first_where(record => record.id == id)
+}
+
+fn Merge.record_name(self, table: Size, id: Id) -> Text {
+  if table == 0 { return "header" }
+  key = @format.tables[table].fields[0]
+  shown = match key_value(key, id) {
+    :number(bits) if key.kind is :number(true) and bits >> (8 * key.width - 1) == 1 =>
+      "{i128(bits) - (i128(1) << (8 * key.width))}"
+    :number(bits) => "{bits}"
+    :text(some(text)) => "\"{text}\""
+    else => panic("a key is a number or a text")
+  }
+
+  "{table_name(table)}[{shown}]"
+}
+
+fn Merge.field_name(self, table: Size, id: Id, column: Size) -> Text {
+  is_bits = @format.tables[table].fields[column].kind is :bits(_, _)
+  "{@record_name(table, id)}.f{column}{if is_bits { ".x" } else { "" }}"
+}
+
+test "in any format, a merge gives the plain merge's bytes and conflicts" (seed: u64) {
+  var rng = random.new(seed)
+  for _ in 0..10 {
+    format = draw_format(edit rng)
+    original = draw_contents(format, edit rng)
+    ours = edited(format, original, original, edit rng)
+    theirs = edited(format, original, ours, edit rng)
+    (file, lines) = merged_copies(format, [original, ours, theirs], edit rng)
+
+    var plain = Merge { format, original, ours, theirs }
+    contents = plain.run()
+    expect file == encode(format, contents, Style {})
+    expect lines.map(line => subject(line)).sorted() == plain.conflicts.sorted()
+  }
+}
+
+// This needs no model of merging, and says that a person who merges with an idle one loses nothing.
+test "in any format, a copy comes through whole if the other is unchanged or the same" (seed: u64) {
+  var rng = random.new(seed)
+  format = draw_format(edit rng)
+  original = draw_contents(format, edit rng)
+  changed = edited(format, original, original, edit rng)
+  for (ours, theirs) in [(changed, original), (original, changed), (changed, changed)] {
+    expect merged_copies(format, [original, ours, theirs], edit rng)
+      == (encode(format, sorted(format, changed), Style {}), [])
+  }
+}
