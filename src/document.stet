@@ -21,6 +21,17 @@ pub data Table { order: List<Key> = [], is_present: List<Bool> = [], columns: Li
 
 pub fn Table.has(self, key: Key) -> Bool { key < @is_present.size and @is_present[key] }
 
+pub spec fn Table.is_listed(self) -> Bool { lists_each_once(@order, @is_present) }
+
+// Whether `order` has each key that's present, once, and no others.
+pub spec fn lists_each_once(order: [Key], is_present: [Bool]) -> Bool {
+  order.all_distinct(key => key)
+    and (every key in order { key < is_present.size and is_present[key] })
+    and every key in 0..is_present.size {
+      if is_present[key] { order.has(key) }
+    }
+}
+
 pub type Dictionary {
   strings: Map<List<u8>, ()> = Map(),
   groups: Map<List<u64>, ()> = Map(),

@@ -1,11 +1,26 @@
 // Merges the order of a table's records.
-import ./document { Dictionary, Key, Table }
-import ./layout { Layout }
+import ./document { Dictionary, Key, Table, lists_each_once }
+import ./layout { Kind, Layout }
 import ./records { Copies, Merged }
+
+part order_proofs
 
 pub data Order { keys: List<Key>, is_conflict: Bool }
 
 pub fn of_section(layout: Layout, dictionary: Dictionary, section: Size, merged: Merged) -> Order {
+  proved require merged.copies.ours.is_listed() and merged.copies.theirs.is_listed()
+
+  // Every record that's kept is placed once.
+  claim lists_each_once(result.keys, merged.is_kept)
+  claim if layout.sections[section].role is :table(key_column, true) {
+    kind = layout.sections[section].shape.fields[key_column].kind
+    not result.is_conflict
+      and is_in_key_order(result.keys, merged.columns[key_column], kind, dictionary)
+  } else {
+    obeys_rules(result, merged.copies, merged.is_kept)
+      and loses_no_move(result.keys, merged.copies, result.is_conflict)
+  }
+
   described = layout.sections[section]
   :table(key_column, true) = described.role else return merge(merged.copies, merged.is_kept)
 
@@ -24,6 +39,20 @@ pub fn of_section(layout: Layout, dictionary: Dictionary, section: Size, merged:
 // One side leads, which is the one that moved records, or else ours. A record that only the other
 // side has goes after the one that it follows there, and after the leader's own additions.
 fn merge(copies: Copies, is_kept: [Bool]) -> Order {
+  proved require copies.ours.is_listed() and copies.theirs.is_listed()
+  proved require is_kept.size == copies.key_count()
+  proved require every key, is_in in is_kept {
+    if is_in {
+      copies.ours.has(key) or copies.theirs.has(key)
+    } else {
+      not (copies.ours.has(key) and copies.theirs.has(key))
+    }
+  }
+
+  claim lists_each_once(result.keys, is_kept)
+  claim obeys_rules(result, copies, is_kept)
+  claim loses_no_move(result.keys, copies, result.is_conflict)
+
   original = shared_keys(copies, copies.original)
   ours = shared_keys(copies, copies.ours)
   theirs = shared_keys(copies, copies.theirs)
@@ -33,36 +62,195 @@ fn merge(copies: Copies, is_kept: [Bool]) -> Order {
     weave(copies.ours, copies.theirs)
   }
 
+  spec woven = keys
   keys.retain(key => is_kept[key])
-  Order { keys, is_conflict: ours != theirs and ours != original and theirs != original }
+  is_conflict = ours != theirs and ours != original and theirs != original
+  prove keys == kept_part(woven, is_kept)
+  proof dropping_keeps_order(woven, copies.ours, copies.theirs, is_kept)
+  proof dropping_keeps_order(woven, copies.theirs, copies.ours, is_kept)
+  prove obeys_rules(Order { keys, is_conflict }, copies, is_kept)
+  proof rules_lose_no_move(Order { keys, is_conflict }, copies, is_kept)
+  Order { keys, is_conflict }
 }
 
 // The records that both sides have, in the table's order.
 fn shared_keys(copies: Copies, table: Table) -> List<Key> {
+  claim result == shared_part(table.order, copies)
+
   table.order.filter(key => copies.ours.has(key) and copies.theirs.has(key))
 }
 
 // Returns every key of either table, once.
 fn weave(leader: Table, follower: Table) -> List<Key> {
+  proved require leader.is_listed() and follower.is_listed()
+
+  claim result.all_distinct(key => key)
+  claim every key: Key { result.has(key) == (leader.has(key) or follower.has(key)) }
+  claim is_woven(result, leader, follower)
+
   // For each key, the row after it in the follower.
   var next_row = List.filled(follower.is_present.size, Size(0))
-  for row, key in follower.order { next_row[key] = row + 1 }
+  for row, key in follower.order {
+    invariant every done in 0..row { next_row[follower.order[done]] == done + 1 }
+
+    next_row[key] = row + 1
+  }
 
   var keys = List<Key>(), pending_row: Size = 0
-  for key in leader.order {
+  for at, key in leader.order {
+    invariant keys.all_distinct(each => each)
+    invariant every each in keys {
+      leader.order[..at].has(each) or (follower.has(each) and not leader.has(each))
+    }
+
+    invariant every each in leader.order[..at] { keys.has(each) }
+    invariant part_in(keys, leader) == leader.order[..at]
+    invariant follows_rows(part_in(keys, follower), follower.order, leader)
+    invariant ends_before(part_in(keys, follower), follower.order, pending_row)
+    invariant pending_row <= follower.order.size
+    invariant is_reached(pending_row, follower.order, leader.order[..at])
+    invariant every row, each in follower.order {
+      if not leader.has(each) {
+        start = run_start(row, follower.order, leader)
+        keys.has(each)
+          == (start != pending_row and is_reached(start, follower.order, leader.order[..at]))
+      }
+    }
+
     if follower.has(key) {
-      add_followers_own(follower.order[pending_row..], leader, edit keys)
+      add_followers_own(follower, pending_row, leader, edit keys)
       pending_row = next_row[key]
+      prove pending_row > 0 and follower.order[pending_row - 1] == key
     }
 
     keys.push(key)
   }
 
-  add_followers_own(follower.order[pending_row..], leader, edit keys)
+  add_followers_own(follower, pending_row, leader, edit keys)
   keys
 }
 
-// Adds keys up to the first that the leader has too.
-fn add_followers_own(rows: [Key], leader: Table, edit keys: List<Key>) {
-  keys.extend(rows[..rows.find_where(key => leader.has(key)) else rows.size])
+// Adds the keys from `start` up to the first that the leader has too.
+fn add_followers_own(follower: Table, start: Size, leader: Table, edit keys: List<Key>) {
+  spec rows = follower.order
+  proved require follower.is_listed()
+  proved require follows_rows(part_in(keys, follower), rows, leader)
+  proved require ends_before(part_in(keys, follower), rows, start)
+  proved require start <= rows.size and (start == 0 or leader.has(rows[start - 1]))
+  proved require rows.all_distinct(key => key) and keys.all_distinct(key => key)
+  proved require every row, key in rows {
+    if not leader.has(key) and run_start(row, rows, leader) == start { not keys.has(key) }
+  }
+
+  claim keys.all_distinct(key => key)
+  claim part_in(keys, leader) == part_in(old keys, leader)
+  claim follows_rows(part_in(keys, follower), rows, leader)
+  claim every key in old keys { keys.has(key) }
+  claim every key in keys {
+    (old keys).has(key) or (rows.has(key) and not leader.has(key))
+  }
+
+  claim every row, key in rows {
+    if not leader.has(key) {
+      keys.has(key) == ((old keys).has(key) or run_start(row, rows, leader) == start)
+    }
+  }
+
+  rest = follower.order[start..]
+  size = rest.find_where(key => leader.has(key)) else rest.size
+  prove every row, key in rows {
+    (start <= row < start + size) == (not leader.has(key) and run_start(row, rows, leader) == start)
+  }
+
+  spec before = keys
+  keys.extend(rest[..size])
+  prove part_in(rest[..size], follower) == rest[..size]
+  prove part_in(keys, follower) == part_in(before, follower) + rest[..size]
 }
+
+spec fn is_in_key_order(keys: [Key], cells: [u64], kind: Kind, dictionary: Dictionary) -> Bool {
+  every row in 1..keys.size {
+    before = cells.get(keys[row - 1]) else 0
+    after = cells.get(keys[row]) else 0
+    match kind {
+      :number(slot, :signed) => slot.width.signed(before) <= slot.width.signed(after)
+      :number(_, _) => before <= after
+      else => dictionary.string(before) <= dictionary.string(after)
+    }
+  }
+}
+
+// The order is that of the side that moved records, or else ours. It's a conflict if both did, in
+// different ways.
+spec fn obeys_rules(order: Order, copies: Copies, is_kept: [Bool]) -> Bool {
+  original = shared_part(copies.original.order, copies)
+  ours = shared_part(copies.ours.order, copies)
+  theirs = shared_part(copies.theirs.order, copies)
+  order.is_conflict == (ours != original and theirs != original and ours != theirs)
+    and if ours == original and theirs != original {
+      is_led_by(order.keys, copies.theirs, copies.ours, is_kept)
+    } else {
+      is_led_by(order.keys, copies.ours, copies.theirs, is_kept)
+    }
+}
+
+// The leader's records are in its order, whatever the follower added or removed.
+spec fn is_led_by(keys: [Key], leader: Table, follower: Table, is_kept: [Bool]) -> Bool {
+  part_in(keys, leader) == kept_part(leader.order, is_kept)
+    and keeps_neighbors(part_in(keys, follower), follower.order, leader, is_kept)
+}
+
+// Each of `rows` that the leader lacks is first if it was first, and otherwise comes right after
+// the record that it followed, if that's kept.
+spec fn keeps_neighbors(keys: [Key], rows: [Key], leader: Table, is_kept: [Bool]) -> Bool {
+  every at, key in keys {
+    every row in 0..rows.size {
+      if rows[row] == key and not leader.has(key) {
+        if row == 0 {
+          at == 0
+        } else {
+          is_kept.get(rows[row - 1]) != true or (at > 0 and keys[at - 1] == rows[row - 1])
+        }
+      }
+    }
+  }
+}
+
+// The harm that those rules are there to prevent, for any two records that both sides have.
+pub spec fn loses_no_move(keys: [Key], copies: Copies, is_conflict: Bool) -> Bool {
+  every a: Key {
+    every b: Key {
+      if is_shared(a, copies) and is_shared(b, copies) {
+        keeps_swap(keys, a, b, copies, is_conflict)
+      }
+    }
+  }
+}
+
+// If the sides agree on which comes first, so does the merge. If just one of them swapped the two,
+// they end up swapped, unless there's a conflict.
+spec fn keeps_swap(keys: [Key], a: Key, b: Key, copies: Copies, is_conflict: Bool) -> Bool {
+  original = pair(copies.original.order, a, b)
+  ours = pair(copies.ours.order, a, b)
+  theirs = pair(copies.theirs.order, a, b)
+  merged = pair(keys, a, b)
+  if ours == theirs { return merged == ours }
+  is_conflict or (theirs == original and merged == ours) or (ours == original and merged == theirs)
+}
+
+spec fn pair(keys: [Key], a: Key, b: Key) -> [Key] { keys.filter(key => key == a or key == b) }
+
+spec fn is_shared(key: Key, copies: Copies) -> Bool {
+  copies.ours.has(key) and copies.theirs.has(key)
+}
+
+spec fn shared_part(keys: [Key], copies: Copies) -> [Key] {
+  keys.filter(key => is_shared(key, copies))
+}
+
+spec fn kept_part(keys: [Key], is_kept: [Bool]) -> [Key] {
+  keys.filter(key => is_kept.get(key) == true)
+}
+
+// The keys that a table has too.
+spec fn part_in(keys: [Key], table: Table) -> [Key] { keys.filter(key => table.has(key)) }

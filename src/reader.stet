@@ -1,5 +1,5 @@
 // Reads a file into a Document, and refuses one that doesn't match its layout.
-import ./document { Dictionary, Document, Key, Table, nothing }
+import ./document { Dictionary, Document, Key, Table, lists_each_once, nothing }
 import ./layout { Addressing, Encoding, Field, Layout, Link, Place, Section, Shape, Storage }
 import ./sections { Damaged, Span }
 
@@ -20,6 +20,10 @@ type Reader {
 
 pub fn read_document(layout: Layout, file: [u8], edit dictionary: Dictionary) -> Reading
     fails Damaged {
+  claim if succeeds {
+    every table in result.document { table.is_listed() }
+  }
+
   // A file of another kind is better reported by its magic than by its counts.
   header = layout.sections[0].shape
   if file.size >= header.size { check_magics(header, file) }
@@ -46,6 +50,8 @@ pub fn read_document(layout: Layout, file: [u8], edit dictionary: Dictionary) ->
 }
 
 fn Reader.index(edit self, section: Size, edit dictionary: Dictionary) -> Index {
+  claim if succeeds { lists_each_once(result.order, result.is_present) }
+
   described = @layout.sections[section]
   if described.role is :pool(_, _) { return Index {} }
   records = @describe(@spans[section].start, @spans[section].size())

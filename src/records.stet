@@ -45,6 +45,15 @@ pub type Merged {
     }
   }
 
+  // A record is only left out if somebody removed it, even in a table that has no fields.
+  claim every key, is_kept in @is_kept {
+    if is_kept {
+      @copies.ours.has(key) or @copies.theirs.has(key)
+    } else {
+      @copies.is_removed_by_one(key) or not (@copies.ours.has(key) or @copies.theirs.has(key))
+    }
+  }
+
   // The cells don't depend on `is_kept`, so keeping a record later can't break those rules.
   claim every key in 0..@is_kept.size {
     every column in 0..@columns.size { @columns[column][key] == chosen(@copies, key, column) }

@@ -6,6 +6,8 @@ import ./records { Merged, RecordId }
 // Each merged cell comes from a side that has the records that it refers to. So a record is only
 // missing if the other side removed it, and then it can be taken from the first.
 pub fn keep_referenced(layout: Layout, dictionary: Dictionary, edit tables: [Merged]) {
+  claim every section, table in tables { table.copies == (old tables)[section].copies }
+
   var queue = List<RecordId>()
   for section, table in tables {
     for key, is_kept in table.is_kept {
