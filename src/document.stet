@@ -3,6 +3,7 @@
 // Every field's value is one 64-bit cell. A number is its bits, a reference is its record's Key,
 // and anything longer is an id in a Dictionary. The files in a merge share one Dictionary, so two
 // fields mean the same exactly when their cells are equal.
+import ./layout { Layout }
 
 // There's a table for each of the layout's sections. The header's has one record, and a pool's has
 // none.
@@ -20,6 +21,13 @@ pub data Table { order: List<Key> = [], is_present: List<Bool> = [], columns: Li
   where every column in columns { column.size == is_present.size }
 
 pub fn Table.has(self, key: Key) -> Bool { key < @is_present.size and @is_present[key] }
+
+// Whether it has the layout's tables and columns, and lists each of its records once.
+pub spec fn is_well_formed(document: [Table], layout: Layout) -> Bool {
+  document.size == layout.sections.size and every section, table in document {
+    table.columns.size == layout.sections[section].shape.fields.size and table.is_listed()
+  }
+}
 
 pub spec fn Table.is_listed(self) -> Bool { lists_each_once(@order, @is_present) }
 
@@ -55,7 +63,16 @@ pub fn Dictionary.add_group(edit self, cells: [u64]) -> u64 {
   u64(@groups.position_or_insert(cells, ()))
 }
 
-pub fn Dictionary.group(self, cell: u64) -> [u64] { @groups.key_at(Int(cell)) }
+pub fn Dictionary.group(self, cell: u64) -> [u64] {
+  claim result == @cells(cell)
+
+  @groups.key_at(Int(cell))
+}
+
+// As `group`, for claims. A cell that isn't a group has no cells.
+pub spec fn Dictionary.cells(self, cell: u64) -> [u64] {
+  if cell < @groups.size { @groups.entry_list()[Int(cell)].key } else { [] }
+}
 
 // `cell` is the value of the record's key field.
 pub fn Dictionary.add_key(edit self, section: Size, cell: u64) -> Key {

@@ -1,6 +1,6 @@
 // Merges three documents into one, and lists their conflicts.
 import ./display { Display }
-import ./document { Dictionary, Document, Table }
+import ./document { Dictionary, Document, Table, is_well_formed }
 import ./layout { Layout }
 import ./order
 import ./records { Copies, Merged }
@@ -16,8 +16,7 @@ pub fn merge_documents(
   take ours: Document,
   take theirs: Document,
 ) -> Outcome {
-  proved require every table in ours { table.is_listed() }
-  proved require every table in theirs { table.is_listed() }
+  proved require is_well_formed(ours, layout) and is_well_formed(theirs, layout)
 
   var tables = merge_tables(layout.sections.size, original, ours, theirs)
   references.keep_referenced(layout, dictionary, edit tables)

@@ -1,5 +1,5 @@
 // Reads a file into a Document, and refuses one that doesn't match its layout.
-import ./document { Dictionary, Document, Key, Table, lists_each_once, nothing }
+import ./document { Dictionary, Document, Key, Table, is_well_formed, lists_each_once, nothing }
 import ./layout { Addressing, Encoding, Field, Layout, Link, Place, Section, Shape, Storage }
 import ./sections { Damaged, Span }
 
@@ -20,9 +20,7 @@ type Reader {
 
 pub fn read_document(layout: Layout, file: [u8], edit dictionary: Dictionary) -> Reading
     fails Damaged {
-  claim if succeeds {
-    every table in result.document { table.is_listed() }
-  }
+  claim if succeeds { is_well_formed(result.document, layout) }
 
   // A file of another kind is better reported by its magic than by its counts.
   header = layout.sections[0].shape
@@ -32,13 +30,33 @@ pub fn read_document(layout: Layout, file: [u8], edit dictionary: Dictionary) ->
 
   // A reference may lead to any record, so all the keys are read first.
   for section in 0..layout.sections.size {
+    invariant reader.layout == layout and reader.indexes.size == section
+    invariant every done in reader.indexes { lists_each_once(done.order, done.is_present) }
+
     index = reader.index(section, edit dictionary)
     reader.indexes.push(index)
   }
 
-  var columns = List.filled_by(layout.sections.size, i => reader.columns(i, edit dictionary))
+  var columns = List<List<List<u64>>>()
+  spec indexes = reader.indexes
+  for section in 0..layout.sections.size {
+    invariant reader.layout == layout and reader.indexes == indexes and columns.size == section
+    invariant every done, cells in columns { cells.size == layout.sections[done].shape.fields.size }
+
+    columns.push(reader.columns(section, edit dictionary))
+  }
+
+  spec all_columns = columns
   var document = Document()
   for section, index in reader.indexes.take() {
+    invariant document.size == section and columns.size == all_columns.size
+    invariant every later in section..columns.size { columns[later] == all_columns[later] }
+    invariant every done, table in document {
+      table.order == indexes[done].order
+        and table.is_present == indexes[done].is_present
+        and table.columns == all_columns[done]
+    }
+
     document.push(Table {
       order: index.order,
       is_present: index.is_present,
@@ -80,6 +98,8 @@ fn Reader.index(edit self, section: Size, edit dictionary: Dictionary) -> Index 
 }
 
 fn Reader.columns(edit self, section: Size, edit dictionary: Dictionary) -> List<List<u64>> {
+  claim if succeeds { result.size == @layout.sections[section].shape.fields.size }
+
   described = @layout.sections[section]
   shape = described.shape
   records = @file[@spans[section].start..@spans[section].end]

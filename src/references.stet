@@ -1,36 +1,129 @@
 // Keeps every record that the merged records refer to, even if one side removed it.
 import ./document { Dictionary, Key, nothing }
 import ./layout { Field, Layout }
-import ./records { Merged, RecordId }
+import ./records { Conflict, Merged, RecordId }
+
+part references_proofs
 
 // Each merged cell comes from a side that has the records that it refers to. So a record is only
 // missing if the other side removed it, and then it can be taken from the first.
 pub fn keep_referenced(layout: Layout, dictionary: Dictionary, edit tables: [Merged]) {
+  proved require fits_layout(tables, layout)
+
   claim every section, table in tables { table.copies == (old tables)[section].copies }
 
-  var queue = List<RecordId>()
-  for section, table in tables {
-    for key, is_kept in table.is_kept {
-      if is_kept { queue.push(RecordId { section, key }) }
+  // Whenever a kept record refers to one that a side removed, that's kept too, and is a conflict.
+  claim every record: RecordId {
+    if is_kept(record, tables) { is_settled(record, layout, dictionary, tables) }
+  }
+
+  // No other conflict is added.
+  claim every section, table in tables {
+    every conflict in table.conflicts {
+      (old tables)[section].conflicts.has(conflict)
+        or is_real(conflict, section, layout, dictionary, tables)
     }
   }
 
-  linking_columns = layout.sections.map(section => {
-    fields = section.shape.fields
-    List.filled_by(fields.size, column => Size(column)).filter(column => can_refer(fields[column]))
-  })
+  var queue = kept_records(tables)
+  linking_columns = layout.sections.map(section => columns_that_refer(section.shape.fields))
 
   // A record that's brought back joins the queue, since it may refer to other removed records.
   var next = 0
   while queue.get(next) is some(record) {
+    invariant 0 <= next <= queue.size
+    invariant is_grown(tables, old tables, layout, dictionary)
+    invariant lists_kept(queue, tables)
+    invariant every done in queue[..next] { is_settled(done, layout, dictionary, tables) }
+
     next += 1
-    for column in linking_columns[record.section] {
-      field = layout.sections[record.section].shape.fields[column]
-      cell = tables[record.section].columns[column][record.key]
-      for target in removed_targets(field, cell, dictionary, tables) {
-        if not tables[target.section].is_kept[target.key] { queue.push(target) }
-        tables[target.section].keep_for_reference(target.key, record, column)
+    spec before = tables
+    keep_targets(
+      record,
+      linking_columns[record.section],
+      layout,
+      dictionary,
+      edit tables,
+      edit queue,
+    )
+    proof growth_is_transitive(tables, before, old tables, layout, dictionary)
+    prove every done in queue[..next - 1] { is_settled(done, layout, dictionary, tables) } by {
+      stays_settled(done, tables, before, layout, dictionary)
+    }
+  }
+}
+
+fn kept_records(tables: [Merged]) -> List<RecordId> {
+  claim lists_kept(result, tables)
+
+  var records = List<RecordId>()
+  for section, table in tables {
+    invariant every record in records { is_kept(record, tables) }
+    invariant every record: RecordId {
+      if record.section < section and is_kept(record, tables) { records.has(record) }
+    }
+
+    for key, is_in in table.is_kept {
+      invariant every record in records { is_kept(record, tables) }
+      invariant every record: RecordId {
+        if (record.section < section or (record.section == section and record.key < key))
+            and is_kept(record, tables) {
+          records.has(record)
+        }
       }
+
+      if is_in { records.push(RecordId { section, key }) }
+    }
+  }
+
+  records
+}
+
+fn columns_that_refer(fields: [Field]) -> List<Size> {
+  claim has_every_link(result, fields)
+
+  List.filled_by(fields.size, column => Size(column)).filter(column => can_refer(fields[column]))
+}
+
+// Keeps the removed records that one record refers to, and queues those that weren't kept yet.
+fn keep_targets(
+  record: RecordId,
+  columns: [Size],
+  layout: Layout,
+  dictionary: Dictionary,
+  edit tables: [Merged],
+  edit queue: List<RecordId>,
+) {
+  proved require fits_layout(tables, layout)
+    and lists_kept(queue, tables)
+    and is_kept(record, tables)
+  proved require has_every_link(columns, layout.sections[record.section].shape.fields)
+
+  claim is_grown(tables, old tables, layout, dictionary)
+  claim lists_kept(queue, tables) and (old queue).is_prefix_of(queue)
+  claim is_settled(record, layout, dictionary, tables)
+
+  for at, column in columns {
+    invariant is_grown(tables, old tables, layout, dictionary)
+    invariant lists_kept(queue, tables) and (old queue).is_prefix_of(queue)
+    invariant every done in columns[..at] {
+      is_field_settled(record, done, layout, dictionary, tables)
+    }
+
+    field = layout.sections[record.section].shape.fields[column]
+    cell = tables[record.section].columns[column][record.key]
+    targets = removed_targets(field, cell, dictionary, tables)
+    for index, target in targets {
+      invariant is_grown(tables, old tables, layout, dictionary)
+      invariant lists_kept(queue, tables) and (old queue).is_prefix_of(queue)
+      invariant every done in columns[..at] {
+        is_field_settled(record, done, layout, dictionary, tables)
+      }
+
+      invariant every other in targets[..index] { is_reported(record, column, other, tables) }
+
+      if not tables[target.section].is_kept[target.key] { queue.push(target) }
+      tables[target.section].keep_for_reference(target.key, record, column)
     }
   }
 }
@@ -42,6 +135,11 @@ pub fn removed_targets(
   dictionary: Dictionary,
   tables: [Merged],
 ) -> List<RecordId> {
+  claim every target: RecordId {
+    result.has(target)
+      == (refers_to(field, cell, dictionary, target) and is_removed(target, tables))
+  }
+
   var targets = List<RecordId>()
   add_removed_targets(field, cell, dictionary, tables, edit targets)
   if targets.size > 1 { Set.of(targets).into_list() } else { targets }
@@ -54,6 +152,12 @@ fn add_removed_targets(
   tables: [Merged],
   edit targets: List<RecordId>,
 ) {
+  claim every target: RecordId {
+    targets.has(target)
+      == ((old targets).has(target)
+        or (refers_to(field, cell, dictionary, target) and is_removed(target, tables)))
+  }
+
   fields = match field.kind {
     :number(_, _) | :bits(_, _, _) | :string(_, _) => return
     :reference(link, _) => {
@@ -68,15 +172,134 @@ fn add_removed_targets(
   }
 
   for index, inner in dictionary.group(cell)[1..] {
+    invariant index == 0 or fields.size > 0
+    invariant every target: RecordId {
+      targets.has(target)
+        == ((old targets).has(target)
+          or (is_removed(target, tables) and any done in 0..index {
+            refers_to(
+              fields[done % fields.size],
+              dictionary.cells(cell)[1 + done],
+              dictionary,
+              target,
+            )
+          }))
+    }
+
     add_removed_targets(fields[index % fields.size], inner, dictionary, tables, edit targets)
   }
 }
 
 fn can_refer(field: Field) -> Bool {
+  claim result == has_reference(field)
+
   match field.kind {
     :number(_, _) | :bits(_, _, _) | :string(_, _) => false
     :reference(_, _) => true
     :list(_, item) => item.fields.any(can_refer)
     :union(_, _, cases) => cases.any(case => case.shape.fields.any(can_refer))
   }
+}
+
+// Whether a cell holds a reference to `target`, at any depth of its lists and unions.
+pub spec fn refers_to(field: Field, cell: u64, dictionary: Dictionary, target: RecordId) -> Bool {
+  claim if result { has_reference(field) }
+
+  group = dictionary.cells(cell)
+  match field.kind {
+    :number(_, _) | :bits(_, _, _) | :string(_, _) => false
+    :reference(link, _) => cell != nothing and target.section == link.target and target.key == cell
+    :list(_, item) => item.fields.size > 0 and any index in 0..group.size - 1 {
+      refers_to(item.fields[index % item.fields.size], group[1 + index], dictionary, target)
+    }
+    :union(_, _, cases) => {
+      if group.size == 0 or group[0] >= cases.size { return false }
+      fields = cases[Int(group[0])].shape.fields
+      fields.size > 0 and any index in 0..group.size - 1 {
+        refers_to(fields[index % fields.size], group[1 + index], dictionary, target)
+      }
+    }
+  }
+}
+
+pub spec fn fits_layout(tables: [Merged], layout: Layout) -> Bool {
+  tables.size == layout.sections.size and every section, table in tables {
+    table.columns.size == layout.sections[section].shape.fields.size
+  }
+}
+
+pub spec fn is_kept(record: RecordId, tables: [Merged]) -> Bool {
+  record.section < tables.size and tables[record.section].is_kept.get(record.key) == true
+}
+
+pub spec fn is_removed(record: RecordId, tables: [Merged]) -> Bool {
+  record.section < tables.size and tables[record.section].copies.is_removed_by_one(record.key)
+}
+
+// Whether the merged value of a record's field refers to `target`.
+pub spec fn is_link(
+  record: RecordId,
+  column: Size,
+  target: RecordId,
+  layout: Layout,
+  dictionary: Dictionary,
+  tables: [Merged],
+) -> Bool {
+  fits_layout(tables, layout)
+    and record.section < tables.size
+    and column < tables[record.section].columns.size
+    and record.key < tables[record.section].is_kept.size
+    and refers_to(
+      layout.sections[record.section].shape.fields[column],
+      tables[record.section].columns[column][record.key],
+      dictionary,
+      target,
+    )
+}
+
+pub spec fn is_reported(
+  record: RecordId,
+  column: Size,
+  target: RecordId,
+  tables: [Merged],
+) -> Bool {
+  is_kept(target, tables)
+    and tables[target.section].conflicts.has(:reference(target.key, record, column))
+}
+
+// Whether each removed record that a field refers to is kept, with a conflict that names the field.
+spec fn is_field_settled(
+  record: RecordId,
+  column: Size,
+  layout: Layout,
+  dictionary: Dictionary,
+  tables: [Merged],
+) -> Bool {
+  every target: RecordId {
+    if is_link(record, column, target, layout, dictionary, tables) and is_removed(target, tables) {
+      is_reported(record, column, target, tables)
+    }
+  }
+}
+
+pub spec fn is_settled(
+  record: RecordId,
+  layout: Layout,
+  dictionary: Dictionary,
+  tables: [Merged],
+) -> Bool {
+  every column: Size { is_field_settled(record, column, layout, dictionary, tables) }
+}
+
+// Whether a conflict is about a reference that the merged records do have.
+pub spec fn is_real(
+  conflict: Conflict,
+  section: Size,
+  layout: Layout,
+  dictionary: Dictionary,
+  tables: [Merged],
+) -> Bool {
+  conflict is :reference(key, record, column)
+    and is_kept(record, tables)
+    and is_link(record, column, RecordId { section, key }, layout, dictionary, tables)
 }
