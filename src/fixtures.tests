@@ -37,7 +37,8 @@ pub fn merged(short: Str, original: Str, ours: Str, theirs: Str) -> (List<u8>, L
   second = reader.read_document(layout, hex(ours), edit dictionary).document
   third = reader.read_document(layout, hex(theirs), edit dictionary).document
   outcome = merge.merge_documents(layout, dictionary, first, second, third)
-  (writer.write_document(layout, outcome.document, edit dictionary), outcome.conflicts)
+  lines = outcome.conflicts.map(notice => notice.line)
+  (writer.write_document(layout, outcome.document, edit dictionary), lines)
 }
 
 // What a conflict's line is about, without its values.

@@ -8,6 +8,7 @@ import ./layout { Layout }
 import ./layout_parser
 import ./merge { merge_documents }
 import ./reader
+import ./report { Notice }
 import ./writer
 
 // Merges two edited copies of a binary record file, field by field.
@@ -38,7 +39,16 @@ data Trouble { message: Text }
 const exit_conflicts: u8 = 1
 const exit_trouble: u8 = 2
 
+// A file only changes by a save, which replaces it whole or not at all, and only in a merge.
+claim never uses files except [files.read, io.save]
+claim never uses io.save except [merge]
+
 fn main() -> u8 {
+  // Only a merge that has finished gives 1, and its answer isn't lost. One that fails gives 2.
+  claim (result == 1) == (merge returned 1)
+  claim if merge returned 0 { result == 0 }
+  claim if merge failed _ { result == 2 }
+
   command = cli.read<Command>("binmerge") catch e { return cli.report(e) }
   run(command) catch e {
     message = match e {
@@ -58,18 +68,48 @@ fn run(command: Command) -> u8 {
 }
 
 fn merge(files: Files) -> u8 {
+  // It prints a line for each conflict and nothing else, and returns 1 exactly if there is one.
+  claim merge_documents.calls.size <= 1
+  claim if succeeds {
+    any merge_documents(_, _, _, _, _) returned outcome {
+      io.printed() == listing(outcome.conflicts)
+        and result == if outcome.conflicts.is_empty() { 0 } else { 1 }
+    }
+  }
+
   // Nothing is saved until the list of conflicts has been printed.
   claim before io.save(_, _, _) { io.write_stdout returned _ }
 
-  out = files.out.path()
-  for input in [
-    files.layout.path(),
-    files.original.path(),
-    files.ours.path(),
-    files.theirs.path(),
-  ] {
-    if io.is_same_file(input, out) { fail Trouble { message: "{out} is one of the inputs" } }
+  // What's saved is the merge of the three files, each in its own role.
+  claim if succeeds { io.save returned _ }
+  claim before merge_documents(_, _, original, ours, theirs) {
+    was_loaded(files.original.path(), original)
+      and was_loaded(files.ours.path(), ours)
+      and was_loaded(files.theirs.path(), theirs)
   }
+
+  claim before writer.write_document(_, document, _) {
+    any merge_documents(_, _, _, _, _) returned outcome { outcome.document == document }
+  }
+
+  claim before io.save(path, bytes, _) {
+    path == files.out.path()
+      and any writer.write_document(_, _, _) returned written { written == bytes }
+  }
+
+  // It's only saved once each input has been found to be another file.
+  claim before io.save(path, _, _) {
+    io.is_same_file(files.layout.path(), path) returned false
+      and io.is_same_file(files.original.path(), path) returned false
+      and io.is_same_file(files.ours.path(), path) returned false
+      and io.is_same_file(files.theirs.path(), path) returned false
+  }
+
+  out = files.out.path()
+  refuse_to_overwrite(files.layout.path(), out)
+  refuse_to_overwrite(files.original.path(), out)
+  refuse_to_overwrite(files.ours.path(), out)
+  refuse_to_overwrite(files.theirs.path(), out)
 
   layout = load_layout(files.layout.path())
   var dictionary = Dictionary.new(layout.sections.size)
@@ -81,11 +121,36 @@ fn merge(files: Files) -> u8 {
     fail Trouble { message: "the merged records don't fit the layout: {e}" }
   }
 
-  var listing = ""
-  for conflict in outcome.conflicts { listing.add("{conflict}\n") }
-  io.write_stdout(listing)
+  print_conflicts(outcome.conflicts)
   io.save(out, merged)
   if outcome.conflicts.is_empty() { 0 } else { exit_conflicts }
+}
+
+spec fn was_loaded(path: Path, document: Document) -> Bool {
+  any load_document(_, from, _) returned loaded { from == path and loaded == document }
+}
+
+fn refuse_to_overwrite(input: Path, out: Path) {
+  if io.is_same_file(input, out) { fail Trouble { message: "{out} is one of the inputs" } }
+}
+
+fn print_conflicts(conflicts: [Notice]) {
+  claim if succeeds {
+    io.printed() == listing(conflicts) and io.write_stdout returned _
+  }
+
+  var text = ""
+  for at, notice in conflicts {
+    invariant text.bytes == listing(conflicts[..at])
+
+    text.add("{notice.line}\n")
+  }
+
+  io.write_stdout(text)
+}
+
+spec fn listing(conflicts: [Notice]) -> [u8] {
+  conflicts.flat_map(notice => "{notice.line}\n".bytes)
 }
 
 fn show(layout: Layout, path: Path) -> u8 {

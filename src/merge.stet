@@ -5,9 +5,9 @@ import ./layout { Layout }
 import ./order
 import ./records { Copies, Merged }
 import ./references
-import ./report { Report }
+import ./report { Notice, Report }
 
-pub data Outcome { document: Document, conflicts: List<Text> }
+pub data Outcome { document: Document, conflicts: List<Notice> }
 
 pub fn merge_documents(
   layout: Layout,
@@ -21,7 +21,7 @@ pub fn merge_documents(
   var tables = merge_tables(layout.sections.size, original, ours, theirs)
   references.keep_referenced(layout, dictionary, edit tables)
   var orders = List.filled_by(tables.size, i => order.of_section(layout, dictionary, i, tables[i]))
-  conflicts = Report { display: Display { layout, dictionary }, tables }.lines(orders)
+  conflicts = Report { display: Display { layout, dictionary }, tables }.notices(orders)
 
   var document = Document()
   for section, table in take tables { document.push(table.into_table(orders[section].keys.take())) }

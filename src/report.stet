@@ -8,20 +8,65 @@ import ./references
 
 pub data Report { display: Display, tables: [Merged] }
 
-pub fn Report.lines(self, orders: [Order]) -> List<Text> {
-  var lines = List<Text>()
+// A conflict, and the line that tells the user about it.
+pub data Notice { section: Size, topic: Topic, line: Text }
+pub type Topic = record(Conflict) | order
+
+pub fn Report.notices(self, orders: [Order]) -> List<Notice> {
+  proved require orders.size == @tables.size
+
+  // Each conflict has a notice, and nothing else does.
+  claim every section: Size {
+    every topic: Topic {
+      mentions(result, section, topic) == is_raised(topic, section, @tables, orders)
+    }
+  }
+
+  var notices = List<Notice>()
   for section, table in @tables {
-    for conflict in table.conflicts.sorted_by(each => each.key()) {
-      lines.push(@line(section, conflict))
+    invariant every other: Size {
+      every topic: Topic {
+        mentions(notices, other, topic)
+          == (other < section and is_raised(topic, other, @tables, orders))
+      }
+    }
+
+    conflicts = table.conflicts.sorted_by(each => each.key())
+    prove every conflict: Conflict { conflicts.has(conflict) == table.conflicts.has(conflict) }
+    for at, conflict in conflicts {
+      invariant every other: Size {
+        every topic: Topic {
+          mentions(notices, other, topic)
+            == if other == section {
+              topic is :record(done) and conflicts[..at].has(done)
+            } else {
+              other < section and is_raised(topic, other, @tables, orders)
+            }
+        }
+      }
+
+      notices.push(Notice { section, topic: :record(conflict), line: @line(section, conflict) })
     }
 
     if orders[section].is_conflict {
       name = @display.layout.sections[section].name
-      lines.push("{name}: both ordered the records differently; kept the order of ours")
+      line = "{name}: both ordered the records differently; kept the order of ours"
+      notices.push(Notice { section, topic: :order, line })
     }
   }
 
-  lines
+  notices
+}
+
+pub spec fn mentions(notices: [Notice], section: Int, topic: Topic) -> Bool {
+  notices.any(notice => notice.section == section and notice.topic == topic)
+}
+
+pub spec fn is_raised(topic: Topic, section: Size, tables: [Merged], orders: [Order]) -> Bool {
+  match topic {
+    :record(conflict) => section < tables.size and tables[section].conflicts.has(conflict)
+    :order => section < orders.size and orders[section].is_conflict
+  }
 }
 
 fn Report.line(self, section: Size, conflict: Conflict) -> Text {
