@@ -22,8 +22,12 @@ pub fn Report.notices(self, orders: [Order]) -> List<Notice> {
     }
   }
 
+  // Each line starts with the name of what it's about.
+  claim every notice in result { @starts_with_subject(notice) }
+
   var notices = List<Notice>()
   for section, table in @tables {
+    invariant every notice in notices { @starts_with_subject(notice) }
     invariant every other: Size {
       every topic: Topic {
         mentions(notices, other, topic)
@@ -34,6 +38,7 @@ pub fn Report.notices(self, orders: [Order]) -> List<Notice> {
     conflicts = table.conflicts.sorted_by(each => each.key())
     prove every conflict: Conflict { conflicts.has(conflict) == table.conflicts.has(conflict) }
     for at, conflict in conflicts {
+      invariant every notice in notices { @starts_with_subject(notice) }
       invariant every other: Size {
         every topic: Topic {
           mentions(notices, other, topic)
@@ -56,6 +61,18 @@ pub fn Report.notices(self, orders: [Order]) -> List<Notice> {
   }
 
   notices
+}
+
+fn Report.starts_with_subject(self, notice: Notice) -> Bool {
+  section = @display.layout.sections[notice.section]
+  subject = match notice.topic {
+    :order => section.name
+    :record(:field(key, column)) =>
+      "{@display.record_name(notice.section, key)}.{section.shape.fields[column].name}"
+    :record(:removal(key) | :reference(key, _, _)) => @display.record_name(notice.section, key)
+  }
+
+  notice.line.starts_with("{subject}: ")
 }
 
 pub spec fn mentions(notices: [Notice], section: Int, topic: Topic) -> Bool {
