@@ -54,7 +54,16 @@ pub fn Dictionary.add_string(edit self, bytes: [u8]) -> u64 {
   u64(@strings.position_or_insert(bytes, ()))
 }
 
-pub fn Dictionary.string(self, cell: u64) -> [u8] { @strings.key_at(Int(cell)) }
+pub fn Dictionary.string(self, cell: u64) -> [u8] {
+  claim result == @bytes(cell)
+
+  @strings.key_at(Int(cell))
+}
+
+// As `string`, for claims. A cell that isn't a string has no bytes.
+pub spec fn Dictionary.bytes(self, cell: u64) -> [u8] {
+  if cell < @strings.size { @strings.entry_list()[Int(cell)].key } else { [] }
+}
 
 // A union is a group of cells: the position of its case in the layout, and then that case's fields.
 // So its tag and its contents make one cell, which can only be merged whole. A list is a

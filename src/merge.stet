@@ -1,11 +1,13 @@
 // Merges three documents into one, and lists their conflicts.
 import ./display { Display }
-import ./document { Dictionary, Document, Table, is_well_formed }
+import ./document { Dictionary, Document, Key, Table, is_well_formed }
 import ./layout { Layout }
-import ./order
-import ./records { Copies, Merged }
-import ./references
-import ./report { Notice, Report }
+import ./order { Order }
+import ./records { Copies, Merged, RecordId, value }
+import ./references { has_link, has_record, is_closed }
+import ./report { Notice, Report, Topic, is_raised, mentions }
+
+part merge_rules, merge_proofs
 
 pub data Outcome { document: Document, conflicts: List<Notice> }
 
@@ -16,16 +18,62 @@ pub fn merge_documents(
   take ours: Document,
   take theirs: Document,
 ) -> Outcome {
-  proved require is_well_formed(ours, layout) and is_well_formed(theirs, layout)
+  spec inputs = Inputs {
+    layout,
+    dictionary,
+    original: old original,
+    ours: old ours,
+    theirs: old theirs,
+  }
+
+  proved require inputs.are_well_formed()
+
+  claim is_well_formed(result.document, layout)
+  claim inputs.has_merged_fields(result)
+  claim inputs.has_merged_orders(result)
+  claim inputs.reports_removed_targets(result)
+  claim every notice in result.conflicts { inputs.is_cause_of(notice, result.document) }
+
+  // A merge never leaves a reference dangling.
+  claim if is_closed(old ours, layout, dictionary) and is_closed(old theirs, layout, dictionary) {
+    is_closed(result.document, layout, dictionary)
+  }
 
   var tables = merge_tables(layout.sections.size, original, ours, theirs)
   references.keep_referenced(layout, dictionary, edit tables)
-  var orders = List.filled_by(tables.size, i => order.of_section(layout, dictionary, i, tables[i]))
+  orders = List.filled_by(tables.size, i => order.of_section(layout, dictionary, i, tables[i]))
   conflicts = Report { display: Display { layout, dictionary }, tables }.notices(orders)
 
+  spec merged = tables
+  spec all_orders = orders
+  outcome = Outcome { document: into_document(tables, orders), conflicts }
+  proof fields_are_merged(inputs, merged, all_orders, outcome)
+  proof targets_are_reported(inputs, merged, all_orders, outcome)
+  proof references_stay_closed(inputs, merged, all_orders, outcome)
+  proof notices_have_causes(inputs, merged, all_orders, outcome)
+  outcome
+}
+
+fn into_document(take tables: List<Merged>, take orders: List<Order>) -> Document {
+  claim result.size == (old tables).size
+  claim every section, table in result {
+    is_table_of(table, (old tables)[section], (old orders)[section])
+  }
+
   var document = Document()
-  for section, table in take tables { document.push(table.into_table(orders[section].keys.take())) }
-  Outcome { document, conflicts }
+  for section, table in take tables {
+    invariant document.size == section
+      and section <= orders.size
+      and orders.size == (old orders).size
+    invariant every later in section..orders.size { orders[later] == (old orders)[later] }
+    invariant every done, each in document {
+      is_table_of(each, (old tables)[done], (old orders)[done])
+    }
+
+    document.push(table.into_table(orders[section].keys.take()))
+  }
+
+  document
 }
 
 fn merge_tables(
@@ -35,6 +83,10 @@ fn merge_tables(
   take theirs: Document,
 ) -> List<Merged> {
   claim result.size == count
+  claim every table in result {
+    every conflict in table.conflicts { conflict is not :reference(_, _, _) }
+  }
+
   claim every section, table in result {
     is_from(table.copies, section, old original, old ours, old theirs)
   }
@@ -42,6 +94,10 @@ fn merge_tables(
   var tables = List<Merged>()
   for section in 0..count {
     invariant tables.size == section
+    invariant every table in tables {
+      every conflict in table.conflicts { conflict is not :reference(_, _, _) }
+    }
+
     invariant section <= (old original).size
       and section <= (old ours).size
       and section <= (old theirs).size
@@ -57,16 +113,4 @@ fn merge_tables(
   }
 
   tables
-}
-
-spec fn is_from(
-  copies: Copies,
-  section: Int,
-  original: [Table],
-  ours: [Table],
-  theirs: [Table],
-) -> Bool {
-  original.get(section) == copies.original
-    and ours.get(section) == copies.ours
-    and theirs.get(section) == copies.theirs
 }

@@ -1,6 +1,6 @@
 // Merges the order of a table's records.
 import ./document { Dictionary, Key, Table, lists_each_once }
-import ./layout { Kind, Layout }
+import ./layout { Kind, Layout, Section }
 import ./records { Copies, Merged }
 
 part order_proofs
@@ -12,14 +12,15 @@ pub fn of_section(layout: Layout, dictionary: Dictionary, section: Size, merged:
 
   // Every record that's kept is placed once.
   claim lists_each_once(result.keys, merged.is_kept)
-  claim if layout.sections[section].role is :table(key_column, true) {
-    kind = layout.sections[section].shape.fields[key_column].kind
-    not result.is_conflict
-      and is_in_key_order(result.keys, merged.columns[key_column], kind, dictionary)
-  } else {
-    obeys_rules(result, merged.copies, merged.is_kept)
-      and loses_no_move(result.keys, merged.copies, result.is_conflict)
-  }
+  claim is_merged(
+    result.keys,
+    result.is_conflict,
+    layout.sections[section],
+    merged.copies,
+    merged.is_kept,
+    merged.columns,
+    dictionary,
+  )
 
   described = layout.sections[section]
   :table(key_column, true) = described.role else return merge(merged.copies, merged.is_kept)
@@ -50,7 +51,7 @@ fn merge(copies: Copies, is_kept: [Bool]) -> Order {
   }
 
   claim lists_each_once(result.keys, is_kept)
-  claim obeys_rules(result, copies, is_kept)
+  claim obeys_rules(result.keys, result.is_conflict, copies, is_kept)
   claim loses_no_move(result.keys, copies, result.is_conflict)
 
   original = shared_keys(copies, copies.original)
@@ -68,8 +69,8 @@ fn merge(copies: Copies, is_kept: [Bool]) -> Order {
   prove keys == kept_part(woven, is_kept)
   proof dropping_keeps_order(woven, copies.ours, copies.theirs, is_kept)
   proof dropping_keeps_order(woven, copies.theirs, copies.ours, is_kept)
-  prove obeys_rules(Order { keys, is_conflict }, copies, is_kept)
-  proof rules_lose_no_move(Order { keys, is_conflict }, copies, is_kept)
+  prove obeys_rules(keys, is_conflict, copies, is_kept)
+  proof rules_lose_no_move(keys, is_conflict, copies, is_kept)
   Order { keys, is_conflict }
 }
 
@@ -168,6 +169,26 @@ fn add_followers_own(follower: Table, start: Size, leader: Table, edit keys: Lis
   prove part_in(keys, follower) == part_in(before, follower) + rest[..size]
 }
 
+// A sorted table is in the order of its keys, and any other has the moves of both sides.
+pub spec fn is_merged(
+  keys: [Key],
+  is_conflict: Bool,
+  section: Section,
+  copies: Copies,
+  is_kept: [Bool],
+  columns: [List<u64>],
+  dictionary: Dictionary,
+) -> Bool {
+  if section.role is :table(column, true) {
+    not is_conflict
+      and column < columns.size
+      and column < section.shape.fields.size
+      and is_in_key_order(keys, columns[column], section.shape.fields[column].kind, dictionary)
+  } else {
+    obeys_rules(keys, is_conflict, copies, is_kept) and loses_no_move(keys, copies, is_conflict)
+  }
+}
+
 spec fn is_in_key_order(keys: [Key], cells: [u64], kind: Kind, dictionary: Dictionary) -> Bool {
   every row in 1..keys.size {
     before = cells.get(keys[row - 1]) else 0
@@ -175,22 +196,22 @@ spec fn is_in_key_order(keys: [Key], cells: [u64], kind: Kind, dictionary: Dicti
     match kind {
       :number(slot, :signed) => slot.width.signed(before) <= slot.width.signed(after)
       :number(_, _) => before <= after
-      else => dictionary.string(before) <= dictionary.string(after)
+      else => dictionary.bytes(before) <= dictionary.bytes(after)
     }
   }
 }
 
 // The order is that of the side that moved records, or else ours. It's a conflict if both did, in
 // different ways.
-spec fn obeys_rules(order: Order, copies: Copies, is_kept: [Bool]) -> Bool {
+spec fn obeys_rules(keys: [Key], is_conflict: Bool, copies: Copies, is_kept: [Bool]) -> Bool {
   original = shared_part(copies.original.order, copies)
   ours = shared_part(copies.ours.order, copies)
   theirs = shared_part(copies.theirs.order, copies)
-  order.is_conflict == (ours != original and theirs != original and ours != theirs)
+  is_conflict == (ours != original and theirs != original and ours != theirs)
     and if ours == original and theirs != original {
-      is_led_by(order.keys, copies.theirs, copies.ours, is_kept)
+      is_led_by(keys, copies.theirs, copies.ours, is_kept)
     } else {
-      is_led_by(order.keys, copies.ours, copies.theirs, is_kept)
+      is_led_by(keys, copies.ours, copies.theirs, is_kept)
     }
 }
 
@@ -217,7 +238,7 @@ spec fn keeps_neighbors(keys: [Key], rows: [Key], leader: Table, is_kept: [Bool]
 }
 
 // The harm that those rules are there to prevent, for any two records that both sides have.
-pub spec fn loses_no_move(keys: [Key], copies: Copies, is_conflict: Bool) -> Bool {
+spec fn loses_no_move(keys: [Key], copies: Copies, is_conflict: Bool) -> Bool {
   every a: Key {
     every b: Key {
       if is_shared(a, copies) and is_shared(b, copies) {

@@ -73,22 +73,22 @@ proof fn dropping_keeps_neighbors(keys: [Key], rows: [Key], leader: Table, is_ke
   }
 }
 
-proof fn rules_lose_no_move(order: Order, copies: Copies, is_kept: [Bool]) {
-  require obeys_rules(order, copies, is_kept)
+proof fn rules_lose_no_move(keys: [Key], is_conflict: Bool, copies: Copies, is_kept: [Bool]) {
+  require obeys_rules(keys, is_conflict, copies, is_kept)
   require every key: Key {
     if is_shared(key, copies) { is_kept.get(key) == true }
   }
 
-  claim loses_no_move(order.keys, copies, order.is_conflict)
+  claim loses_no_move(keys, copies, is_conflict)
 
   prove every a: Key {
     every b: Key {
       if is_shared(a, copies) and is_shared(b, copies) {
-        keeps_swap(order.keys, a, b, copies, order.is_conflict)
+        keeps_swap(keys, a, b, copies, is_conflict)
       }
     }
   } by {
-    filters_keep_pairs(order.keys, a, b, copies, is_kept)
+    filters_keep_pairs(keys, a, b, copies, is_kept)
     filters_keep_pairs(copies.original.order, a, b, copies, is_kept)
     filters_keep_pairs(copies.ours.order, a, b, copies, is_kept)
     filters_keep_pairs(copies.theirs.order, a, b, copies, is_kept)

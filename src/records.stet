@@ -64,7 +64,7 @@ pub type Merged {
 
 // A field has no value in a copy that lacks its record, so adding or removing a record is a change
 // to each of its fields.
-spec fn value(table: Table, key: Int, column: Int) -> u64? {
+pub spec fn value(table: Table, key: Int, column: Int) -> u64? {
   if 0 <= key < table.is_present.size
       and table.is_present[key]
       and 0 <= column < table.columns.size {
@@ -74,7 +74,7 @@ spec fn value(table: Table, key: Int, column: Int) -> u64? {
   }
 }
 
-spec fn obeys_rules(
+pub spec fn obeys_rules(
   original: u64?,
   ours: u64?,
   theirs: u64?,
@@ -92,7 +92,7 @@ spec fn obeys_rules(
   keeps_ours and keeps_theirs and reports_clash and (merged == ours or merged == theirs)
 }
 
-spec fn names(conflict: Conflict, key: Int, column: Int) -> Bool {
+pub spec fn names(conflict: Conflict, key: Int, column: Int) -> Bool {
   match conflict {
     :field(its_key, its_column) => its_key == key and its_column == column
     :removal(its_key) | :reference(its_key, _, _) => its_key == key
@@ -106,7 +106,7 @@ spec fn all_differ(copies: Copies, key: Int, column: Int) -> Bool {
   ours != original and theirs != original and ours != theirs
 }
 
-spec fn has_cause(conflict: Conflict, copies: Copies) -> Bool {
+pub spec fn has_cause(conflict: Conflict, copies: Copies) -> Bool {
   match conflict {
     :field(key, column) => all_differ(copies, key, column)
     :removal(key) => any column in 0..copies.original.columns.size {
@@ -144,6 +144,8 @@ pub fn Copies.is_removed_by_one(self, key: Key) -> Bool {
 }
 
 pub fn Merged.new(take copies: Copies) -> Merged {
+  claim every conflict in result.conflicts { conflict is not :reference(_, _, _) }
+
   key_count = copies.key_count()
   is_kept = List.filled_by(key_count, key => copies.keeps(key))
   columns = List.filled_by(copies.width(), column => copies.merged_column(column))
@@ -151,7 +153,9 @@ pub fn Merged.new(take copies: Copies) -> Merged {
   for key in 0..key_count {
     // Each clash so far is named, and nothing else is.
     invariant every done in 0..key { copies.is_reported(done, conflicts) }
-    invariant every conflict in conflicts { has_cause(conflict, copies) }
+    invariant every conflict in conflicts {
+      has_cause(conflict, copies) and conflict is not :reference(_, _, _)
+    }
 
     copies.add_conflicts(key, edit conflicts)
   }
@@ -216,7 +220,11 @@ fn Copies.merged_column(self, column: Size) -> List<u64> {
 
 fn Copies.add_conflicts(self, key: Key, edit conflicts: List<Conflict>) {
   claim every conflict in old conflicts { conflicts.has(conflict) }
-  claim every conflict in conflicts { (old conflicts).has(conflict) or has_cause(conflict, self) }
+  claim every conflict in conflicts {
+    (old conflicts).has(conflict)
+      or (has_cause(conflict, self) and conflict is not :reference(_, _, _))
+  }
+
   claim @is_reported(key, conflicts)
 
   if not (@ours.has(key) and @theirs.has(key)) {

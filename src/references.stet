@@ -1,7 +1,7 @@
 // Keeps every record that the merged records refer to, even if one side removed it.
-import ./document { Dictionary, Key, nothing }
+import ./document { Dictionary, Key, Table, nothing }
 import ./layout { Field, Layout }
-import ./records { Conflict, Merged, RecordId }
+import ./records { Conflict, Merged, RecordId, value }
 
 part references_proofs
 
@@ -302,4 +302,37 @@ pub spec fn is_real(
   conflict is :reference(key, record, column)
     and is_kept(record, tables)
     and is_link(record, column, RecordId { section, key }, layout, dictionary, tables)
+}
+
+pub spec fn has_record(document: [Table], record: RecordId) -> Bool {
+  record.section < document.size and document[record.section].has(record.key)
+}
+
+// Whether a document has the record, and its field refers to `target`.
+pub spec fn has_link(
+  document: [Table],
+  record: RecordId,
+  column: Size,
+  target: RecordId,
+  layout: Layout,
+  dictionary: Dictionary,
+) -> Bool {
+  record.section < document.size
+    and record.section < layout.sections.size
+    and column < layout.sections[record.section].shape.fields.size
+    and value(document[record.section], record.key, column) is some(cell)
+    and refers_to(layout.sections[record.section].shape.fields[column], cell, dictionary, target)
+}
+
+// Whether each of its references leads to one of its records.
+pub spec fn is_closed(document: [Table], layout: Layout, dictionary: Dictionary) -> Bool {
+  every record: RecordId {
+    every column: Size {
+      every target: RecordId {
+        if has_link(document, record, column, target, layout, dictionary) {
+          has_record(document, target)
+        }
+      }
+    }
+  }
 }

@@ -1,0 +1,110 @@
+// The terms in which `merge_documents` makes its claims.
+part of merge
+
+spec data Inputs {
+  layout: Layout,
+  dictionary: Dictionary,
+  original: [Table],
+  ours: [Table],
+  theirs: [Table],
+}
+
+spec fn Inputs.are_well_formed(self) -> Bool {
+  is_well_formed(@original, @layout)
+    and is_well_formed(@ours, @layout)
+    and is_well_formed(@theirs, @layout)
+}
+
+spec fn Inputs.copies(self, section: Int) -> Copies {
+  require @are_well_formed(), 0 <= section < @layout.sections.size
+
+  Copies { original: @original[section], ours: @ours[section], theirs: @theirs[section] }
+}
+
+// Rules 1 and 2 of NOTES.md, for every field of every record.
+spec fn Inputs.has_merged_fields(self, outcome: Outcome) -> Bool {
+  require @are_well_formed(), is_well_formed(outcome.document, @layout)
+
+  every section, table in outcome.document {
+    every key: Key {
+      every column in 0..table.columns.size {
+        records.obeys_rules(
+          value(@original[section], key, column),
+          value(@ours[section], key, column),
+          value(@theirs[section], key, column),
+          merged: value(table, key, column),
+          is_named: is_named(outcome.conflicts, section, key, column),
+        )
+      }
+    }
+  }
+}
+
+spec fn is_named(notices: [Notice], section: Int, key: Int, column: Int) -> Bool {
+  notices.any(
+    notice => notice.section == section
+      and notice.topic is :record(conflict)
+      and records.names(conflict, key, column)
+  )
+}
+
+// The rules of order.stet, with a notice for each table whose orders conflict.
+spec fn Inputs.has_merged_orders(self, outcome: Outcome) -> Bool {
+  require @are_well_formed(), is_well_formed(outcome.document, @layout)
+
+  every section, table in outcome.document {
+    order.is_merged(
+      table.order,
+      mentions(outcome.conflicts, section, :order),
+      @layout.sections[section],
+      @copies(section),
+      table.is_present,
+      table.columns,
+      @dictionary,
+    )
+  }
+}
+
+// Rule 5: if a merged field refers to a record that one side removed, that record is kept, and a
+// conflict names them both.
+spec fn Inputs.reports_removed_targets(self, outcome: Outcome) -> Bool {
+  every record: RecordId {
+    every column: Size {
+      every target: RecordId {
+        if has_link(outcome.document, record, column, target, @layout, @dictionary)
+            and has_record(@original, target)
+            and has_record(@ours, target) != has_record(@theirs, target) {
+          has_record(outcome.document, target)
+            and mentions(
+              outcome.conflicts,
+              target.section,
+              :record(:reference(target.key, record, column)),
+            )
+        }
+      }
+    }
+  }
+}
+
+// Naming everything would satisfy the rules above, so each notice has to have a cause. That of a
+// conflict over order is in `has_merged_orders`.
+spec fn Inputs.is_cause_of(self, notice: Notice, merged: [Table]) -> Bool {
+  require @are_well_formed()
+
+  notice.section < @layout.sections.size and match notice.topic {
+    :order => true
+    :record(conflict) => records.has_cause(conflict, @copies(notice.section))
+      and if conflict is :reference(key, record, column) {
+        has_link(
+          merged,
+          record,
+          column,
+          RecordId { section: notice.section, key },
+          @layout,
+          @dictionary,
+        )
+      } else {
+        true
+      }
+  }
+}
