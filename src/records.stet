@@ -109,12 +109,14 @@ spec fn all_differ(copies: Copies, key: Int, column: Int) -> Bool {
 pub spec fn has_cause(conflict: Conflict, copies: Copies) -> Bool {
   match conflict {
     :field(key, column) => all_differ(copies, key, column)
-    :removal(key) => any column in 0..copies.original.columns.size {
-      all_differ(copies, key, column)
-    }
-    :reference(key, _, _) =>
-      copies.original.has(key) and copies.ours.has(key) != copies.theirs.has(key)
+    :removal(key) => is_gone_from_one(copies, key)
+      and any column in 0..copies.original.columns.size { all_differ(copies, key, column) }
+    :reference(key, _, _) => is_gone_from_one(copies, key)
   }
+}
+
+spec fn is_gone_from_one(copies: Copies, key: Key) -> Bool {
+  copies.original.has(key) and copies.ours.has(key) != copies.theirs.has(key)
 }
 
 spec fn Copies.is_reported(self, key: Int, conflicts: [Conflict]) -> Bool {
