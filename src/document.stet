@@ -69,6 +69,8 @@ pub spec fn Dictionary.bytes(self, cell: u64) -> [u8] {
 // So its tag and its contents make one cell, which can only be merged whole. A list is a
 // group too: its count, and then each item's fields.
 pub fn Dictionary.add_group(edit self, cells: [u64]) -> u64 {
+  claim @cells(result) == cells and @extends(old self)
+
   u64(@groups.position_or_insert(cells, ()))
 }
 
@@ -81,6 +83,13 @@ pub fn Dictionary.group(self, cell: u64) -> [u64] {
 // As `group`, for claims. A cell that isn't a group has no cells.
 pub spec fn Dictionary.cells(self, cell: u64) -> [u64] {
   if cell < @groups.size { @groups.entry_list()[Int(cell)].key } else { [] }
+}
+
+// Whether every group still means what it did in an earlier dictionary.
+pub spec fn Dictionary.extends(self, earlier: Dictionary) -> Bool {
+  every cell: u64 {
+    earlier.cells(cell).size == 0 or @cells(cell) == earlier.cells(cell)
+  }
 }
 
 // `cell` is the value of the record's key field.

@@ -27,6 +27,7 @@ pub fn merge_documents(
   }
 
   proved require inputs.are_well_formed()
+  proved require is_closed(ours, layout, dictionary) and is_closed(theirs, layout, dictionary)
 
   claim is_well_formed(result.document, layout)
   claim inputs.has_merged_fields(result)
@@ -35,9 +36,7 @@ pub fn merge_documents(
   claim every notice in result.conflicts { inputs.is_cause_of(notice, result.document) }
 
   // A merge never leaves a reference dangling.
-  claim if is_closed(old ours, layout, dictionary) and is_closed(old theirs, layout, dictionary) {
-    is_closed(result.document, layout, dictionary)
-  }
+  claim is_closed(result.document, layout, dictionary)
 
   var tables = merge_tables(layout.sections.size, original, ours, theirs)
   references.keep_referenced(layout, dictionary, edit tables)

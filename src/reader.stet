@@ -1,7 +1,11 @@
 // Reads a file into a Document, and refuses one that doesn't match its layout.
 import ./document { Dictionary, Document, Key, Table, is_well_formed, lists_each_once, nothing }
 import ./layout { Addressing, Encoding, Field, Layout, Link, Place, Section, Shape, Storage }
+import ./records { RecordId }
+import ./references { is_closed, refers_to }
 import ./sections { Damaged, Span }
+
+part reader_proofs
 
 // Stray bytes aren't zero, and aren't part of anything that the layout describes.
 pub data Reading { document: Document, stray_bytes: Size }
@@ -22,6 +26,14 @@ pub fn read_document(layout: Layout, file: [u8], edit dictionary: Dictionary) ->
     fails Damaged {
   claim if succeeds { is_well_formed(result.document, layout) }
 
+  // A file with a dangling reference is refused, and reading other files can't make one dangle.
+  claim dictionary.extends(old dictionary)
+  claim if succeeds {
+    every later: Dictionary {
+      if later.extends(dictionary) { is_closed(result.document, layout, later) }
+    }
+  }
+
   // A file of another kind is better reported by its magic than by its counts.
   header = layout.sections[0].shape
   if file.size >= header.size { check_magics(header, file) }
@@ -31,7 +43,8 @@ pub fn read_document(layout: Layout, file: [u8], edit dictionary: Dictionary) ->
   // A reference may lead to any record, so all the keys are read first.
   for section in 0..layout.sections.size {
     invariant reader.layout == layout and reader.indexes.size == section
-    invariant every done in reader.indexes { lists_each_once(done.order, done.is_present) }
+    invariant dictionary.extends(old dictionary)
+    invariant are_listed(reader.indexes)
 
     index = reader.index(section, edit dictionary)
     reader.indexes.push(index)
@@ -41,7 +54,11 @@ pub fn read_document(layout: Layout, file: [u8], edit dictionary: Dictionary) ->
   spec indexes = reader.indexes
   for section in 0..layout.sections.size {
     invariant reader.layout == layout and reader.indexes == indexes and columns.size == section
+    invariant dictionary.extends(old dictionary)
     invariant every done, cells in columns { cells.size == layout.sections[done].shape.fields.size }
+    invariant every done, cells in columns {
+      are_sound(layout.sections[done].shape.fields, cells, indexes[done].order, dictionary, indexes)
+    }
 
     columns.push(reader.columns(section, edit dictionary))
   }
@@ -64,11 +81,15 @@ pub fn read_document(layout: Layout, file: [u8], edit dictionary: Dictionary) ->
     })
   }
 
+  proof sound_cells_are_closed(document, layout, dictionary, indexes)
   Reading { document, stray_bytes: reader.undescribed.count(byte => byte != 0) }
 }
 
 fn Reader.index(edit self, section: Size, edit dictionary: Dictionary) -> Index {
+  proved require are_listed(@indexes)
+
   claim if succeeds { lists_each_once(result.order, result.is_present) }
+  claim dictionary.extends(old dictionary)
 
   described = @layout.sections[section]
   if described.role is :pool(_, _) { return Index {} }
@@ -98,18 +119,50 @@ fn Reader.index(edit self, section: Size, edit dictionary: Dictionary) -> Index 
 }
 
 fn Reader.columns(edit self, section: Size, edit dictionary: Dictionary) -> List<List<u64>> {
-  claim if succeeds { result.size == @layout.sections[section].shape.fields.size }
+  proved require are_listed(@indexes)
+
+  claim if succeeds {
+    are_sound(
+      @layout.sections[section].shape.fields,
+      result,
+      @indexes[section].order,
+      dictionary,
+      @indexes,
+    )
+  }
+
+  claim dictionary.extends(old dictionary)
 
   described = @layout.sections[section]
   shape = described.shape
   records = @file[@spans[section].start..@spans[section].end]
   var columns = shape.fields.map(_ => List.filled(@indexes[section].is_present.size, u64(0)))
   for row in 0..@indexes[section].order.size {
+    invariant dictionary.extends(old dictionary)
+      and @indexes == old @indexes
+      and @layout == old @layout
+    invariant are_sound(shape.fields, columns, @indexes[section].order[..row], dictionary, @indexes)
+
     key = @indexes[section].order[row]
     record = records.chunk(row, shape.size)
     {
       check_magics(shape, record)
       for column, field in shape.fields {
+        invariant dictionary.extends(old dictionary)
+          and @indexes == old @indexes
+          and @layout == old @layout
+        invariant are_sound(
+          shape.fields,
+          columns,
+          @indexes[section].order[..row],
+          dictionary,
+          @indexes,
+        )
+        invariant every done in 0..column {
+          key < columns[done].size
+            and is_sound(shape.fields[done], columns[done][key], dictionary, @indexes)
+        }
+
         columns[column][key] = @cell(field, record, edit dictionary)
       }
     } catch e {
@@ -122,6 +175,14 @@ fn Reader.columns(edit self, section: Size, edit dictionary: Dictionary) -> List
 
 fn Reader.cell(edit self, field: Field, record: [u8], edit dictionary: Dictionary) -> u64
     fails Damaged {
+  proved require are_listed(@indexes)
+
+  claim if succeeds {
+    is_sound(field, result, dictionary, @indexes) and @stack == old @stack
+  }
+
+  claim dictionary.extends(old dictionary) and @indexes == old @indexes and @layout == old @layout
+
   match field.kind {
     :number(slot, _) => slot.load(record)
     :bits(slot, shift, mask) => (slot.load(record) >> shift) & mask
@@ -162,6 +223,10 @@ fn Reader.referent(
   number: u64,
   dictionary: Dictionary,
 ) -> Key? {
+  proved require are_listed(@indexes)
+
+  claim if result is some(key) { is_indexed(RecordId { section: table, key }, @indexes) }
+
   index = @indexes[table]
   match addressing {
     :key => {
@@ -257,13 +322,40 @@ fn Reader.group(
   count: Size,
   edit dictionary: Dictionary,
 ) -> u64 fails Damaged {
+  proved require are_listed(@indexes)
+
+  claim if succeeds {
+    dictionary.cells(result).first() == u64(head) and @stack == old @stack
+  }
+
+  claim if succeeds {
+    are_items_sound(shape.fields, dictionary.cells(result)[1..], dictionary, @indexes)
+  }
+
+  claim dictionary.extends(old dictionary) and @indexes == old @indexes and @layout == old @layout
+
   start = @stack.size
   @stack.push(u64(head))
   for index in 0..count {
+    invariant dictionary.extends(old dictionary)
+      and @indexes == old @indexes
+      and @layout == old @layout
+    invariant @stack.size == start + 1 + index * shape.fields.size
+    invariant @stack[..start] == old @stack and @stack[start] == head
+    invariant are_items_sound(shape.fields, @stack[start + 1..], dictionary, @indexes)
+
     record = records.chunk(index, shape.size)
     check_magics(shape, record)
-    for field in shape.fields {
+    for column, field in shape.fields {
+      invariant dictionary.extends(old dictionary)
+        and @indexes == old @indexes
+        and @layout == old @layout
+      invariant @stack.size == start + 1 + index * shape.fields.size + column
+      invariant @stack[..start] == old @stack and @stack[start] == head
+      invariant are_items_sound(shape.fields, @stack[start + 1..], dictionary, @indexes)
+
       cell = @cell(field, record, edit dictionary)
+      prove (index * shape.fields.size + column) % shape.fields.size == column
       @stack.push(cell)
     }
   }
