@@ -3,7 +3,7 @@ import ./document { Dictionary, Document, Key, Table, is_well_formed, lists_each
 import ./layout { Addressing, Encoding, Field, Layout, Link, Place, Section, Shape, Storage }
 import ./records { RecordId }
 import ./references { is_closed, refers_to }
-import ./sections { Damaged, Span }
+import ./sections { Damaged, Span, states }
 
 part reader_proofs
 
@@ -26,6 +26,8 @@ pub fn read_document(layout: Layout, file: [u8], edit dictionary: Dictionary) ->
     fails Damaged {
   claim if succeeds { is_well_formed(result.document, layout) }
 
+  claim if succeeds { counts_records(file, layout, result.document) }
+
   // A file with a dangling reference is refused, and reading other files can't make one dangle.
   claim dictionary.extends(old dictionary)
   claim if succeeds {
@@ -39,10 +41,16 @@ pub fn read_document(layout: Layout, file: [u8], edit dictionary: Dictionary) ->
   if file.size >= header.size { check_magics(header, file) }
 
   var reader = Reader { layout, file, spans: sections.locate(layout, file), undescribed: copy file }
+  spec spans = reader.spans
 
   // A reference may lead to any record, so all the keys are read first.
   for section in 0..layout.sections.size {
     invariant reader.layout == layout and reader.indexes.size == section
+    invariant reader.spans == spans
+    invariant every done, each in reader.indexes {
+      has_every_row(each, spans[done], layout.sections[done])
+    }
+
     invariant dictionary.extends(old dictionary)
     invariant are_listed(reader.indexes)
 
@@ -85,10 +93,28 @@ pub fn read_document(layout: Layout, file: [u8], edit dictionary: Dictionary) ->
   Reading { document, stray_bytes: reader.undescribed.count(byte => byte != 0) }
 }
 
+// Whether the header's counts and sizes are exactly those of the document's tables and of the file.
+pub spec fn counts_records(file: [u8], layout: Layout, document: [Table]) -> Bool {
+  document.size == layout.sections.size and every at, section in layout.sections {
+    count = document[at].order.size
+    match section.role {
+      :header(file_size) => at > 0 or states(file_size, file, file.size)
+      :table(_, _) => at == 0
+        or (states(section.count, file, count)
+          and states(section.size, file, count * section.shape.size))
+      :pool(_, _) => true
+    }
+  }
+}
+
 fn Reader.index(edit self, section: Size, edit dictionary: Dictionary) -> Index {
-  proved require are_listed(@indexes)
+  proved require are_listed(@indexes) and section < @spans.size
 
   claim if succeeds { lists_each_once(result.order, result.is_present) }
+  claim if succeeds {
+    has_every_row(result, @spans[section], @layout.sections[section])
+  }
+
   claim dictionary.extends(old dictionary)
 
   described = @layout.sections[section]
@@ -226,6 +252,18 @@ fn Reader.referent(
   proved require are_listed(@indexes)
 
   claim if result is some(key) { is_indexed(RecordId { section: table, key }, @indexes) }
+
+  // It's the record that has that key, is in that row, or starts at exactly that offset.
+  claim if result is some(key) {
+    order = @indexes[table].order
+    match addressing {
+      :key => dictionary.key_cell(table, key) == number
+      :row => number < order.size and order[Int(number)] == key
+      :offset => any row, each in order {
+        each == key and number == @spans[table].start + row * @layout.sections[table].shape.size
+      }
+    }
+  }
 
   index = @indexes[table]
   match addressing {

@@ -1,8 +1,13 @@
-// Why a document that has been read has no dangling reference.
+// Why a document that has been read has all of the file's records, and no dangling reference.
 part of reader
 
 spec fn are_listed(indexes: [Index]) -> Bool {
   every index in indexes { lists_each_once(index.order, index.is_present) }
+}
+
+spec fn has_every_row(index: Index, span: Span, section: Section) -> Bool {
+  section.role is not :table(_, _)
+    or (section.shape.size > 0 and index.order.size == (span.end - span.start) / section.shape.size)
 }
 
 spec fn is_indexed(record: RecordId, indexes: [Index]) -> Bool {

@@ -12,9 +12,18 @@ pub table Width | size: Size | largest: u64 {
 // `at` counts from the start of the record.
 pub data Slot { at: Size, width: Width, endian: Endian }
 
+// The number that the slot's bytes spell, if the record has them.
+pub spec fn Slot.number_in(self, record: [u8]) -> Int? {
+  if @at + @width.size > record.size { return none }
+  bytes = record[@at..@at + @width.size]
+  if @endian is :little { little_endian(bytes) } else { big_endian(bytes) }
+}
+
 // Returns the number's bits, without extending its sign.
 pub inline fn Slot.load(self, record: [u8]) -> u64 {
   require @at + @width.size <= record.size
+
+  claim @number_in(record) is some(number) and number == result
 
   is_little = @endian is :little
   match @width {

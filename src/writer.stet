@@ -1,7 +1,8 @@
 // Writes a Document as a file, working out every count, size and offset afresh. Padding is zero.
-import ./document { Dictionary, Document, Key, Table, nothing }
+import ./document { Dictionary, Document, Key, Table, is_well_formed, nothing }
 import ./layout { Addressing, Field, Layout, Link, Shape, Storage }
 import ./reader
+import ./records
 import ./slot { Slot }
 
 // Two valid copies can add up to more than one of the layout's numbers can hold.
@@ -32,6 +33,12 @@ type Writer {
 // The dictionary is only edited to read the file back, which adds nothing to it.
 pub fn write_document(layout: Layout, document: Document, edit dictionary: Dictionary) -> List<u8>
     fails DoesNotFit {
+  proved require is_well_formed(document, layout)
+
+  // These hold because of the check below, and not because `encode` is proved.
+  claim if succeeds { reader.counts_records(result, layout, document) }
+  claim if succeeds { was_read_as(result, document) }
+
   file = encode(layout, document, dictionary)
   if not reads_back(layout, file, document, edit dictionary) {
     panic("the file that was built doesn't hold the merged records")
@@ -41,22 +48,63 @@ pub fn write_document(layout: Layout, document: Document, edit dictionary: Dicti
 }
 
 fn reads_back(layout: Layout, file: [u8], expected: Document, edit dictionary: Dictionary) -> Bool {
+  proved require expected.size == layout.sections.size
+
+  claim if result {
+    reader.counts_records(file, layout, expected) and was_read_as(file, expected)
+  }
+
   reading = reader.read_document(layout, file, edit dictionary) catch _ { return false }
   for section, table in reading.document {
-    if table.order != expected[section].order { return false }
+    invariant every done in 0..section { has_same_records(reading.document[done], expected[done]) }
 
-    // This catches a record that was merged, and then left out of the order.
-    for key, is_present in expected[section].is_present {
-      if table.has(key) != is_present { return false }
-    }
-
-    for column, cells in table.columns {
-      expected_cells = expected[section].columns[column]
-      if table.order.any(key => cells[key] != expected_cells[key]) { return false }
-    }
+    if not is_same_table(table, expected[section]) { return false }
   }
 
   reading.stray_bytes == 0
+}
+
+fn is_same_table(found: Table, expected: Table) -> Bool {
+  proved require found.is_listed()
+
+  claim if result { has_same_records(found, expected) }
+
+  if found.order != expected.order { return false }
+
+  // This catches a record that was merged, and then left out of the order.
+  for key, is_present in expected.is_present {
+    if found.has(key) != is_present { return false }
+  }
+
+  for column, cells in found.columns {
+    invariant every done in 0..column { has_same_cells(found, expected, done) }
+
+    expected_cells = expected.columns[column]
+    if found.order.any(key => cells[key] != expected_cells[key]) { return false }
+  }
+
+  true
+}
+
+// Whether the reader accepted the file, and found these records in it and no stray byte.
+spec fn was_read_as(file: [u8], document: [Table]) -> Bool {
+  any reader.read_document(_, bytes, _) returned reading {
+    bytes == file
+      and reading.stray_bytes == 0
+      and reading.document.size == document.size
+      and every section, table in document { has_same_records(reading.document[section], table) }
+  }
+}
+
+spec fn has_same_records(found: Table, expected: Table) -> Bool {
+  found.order == expected.order
+    and every column in 0..found.columns.size { has_same_cells(found, expected, column) }
+}
+
+spec fn has_same_cells(found: Table, expected: Table, column: Int) -> Bool {
+  every key in found.order {
+    records.value(found, key, column) == records.value(expected, key, column)
+  }
 }
 
 fn encode(layout: Layout, document: Document, dictionary: Dictionary) -> List<u8> fails DoesNotFit {
