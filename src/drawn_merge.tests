@@ -1,9 +1,11 @@
 // Compares whole merges in drawn formats with a plain merge that's written from NOTES.md.
+import codec
 import random
 import ./drawn_contents { Contents, Id, Record, draw_contents, edited, key_value, sorted, targets }
-import ./drawn_file { Style, encode, merged_copies }
-import ./drawn_format { Format, draw_format, table_name }
-import ./fixtures { subject }
+import ./drawn_file { Style, draw_style, encode, merged_copies }
+import ./drawn_format { Format, draw_format, pick, table_name }
+import ./fixtures { merged, shown, subject }
+import ./sections { Damaged }
 
 type Merge {
   format: read Format,
@@ -145,5 +147,32 @@ test "in any format, a copy comes through whole if the other is unchanged or the
   for (ours, theirs) in [(changed, original), (original, changed), (changed, changed)] {
     expect merged_copies(format, [original, ours, theirs], edit rng)
       == (encode(format, sorted(format, changed), Style {}), [])
+  }
+}
+
+// A changed byte often leaves a valid file, with offsets and values that the encoder never writes.
+test "in any format, a damaged copy is refused, or else whatever it changed is kept" (seed: u64) {
+  var rng = random.new(seed)
+  var format = draw_format(edit rng)
+
+  // Sorting would reorder what's shown.
+  for edit table in format.tables { table.is_sorted = false }
+  layout = format.description()
+  original = encode(format, draw_contents(format, edit rng), draw_style(edit rng))
+  for _ in 0..10 {
+    var damaged = copy original
+    at = rng.below(damaged.size)
+    damaged[at] = pick(edit rng, [0, 0xff, damaged[at] +% 1, damaged[at] -% 1])
+
+    (file, lines) = merged(
+      layout,
+      codec.hex(original),
+      codec.hex(original),
+      codec.hex(damaged),
+    ) catch Damaged(_) {
+      continue
+    }
+
+    expect lines.is_empty() and shown(layout, file) == shown(layout, damaged)
   }
 }
