@@ -119,9 +119,12 @@ spec fn is_gone_from_one(copies: Copies, key: Key) -> Bool {
   copies.original.has(key) and copies.ours.has(key) != copies.theirs.has(key)
 }
 
-spec fn Copies.is_reported(self, key: Int, conflicts: [Conflict]) -> Bool {
+// A clash over a removed record is a removal, which names the rest of its fields too.
+spec fn Copies.is_reported(self, key: Key, conflicts: [Conflict]) -> Bool {
   every column in 0..@original.columns.size {
-    if all_differ(self, key, column) { conflicts.any(conflict => names(conflict, key, column)) }
+    if all_differ(self, key, column) {
+      conflicts.has(if is_gone_from_one(self, key) { :removal(key) } else { :field(key, column) })
+    }
   }
 }
 
@@ -162,7 +165,44 @@ pub fn Merged.new(take copies: Copies) -> Merged {
     copies.add_conflicts(key, edit conflicts)
   }
 
+  // Without this step, the search for a proof of the rules only just finishes.
+  prove every key in 0..key_count {
+    every column in 0..copies.width() { copies.is_merged(key, column, is_kept[key], conflicts) }
+  } by {
+    field_obeys_rules(copies, key, column, is_kept[key], conflicts)
+  }
+
   Merged { copies, is_kept, columns, conflicts }
+}
+
+spec fn Copies.is_merged(
+  self,
+  key: Key,
+  column: Int,
+  is_kept: Bool,
+  conflicts: [Conflict],
+) -> Bool {
+  obeys_rules(
+    value(@original, key, column),
+    value(@ours, key, column),
+    value(@theirs, key, column),
+    merged: if is_kept { chosen(self, key, column) } else { none },
+    is_named: conflicts.any(conflict => names(conflict, key, column)),
+  )
+}
+
+proof fn field_obeys_rules(
+  copies: Copies,
+  key: Key,
+  column: Int,
+  is_kept: Bool,
+  conflicts: [Conflict],
+) {
+  require 0 <= column < copies.width(),
+    is_kept == copies.keeps(key),
+    copies.is_reported(key, conflicts)
+
+  claim copies.is_merged(key, column, is_kept, conflicts)
 }
 
 pub fn Merged.keep_for_reference(edit self, key: Key, referrer: RecordId, column: Size) {
