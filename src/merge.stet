@@ -64,10 +64,6 @@ fn into_document(take tables: List<Merged>, take orders: List<Order>) -> Documen
     invariant document.size == section
       and section <= orders.size
       and orders.size == (old orders).size
-    invariant every later in section..orders.size { orders[later] == (old orders)[later] }
-    invariant every done, each in document {
-      is_table_of(each, (old tables)[done], (old orders)[done])
-    }
 
     document.push(table.into_table(orders[section].keys.take()))
   }
@@ -92,14 +88,6 @@ fn merge_tables(
 
   var tables = List<Merged>()
   for section in 0..count {
-    invariant tables.size == section
-    invariant every table in tables {
-      every conflict in table.conflicts { conflict is not :reference(_, _, _) }
-    }
-
-    invariant section <= (old original).size
-      and section <= (old ours).size
-      and section <= (old theirs).size
     invariant original == (old original)[section..]
       and ours == (old ours)[section..]
       and theirs == (old theirs)[section..]

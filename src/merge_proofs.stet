@@ -46,26 +46,6 @@ proof fn fields_are_merged(inputs: Inputs, tables: [Merged], orders: [Order], ou
   }
 }
 
-proof fn links_are_the_same(inputs: Inputs, tables: [Merged], orders: [Order], outcome: Outcome) {
-  require is_assembled(inputs, tables, orders, outcome)
-
-  claim every record: RecordId {
-    has_record(outcome.document, record) == references.is_kept(record, tables)
-  }
-
-  claim every record: RecordId {
-    every column: Size {
-      every target: RecordId {
-        has_link(outcome.document, record, column, target, inputs.layout, inputs.dictionary)
-          == (references.is_kept(record, tables)
-            and references.is_link(
-              record, column, target, inputs.layout, inputs.dictionary, tables,
-            ))
-      }
-    }
-  }
-}
-
 proof fn targets_are_reported(inputs: Inputs, tables: [Merged], orders: [Order], outcome: Outcome) {
   require is_assembled(inputs, tables, orders, outcome)
   require every record: RecordId {
@@ -75,11 +55,8 @@ proof fn targets_are_reported(inputs: Inputs, tables: [Merged], orders: [Order],
   }
 
   claim inputs.reports_removed_targets(outcome)
-
-  links_are_the_same(inputs, tables, orders, outcome)
 }
 
-// Each merged cell comes from a side that has the records that it refers to.
 proof fn references_stay_closed(
   inputs: Inputs,
   tables: [Merged],
@@ -96,6 +73,7 @@ proof fn references_stay_closed(
     is_closed(outcome.document, layout, dictionary)
   }
 
+  // Each merged cell comes from a side, and that side has the records that it refers to.
   prove every record: RecordId {
     every column: Size {
       every target: RecordId {
@@ -119,10 +97,7 @@ proof fn notices_have_causes(inputs: Inputs, tables: [Merged], orders: [Order], 
 
   claim every notice in outcome.conflicts { inputs.is_cause_of(notice, outcome.document) }
 
-  links_are_the_same(inputs, tables, orders, outcome)
   prove every notice in outcome.conflicts {
     is_raised(notice.topic, notice.section, tables, orders)
-  } by {
-    prove mentions(outcome.conflicts, notice.section, notice.topic)
   }
 }

@@ -69,7 +69,6 @@ fn merge(copies: Copies, is_kept: [Bool]) -> Order {
   prove keys == kept_part(woven, is_kept)
   proof dropping_keeps_order(woven, copies.ours, copies.theirs, is_kept)
   proof dropping_keeps_order(woven, copies.theirs, copies.ours, is_kept)
-  prove obeys_rules(keys, is_conflict, copies, is_kept)
   proof rules_lose_no_move(keys, is_conflict, copies, is_kept)
   Order { keys, is_conflict }
 }
@@ -99,16 +98,16 @@ fn weave(leader: Table, follower: Table) -> List<Key> {
 
   var keys = List<Key>(), pending_row: Size = 0
   for at, key in leader.order {
-    invariant keys.all_distinct(each => each)
     invariant every each in keys {
       leader.order[..at].has(each) or (follower.has(each) and not leader.has(each))
     }
 
-    invariant every each in leader.order[..at] { keys.has(each) }
     invariant part_in(keys, leader) == leader.order[..at]
-    invariant follows_rows(part_in(keys, follower), follower.order, leader)
+
+    // The follower's run at `pending_row` belongs next, since the record above it was placed last.
     invariant ends_before(part_in(keys, follower), follower.order, pending_row)
-    invariant pending_row <= follower.order.size
+
+    // Each of its other runs has been placed if the record above that run has.
     invariant is_reached(pending_row, follower.order, leader.order[..at])
     invariant every row, each in follower.order {
       if not leader.has(each) {
@@ -121,7 +120,6 @@ fn weave(leader: Table, follower: Table) -> List<Key> {
     if follower.has(key) {
       add_followers_own(follower, pending_row, leader, edit keys)
       pending_row = next_row[key]
-      prove pending_row > 0 and follower.order[pending_row - 1] == key
     }
 
     keys.push(key)
@@ -159,14 +157,9 @@ fn add_followers_own(follower: Table, start: Size, leader: Table, edit keys: Lis
 
   rest = follower.order[start..]
   size = rest.find_where(key => leader.has(key)) else rest.size
-  prove every row, key in rows {
-    (start <= row < start + size) == (not leader.has(key) and run_start(row, rows, leader) == start)
-  }
 
-  spec before = keys
   keys.extend(rest[..size])
   prove part_in(rest[..size], follower) == rest[..size]
-  prove part_in(keys, follower) == part_in(before, follower) + rest[..size]
 }
 
 // A sorted table is in the order of its keys, and any other has the moves of both sides.

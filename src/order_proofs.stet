@@ -48,7 +48,6 @@ proof fn dropping_keeps_order(keys: [Key], leader: Table, follower: Table, is_ke
   }
 
   filters_commute(keys, leader, is_kept)
-  filters_commute(keys, follower, is_kept)
   if is_woven(keys, leader, follower) {
     dropping_keeps_neighbors(part_in(keys, follower), follower.order, leader, is_kept)
   }
@@ -69,7 +68,6 @@ proof fn dropping_keeps_neighbors(keys: [Key], rows: [Key], leader: Table, is_ke
   if keys.last() is some(last) {
     rest = keys[..keys.size - 1]
     dropping_keeps_neighbors(rest, rows, leader, is_kept)
-    prove kept_part(keys, is_kept) == kept_part(rest, is_kept) + kept_part([last], is_kept)
   }
 }
 

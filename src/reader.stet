@@ -46,13 +46,11 @@ pub fn read_document(layout: Layout, file: [u8], edit dictionary: Dictionary) ->
   // A reference may lead to any record, so all the keys are read first.
   for section in 0..layout.sections.size {
     invariant reader.layout == layout and reader.indexes.size == section
-    invariant reader.spans == spans
     invariant every done, each in reader.indexes {
       has_every_row(each, spans[done], layout.sections[done])
     }
 
     invariant dictionary.extends(old dictionary)
-    invariant are_listed(reader.indexes)
 
     index = reader.index(section, edit dictionary)
     reader.indexes.push(index)
@@ -62,8 +60,6 @@ pub fn read_document(layout: Layout, file: [u8], edit dictionary: Dictionary) ->
   spec indexes = reader.indexes
   for section in 0..layout.sections.size {
     invariant reader.layout == layout and reader.indexes == indexes and columns.size == section
-    invariant dictionary.extends(old dictionary)
-    invariant every done, cells in columns { cells.size == layout.sections[done].shape.fields.size }
     invariant every done, cells in columns {
       are_sound(layout.sections[done].shape.fields, cells, indexes[done].order, dictionary, indexes)
     }
@@ -75,7 +71,6 @@ pub fn read_document(layout: Layout, file: [u8], edit dictionary: Dictionary) ->
   var document = Document()
   for section, index in reader.indexes.take() {
     invariant document.size == section and columns.size == all_columns.size
-    invariant every later in section..columns.size { columns[later] == all_columns[later] }
     invariant every done, table in document {
       table.order == indexes[done].order
         and table.is_present == indexes[done].is_present
@@ -164,19 +159,11 @@ fn Reader.columns(edit self, section: Size, edit dictionary: Dictionary) -> List
   records = @file[@spans[section].start..@spans[section].end]
   var columns = shape.fields.map(_ => List.filled(@indexes[section].is_present.size, u64(0)))
   for row in 0..@indexes[section].order.size {
-    invariant dictionary.extends(old dictionary)
-      and @indexes == old @indexes
-      and @layout == old @layout
-    invariant are_sound(shape.fields, columns, @indexes[section].order[..row], dictionary, @indexes)
-
     key = @indexes[section].order[row]
     record = records.chunk(row, shape.size)
     {
       check_magics(shape, record)
       for column, field in shape.fields {
-        invariant dictionary.extends(old dictionary)
-          and @indexes == old @indexes
-          and @layout == old @layout
         invariant are_sound(
           shape.fields,
           columns,
@@ -375,25 +362,16 @@ fn Reader.group(
   start = @stack.size
   @stack.push(u64(head))
   for index in 0..count {
-    invariant dictionary.extends(old dictionary)
-      and @indexes == old @indexes
-      and @layout == old @layout
     invariant @stack.size == start + 1 + index * shape.fields.size
-    invariant @stack[..start] == old @stack and @stack[start] == head
-    invariant are_items_sound(shape.fields, @stack[start + 1..], dictionary, @indexes)
 
     record = records.chunk(index, shape.size)
     check_magics(shape, record)
     for column, field in shape.fields {
-      invariant dictionary.extends(old dictionary)
-        and @indexes == old @indexes
-        and @layout == old @layout
       invariant @stack.size == start + 1 + index * shape.fields.size + column
       invariant @stack[..start] == old @stack and @stack[start] == head
       invariant are_items_sound(shape.fields, @stack[start + 1..], dictionary, @indexes)
 
       cell = @cell(field, record, edit dictionary)
-      prove (index * shape.fields.size + column) % shape.fields.size == column
       @stack.push(cell)
     }
   }

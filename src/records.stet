@@ -156,8 +156,10 @@ pub fn Merged.new(take copies: Copies) -> Merged {
   columns = List.filled_by(copies.width(), column => copies.merged_column(column))
   var conflicts = List<Conflict>()
   for key in 0..key_count {
-    // Each clash so far is named, and nothing else is.
+    // Each clash so far is named.
     invariant every done in 0..key { copies.is_reported(done, conflicts) }
+
+    // Nothing else is.
     invariant every conflict in conflicts {
       has_cause(conflict, copies) and conflict is not :reference(_, _, _)
     }

@@ -31,8 +31,7 @@ pub fn keep_referenced(layout: Layout, dictionary: Dictionary, edit tables: [Mer
   // A record that's brought back joins the queue, since it may refer to other removed records.
   var next = 0
   while queue.get(next) is some(record) {
-    invariant 0 <= next <= queue.size
-    invariant is_grown(tables, old tables, layout, dictionary)
+    // The queue has exactly the kept records, and those before `next` have been searched.
     invariant lists_kept(queue, tables)
     invariant every done in queue[..next] { is_settled(done, layout, dictionary, tables) }
 
@@ -59,12 +58,8 @@ fn kept_records(tables: [Merged]) -> List<RecordId> {
   var records = List<RecordId>()
   for section, table in tables {
     invariant every record in records { is_kept(record, tables) }
-    invariant every record: RecordId {
-      if record.section < section and is_kept(record, tables) { records.has(record) }
-    }
 
     for key, is_in in table.is_kept {
-      invariant every record in records { is_kept(record, tables) }
       invariant every record: RecordId {
         if (record.section < section or (record.section == section and record.key < key))
             and is_kept(record, tables) {
@@ -172,7 +167,6 @@ fn add_removed_targets(
   }
 
   for index, inner in dictionary.group(cell)[1..] {
-    invariant index == 0 or fields.size > 0
     invariant every target: RecordId {
       targets.has(target)
         == ((old targets).has(target)

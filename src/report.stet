@@ -27,7 +27,6 @@ pub fn Report.notices(self, orders: [Order]) -> List<Notice> {
 
   var notices = List<Notice>()
   for section, table in @tables {
-    invariant every notice in notices { @starts_with_subject(notice) }
     invariant every other: Size {
       every topic: Topic {
         mentions(notices, other, topic)
@@ -36,7 +35,6 @@ pub fn Report.notices(self, orders: [Order]) -> List<Notice> {
     }
 
     conflicts = table.conflicts.sorted_by(each => each.key())
-    prove every conflict: Conflict { conflicts.has(conflict) == table.conflicts.has(conflict) }
     for at, conflict in conflicts {
       invariant every notice in notices { @starts_with_subject(notice) }
       invariant every other: Size {

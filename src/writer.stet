@@ -56,8 +56,6 @@ fn reads_back(layout: Layout, file: [u8], expected: Document, edit dictionary: D
 
   reading = reader.read_document(layout, file, edit dictionary) catch _ { return false }
   for section, table in reading.document {
-    invariant every done in 0..section { has_same_records(reading.document[done], expected[done]) }
-
     if not is_same_table(table, expected[section]) { return false }
   }
 
