@@ -60,17 +60,43 @@ The header, records, union cases and list items are made of these lines, with no
 A `{` ends its line, and a `}` has a line to itself. A record is at most 1 MiB, and blocks nest at most 32 deep. A layout can't describe checksums, compression, or records whose own size varies.
 
 ## What's proved
-These hold for every table and for the header, once the files have been read into records and fields (src/records.stet):
+The proofs of merging start once the files have been read into records and fields, and end at the merged records and the list of conflicts. They hold for any layout, in every table and in the header.
+
+**Fields** (src/merge.stet, src/records.stet)
 - A change that only one side made is kept, unless a conflict names its field or its record. That includes adding and removing records.
 - Different changes to one field are always named in a conflict.
 - Each merged value is one side's or the other's, whole.
-- A conflict over a field or a changed record is only raised if both sides changed it differently, and one over a reference only if one side removed the record.
+- A conflict over a field is only raised if both sides changed it differently. One over a record is only raised if one side removed it, and the other changed it or a merged record refers to it.
 
-Also, the function that stores counts, sizes and offsets stores exactly the number that it's given, or refuses one that's too large. And the merged file is only saved after a write to standard output, where the conflicts go, has succeeded.
+**References** (src/references.stet, src/reader.stet)
+- Every reference in the merged records leads to a record that's kept, even from inside a list or a union. An input with a reference that leads nowhere is never accepted.
+- If one side removed that record, a conflict names both it and the field that refers to it.
+- The number in a reference is taken to mean the record that has that key, is in that row, or starts at exactly that offset.
 
-**Checked on every run:** before it's saved, the merged file is read back. Its counts, sizes, offsets and references have to be valid, and it has to hold exactly the merged records.
+**Order** (src/order.stet)
+- Each kept record is placed exactly once, and a `sorted` table is in key order. The rest is about other tables.
+- If only one side moved the records that both have, its order is kept, whatever the other added or removed. If both did, ours is kept, and it's a conflict exactly if the two orders differ. A record that both added counts as moved by both.
+- A record that only one side has comes next after the record that it followed there, among that side's records, unless that one is gone.
 
-**Only tested:** parsing layouts, reading files (which is what ignores padding and offsets, and makes a union one value), finding references, the order of records, turning each conflict into a printed line, and saving safely. The tests compare whole merges with a plain model, and with a separate encoder in Python.
+**The command** (src/main.stet, src/report.stet)
+- A merge that finishes prints a line for each conflict, and nothing else on standard output. Each line starts with the name of its field, record or table.
+- It then exits with 1 if there was a conflict, and with 0 if there wasn't. A merge that fails exits with 2, unless it crashes, and nothing else exits with 1.
+- No file is changed except MERGED. It's only saved once each input has been found to be a different file, and the conflicts have been printed. What's saved is what the writer made of the merge of ORIGINAL, OURS and THEIRS.
+
+**Numbers** (src/slot.stet, src/sections.stet, src/writer.stet)
+- Numbers are loaded and stored in their byte order. The function that stores counts, sizes and offsets stores exactly the number that it's given, or refuses one that's too large.
+- A file is only accepted if its sections lie inside it without overlapping, and its header's counts and sizes are exactly those of its tables and of the file.
+
+**Checked on every run:** the writer isn't proved. Before it's saved, the merged file is read back, and has to be accepted and to hold exactly the merged records, in their order. It's proved that no file is saved without passing that check. The check uses the program's own reader, so it would miss a slip that the reader and the writer share.
+
+**Only tested:**
+- Parsing layouts, and that a valid file is accepted and a valid merge is written.
+- Reading the right bytes for each field. That's what ignores padding and shifted offsets, follows counts and offsets into pools, and makes a union's tag and contents one value.
+- Whose new records come first when both added some at one place, and the sign of a key when sorting.
+- How keys and values are put into words, and the rest of each conflict's line.
+- That the merged file is whole or untouched after a crash or a failing disk.
+
+The tests compare whole merges, byte for byte, with a plain merge and an encoder that share no code with the program. They draw layouts at random, with several tables and pools, sorted or not, either byte order, text keys, relative and shared pools, alignment, and references in the header, in lists and in unions (src/drawn_merge.tests). Floats, arrays, `bytes` and numbers that overflow aren't drawn, and have fixed examples. A script checks large files against another encoder, in Python.
 
 ## Speed
 Three files of a million records and 60 MB each merge in about 3 seconds and 550 MB of memory. Data that many records share is read once for each of them.
