@@ -43,7 +43,16 @@ const exit_trouble: u8 = 2
 claim never uses files except [files.read, io.save]
 claim never uses io.save except [merge]
 
+// Nothing else is mixed in with the list of conflicts.
+claim never uses Stdout except [merge, show, cli.read, cli.report]
+
 fn main() -> u8 {
+  // A merge that's asked for is made, of the files that were named.
+  claim cli.read<Command> called
+  claim after cli.read<Command>(_, _, _, _, _) returned asked {
+    if asked is :merge(files) { merge(files) called }
+  }
+
   // Only a merge that has finished gives 1, and its answer isn't lost. One that fails gives 2.
   claim (result == 1) == (merge returned 1)
   claim if merge returned 0 { result == 0 }
