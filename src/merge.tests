@@ -127,3 +127,18 @@ test "a reference follows its record to a new row or offset" {
   expect merged(upgrades, "02 010100 02ff00", "03 09ff00 010200 02ff00", "02 010004 02ff00")
     == (hex("03 09ff00 010107 02ff00"), [])
 }
+
+test "a counted text that's absent differs from one that's empty" {
+  note = "endian big; header (offset of a: u8; count of a: u8; a: text in p or 0) pool p"
+  (absent, empty) = ("00 00", "02 00")
+  expect merged(note, empty, empty, empty) == (hex(empty), [])
+  expect merged(note, absent, absent, empty) == (hex(empty), [])
+  expect merged(note, empty, absent, "02 01 'x")
+    == (
+      hex(absent),
+      [`header.a: both changed it from "", ours to none and theirs to "x"; kept ours`],
+    )
+
+  // Any other offset is as good as another for an empty text.
+  expect merged(note, empty, "07 00", "02 01 'x") == (hex("02 01 'x"), [])
+}
