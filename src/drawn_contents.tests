@@ -101,7 +101,7 @@ fn draw_value(field: Field, ids: [List<Id>], edit rng: Rng) -> Value {
       table,
       if null is not none and rng.chance(0.2) { none } else { rng.choice(ids[table]) },
     )
-    :text(:in_pool(_, some(_)), false) if rng.chance(0.2) => :text(none)
+    :text(:in_pool(_, some(_)), _) if rng.chance(0.2) => :text(none)
     :text(_, _) => :text(pick<Text>(edit rng, ["", "a", "ab", "axe"]))
     :list(_, item) =>
       :list(List.filled_by(rng.between(0, capacity), _ => draw_values(item, ids, edit rng)))

@@ -114,7 +114,8 @@ fn Encoder.field(edit self, field: Field, value: Value) -> List<u8> {
         :offset => @number(@extents[:table(table)].start + row * record_size(fields), field.width)
       }
     }
-    (:text(:in_pool(_, some(null)), _), :text(none)) => @number(null, field.width)
+    (:text(:in_pool(_, some(null)), is_counted), :text(none)) =>
+      @number(null, field.width) + @number(0, field.width).repeat(Int(is_counted))
     (:text(place, is_counted), :text(some(text))) => if is_counted {
       @text(place, text, field.width) + @number(text.size, field.width)
     } else {
@@ -130,7 +131,6 @@ fn Encoder.field(edit self, field: Field, value: Value) -> List<u8> {
 
 fn Encoder.text(edit self, place: Place, bytes: [u8], width: Size) -> List<u8> {
   :in_pool(pool, null) = place else return @padded(bytes, capacity)
-  if bytes.is_empty() and null is some(number) { return @number(number, width) }
   is_shared = @format.pools[pool].is_shared != @style.flips_sharing and not bytes.is_empty()
   if is_shared and @texts.get((pool, bytes.list())) is some(at) and not @is_null(pool, null, at) {
     return @offset(pool, at, width)

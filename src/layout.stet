@@ -62,6 +62,10 @@ pub type Place = in_record(at: Size, capacity: Length) | in_pool(Link)
 // A number that leads to something in the section `target`, unless it's `null`.
 pub data Link { field_name: Text, slot: Slot, target: Size, null: u64? }
 
+pub spec fn Link.is_null_in(self, record: [u8]) -> Bool {
+  @null is some(null) and @slot.number_in(record) is some(number) and number == null
+}
+
 pub fn Section.key_field(self) -> read Field? {
   :table(key_column, _) = @role else return none
   @shape.fields[key_column]

@@ -196,6 +196,11 @@ fn Reader.cell(edit self, field: Field, record: [u8], edit dictionary: Dictionar
 
   claim dictionary.extends(old dictionary) and @indexes == old @indexes and @layout == old @layout
 
+  // A string is read as none exactly if the file has the number that means none.
+  claim if succeeds and field.kind is :string(Storage { place: :in_pool(link), .. }, _) {
+    (result == nothing) == link.is_null_in(record)
+  }
+
   match field.kind {
     :number(slot, _) => slot.load(record)
     :bits(slot, shift, mask) => (slot.load(record) >> shift) & mask
