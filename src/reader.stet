@@ -279,6 +279,11 @@ fn Reader.string(
   encoding: Encoding,
   record: [u8],
 ) -> [u8]? {
+  if storage.place is :in_pool(link) and link.slot.load(record) == link.null {
+    if storage.count is some(count) and count.load(record) > 0 { fail @outside(link) }
+    return none
+  }
+
   if storage.count is some(count) {
     return @items(field, storage.place, count.load(record), 1, record)
   }
@@ -289,7 +294,6 @@ fn Reader.string(
       if encoding is :text { room[..room.find_or_end(0)] } else { room }
     }
     :in_pool(link) => {
-      if link.slot.load(record) == link.null { return none }
       start = @follow(link, record)
       size = @file[start..@spans[link.target].end].find(0) else fail @outside(link)
       @describe(start, size)

@@ -77,7 +77,7 @@ fn pooled_file(words: Str) -> Text {
 test pooled_file {
   "04 05 04 02 'xyz 00" => `header {a: "yz", b: <7879>}`
   "01 04 09 00 00"      => `header {a: "", b: <>}`
-  "00 00 ff 00"         => `header {a: none, b: <>}`
+  "00 00 ff 00"         => `header {a: none, b: none}`
   "01 03 04 00 00"      => "header: a doesn't lie within p"
   "01 04 04 00 'x 00"   => "header: a doesn't lie within p"
   "01 00 04 02 'xy"     => "header: b doesn't lie within p"

@@ -219,6 +219,7 @@ fn Writer.put_list(
   put_derived(slot, edit @bytes(record), count, "count", field.name)
   start = match storage.place {
     :in_record(at, _) => record.plus(at)
+    :in_pool(link) if count == 0 and link.null is not none => return @put_null(link, record)
     :in_pool(link) => @allocate(link, count * item.size, record)
   }
 
@@ -230,11 +231,6 @@ fn Writer.put_list(
 // Makes room at the end of a pool, and points the record's offset at it.
 fn Writer.allocate(edit self, link: Link, size: Size, record: Address) -> Address {
   from link
-
-  if size == 0 and link.null is not none {
-    @put_null(link, record)
-    return Address { section: link.target, at: 0 }
-  }
 
   alignment = @layout.sections[link.target].alignment
   var position = @parts[link.target].size.round_up(alignment)
