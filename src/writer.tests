@@ -88,3 +88,14 @@ test "reading back notices a record that's missing from the order" {
   file = encode(layout, document, dictionary)
   expect not reads_back(layout, file, document, edit dictionary)
 }
+
+test "records that share a list still fit after a merge, in a shared pool" {
+  drops = `
+    endian big; header (count of t: u8)
+    table t (key id: u8; count of a: u8; offset of a: u8; a: list in p (item: u8))
+    pool p shared
+    `
+  records = List.filled_by(40, id => [u8(id), 8, 121].list()).flatten()
+  file = concat([[40], records, "abcdefgh"])
+  expect rewritten(drops, file) == file
+}
