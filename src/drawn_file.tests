@@ -10,7 +10,7 @@ import ./fixtures { merged }
 pub data Style {
   junk: u8 = 0,                 // This fills all padding.
   gap: Size = 0,                // It comes before whatever has an offset.
-  flips_sharing: Bool = false,  // Equal texts are shared only in the pools that don't ask for it.
+  flips_sharing: Bool = false,  // Equal entries are shared only in the pools that don't ask for it.
   is_backwards: Bool = false,   // The sections are reversed, if the header can say so.
 }
 
@@ -25,6 +25,9 @@ pub fn draw_style(edit rng: Rng) -> Style {
 
 data Extent { start: Size = 0, size: Size = 0 }
 
+// A list has the lines that describe its items.
+type Entry = text(List<u8>) | list(Text, List<List<Value>>)
+
 type Encoder {
   format: read Format,
   contents: read Contents,
@@ -32,7 +35,7 @@ type Encoder {
   extents: Map<Part, Extent>,  // Where the last pass put each section.
   file_size: Size = 0,
   pools: List<List<u8>> = [],
-  texts: Map<(Size, List<u8>), Size> = Map(),  // Where each text is, in each pool.
+  entries: Map<(Size, Entry), Size> = Map(),  // Where each one is, in each pool.
 }
 
 // No size depends on an offset, so one pass finds where everything goes and a second writes that.
@@ -45,7 +48,7 @@ pub fn encode(format: Format, contents: Contents, style: Style) -> List<u8> {
 
 fn Encoder.pass(edit self) -> List<u8> {
   @pools = List.filled(@format.pools.size, [])
-  @texts.clear()
+  @entries.clear()
 
   // The pools are filled in the layout's order of tables, starting with the header.
   var tables = List.filled(@contents.size, List<u8>())
@@ -131,13 +134,13 @@ fn Encoder.field(edit self, field: Field, value: Value) -> List<u8> {
 
 fn Encoder.text(edit self, place: Place, bytes: [u8], width: Size) -> List<u8> {
   :in_pool(pool, null) = place else return @padded(bytes, capacity)
-  is_shared = @format.pools[pool].is_shared != @style.flips_sharing and not bytes.is_empty()
-  if is_shared and @texts.get((pool, bytes.list())) is some(at) and not @is_null(pool, null, at) {
+  entry: Entry = :text(bytes.list())
+  if not bytes.is_empty() and @find_shared(pool, null, entry) is some(at) {
     return @offset(pool, at, width)
   }
 
   at = @add_to_pool(pool, null, bytes)
-  @texts[(pool, bytes.list())] = at
+  @entries[(pool, entry)] = at
   @offset(pool, at, width)
 }
 
@@ -155,10 +158,22 @@ fn Encoder.list(
   )
 
   if items.is_empty() and null is some(number) { return @number(number, width) }
+  entry: Entry = :list(@format.lines(item), items)
+  if not items.is_empty() and @find_shared(pool, null, entry) is some(at) {
+    return @offset(pool, at, width)
+  }
+
   at = @add_to_pool(pool, null, List.filled(items.size * record_size(item), u8(0)))
+  @entries[(pool, entry)] = at
   bytes = items.flat_map(values => @record(item, values))
   @pools[pool][at..at + bytes.size].copy_from(bytes)
   @offset(pool, at, width)
+}
+
+fn Encoder.find_shared(self, pool: Size, null: Int?, entry: Entry) -> Size? {
+  if @format.pools[pool].is_shared == @style.flips_sharing { return none }
+  at = try @entries.get((pool, entry))
+  if @is_null(pool, null, at) { none } else { at }
 }
 
 // Returns where in the pool they went.

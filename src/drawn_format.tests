@@ -159,7 +159,7 @@ pub fn Format.description(self) -> Text {
 }
 
 // A field's own bytes are followed by its offset, its count and its tag, if it has them.
-fn Format.lines(self, fields: [Field]) -> Text {
+pub fn Format.lines(self, fields: [Field]) -> Text {
   var lines = ""
   for index, field in fields {
     name = "f{index}"
