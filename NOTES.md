@@ -24,6 +24,7 @@ SPEC.md is a short brief, so these were decided here.
 - Floats are compared by their bits, so 0 and -0 differ. Text is compared by its bytes, in any encoding.
 - A string whose offset means none is absent, which differs from empty. If it has a count, that has to be 0. With any other offset, a count of 0 is empty.
 - A list is never absent. With a count of 0 it's empty whatever its offset, and it's written with the offset that means none, if it has one.
+- A `shared` pool only shares two lists if their items are described alike, names included.
 - Only the order of records that both copies have can conflict. Moving a record doesn't protect it from the other side's removal.
 - If both added the same key, any difference between their orders is a conflict.
 - A new record goes after the one that it followed in its copy. If both added records at one place, ours come first, unless only theirs moved records.

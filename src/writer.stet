@@ -18,8 +18,9 @@ type Address { section: Size, at: Size }
 // An offset in the record at `record`, that's waiting for the sections' starts to be known.
 type Fixup { link: read Link, record: Address, position: Size }
 
-// The pool, the string's cell, and its size with any zero that ends it.
-type SharedString = (Size, u64, Size)
+// What a pool holds for one cell. A string's size includes any zero that ends it. Two lists only
+// have the same bytes if their items have the same shape.
+type Entry { cell: u64, size: Size, item: read Shape? = none }
 
 type Writer {
   layout: read Layout,
@@ -27,7 +28,7 @@ type Writer {
   rows: List<List<Size>>,      // Each table's row for each Key.
   parts: List<List<u8>> = [],  // Each section's bytes, which are joined at the end.
   fixups: List<Fixup> = [],
-  shared: Map<SharedString, Size> = Map(),
+  shared: Map<(Size, Entry), Size> = Map(),  // Where each entry is, in each shared pool.
 }
 
 // The dictionary is only edited to read the file back, which adds nothing to it.
@@ -143,7 +144,7 @@ fn Writer.put_cell(edit self, field: Field, cell: u64, record: Address) fails Do
     :reference(link, _) if cell == nothing => @put_null(link, record)
     :reference(link, addressing) => @put_reference(link, addressing, Key(cell), record)
     :string(storage, _) => @put_string(field, storage, cell, record)
-    :list(storage, item) => @put_list(field, storage, item, @dictionary.group(cell), record)
+    :list(storage, item) => @put_list(field, storage, item, cell, record)
     :union(tag_slot, at, cases) => {
       group = @dictionary.group(cell)
       case = cases[Int(group[0])]
@@ -189,17 +190,8 @@ fn Writer.put_string(edit self, field: Field, storage: Storage, cell: u64, recor
     :in_record(at, _) => @put_bytes(bytes, record.plus(at))
     :in_pool(link) => {
       size = if storage.count is none { bytes.size + 1 } else { bytes.size }
-      is_shared = size > 0 and @layout.sections[link.target].role is :pool(_, true)
-      if is_shared
-          and @shared.get((link.target, cell, size)) is some(position)
-          and not @is_null(link, position) {
-        @fixups.push(Fixup { link, record, position })
-        return
-      }
-
-      start = @allocate(link, size, record)
+      start = @place(link, Entry { cell, size }, record) else return
       @put_bytes(bytes, start)
-      if is_shared { @shared[(link.target, cell, size)] = start.at }
     }
   }
 }
@@ -209,23 +201,43 @@ fn Writer.put_list(
   field: Field,
   storage: Storage,
   item: Shape,
-  group: [u64],
+  cell: u64,
   record: Address,
 ) {
   from storage, item
 
+  group = @dictionary.group(cell)
   count = Int(group[0])
   slot = storage.count else panic("a list has a count")
   put_derived(slot, edit @bytes(record), count, "count", field.name)
   start = match storage.place {
     :in_record(at, _) => record.plus(at)
     :in_pool(link) if count == 0 and link.null is not none => return @put_null(link, record)
-    :in_pool(link) => @allocate(link, count * item.size, record)
+    :in_pool(link) =>
+      @place(link, Entry { cell, size: count * item.size, item }, record) else return
   }
 
   for index in 0..count {
     @put_record(item, group[1..].chunk(index, item.fields.size), start.plus(index * item.size))
   }
+}
+
+// Points the record's offset at an entry. Returns where to write it, or none if the pool is shared
+// and already has it.
+fn Writer.place(edit self, link: Link, entry: Entry, record: Address) -> Address? {
+  from link, entry
+
+  is_shared = entry.size > 0 and @layout.sections[link.target].role is :pool(_, true)
+  if is_shared
+      and @shared.get((link.target, entry)) is some(position)
+      and not @is_null(link, position) {
+    @fixups.push(Fixup { link, record, position })
+    return none
+  }
+
+  start = @allocate(link, entry.size, record)
+  if is_shared { @shared[(link.target, entry)] = start.at }
+  start
 }
 
 // Makes room at the end of a pool, and points the record's offset at it.

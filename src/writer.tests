@@ -99,3 +99,16 @@ test "records that share a list still fit after a merge, in a shared pool" {
   file = concat([[40], records, "abcdefgh"])
   expect rewritten(drops, file) == file
 }
+
+test "equal lists are shared between fields, unless their items differ" {
+  three = `
+    endian big
+    header (
+      count of a: u8; offset of a: u8; a: list in p (x: u8; pad 1)
+      count of b: u8; offset of b: u8; b: list in p (x: u16)
+      count of c: u8; offset of c: u8; c: list in p (x: u16)
+    )
+    pool p relative shared
+    `
+  expect rewritten(three, hex("0100 0102 0104  0700 0007 0007")) == hex("0100 0102 0102  0700 0007")
+}
