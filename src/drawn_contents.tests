@@ -96,13 +96,21 @@ fn edited_ids(before: [Id], may_be_empty: Bool, edit rng: Rng) -> List<Id> {
 fn draw_value(field: Field, ids: [List<Id>], edit rng: Rng) -> Value {
   match field.kind {
     :number(_) => :number(low_bytes(pick(edit rng, [0, 1, -1, 0x0102_0304_0506]), field.width))
+    :float => {
+      // These are 0, -0, and two NaNs, which all differ.
+      sign_bit = u64(1) << (8 * field.width - 1)
+      :number(pick(edit rng, [0, sign_bit, sign_bit - 1, sign_bit - 2]))
+    }
     :bits(_, size) => :number(u64(rng.below(1 << size)))
     :reference(table, _, null) => :reference(
       table,
       if null is not none and rng.chance(0.2) { none } else { rng.choice(ids[table]) },
     )
-    :text(:in_pool(_, some(_)), _) if rng.chance(0.2) => :text(none)
+    :text(:in_pool(_, some(_)), _) | :bytes(:in_pool(_, some(_)), _) if rng.chance(0.2) =>
+      :text(none)
     :text(_, _) => :text(pick<Text>(edit rng, ["", "a", "ab", "axe"]))
+    :bytes(_, true) => :text(pick<Text>(edit rng, ["", "a", "a\u{0}b", "a\u{0}c"]))
+    :bytes(_, false) => :text(pick<Text>(edit rng, ["axe", "a\u{0}b", "a\u{0}c"]))
     :list(_, item) =>
       :list(List.filled_by(rng.between(0, capacity), _ => draw_values(item, ids, edit rng)))
     :union(cases) => {

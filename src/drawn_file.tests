@@ -102,7 +102,7 @@ fn Encoder.record(edit self, fields: [Field], values: [Value]) -> List<u8> {
 
 fn Encoder.field(edit self, field: Field, value: Value) -> List<u8> {
   match (field.kind, value) {
-    (:number(_), :number(bits)) => @number(Int.wrap(bits), field.width)
+    (:number(_) | :float, :number(bits)) => @number(Int.wrap(bits), field.width)
     (:bits(shift, size), :number(bits)) => {
       junk = Int.wrap(u64(@style.junk) * 0x0101_0101_0101_0101) & ~(((1 << size) - 1) << shift)
       @number(junk | (Int(bits) << shift), field.width)
@@ -117,6 +117,8 @@ fn Encoder.field(edit self, field: Field, value: Value) -> List<u8> {
         :offset => @number(@extents[:table(table)].start + row * record_size(fields), field.width)
       }
     }
+    (:bytes(_, false), :text(some(text))) => text.bytes.list()
+    (:bytes(place, true), _) => @field(Field { ..field, kind: :text(place, true) }, value)
     (:text(:in_pool(_, some(null)), is_counted), :text(none)) =>
       @number(null, field.width) + @number(0, field.width).repeat(Int(is_counted))
     (:text(place, is_counted), :text(some(text))) => if is_counted {
@@ -210,9 +212,11 @@ fn Encoder.padded(self, bytes: [u8], size: Size) -> List<u8> {
 fn record_size(fields: [Field]) -> Size {
   fields.sum(
     field => field.padding + match field.kind {
-      :number(_) | :bits(_, _) | :reference(_, _, _) => field.width
-      :text(:in_record, is_counted) => capacity + Int(is_counted) * field.width
-      :text(:in_pool(_, _), is_counted) => field.width + Int(is_counted) * field.width
+      :number(_) | :float | :bits(_, _) | :reference(_, _, _) => field.width
+      :text(:in_record, is_counted) | :bytes(:in_record, is_counted) =>
+        capacity + Int(is_counted) * field.width
+      :text(:in_pool(_, _), is_counted) | :bytes(:in_pool(_, _), is_counted) =>
+        field.width + Int(is_counted) * field.width
       :list(:in_record, item) => capacity * record_size(item) + field.width
       :list(:in_pool(_, _), _) => 2 * field.width
       :union(cases) => largest(cases) + field.width

@@ -18,9 +18,11 @@ pub data Field { kind: Kind, width: Size, padding: Size }
 
 pub type Kind =
   | number(is_signed: Bool)
+  | float
   | bits(shift: Size, size: Size)
   | reference(table: Size, Addressing, null: Int?)
   | text(Place, is_counted: Bool)
+  | bytes(Place, is_counted: Bool)
   | list(Place, item: List<Field>)
   | union(cases: List<List<Field>>)
 
@@ -82,8 +84,17 @@ fn Format.draw_fields(self, edit rng: Rng, depth: Int) -> List<Field> {
   List.filled_by(rng.between(1, if depth == 0 { 4 } else { 2 }), _ => {
     null = pick<Int?>(edit rng, [none, 0, -1])
     kind: Kind = match rng.below(if depth < 2 { 7 } else { 5 }) {
+      0 if rng.chance(0.3) => return Field {
+        kind: :float,
+        width: pick(edit rng, [4, 8]),
+        padding: 0,
+      }
       0 => :number(rng.chance(0.5))
       1 => :bits(rng.between(1, 4), rng.between(1, 3))
+      2 if rng.chance(0.3) => {
+        place = @draw_place(edit rng, null)
+        :bytes(place, is_counted: place is :in_pool(_, _) or rng.chance(0.5))
+      }
       2 => :text(@draw_place(edit rng, null), rng.chance(0.5))
       3 | 4 => return @draw_reference(edit rng)
       5 => :list(@draw_place(edit rng, null), @draw_fields(edit rng, depth + 1))
@@ -114,10 +125,13 @@ fn Format.draw_place(self, edit rng: Rng, null: Int?) -> Place {
 
 // An offset has at least two bytes, so that every merge fits. writer.tests has those that don't.
 fn draw_field(edit rng: Rng, take kind: Kind) -> Field {
-  has_offset =
-    kind is :reference(_, :offset, _) | :text(:in_pool(_, _), _) | :list(:in_pool(_, _), _)
+  has_offset = kind is :reference(_, :offset, _) or is_in_pool(kind)
   width = pick(edit rng, [1, 2, 4, 8][Int(has_offset)..])
   Field { kind, width, padding: rng.below(3) }
+}
+
+fn is_in_pool(kind: Kind) -> Bool {
+  kind is :text(:in_pool(_, _), _) | :bytes(:in_pool(_, _), _) | :list(:in_pool(_, _), _)
 }
 
 pub fn pick<T: Copy>(edit rng: Rng, choices: [T]) -> T {
@@ -165,11 +179,11 @@ pub fn Format.lines(self, fields: [Field]) -> Text {
     name = "f{index}"
     unsigned = number_type(field.width, is_signed: false)
     lines.add("{name}: {@type_words(field)}; ")
-    if field.kind is :text(:in_pool(_, _), _) | :list(:in_pool(_, _), _) {
-      lines.add("offset of {name}: {unsigned}; ")
+    if is_in_pool(field.kind) { lines.add("offset of {name}: {unsigned}; ") }
+    if field.kind is :text(_, true) | :bytes(_, true) | :list(_, _) {
+      lines.add("count of {name}: {unsigned}; ")
     }
 
-    if field.kind is :text(_, true) | :list(_, _) { lines.add("count of {name}: {unsigned}; ") }
     if field.kind is :union(_) { lines.add("tag of {name}: {unsigned}; ") }
     if field.padding > 0 { lines.add("pad {field.padding}; ") }
   }
@@ -180,6 +194,7 @@ pub fn Format.lines(self, fields: [Field]) -> Text {
 fn Format.type_words(self, field: Field) -> Text {
   match field.kind {
     :number(is_signed) => number_type(field.width, is_signed)
+    :float => "f{8 * field.width}"
     :bits(shift, size) => {
       rest = 8 * field.width - shift - size
       "{number_type(field.width, is_signed: false)} bits (pad {shift}; x: {size}; pad {rest})"
@@ -190,6 +205,7 @@ fn Format.type_words(self, field: Field) -> Text {
       "{number_type(field.width, is_signed)} {target} {null_words(null)}"
     }
     :text(place, _) => "text {place_words(place)}"
+    :bytes(place, _) => "bytes {place_words(place)}"
     :list(place, item) => "list {place_words(place)} ({@lines(item)})"
     :union(cases) => {
       lines = List.filled_by(cases.size, i => "{case_tag(i)} c{i} ({@lines(cases[i])})")

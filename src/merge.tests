@@ -142,3 +142,18 @@ test "a counted text that's absent differs from one that's empty" {
   // Any other offset is as good as another for an empty text.
   expect merged(note, empty, "07 00", "02 01 'x") == (hex("02 01 'x"), [])
 }
+
+type Pick = Int where 0 <= it < 3
+
+// An array is only a way to write several fields, and those are covered by the drawn tests.
+test "an array is merged as its items are on lines of their own" (picks: [[Pick; 2]; 3]) {
+  item = each("i16", "text[2]", "bytes[2]", "u16 row of t or -1", "u16 key of t or -1")
+  array = "endian big; header (a[2]: {item}; count of t: u8) table t (key id: u16)"
+  apart = array.replace("a[2]", "a0: {item}; a1")
+  words = ["0000", "0001", "ffff"]
+  files = picks.map(pair => "{words[pair[0]]} {words[pair[1]]} 02 0001 0000")
+
+  (file, lines) = merged(apart, files[0], files[1], files[2])
+  expect merged(array, files[0], files[1], files[2])
+    == (file, lines.map(line => line.replace(".a0", ".a[0]").replace(".a1", ".a[1]")))
+}
