@@ -34,21 +34,28 @@ type Encoder {
   style: Style,
   extents: Map<Part, Extent>,  // Where the last pass put each section.
   file_size: Size = 0,
+  fits: Bool = true,  // Whether each offset in the last pass could be stored.
   pools: List<List<u8>> = [],
   entries: Map<(Size, Entry), Size> = Map(),  // Where each one is, in each pool.
 }
 
-// No size depends on an offset, so one pass finds where everything goes and a second writes that.
 pub fn encode(format: Format, contents: Contents, style: Style) -> List<u8> {
+  encode_if_fits(format, contents, style) else panic("an offset is too large")
+}
+
+// No size depends on an offset, so one pass finds where everything goes and a second writes that.
+pub fn encode_if_fits(format: Format, contents: Contents, style: Style) -> List<u8>? {
   extents = Map.of(format.sections, section => (section.part, Extent {}))
   var encoder = Encoder { format, contents, style, extents }
   _ = encoder.pass()
-  encoder.pass()
+  file = encoder.pass()
+  if encoder.fits { file } else { none }
 }
 
 fn Encoder.pass(edit self) -> List<u8> {
   @pools = List.filled(@format.pools.size, [])
   @entries.clear()
+  @fits = true
 
   // The pools are filled in the layout's order of tables, starting with the header.
   var tables = List.filled(@contents.size, List<u8>())
@@ -108,13 +115,17 @@ fn Encoder.field(edit self, field: Field, value: Value) -> List<u8> {
       @number(junk | (Int(bits) << shift), field.width)
     }
     (:reference(_, _, some(null)), :reference(_, none)) => @number(null, field.width)
-    (:reference(table, addressing, _), :reference(_, some(id))) => {
+    (:reference(table, addressing, null), :reference(_, some(id))) => {
       fields = @format.tables[table].fields
       row = @contents[table].find_where(record => record.id == id) else panic("it dangles")
       match addressing {
         :key => @field(fields[0], key_value(fields[0], id))
         :row => @number(row, field.width)
-        :offset => @number(@extents[:table(table)].start + row * record_size(fields), field.width)
+        :offset => @offset(
+          @extents[:table(table)].start + row * record_size(fields),
+          as_stored(null, field.width),
+          field.width,
+        )
       }
     }
     (:bytes(_, false), :text(some(text))) => text.bytes.list()
@@ -135,15 +146,16 @@ fn Encoder.field(edit self, field: Field, value: Value) -> List<u8> {
 }
 
 fn Encoder.text(edit self, place: Place, bytes: [u8], width: Size) -> List<u8> {
-  :in_pool(pool, null) = place else return @padded(bytes, capacity)
+  :in_pool(pool, stated) = place else return @padded(bytes, capacity)
+  null = as_stored(stated, width)
   entry: Entry = :text(bytes.list())
   if not bytes.is_empty() and @find_shared(pool, null, entry) is some(at) {
-    return @offset(pool, at, width)
+    return @pool_offset(pool, at, null, width)
   }
 
   at = @add_to_pool(pool, null, bytes)
   @entries[(pool, entry)] = at
-  @offset(pool, at, width)
+  @pool_offset(pool, at, null, width)
 }
 
 // A list in a pool comes before whatever its items put there.
@@ -154,22 +166,23 @@ fn Encoder.list(
   items: [List<Value>],
   width: Size,
 ) -> List<u8> {
-  :in_pool(pool, null) = place else return @padded(
+  :in_pool(pool, stated) = place else return @padded(
     items.flat_map(values => @record(item, values)),
     capacity * record_size(item),
   )
 
+  null = as_stored(stated, width)
   if items.is_empty() and null is some(number) { return @number(number, width) }
   entry: Entry = :list(@format.lines(item), items)
   if not items.is_empty() and @find_shared(pool, null, entry) is some(at) {
-    return @offset(pool, at, width)
+    return @pool_offset(pool, at, null, width)
   }
 
   at = @add_to_pool(pool, null, List.filled(items.size * record_size(item), u8(0)))
   @entries[(pool, entry)] = at
   bytes = items.flat_map(values => @record(item, values))
   @pools[pool][at..at + bytes.size].copy_from(bytes)
-  @offset(pool, at, width)
+  @pool_offset(pool, at, null, width)
 }
 
 fn Encoder.find_shared(self, pool: Size, null: Int?, entry: Entry) -> Size? {
@@ -192,11 +205,14 @@ fn Encoder.is_null(self, pool: Size, null: Int?, at: Size) -> Bool {
   @format.pools[pool].is_relative and null == at
 }
 
-fn Encoder.offset(self, pool: Size, at: Size, width: Size) -> List<u8> {
-  @number(
-    if @format.pools[pool].is_relative { at } else { @extents[:pool(pool)].start + at },
-    width,
-  )
+fn Encoder.pool_offset(edit self, pool: Size, at: Size, null: Int?, width: Size) -> List<u8> {
+  start = if @format.pools[pool].is_relative { 0 } else { @extents[:pool(pool)].start }
+  @offset(start + at, null, width)
+}
+
+fn Encoder.offset(edit self, offset: Size, null: Int?, width: Size) -> List<u8> {
+  if low_bytes(offset, width) != offset or null == offset { @fits = false }
+  @number(offset, width)
 }
 
 fn Encoder.number(self, number: Int, width: Size) -> List<u8> {
@@ -207,6 +223,11 @@ fn Encoder.number(self, number: Int, width: Size) -> List<u8> {
 // Cuts or pads the bytes to a size.
 fn Encoder.padded(self, bytes: [u8], size: Size) -> List<u8> {
   List.filled_by(size, i => bytes.get(i) else @style.junk)
+}
+
+// In one byte, `or -1` means that the offset 255 is none.
+fn as_stored(null: Int?, width: Size) -> Int? {
+  null.map(number => Int.wrap(low_bytes(number, width)))
 }
 
 fn record_size(fields: [Field]) -> Size {

@@ -123,11 +123,25 @@ fn Format.draw_place(self, edit rng: Rng, null: Int?) -> Place {
   if rng.chance(0.3) { :in_record } else { :in_pool(rng.below(@pools.size), null) }
 }
 
-// An offset has at least two bytes, so that every merge fits. writer.tests has those that don't.
+// An offset has at least two bytes, so that every merge fits.
 fn draw_field(edit rng: Rng, take kind: Kind) -> Field {
   has_offset = kind is :reference(_, :offset, _) or is_in_pool(kind)
   width = pick(edit rng, [1, 2, 4, 8][Int(has_offset)..])
   Field { kind, width, padding: rng.below(3) }
+}
+
+// Makes each integer in these fields one byte wide, so that offsets can outgrow them.
+pub fn narrowed(fields: [Field]) -> List<Field> {
+  fields.map(field => {
+    kind: Kind = match field.kind {
+      :float => return field
+      :list(place, item) => :list(place, narrowed(item))
+      :union(cases) => :union(cases.map(case => narrowed(case)))
+      else => field.kind
+    }
+
+    Field { ..field, kind, width: 1 }
+  })
 }
 
 fn is_in_pool(kind: Kind) -> Bool {

@@ -2,10 +2,11 @@
 import codec
 import random
 import ./drawn_contents { Contents, Id, Record, draw_contents, edited, key_value, sorted, targets }
-import ./drawn_file { Style, draw_style, encode, merged_copies }
-import ./drawn_format { Format, draw_format, pick, table_name }
+import ./drawn_file { Style, draw_style, encode, encode_if_fits, merged_copies }
+import ./drawn_format { Format, draw_format, narrowed, pick, table_name }
 import ./fixtures { merged, shown, subject }
 import ./sections { Damaged }
+import ./writer { DoesNotFit }
 
 type Merge {
   format: read Format,
@@ -136,6 +137,39 @@ test "in any format, a merge gives the plain merge's bytes and conflicts" (seed:
     expect file == encode(format, contents, Style {})
     expect lines.map(line => subject(line)).sorted() == plain.conflicts.sorted()
   }
+}
+
+// Returns whether the merge was refused, or none if the copies themselves don't fit.
+fn check_narrow_merge(seed: u64) -> Bool? {
+  var rng = random.new(seed)
+  var format = draw_format(edit rng)
+  for edit table in format.tables { table.fields = narrowed(table.fields) }
+  original = draw_contents(format, edit rng)
+  ours = edited(format, original, original, edit rng)
+  theirs = edited(format, original, ours, edit rng)
+  [first, second, third] = [original, ours, theirs].filter_map(
+    contents => encode_if_fits(format, contents, Style {}).map(file => codec.hex(file))
+  ) else return none
+
+  var plain = Merge { format, original, ours, theirs }
+  expected = encode_if_fits(format, plain.run(), Style {})
+  (file, _) = merged(format.description(), first, second, third) catch DoesNotFit(_) {
+    expect expected is none
+    return true
+  }
+
+  expect file == expected
+  false
+}
+
+test "with one-byte offsets, a merge is refused exactly if one can't be stored" (seed: u64) {
+  _ = check_narrow_merge(seed)
+}
+
+// Few draws overflow only once they're merged, so this makes sure that some are tried.
+test "some merges with one-byte offsets are refused, and most aren't" {
+  refusals = List.filled_by(1000, seed => check_narrow_merge(u64(seed))).filter_map(it => it)
+  expect 5 <= refusals.count(it => it) < refusals.size / 2
 }
 
 // This needs no model of merging, and says that a person who merges with an idle one loses nothing.
