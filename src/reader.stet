@@ -201,6 +201,16 @@ fn Reader.cell(edit self, field: Field, record: [u8], edit dictionary: Dictionar
     (result == nothing) == link.is_null_in(record)
   }
 
+  // So is a reference. Any other number in it has to lead to a record, and that's the one it gets.
+  claim if succeeds and field.kind is :reference(link, addressing) {
+    if link.is_null_in(record) {
+      result == nothing
+    } else {
+      link.slot.number_in(record) is some(number)
+        and @leads_to(link.target, addressing, number, result, dictionary)
+    }
+  }
+
   match field.kind {
     :number(slot, _) => slot.load(record)
     :bits(slot, shift, mask) => (slot.load(record) >> shift) & mask
@@ -244,18 +254,7 @@ fn Reader.referent(
   proved require are_listed(@indexes)
 
   claim if result is some(key) { is_indexed(RecordId { section: table, key }, @indexes) }
-
-  // It's the record that has that key, is in that row, or starts at exactly that offset.
-  claim if result is some(key) {
-    order = @indexes[table].order
-    match addressing {
-      :key => dictionary.key_cell(table, key) == number
-      :row => number < order.size and order[Int(number)] == key
-      :offset => any row, each in order {
-        each == key and number == @spans[table].start + row * @layout.sections[table].shape.size
-      }
-    }
-  }
+  claim if result is some(key) { @leads_to(table, addressing, number, key, dictionary) }
 
   index = @indexes[table]
   match addressing {
@@ -268,6 +267,24 @@ fn Reader.referent(
       size = @layout.sections[table].shape.size
       position = (try Size.of(number)) - @spans[table].start
       if position % size == 0 { index.order.get(position / size) } else { none }
+    }
+  }
+}
+
+// Whether `key` is the record that has that key, is in that row, or starts at exactly that offset.
+spec fn Reader.leads_to(
+  self,
+  table: Size,
+  addressing: Addressing,
+  number: Int,
+  key: Int,
+  dictionary: Dictionary,
+) -> Bool {
+  table < @indexes.size and any row, each in @indexes[table].order {
+    each == key and match addressing {
+      :key => dictionary.key_cell(table, each) == number
+      :row => number == row
+      :offset => number == @spans[table].start + row * @layout.sections[table].shape.size
     }
   }
 }
