@@ -175,6 +175,15 @@ fn load_layout(path: Path) -> Layout {
 }
 
 fn load_document(layout: Layout, path: Path, edit dictionary: Dictionary) -> Document {
+  // It's what the reader made of the whole of that file, by this layout.
+  claim if succeeds {
+    any io.read(from, _) returned contents {
+      from == path and any reader.read_document(used, bytes, _) returned reading {
+        used == layout and bytes == contents and reading.document == result
+      }
+    }
+  }
+
   file = io.read(path)
   reading = reader.read_document(layout, file, edit dictionary) catch e {
     fail Trouble { message: "{path}: {e.message}" }
