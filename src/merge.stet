@@ -34,6 +34,7 @@ pub fn merge_documents(
   claim inputs.has_merged_orders(result)
   claim inputs.reports_removed_targets(result)
   claim every notice in result.conflicts { inputs.is_cause_of(notice, result.document) }
+  claim every notice in result.conflicts { inputs.is_resolved(notice, result.document) }
 
   // A merge never leaves a reference dangling.
   claim is_closed(result.document, layout, dictionary)

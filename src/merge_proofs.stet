@@ -96,6 +96,7 @@ proof fn notices_have_causes(inputs: Inputs, tables: [Merged], orders: [Order], 
   }
 
   claim every notice in outcome.conflicts { inputs.is_cause_of(notice, outcome.document) }
+  claim every notice in outcome.conflicts { inputs.is_resolved(notice, outcome.document) }
 
   prove every notice in outcome.conflicts {
     is_raised(notice.topic, notice.section, tables, orders)

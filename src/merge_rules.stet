@@ -108,3 +108,14 @@ spec fn Inputs.is_cause_of(self, notice: Notice, merged: [Table]) -> Bool {
       }
   }
 }
+
+// A conflict excuses a lost change, so this says what's there instead. It's what the conflict's
+// line tells the user: "kept ours" or "kept the record".
+spec fn Inputs.is_resolved(self, notice: Notice, merged: [Table]) -> Bool {
+  notice.section < merged.size and notice.section < @ours.size and match notice.topic {
+    :order => true
+    :record(:field(key, column)) =>
+      value(merged[notice.section], key, column) == value(@ours[notice.section], key, column)
+    :record(:removal(key) | :reference(key, _, _)) => merged[notice.section].has(key)
+  }
+}

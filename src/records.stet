@@ -62,6 +62,9 @@ pub type Merged {
   // Naming everything would satisfy the rules, so each conflict also has to have a cause.
   claim every conflict in @conflicts { has_cause(conflict, @copies) }
 
+  // A conflict never costs anyone a record.
+  claim every conflict in @conflicts { @is_kept.get(conflict.key()) == true }
+
 // A field has no value in a copy that lacks its record, so adding or removing a record is a change
 // to each of its fields.
 pub spec fn value(table: Table, key: Int, column: Int) -> u64? {
@@ -108,7 +111,8 @@ spec fn all_differ(copies: Copies, key: Int, column: Int) -> Bool {
 
 pub spec fn has_cause(conflict: Conflict, copies: Copies) -> Bool {
   match conflict {
-    :field(key, column) => all_differ(copies, key, column)
+    :field(key, column) =>
+      copies.ours.has(key) and copies.theirs.has(key) and all_differ(copies, key, column)
     :removal(key) => is_gone_from_one(copies, key)
       and any column in 0..copies.original.columns.size { all_differ(copies, key, column) }
     :reference(key, _, _) => is_gone_from_one(copies, key)
