@@ -57,7 +57,7 @@ The header, records, union cases and list items are made of these lines, with no
 | `parts: list in extra { … }`, `gems: list[4] { … }` | A list in a pool or in the record. It needs `count of parts`, and is merged whole |
 | `upgrade: u32 key of items` | A reference by an integer key. Or write `row of`, which counts from 0, or `offset of`. With `or -1` at the end, that number means none |
 
-A `{` ends its line, and a `}` has a line to itself. A record is at most 1 MiB, and blocks nest at most 32 deep. A layout can't describe checksums, compression, or records whose own size varies.
+A `{` ends its line, and a `}` has a line to itself. A record is at most 1 MiB, and blocks nest at most 32 deep. A layout can't describe checksums, compression, records whose own size varies, or a zero after a counted string that its count leaves out.
 
 ## What's proved
 The proofs of merging start once the files have been read into records and fields, and end at the merged records and the list of conflicts. They hold for any layout, in every table and in the header.
@@ -65,13 +65,13 @@ The proofs of merging start once the files have been read into records and field
 **Fields** (src/merge.stet, src/records.stet)
 - A change that only one side made is kept, unless a conflict names its field or its record. That includes adding and removing records.
 - Different changes to one field are always named in a conflict.
-- Each merged value is one side's or the other's, whole.
+- Each merged value is one side's or the other's, whole. A field that's in conflict has our value, and a record that's in conflict is kept.
 - A conflict over a field is only raised if both sides changed it differently. One over a record is only raised if one side removed it, and the other changed it or a merged record refers to it.
 
 **References** (src/references.stet, src/reader.stet)
 - Every reference in the merged records leads to a record that's kept, even from inside a list or a union. An input with a reference that leads nowhere is never accepted.
 - If one side removed that record, a conflict names both it and the field that refers to it.
-- The number in a reference is taken to mean the record that has that key, is in that row, or starts at exactly that offset.
+- The number in a reference is taken to mean the record that has that key, is in that row, or starts at exactly that offset. A reference, or a string in a pool, is read as none exactly if it has the number that means none.
 
 **Order** (src/order.stet)
 - Each kept record is placed exactly once, and a `sorted` table is in key order. The rest is about other tables.
@@ -79,9 +79,9 @@ The proofs of merging start once the files have been read into records and field
 - A record that only one side has comes next after the record that it followed there, among that side's records, unless that one is gone.
 
 **The command** (src/main.stet, src/report.stet)
-- A merge that finishes prints a line for each conflict, and nothing else on standard output. Each line starts with the name of its field, record or table.
+- A merge that finishes prints a line for each conflict, and nothing else on standard output. Each line starts with the name of its field, record or table, assuming that the code which names records returns.
 - It then exits with 1 if there was a conflict, and with 0 if there wasn't. A merge that fails exits with 2, unless it crashes, and nothing else exits with 1.
-- No file is changed except MERGED. It's only saved once each input has been found to be a different file, and the conflicts have been printed. What's saved is what the writer made of the merge of ORIGINAL, OURS and THEIRS.
+- No file is changed except MERGED. It's only saved once each input has been found to be a different file, and the conflicts have been printed. What's saved is what the writer made of the merge of ORIGINAL, OURS and THEIRS, each read whole.
 
 **Numbers** (src/slot.stet, src/sections.stet, src/writer.stet)
 - Numbers are loaded and stored in their byte order. The function that stores counts, sizes and offsets stores exactly the number that it's given, or refuses one that's too large.
@@ -96,7 +96,7 @@ The proofs of merging start once the files have been read into records and field
 - How keys and values are put into words, and the rest of each conflict's line.
 - That the merged file is whole or untouched after a crash or a failing disk.
 
-The tests compare whole merges, byte for byte, with a plain merge and an encoder that share no code with the program. They draw layouts at random, with several tables and pools, sorted or not, either byte order, text keys, relative and shared pools, alignment, and references in the header, in lists and in unions (src/drawn_merge.tests). Floats, arrays, `bytes` and numbers that overflow aren't drawn, and have fixed examples. A script checks large files against another encoder, in Python.
+The tests compare whole merges, byte for byte, with a plain merge and an encoder that share no code with the program. They draw layouts at random, with several tables and pools, sorted or not, either byte order, text keys, relative and shared pools, alignment, and references in the header, in lists and in unions (src/drawn_merge.tests). Some have one-byte offsets, which a merge can outgrow. Arrays are compared with the same fields on separate lines. Counts and sizes that overflow, and `bytes` as a key, aren't drawn, and have fixed examples. A script checks large files against another encoder, in Python.
 
 ## Speed
-Three files of a million records and 60 MB each merge in about 3 seconds and 550 MB of memory. Data that many records share is read once for each of them.
+Three files of a million records and 60 MB each merge in about 3 seconds and 550 MB of memory. Data that many records share is read once for each of them, so 10,000 records that share a list of 10,000 items take 6 seconds, and shared lists inside shared lists multiply that. It's also written once for each, unless the pool is `shared` and the entries are equal.
