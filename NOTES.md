@@ -1,19 +1,9 @@
 # Notes
 
 ## Open questions
-SPEC.md is a short brief, so these were decided here.
-- **What does the merged file hold where there's a conflict?** A binary file has no room for conflict markers. It holds the value from OURS, and the list of conflicts shows all three values.
-- **What if one person removed a record that the other changed or referred to?** It's a conflict, and the record stays, since removing it again is easier than typing it in again.
-- **What if the combined records don't fit the format,** as when a one-byte count would have to be 256? The command names the field and writes nothing. It fills each pool in the order of the records and doesn't search for a tighter packing, so it can also refuse a merge whose offsets would fit if entries overlapped or came in another order.
-- **Are bytes that the layout doesn't describe padding?** They're taken to be, as with the gaps between sections and unused strings in a pool, and are left out. If any isn't zero there's a warning, since the layout may be incomplete. A change to them is lost, and the exit code can still be 0. The alternative is to refuse such a file.
 - **Does any format end a counted string with a zero that its count leaves out?** A layout can't say so. Such zeros are taken for padding, and left out with no warning. That would need a new word in the layout.
-- **May a `shared` pool share lists as well as strings?** It does, since records that share a list might not fit otherwise. A format that only allows shared strings would need a second option.
-- **Should an absent list differ from an empty one, as a string does?** It doesn't. With a count of 0 a list is empty whatever its offset, and it's written with the offset that means none, if it has one.
-- **Does the order of records matter enough to be merged more finely?** It's taken not to, since references follow their records. So:
-  - Only the order of records that both copies have can conflict. Moving a record doesn't protect it from the other side's removal, and no conflict says so.
-  - If both added the same key, any difference between their orders is a conflict, even if only one of them moved records.
-  - A removed record that's kept is placed as a new one would be. If each side removed one of two neighbors and both are kept, they can change places.
 - **May an empty section start anywhere?** It can't start past the end of the file, even for its alignment, and a section with no offset follows it wherever it is. So a file is refused if it leaves off the padding before an empty last section, or has the offset 0 for an empty section that another has to follow.
+- **Where does a removed record go if it's kept?** It's placed as a new one would be. If each side removed one of two neighbors and both are kept, they can change places.
 
 ## Rules that must always hold
 1. A change that only one of us made is in the merged file, unless a conflict names it.
@@ -25,13 +15,20 @@ SPEC.md is a short brief, so these were decided here.
 7. Our own files are never changed, and the merged file is written whole or not at all.
 
 ## Other rules
+- Where there's a conflict, the merged file holds the value from OURS, and the list of conflicts shows all three values.
+- If one person removed a record that the other changed or referred to, it's a conflict, and the record stays.
+- If the combined records don't fit the format, as when a one-byte count would have to be 256, the command names the field and writes nothing. It fills each pool in the order of the records and tries no other packing, even if a tighter one would fit.
+- Bytes that the layout doesn't describe, such as gaps between sections and unused strings in a pool, are padding, and are left out. If any isn't zero there's a warning. A change to them is lost, and the exit code can still be 0.
 - An input that doesn't match its layout is refused. That includes a repeated key, an unknown tag, overlapping sections, and a reference to a record that the same file doesn't have.
 - The merged file can't be one of the inputs, even through a link.
 - If the conflicts can't be printed, as into a closed pipe, nothing is written.
 - Changing a record's key counts as removing it and adding another.
 - Floats are compared by their bits, so 0 and -0 differ. Text is compared by its bytes, in any encoding.
 - A string whose offset means none is absent, which differs from empty. If it has a count, that has to be 0. With any other offset, a count of 0 is empty.
-- A `shared` pool only shares two lists if their items are described alike, names included.
+- An absent list doesn't differ from an empty one. With a count of 0 a list is empty whatever its offset, and it's written with the offset that means none, if it has one.
+- A `shared` pool shares lists as well as strings, but only lists whose items are described alike, names included.
+- Only the order of records that both copies have can conflict. Moving a record doesn't protect it from the other side's removal, and no conflict says so.
+- If both added the same key, any difference between their orders is a conflict, even if only one of them moved records.
 - A new record goes after the one that it followed in its copy. If both added records at one place, ours come first, unless only theirs moved records.
 - A `sorted` table is accepted in any order, and written in key order.
 - If their value loses a conflict and refers to a record that ours removed, the conflict says so, but that doesn't bring the record back.
