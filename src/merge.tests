@@ -157,3 +157,22 @@ test "an array is merged as its items are on lines of their own" (picks: [[Pick;
   expect merged(array, files[0], files[1], files[2])
     == (file, lines.map(line => line.replace(".a0", ".a[0]").replace(".a1", ".a[1]")))
 }
+
+const terminated_names = `
+  endian little; header (count of items: u8; size of extra: u8)
+  table items (key id: u8; price: u8; offset of name: u8; count of name: u8; name: terminated text in extra or 127)
+  pool extra relative
+  `
+
+test "a terminated text keeps its zero, which its pool's size includes and its count doesn't" {
+  original = "02 08  010a0003 02140403  'Axe 00 'Bow 00"
+  expect merged(terminated_names, original, original, original) == (hex(original), [])
+
+  // Theirs adds an empty name, which has a zero, and an absent one, which has no bytes.
+  expect merged(
+    terminated_names,
+    original,
+    "02 09  010a0004 02140503  'Maul 00 'Bow 00",
+    "04 09  010a0003 02190403 031e0800 04287f00  'Axe 00 'Bow 00 00",
+  ) == (hex("04 0a  010a0004 02190503 031e0900 04287f00  'Maul 00 'Bow 00 00"), [])
+}
