@@ -106,9 +106,11 @@ fn draw_value(field: Field, ids: [List<Id>], edit rng: Rng) -> Value {
       table,
       if null is not none and rng.chance(0.2) { none } else { rng.choice(ids[table]) },
     )
-    :text(:in_pool(_, some(_)), _) | :bytes(:in_pool(_, some(_)), _) if rng.chance(0.2) =>
-      :text(none)
+    :text(:in_pool(_, some(_)), _)
+        | :terminated(:in_pool(_, some(_)))
+        | :bytes(:in_pool(_, some(_)), _) if rng.chance(0.2) => :text(none)
     :text(_, _) => :text(pick<Text>(edit rng, ["", "a", "ab", "axe"]))
+    :terminated(_) => :text(pick<Text>(edit rng, ["", "a", "ab", "a\u{0}b"]))
     :bytes(_, true) => :text(pick<Text>(edit rng, ["", "a", "a\u{0}b", "a\u{0}c"]))
     :bytes(_, false) => :text(pick<Text>(edit rng, ["axe", "a\u{0}b", "a\u{0}c"]))
     :list(_, item) =>

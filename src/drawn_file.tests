@@ -129,7 +129,10 @@ fn Encoder.field(edit self, field: Field, value: Value) -> List<u8> {
       }
     }
     (:bytes(_, false), :text(some(text))) => text.bytes.list()
-    (:bytes(place, true), _) => @field(Field { ..field, kind: :text(place, true) }, value)
+    (:terminated(place), :text(some(text))) =>
+      @text(place, text + "\u{0}", field.width) + @number(text.size, field.width)
+    (:bytes(place, true) | :terminated(place), _) =>
+      @field(Field { ..field, kind: :text(place, true) }, value)
     (:text(:in_pool(_, some(null)), is_counted), :text(none)) =>
       @number(null, field.width) + @number(0, field.width).repeat(Int(is_counted))
     (:text(place, is_counted), :text(some(text))) => if is_counted {
@@ -239,7 +242,7 @@ fn record_size(fields: [Field]) -> Size {
       :text(:in_pool(_, _), is_counted) | :bytes(:in_pool(_, _), is_counted) =>
         field.width + Int(is_counted) * field.width
       :list(:in_record, item) => capacity * record_size(item) + field.width
-      :list(:in_pool(_, _), _) => 2 * field.width
+      :terminated(_) | :list(:in_pool(_, _), _) => 2 * field.width
       :union(cases) => largest(cases) + field.width
     }
   )

@@ -22,6 +22,7 @@ pub type Kind =
   | bits(shift: Size, size: Size)
   | reference(table: Size, Addressing, null: Int?)
   | text(Place, is_counted: Bool)
+  | terminated(Place)  // A text in a pool, with a count and then a zero that it leaves out.
   | bytes(Place, is_counted: Bool)
   | list(Place, item: List<Field>)
   | union(cases: List<List<Field>>)
@@ -49,6 +50,8 @@ pub fn draw_format(edit rng: Rng) -> Format {
   for _ in 0..rng.between(1, 3) {
     kind: Kind = if rng.chance(0.6) {
       :number(rng.chance(0.5))
+    } else if rng.chance(0.25) {
+      :terminated(:in_pool(rng.below(pools.size), none))
     } else {
       :text(format.draw_place(edit rng, none), rng.chance(0.5))
     }
@@ -95,6 +98,7 @@ fn Format.draw_fields(self, edit rng: Rng, depth: Int) -> List<Field> {
         place = @draw_place(edit rng, null)
         :bytes(place, is_counted: place is :in_pool(_, _) or rng.chance(0.5))
       }
+      2 if rng.chance(0.3) => :terminated(:in_pool(rng.below(@pools.size), null))
       2 => :text(@draw_place(edit rng, null), rng.chance(0.5))
       3 | 4 => return @draw_reference(edit rng)
       5 => :list(@draw_place(edit rng, null), @draw_fields(edit rng, depth + 1))
@@ -145,7 +149,10 @@ pub fn narrowed(fields: [Field]) -> List<Field> {
 }
 
 fn is_in_pool(kind: Kind) -> Bool {
-  kind is :text(:in_pool(_, _), _) | :bytes(:in_pool(_, _), _) | :list(:in_pool(_, _), _)
+  kind is :text(:in_pool(_, _), _)
+    | :terminated(_)
+    | :bytes(:in_pool(_, _), _)
+    | :list(:in_pool(_, _), _)
 }
 
 pub fn pick<T: Copy>(edit rng: Rng, choices: [T]) -> T {
@@ -194,7 +201,7 @@ pub fn Format.lines(self, fields: [Field]) -> Text {
     unsigned = number_type(field.width, is_signed: false)
     lines.add("{name}: {@type_words(field)}; ")
     if is_in_pool(field.kind) { lines.add("offset of {name}: {unsigned}; ") }
-    if field.kind is :text(_, true) | :bytes(_, true) | :list(_, _) {
+    if field.kind is :text(_, true) | :terminated(_) | :bytes(_, true) | :list(_, _) {
       lines.add("count of {name}: {unsigned}; ")
     }
 
@@ -219,6 +226,7 @@ fn Format.type_words(self, field: Field) -> Text {
       "{number_type(field.width, is_signed)} {target} {null_words(null)}"
     }
     :text(place, _) => "text {place_words(place)}"
+    :terminated(place) => "terminated text {place_words(place)}"
     :bytes(place, _) => "bytes {place_words(place)}"
     :list(place, item) => "list {place_words(place)} ({@lines(item)})"
     :union(cases) => {
