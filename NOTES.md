@@ -1,14 +1,13 @@
 # Notes
 
 ## Open questions
-- **Does any format end a counted string with a zero that its count leaves out?** A layout can't say so. Such zeros are taken for padding, and left out with no warning. That would need a new word in the layout.
 - **May an empty section start anywhere?** It can't start past the end of the file, even for its alignment, and a section with no offset follows it wherever it is. So a file is refused if it leaves off the padding before an empty last section, or has the offset 0 for an empty section that another has to follow.
 - **Where does a removed record go if it's kept?** It's placed as a new one would be. If each side removed one of two neighbors and both are kept, they can change places.
 
 ## Rules that must always hold
 1. A change that only one of us made is in the merged file, unless a conflict names it.
 2. If we changed the same field in different ways, a conflict says so.
-3. Every count, size and offset in the merged file agrees exactly with its contents.
+3. Every count, size and offset in the merged file agrees exactly with its contents, and every terminated string has its zero.
 4. A union's tag and contents always come from the same person.
 5. Every reference in the merged file leads to the record with the key that its author meant. If the other person removed that record, a conflict says so.
 6. Different padding or shifted offsets never count as a change.
@@ -25,6 +24,7 @@
 - Changing a record's key counts as removing it and adding another.
 - Floats are compared by their bits, so 0 and -0 differ. Text is compared by its bytes, in any encoding.
 - A string whose offset means none is absent, which differs from empty. If it has a count, that has to be 0. With any other offset, a count of 0 is empty.
+- The zero after a terminated string is no part of its value, and isn't shown. An absent one has no bytes. A `shared` pool writes equal terminated strings once, and never shares them with a string that has no zero.
 - An absent list doesn't differ from an empty one. With a count of 0 a list is empty whatever its offset, and it's written with the offset that means none, if it has one.
 - A `shared` pool shares lists as well as strings, but only lists whose items are described alike, names included.
 - Only the order of records that both copies have can conflict. Moving a record doesn't protect it from the other side's removal, and no conflict says so.

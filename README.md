@@ -50,6 +50,7 @@ The header, records, union cases and list items are made of these lines, with no
 | `magic "EQPT" 0x1a` | Bytes that have to match |
 | `code: text[8]`, `hash: bytes[8]` | A string in the record. Text ends at its first zero byte |
 | `name: text in extra` | A string in a pool, which needs `offset of name`. With `or 0` at the end, that offset means none |
+| `name: terminated text in extra` | The same, for a text that has `count of name` and is also followed by a zero byte, even if it's empty. The pool's size includes the zero, and the count doesn't. A file that lacks it is refused |
 | `count of name: u8`, `offset of name: u32`, `tag of effect: u8` | A number about another field of this record, before or after it. It's rebuilt and not merged. Any string may have a count, and `bytes in extra` has to |
 | `resist[2]: i8` | An array, whose items are merged separately |
 | `flags: u8 bits { … }` | Lines such as `tier: 4` and `pad 3`, from the lowest bit. Each is merged separately |
@@ -57,7 +58,9 @@ The header, records, union cases and list items are made of these lines, with no
 | `parts: list in extra { … }`, `gems: list[4] { … }` | A list in a pool or in the record. It needs `count of parts`, and is merged whole |
 | `upgrade: u32 key of items` | A reference by an integer key. Or write `row of`, which counts from 0, or `offset of`. With `or -1` at the end, that number means none |
 
-A `{` ends its line, and a `}` has a line to itself. A record is at most 1 MiB, and blocks nest at most 32 deep. A layout can't describe checksums, compression, records whose own size varies, or a zero after a counted string that its count leaves out.
+A `{` ends its line, and a `}` has a line to itself. A record is at most 1 MiB, and blocks nest at most 32 deep. A layout can't describe checksums, compression, or records whose own size varies.
+
+**If your format puts a zero after a counted string, say `terminated`.** Without that word, such zeros are taken for padding, and the merged file leaves them out with no warning.
 
 ## What's proved
 The proofs of merging start once the files have been read into records and fields, and end at the merged records and the list of conflicts. They hold for any layout, in every table and in the header.

@@ -54,8 +54,9 @@ pub type Format = unsigned | signed | float
 // Text that has no count ends at its first zero byte.
 pub type Encoding = text | bytes
 
-// Where a string or a list is, and its count if the record has one. A list always does.
-pub data Storage { place: Place, count: Slot? }
+// Where a string or a list is, and its count if the record has one. A list always does. A
+// terminated text is in a pool, where it's followed by a zero that its count leaves out.
+pub data Storage { place: Place, count: Slot?, is_terminated: Bool = false }
 
 pub type Place = in_record(at: Size, capacity: Length) | in_pool(Link)
 

@@ -72,6 +72,31 @@ test mistake {
   "endian big; header (count of file: u8) table file (key a: u8)" => "the name `file` is taken"
 }
 
+test "only counted text in a pool can be terminated" {
+  expect record_mistake("a: terminated text in p or 0; offset of a: u8; count of a: u8")
+    == "no mistake"
+  expect record_mistake("a: terminated text in p; offset of a: u8")
+    == "a `terminated` text needs `count of a`"
+  expect record_mistake("a: terminated text in p; count of a: u8")
+    == "the record needs `offset of a`"
+
+  // It's only a special word in a type.
+  expect record_mistake("terminated: u8") == "no mistake"
+
+  other = each(
+    "bytes in p",
+    "text[4]",
+    "u8",
+    "u8 row of t",
+    "list in p (b: u8)",
+    "union (0 b)",
+    "u8 bits (b: 8)",
+    "",
+  )
+  expect record_mistake("a: terminated {other}; offset of a: u8; count of a: u8")
+    == "only text in a pool can be `terminated`"
+}
+
 test record_mistake {
   "a: u8"                                 => "no mistake"
   "id: u8"                                => "the name `id` is taken"

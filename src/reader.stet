@@ -302,6 +302,10 @@ fn Reader.string(
   }
 
   if storage.count is some(count) {
+    if storage.is_terminated and storage.place is :in_pool(link) {
+      return @terminated_text(link, count.load(record), record)
+    }
+
     return @items(field, storage.place, count.load(record), 1, record)
   }
 
@@ -316,6 +320,17 @@ fn Reader.string(
       @describe(start, size)
     }
   }
+}
+
+// Returns the text without its zero. Even an empty one has that, so its offset matters.
+fn Reader.terminated_text(edit self, link: Link, count: u64, record: [u8]) -> [u8] {
+  start = @follow(link, record)
+  if count >= @spans[link.target].end - start or @file[start + Int(count)] != 0 {
+    pool = @layout.sections[link.target].name
+    fail Damaged { message: "{link.field_name} isn't followed by a zero within {pool}" }
+  }
+
+  @describe(start, Int(count))
 }
 
 // Returns the bytes of `count` items.

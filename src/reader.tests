@@ -84,6 +84,30 @@ test pooled_file {
   "01 00 ff 01 'x"      => "header: b doesn't lie within p"
 }
 
+// Another section comes after the pool.
+fn terminated_file(words: Str) -> Text {
+  terminated = `
+    endian big
+    header (size of p: u8; offset of a: u8; count of a: u8; a: terminated text in p or 127)
+    pool p relative; pool q
+    `
+  shown(terminated, hex(words)).trim()
+}
+
+test terminated_file {
+  "04 00 03 'Axe 00"     => `header {a: "Axe"}`
+  "04 00 03 'A 00 'e 00" => `header {a: "A\x00e"}`
+  "04 03 00 'Axe 00"     => `header {a: ""}`
+  "00 7f 00"             => `header {a: none}`
+  "07 00 03 'AxeBow 00"  => "header: a isn't followed by a zero within p"
+  "03 00 03 'Axe"        => "header: a isn't followed by a zero within p"
+  "03 00 03 'Axe 00"     => "header: a isn't followed by a zero within p"
+  "04 00 ff 'Axe 00"     => "header: a isn't followed by a zero within p"
+  "04 00 00 'Axe 00"     => "header: a isn't followed by a zero within p"
+  "00 00 00 00"          => "header: a doesn't lie within p"
+  "04 7f 03 'Axe 00"     => "header: a doesn't lie within p"
+}
+
 test "a count in a record says how much of the room is used" {
   counted = "endian big; header (a: text[3]; count of a: u8)"
   expect shown(counted, hex("'abc 02")) == "header \{a: \"ab\"}\n"

@@ -26,6 +26,7 @@ type DraftKind =
   | complete(Kind)
   | reference(Slot, Addressing, table: Size, null: Text?)
   | string(DraftPlace, Encoding)
+  | terminated_text(DraftPlace)
   | list(DraftPlace, Shape)
   | union(at: Size, cases: List<Case>)
 
@@ -45,6 +46,7 @@ type Draft {
 fn Parser.draft(self, opener: Line, allows_key: Bool) -> Draft fails LayoutError {
   var draft = Draft {}
   for line in opener.inner_lines() {
+    if misuses_terminated(line) { fail line.error("only text in a pool can be `terminated`") }
     if line.block is not none and not takes_block(line) {
       fail line.error("this line can't have a block")
     }
@@ -56,7 +58,8 @@ fn Parser.draft(self, opener: Line, allows_key: Bool) -> Draft fails LayoutError
         if draft.key_column is not none { fail line.error("a table has only one key") }
         kind = @kind(edit draft, line, line.words[3..])
         if kind is not :complete(:number(_, :unsigned | :signed))
-            | :string(:in_record(_, _) | :in_pool(_, none), _) {
+            | :string(:in_record(_, _) | :in_pool(_, none), _)
+            | :terminated_text(:in_pool(_, none)) {
           fail line.error("a key has to be an integer, text or bytes, with no `or`")
         }
 
@@ -90,6 +93,12 @@ fn Parser.draft(self, opener: Line, allows_key: Bool) -> Draft fails LayoutError
   draft
 }
 
+fn misuses_terminated(line: Line) -> Bool {
+  colon = line.words.find(":") else return false
+  type_words = line.words[colon + 1..]
+  type_words is ["terminated", ..] and type_words is not [_, "text", "in", ..]
+}
+
 fn takes_block(line: Line) -> Bool {
   line.words is [_, ":", _, "bits"] | [_, ":", "union" | "list", ..]
 }
@@ -110,6 +119,8 @@ fn Parser.kind(self, edit draft: Draft, line: Line, type_words: [Text]) -> Draft
     }
     [word, "in", pool, ..] if Encoding.from_name(word) is some(encoding) =>
       :string(@pool_place(line, pool, type_words[3..]), encoding)
+    ["terminated", "text", "in", pool, ..] =>
+      :terminated_text(@pool_place(line, pool, type_words[4..]))
     [type_name, word, "of", table, ..] if Addressing.from_name(word) is some(addressing) => {
       width = if addressing is :key {
         @key_width(line, table, type_name)
@@ -236,6 +247,11 @@ fn Draft.complete(edit self, field: DraftField) -> Kind {
       needs_count = encoding is :bytes and place is :in_pool(_, _)
       :string(@storage(field, place, needs_count), encoding)
     }
+    :terminated_text(place) => {
+      count = @take_derived(:count, field.name)
+        else fail field.error("a `terminated` text needs `count of {field.name}`")
+      :string(Storage { place: @place(field, place), count, is_terminated: true }, :text)
+    }
     :list(place, item) => :list(@storage(field, place, needs_count: true), item)
     :union(at, cases) => {
       tag = @need_derived(:tag, field)
@@ -255,12 +271,13 @@ fn Draft.storage(edit self, field: DraftField, place: DraftPlace, needs_count: B
     @take_derived(:count, field.name)
   }
 
+  Storage { place: @place(field, place), count }
+}
+
+fn Draft.place(edit self, field: DraftField, place: DraftPlace) -> Place {
   match place {
-    :in_record(at, capacity) => Storage { place: :in_record(at, capacity), count }
-    :in_pool(pool, null) => Storage {
-      place: :in_pool(field.link(@need_derived(:offset, field), pool, null)),
-      count,
-    }
+    :in_record(at, capacity) => :in_record(at, capacity)
+    :in_pool(pool, null) => :in_pool(field.link(@need_derived(:offset, field), pool, null))
   }
 }
 

@@ -189,7 +189,12 @@ fn Writer.put_string(edit self, field: Field, storage: Storage, cell: u64, recor
   match storage.place {
     :in_record(at, _) => @put_bytes(bytes, record.plus(at))
     :in_pool(link) => {
-      size = if storage.count is none { bytes.size + 1 } else { bytes.size }
+      size = if storage.count is none or storage.is_terminated {
+        bytes.size + 1
+      } else {
+        bytes.size
+      }
+
       start = @place(link, Entry { cell, size }, record) else return
       @put_bytes(bytes, start)
     }

@@ -61,6 +61,19 @@ test "a string isn't shared from an offset that means none, or without its zero"
   expect rewritten(mixed, hex("00 00 00 01 'x 00")) == hex("02 02 00 01 'x 00 'x 00")
 }
 
+test "equal terminated texts are shared, but not with one that has no zero" {
+  mixed = `
+    endian big
+    header (
+      offset of a: u8; count of a: u8; a: text in p
+      offset of b: u8; count of b: u8; b: terminated text in p
+      offset of c: u8; count of c: u8; c: terminated text in p
+    )
+    pool p relative shared
+    `
+  expect rewritten(mixed, hex("0002 0002 0002 'ax 00")) == hex("0002 0202 0202 'ax 'ax 00")
+}
+
 test "an offset that would mean none is refused" {
   last = "endian big; header (offset of a: u8; offset of b: u8; a: text in p; b: text in p or 255) pool p"
   expect rewritten(last, hex("02 02 '{"x".repeat(251)} 00")) succeeds
