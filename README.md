@@ -86,11 +86,12 @@ The proofs of merging start once the files have been read into records and field
 - It then exits with 1 if there was a conflict, and with 0 if there wasn't. A merge that fails exits with 2, unless it crashes, and nothing else exits with 1.
 - No file is changed except MERGED. It's only saved once each input has been found to be a different file, and the conflicts have been printed. What's saved is what the writer made of the merge of ORIGINAL, OURS and THEIRS, each read whole.
 
-**Numbers** (src/slot.stet, src/sections.stet, src/writer.stet)
+**Numbers** (src/slot.stet, src/sections.stet, src/reader.stet, src/writer.stet)
 - Numbers are loaded and stored in their byte order. The function that stores counts, sizes and offsets stores exactly the number that it's given, or refuses one that's too large.
 - A file is only accepted if its sections lie inside it without overlapping, and its header's counts and sizes are exactly those of its tables and of the file.
+- A terminated text is only accepted if a zero follows it inside its pool.
 
-**Checked on every run:** the writer isn't proved. Before it's saved, the merged file is read back, and has to be accepted and to hold exactly the merged records, in their order. It's proved that no file is saved without passing that check. The check uses the program's own reader, so it would miss a slip that the reader and the writer share.
+**Checked on every run:** the writer isn't proved. Before it's saved, the merged file is read back, and has to be accepted and to hold exactly the merged records, in their order. So each terminated text in it has its zero. It's proved that no file is saved without passing that check. The check uses the program's own reader, so it would miss a slip that the reader and the writer share.
 
 **Only tested:**
 - Parsing layouts, and that a valid file is accepted and a valid merge is written.

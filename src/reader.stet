@@ -211,6 +211,11 @@ fn Reader.cell(edit self, field: Field, record: [u8], edit dictionary: Dictionar
     }
   }
 
+  // A terminated text is only accepted with its zero. The merged file is read back this way too.
+  claim if succeeds and field.kind is :string(storage, _) and storage.is_terminated {
+    result == nothing or @has_closing_zero(storage, record)
+  }
+
   match field.kind {
     :number(slot, _) => slot.load(record)
     :bits(slot, shift, mask) => (slot.load(record) >> shift) & mask
@@ -287,6 +292,17 @@ spec fn Reader.leads_to(
       :offset => number == @spans[table].start + row * @layout.sections[table].shape.size
     }
   }
+}
+
+// Whether there's a zero inside a text's pool, at its offset plus its count.
+spec fn Reader.has_closing_zero(self, storage: Storage, record: [u8]) -> Bool {
+  (:in_pool(link), some(count_slot)) = (storage.place, storage.count) else return true
+  offset = link.slot.number_in(record) else return false
+  count = count_slot.number_in(record) else return false
+  pool = @spans.get(link.target) else return false
+  section = @layout.sections.get(link.target) else return false
+  start = if section.role is :pool(true, _) { pool.start + offset } else { offset }
+  pool.start <= start and start + count < pool.end and @file.get(start + count) == 0
 }
 
 fn Reader.string(
