@@ -146,3 +146,20 @@ test "a record that only an earlier file has can't be referred to" {
   expect read_document(layout, hex("02 07 0709"), edit dictionary) succeeds
   expect read_document(layout, hex("01 07 09"), edit dictionary) fails Damaged { .. }
 }
+
+test "a file may leave off the padding before an empty last section" {
+  parts = `
+    endian little; header (count of items: u8)
+    table items (key id: u8; count of parts: u8; offset of parts: u8; parts: list in extra or 0 (amount: u8))
+    pool extra align 16
+    `
+  expect shown(parts, hex("01 010000")) == "header \{}\nitems[1] \{id: 1, parts: []}\n"
+}
+
+test "a section can follow an empty one whose offset is 0" {
+  two = `
+    endian little; header (count of sets: u8; offset of sets: u8; count of items: u8)
+    table sets (key id: u8); table items (key id: u8; price: u8)
+    `
+  expect shown(two, hex("00 00 01 0105")) == "header \{}\nitems[1] \{id: 1, price: 5}\n"
+}
