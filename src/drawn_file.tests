@@ -3,15 +3,17 @@
 import codec
 import random { Rng }
 import ./drawn_contents { Contents, Value, draw_contents, key_value, low_bytes, sorted }
-import ./drawn_format { Field, Format, Part, Place, capacity, case_tag, draw_format }
+import ./drawn_format { Field, Format, Part, Place, Section, capacity, case_tag, draw_format }
 import ./fixtures { merged }
 
 // The choices that don't change what a file means. The defaults are those of a merged file.
 pub data Style {
-  junk: u8 = 0,                 // This fills all padding.
-  gap: Size = 0,                // It comes before whatever has an offset.
+  junk: u8 = 0,  // This fills all padding.
+  gap: Size = 0,  // It comes before whatever has an offset.
   flips_sharing: Bool = false,  // Equal entries are shared only in the pools that don't ask for it.
-  is_backwards: Bool = false,   // The sections are reversed, if the header can say so.
+  is_backwards: Bool = false,  // The sections are reversed, if the header can say so.
+  ends_early: Bool = false,  // The padding before the last, empty sections is left off.
+  zeroes_offsets: Bool = false,  // An empty section has the offset 0.
 }
 
 pub fn draw_style(edit rng: Rng) -> Style {
@@ -20,6 +22,8 @@ pub fn draw_style(edit rng: Rng) -> Style {
     gap: rng.below(4),
     flips_sharing: rng.chance(0.5),
     is_backwards: rng.chance(0.5),
+    ends_early: rng.chance(0.5),
+    zeroes_offsets: rng.chance(0.5),
   }
 }
 
@@ -68,29 +72,45 @@ fn Encoder.pass(edit self) -> List<u8> {
   for section in @format.sections {
     if section.has_count and section.part is :table(table) { file.push(u8(@contents[table].size)) }
     if section.has_size { file.extend(@number(@extents[section.part].size, 4)) }
-    if section.has_offset { file.extend(@number(@extents[section.part].start, 2)) }
+    if section.has_offset {
+      file.extend(
+        @number(if @has_zero_offset(section) { 0 } else { @extents[section.part].start }, 2)
+      )
+    }
   }
 
   file.extend(tables[0])
   var sections = copy @format.sections
   if @style.is_backwards and sections.all(each => each.has_offset and each.has_size) {
+    sections.retain(each => not @has_zero_offset(each))
     sections.reverse()
   }
 
+  var last_end = file.size
   for section in sections {
-    gap = if section.has_offset { @style.gap } else { 0 }
-    file.grow_to(file.size.round_up(section.alignment) + gap, @style.junk)
     bytes = match section.part {
       :table(table) => tables[table]
       :pool(pool) => @pools[pool]
     }
 
+    is_placed_freely = not bytes.is_empty() or not (@style.ends_early or @style.zeroes_offsets)
+    gap = if section.has_offset and is_placed_freely { @style.gap } else { 0 }
+    file.grow_to(file.size.round_up(section.alignment) + gap, @style.junk)
     @extents[section.part] = Extent { start: file.size, size: bytes.size }
     file.extend(bytes)
+    if not bytes.is_empty() { last_end = file.size }
   }
 
+  if @style.ends_early { file.truncate(last_end) }
   @file_size = file.size
   file
+}
+
+fn Encoder.has_zero_offset(self, section: Section) -> Bool {
+  @style.zeroes_offsets and match section.part {
+    :table(table) => @contents[table].is_empty()
+    :pool(pool) => @pools[pool].is_empty()
+  }
 }
 
 fn Encoder.table(edit self, table: Size) -> List<u8> {
