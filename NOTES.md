@@ -1,7 +1,6 @@
 # Notes
 
 ## Open questions
-- **May an empty section start anywhere?** It can't start past the end of the file, even for its alignment, and a section with no offset follows it wherever it is. So a file is refused if it leaves off the padding before an empty last section, or has the offset 0 for an empty section that another has to follow.
 - **Where does a removed record go if it's kept?** It's placed as a new one would be. If each side removed one of two neighbors and both are kept, they can change places.
 
 ## Rules that must always hold
@@ -10,7 +9,7 @@
 3. Every count, size and offset in the merged file agrees exactly with its contents, and every terminated string has its zero.
 4. A union's tag and contents always come from the same person.
 5. Every reference in the merged file leads to the record with the key that its author meant. If the other person removed that record, a conflict says so.
-6. Different padding or shifted offsets never count as a change.
+6. Different padding or shifted offsets never count as a change, and nor does the way that an empty section is spelled.
 7. Our own files are never changed, and the merged file is written whole or not at all.
 
 ## Other rules
@@ -19,6 +18,9 @@
 - If the combined records don't fit the format, as when a one-byte count would have to be 256, the command names the field and writes nothing. It fills each pool in the order of the records and tries no other packing, even if a tighter one would fit.
 - Bytes that the layout doesn't describe, such as gaps between sections and unused strings in a pool, are padding, and are left out. If any isn't zero there's a warning. A change to them is lost, and the exit code can still be 0.
 - An input that doesn't match its layout is refused. That includes a repeated key, an unknown tag, overlapping sections, and a reference to a record that the same file doesn't have.
+- An empty section may start past the end of the file, but no further out than its alignment would put it. "Last" goes by where the sections lie, not by their order in the layout. `size of file` still has to be the file's real size.
+- A last pool with no size and the offset 0 is empty if the file ends at or before where it would start with no offset. Otherwise the file is refused.
+- The merged file always has the padding before its empty sections, and their real offsets.
 - The merged file can't be one of the inputs, even through a link.
 - If the conflicts can't be printed, as into a closed pipe, nothing is written.
 - Changing a record's key counts as removing it and adding another.

@@ -38,7 +38,7 @@ A layout has `endian little` or `endian big`, a `header { … }`, and then the f
 | `table items { … }` | Records of one size, with one `key` field. The header needs `count of items` or `size of items`. Add `sorted` after the name to write them in key order |
 | `pool extra` | The strings and lists that offsets lead to. The header needs `size of extra`, unless it's last. Add `relative` if offsets count from the pool's start and not the file's, and `shared` to write equal strings and lists once |
 
-A section starts at the header's `offset of NAME`, or else after the one before. `align 16` after its name aligns its start, and each entry of a pool. The header may also have `size of file`.
+A section starts at the header's `offset of NAME`, or else after the one before. `align 16` after its name aligns its start, and each entry of a pool. The header may also have `size of file`. An empty section whose offset is 0 lies where it would with no offset, and a file may leave off the padding before its last, empty sections.
 
 The header, records, union cases and list items are made of these lines, with no hidden padding between them:
 
@@ -88,7 +88,7 @@ The proofs of merging start once the files have been read into records and field
 
 **Numbers** (src/slot.stet, src/sections.stet, src/reader.stet, src/writer.stet)
 - Numbers are loaded and stored in their byte order. The function that stores counts, sizes and offsets stores exactly the number that it's given, or refuses one that's too large.
-- A file is only accepted if its sections lie inside it without overlapping, and its header's counts and sizes are exactly those of its tables and of the file.
+- A file is only accepted if its sections lie inside it without overlapping, and its header's counts and sizes are exactly those of its tables and of the file. Only an empty section can lie past the end, and then only alignment padding is missing before it.
 - A terminated text is only accepted if a zero follows it inside its pool.
 
 **Checked on every run:** the writer isn't proved. Before it's saved, the merged file is read back, and has to be accepted and to hold exactly the merged records, in their order. So each terminated text in it has its zero. It's proved that no file is saved without passing that check. The check uses the program's own reader, so it would miss a slip that the reader and the writer share.

@@ -156,11 +156,10 @@ fn Reader.columns(edit self, section: Size, edit dictionary: Dictionary) -> List
 
   described = @layout.sections[section]
   shape = described.shape
-  records = @file[@spans[section].start..@spans[section].end]
   var columns = shape.fields.map(_ => List.filled(@indexes[section].is_present.size, u64(0)))
   for row in 0..@indexes[section].order.size {
     key = @indexes[section].order[row]
-    record = records.chunk(row, shape.size)
+    record = @file[@spans[section].start..].chunk(row, shape.size)
     {
       check_magics(shape, record)
       for column, field in shape.fields {
@@ -391,6 +390,7 @@ fn Reader.outside(self, link: Link) -> Damaged {
 }
 
 fn Reader.describe(edit self, start: Size, size: Size) -> [u8] {
+  if size == 0 { return [] }  // An empty table may lie past the end of the file.
   @undescribed[start..start + size].fill(0)
   @file[start..start + size]
 }

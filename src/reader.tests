@@ -156,6 +156,28 @@ test "a file may leave off the padding before an empty last section" {
   expect shown(parts, hex("01 010000")) == "header \{}\nitems[1] \{id: 1, parts: []}\n"
 }
 
+fn ending_file(words: Str) -> Text {
+  ending = `
+    endian big; header (count of a: u8; offset of a: u8; offset of p: u64)
+    table a align 16 (key id: u8); pool p align 3
+    `
+  shown(ending, hex(words)).trim()
+}
+
+test ending_file {
+  "00 10 0000000000000012"         => "header \{}"
+  "00 10 000000000000000c"         => "header \{}"
+  "00 00 0000000000000000"         => "header \{}"
+  "00 11 0000000000000012"         => "a would end at byte 17, past the end of the file"
+  "00 20 0000000000000000"         => "a would end at byte 32, past the end of the file"
+  "00 10 0000000000000013"         => "p would end at byte 19, past the end of the file"
+  "00 10 000000000000000f"         => "p would end at byte 15, past the end of the file"
+  "00 10 ffffffffffffffff"         => "p would end at byte 18446744073709551615, past the end of the file"
+  "01 10 0000000000000012"         => "a would end at byte 17, past the end of the file"
+  "01 00 000000000000000a"         => "a overlaps header"
+  "00 0a 0000000000000000 0000 'x" => "p overlaps header"
+}
+
 test "a section can follow an empty one whose offset is 0" {
   two = `
     endian little; header (count of sets: u8; offset of sets: u8; count of items: u8)
