@@ -176,3 +176,18 @@ test "a terminated text keeps its zero, which its pool's size includes and its c
     "04 09  010a0003 02190403 031e0800 04287f00  'Axe 00 'Bow 00 00",
   ) == (hex("04 0a  010a0004 02190503 031e0900 04287f00  'Maul 00 'Bow 00 00"), [])
 }
+
+test "records that each side removed, and that are kept, stay in their order" {
+  prices = "endian little; header (count of items: u8) table items (key id: u8; price: u8)"
+  expect merged(prices, "03 010a 0214 031e", "02 0215 031e", "02 010b 031e").0
+    == hex("03 010b 0215 031e")
+  expect merged(prices, "04 010a 0214 031e 0428", "02 0215 0428", "03 010b 031f 0428")
+    == (
+      hex("04 010b 0215 031f 0428"),
+      [
+        "items[1]: ours removed it, but theirs changed price from 10 to 11; kept the record",
+        "items[2]: theirs removed it, but ours changed price from 20 to 21; kept the record",
+        "items[3]: ours removed it, but theirs changed price from 30 to 31; kept the record",
+      ],
+    )
+}
