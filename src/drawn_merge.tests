@@ -85,6 +85,8 @@ fn Merge.order(edit self, table: Size) -> List<Id> {
     @conflicts.push(table_name(table))
   }
 
+  if @has_crossed_removals(table) { return @order_by_original(table) }
+
   only_theirs_moved = our_order == original and their_order != original
   (first, second) = if only_theirs_moved { (theirs, ours) } else { (ours, theirs) }
   var order = copy first
@@ -96,6 +98,40 @@ fn Merge.order(edit self, table: Size) -> List<Id> {
   }
 
   order
+}
+
+// Whether each side removed a record that's kept, while neither moved one or added the other's key.
+fn Merge.has_crossed_removals(self, table: Size) -> Bool {
+  (original, ours, theirs) = (ids(@original, table), ids(@ours, table), ids(@theirs, table))
+  ours.all(id => original.has(id) or not theirs.has(id))
+    and [ours, theirs].all(
+      side => side.filter(id => original.has(id)) == original.filter(id => side.has(id))
+        and @kept_ids(@original, table).any(id => not side.has(id))
+    )
+}
+
+fn Merge.order_by_original(self, table: Size) -> List<Id> {
+  (ours, theirs) = (@kept_ids(@ours, table), @kept_ids(@theirs, table))
+  var order = @kept_ids(@original, table)
+  for side in [ours, theirs] {
+    for row, id in side {
+      if order.has(id) { continue }
+      var at = if row == 0 { 0 } else { 1 + (order.find(side[row - 1]) else panic("it's placed")) }
+
+      // Where both have records of their own at one place, ours come first.
+      if theirs.has(id) and (row == 0 or ours.has(side[row - 1])) {
+        while at < order.size and not theirs.has(order[at]) { at += 1 }
+      }
+
+      order.insert(at, id)
+    }
+  }
+
+  order
+}
+
+fn Merge.kept_ids(self, contents: Contents, table: Size) -> List<Id> {
+  ids(contents, table).filter(id => @records.has((table, id)))
 }
 
 fn ids(contents: Contents, table: Size) -> List<Id> { contents[table].map(record => record.id) }

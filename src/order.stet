@@ -53,6 +53,7 @@ fn merge(copies: Copies, is_kept: [Bool]) -> Order {
   claim lists_each_once(result.keys, is_kept)
   claim obeys_rules(result.keys, result.is_conflict, copies, is_kept)
   claim loses_no_move(result.keys, copies, result.is_conflict)
+  claim invents_no_move(result.keys, copies, is_kept)
 
   original = shared_keys(copies, copies.original)
   ours = shared_keys(copies, copies.ours)
@@ -178,7 +179,9 @@ pub spec fn is_merged(
       and column < section.shape.fields.size
       and is_in_key_order(keys, columns[column], section.shape.fields[column].kind, dictionary)
   } else {
-    obeys_rules(keys, is_conflict, copies, is_kept) and loses_no_move(keys, copies, is_conflict)
+    obeys_rules(keys, is_conflict, copies, is_kept)
+      and loses_no_move(keys, copies, is_conflict)
+      and invents_no_move(keys, copies, is_kept)
   }
 }
 
@@ -250,6 +253,20 @@ spec fn keeps_swap(keys: [Key], a: Key, b: Key, copies: Copies, is_conflict: Boo
   merged = pair(keys, a, b)
   if ours == theirs { return merged == ours }
   is_conflict or (theirs == original and merged == ours) or (ours == original and merged == theirs)
+}
+
+// The opposite harm. If nobody moved a record and they added no key in common, the original's
+// records are in its order, including those that were removed and then kept.
+spec fn invents_no_move(keys: [Key], copies: Copies, is_kept: [Bool]) -> Bool {
+  not is_unmoved(copies)
+    or part_in(keys, copies.original) == kept_part(copies.original.order, is_kept)
+}
+
+spec fn is_unmoved(copies: Copies) -> Bool {
+  part_in(copies.ours.order, copies.original) == part_in(copies.original.order, copies.ours)
+    and part_in(copies.theirs.order, copies.original)
+      == part_in(copies.original.order, copies.theirs)
+    and every key in copies.ours.order { copies.original.has(key) or not copies.theirs.has(key) }
 }
 
 spec fn pair(keys: [Key], a: Key, b: Key) -> [Key] { keys.filter(key => key == a or key == b) }
