@@ -1,7 +1,7 @@
 # Notes
 
 ## Open questions
-- **Where does a removed record go if it's kept?** It's placed as a new one would be. If each side removed one of two neighbors and both are kept, they can change places.
+None.
 
 ## Rules that must always hold
 1. A change that only one of us made is in the merged file, unless a conflict names it.
@@ -11,6 +11,7 @@
 5. Every reference in the merged file leads to the record with the key that its author meant. If the other person removed that record, a conflict says so.
 6. Different padding or shifted offsets never count as a change, and nor does the way that an empty section is spelled.
 7. Our own files are never changed, and the merged file is written whole or not at all.
+8. The merge never reorders the original's records when neither of us moved one or added the same key, except to put a `sorted` table in key order.
 
 ## Other rules
 - Where there's a conflict, the merged file holds the value from OURS, and the list of conflicts shows all three values.
@@ -31,6 +32,8 @@
 - A `shared` pool shares lists as well as strings, but only lists whose items are described alike, names included.
 - Only the order of records that both copies have can conflict. Moving a record doesn't protect it from the other side's removal, and no conflict says so.
 - If both added the same key, any difference between their orders is a conflict, even if only one of them moved records.
-- A new record goes after the one that it followed in its copy. If both added records at one place, ours come first, unless only theirs moved records.
+- A new record goes after the one that it followed in its copy. If both added records at one place, ours come first, unless only theirs moved records. If the one that it followed is gone, it goes after the nearest earlier one in its copy that's kept.
+- A removed record that's kept stays in the original's order, as rule 8 says. But if either copy moved any record of that table, or both added the same key, it's placed as a new one would be.
+- A new record of theirs that was first, or followed one that both copies have, comes after any records there that only ours has, as far as the original's order allows.
 - A `sorted` table is accepted in any order, and written in key order.
 - If their value loses a conflict and refers to a record that ours removed, the conflict says so, but that doesn't bring the record back.

@@ -79,6 +79,7 @@ The proofs of merging start once the files have been read into records and field
 **Order** (src/order.stet)
 - Each kept record is placed exactly once, and a `sorted` table is in key order. The rest is about other tables.
 - If only one side moved the records that both have, its order is kept, whatever the other added or removed. If both did, ours is kept, and it's a conflict exactly if the two orders differ. A record that both added counts as moved by both.
+- If neither side moved a record, and they added no key in common, the original's records that are kept stay in its order. That includes those that one side removed.
 - A record that only one side has comes next after the record that it followed there, among that side's records, unless that one is gone.
 
 **The command** (src/main.stet, src/report.stet)
@@ -96,7 +97,7 @@ The proofs of merging start once the files have been read into records and field
 **Only tested:**
 - Parsing layouts, and that a valid file is accepted and a valid merge is written.
 - Reading the right bytes for each field. That's what ignores padding and shifted offsets, follows counts and offsets into pools, and makes a union's tag and contents one value.
-- Whose new records come first when both added some at one place, and the sign of a key when sorting.
+- Where a new record goes among the records that only the other side has, and the sign of a key when sorting.
 - How keys and values are put into words, and the rest of each conflict's line.
 - That the merged file is whole or untouched after a crash or a failing disk.
 

@@ -8,7 +8,7 @@ part order_proofs
 pub data Order { keys: List<Key>, is_conflict: Bool }
 
 pub fn of_section(layout: Layout, dictionary: Dictionary, section: Size, merged: Merged) -> Order {
-  proved require merged.copies.ours.is_listed() and merged.copies.theirs.is_listed()
+  proved require are_listed(merged.copies)
 
   // Every record that's kept is placed once.
   claim lists_each_once(result.keys, merged.is_kept)
@@ -37,18 +37,11 @@ pub fn of_section(layout: Layout, dictionary: Dictionary, section: Size, merged:
   Order { keys, is_conflict: false }
 }
 
-// One side leads, which is the one that moved records, or else ours. A record that only the other
-// side has goes after the one that it follows there, and after the leader's own additions.
+// The original gives the order if both sides agree with it. Otherwise one side leads, which is the
+// one that moved records, or else ours. A record that only the other side has goes after the one
+// that it follows there, and after the leader's own additions.
 fn merge(copies: Copies, is_kept: [Bool]) -> Order {
-  proved require copies.ours.is_listed() and copies.theirs.is_listed()
-  proved require is_kept.size == copies.key_count()
-  proved require every key, is_in in is_kept {
-    if is_in {
-      copies.ours.has(key) or copies.theirs.has(key)
-    } else {
-      not (copies.ours.has(key) and copies.theirs.has(key))
-    }
-  }
+  proved require can_merge(copies, is_kept)
 
   claim lists_each_once(result.keys, is_kept)
   claim obeys_rules(result.keys, result.is_conflict, copies, is_kept)
@@ -58,20 +51,138 @@ fn merge(copies: Copies, is_kept: [Bool]) -> Order {
   original = shared_keys(copies, copies.original)
   ours = shared_keys(copies, copies.ours)
   theirs = shared_keys(copies, copies.theirs)
-  var keys = if ours == original and theirs != original {
-    weave(copies.theirs, copies.ours)
+  keys = if agree_with_original(copies) {
+    follow_original(copies, is_kept)
+  } else if ours == original and theirs != original {
+    weave_kept(copies.theirs, copies.ours, is_kept)
   } else {
-    weave(copies.ours, copies.theirs)
+    weave_kept(copies.ours, copies.theirs, is_kept)
   }
 
-  spec woven = keys
-  keys.retain(key => is_kept[key])
   is_conflict = ours != theirs and ours != original and theirs != original
-  prove keys == kept_part(woven, is_kept)
-  proof dropping_keeps_order(woven, copies.ours, copies.theirs, is_kept)
-  proof dropping_keeps_order(woven, copies.theirs, copies.ours, is_kept)
   proof rules_lose_no_move(keys, is_conflict, copies, is_kept)
   Order { keys, is_conflict }
+}
+
+// Whether nobody moved a record, and they added no key in common.
+fn agree_with_original(copies: Copies) -> Bool {
+  claim result == is_unmoved(copies)
+
+  Copies { original, ours, theirs } = copies
+  common_keys(ours, original) == common_keys(original, ours)
+    and common_keys(theirs, original) == common_keys(original, theirs)
+    and ours.order.all(key => original.has(key) or not theirs.has(key))
+}
+
+// The records that another table has too, in the first one's order.
+fn common_keys(table: Table, other: Table) -> List<Key> {
+  claim result == part_in(table.order, other)
+
+  table.order.filter(key => other.has(key))
+}
+
+fn kept_keys(keys: [Key], is_kept: [Bool]) -> List<Key> {
+  claim result == kept_part(keys, is_kept)
+
+  keys.filter(key => is_kept.get(key) == true)
+}
+
+// Places the original's records in its order, with each side's new records between them.
+fn follow_original(copies: Copies, is_kept: [Bool]) -> List<Key> {
+  proved require can_merge(copies, is_kept) and is_unmoved(copies)
+
+  claim lists_each_once(result, is_kept)
+  claim part_in(result, copies.original) == kept_part(copies.original.order, is_kept)
+  claim is_led_by(result, copies.ours, copies.theirs, is_kept)
+  claim is_led_by(result, copies.theirs, copies.ours, is_kept)
+
+  original = kept_keys(copies.original.order, is_kept)
+  ours = kept_keys(copies.ours.order, is_kept)
+  theirs = kept_keys(copies.theirs.order, is_kept)
+  var keys = List<Key>(), our_row: Size = 0, their_row: Size = 0
+  proof kept_parts_agree(copies.ours, copies.original, is_kept)
+  proof kept_parts_agree(copies.theirs, copies.original, is_kept)
+  prove has_all(copies.original, original)
+    and has_all(copies.ours, ours)
+    and has_all(copies.theirs, theirs)
+  prove lacks_new(copies.theirs, ours, copies.original)
+    and lacks_new(copies.ours, theirs, copies.original)
+  prove lacks_new(copies.original, ours, copies.original)
+    and lacks_new(copies.original, theirs, copies.original)
+  for at, key in original {
+    invariant part_in(keys, copies.original) == original[..at]
+    invariant is_in_step(keys, copies.ours, ours, our_row, copies.original, original[at..])
+    invariant is_in_step(keys, copies.theirs, theirs, their_row, copies.original, original[at..])
+    invariant every each in keys { copies.ours.has(each) or copies.theirs.has(each) }
+
+    our_row = add_new(ours, our_row, copies.original, edit keys)
+    if copies.theirs.has(key) {
+      their_row = add_new(theirs, their_row, copies.original, edit keys)
+    }
+
+    proof stays_in_step(keys, copies.ours, ours, our_row, copies.original, original, at)
+    proof stays_in_step(keys, copies.theirs, theirs, their_row, copies.original, original, at)
+    keys.push(key)
+    if copies.theirs.has(key) { their_row += 1 }
+
+    // After a record that ours has, their new ones wait for any that only ours has, as in `weave`.
+    if copies.ours.has(key) {
+      our_row += 1
+    } else {
+      their_row = add_new(theirs, their_row, copies.original, edit keys)
+    }
+  }
+
+  our_row = add_new(ours, our_row, copies.original, edit keys)
+  their_row = add_new(theirs, their_row, copies.original, edit keys)
+  prove our_row == ours.size and their_row == theirs.size
+  proof both_orders_kept(keys, copies, is_kept)
+  keys
+}
+
+// Adds the keys from `start` up to the first that the original has, and returns that one's row.
+fn add_new(rows: [Key], start: Size, original: Table, edit keys: List<Key>) -> Size {
+  require start <= rows.size
+
+  claim start <= result <= rows.size and (result == rows.size or original.has(rows[result]))
+  claim every key in keys { (old keys).has(key) or rows.has(key) }
+  claim part_in(rows[result..], original) == part_in(rows[start..], original)
+
+  // The side that has these rows gets further, and a table that lacks its new ones is left alone.
+  claim every side: Table {
+    if has_all(side, rows) and part_in(old keys, side) == rows[..start] {
+      part_in(keys, side) == rows[..result]
+    }
+  }
+
+  claim every other: Table {
+    if lacks_new(other, rows, original) { part_in(keys, other) == part_in(old keys, other) }
+  }
+
+  rest = rows[start..]
+  size = rest.find_where(key => original.has(key)) else rest.size
+  keys.extend(rest[..size])
+  prove rows[start..] == rest[..size] + rows[start + size..]
+  prove every side: Table {
+    if has_all(side, rows) { part_in(rest[..size], side) == rest[..size] }
+  }
+
+  prove every other: Table {
+    if lacks_new(other, rows, original) { part_in(rest[..size], other).size == 0 }
+  }
+
+  start + size
+}
+
+fn weave_kept(leader: Table, follower: Table, is_kept: [Bool]) -> List<Key> {
+  proved require leader.is_listed() and follower.is_listed()
+  proved require every key, is_in in is_kept { not is_in or leader.has(key) or follower.has(key) }
+
+  claim lists_each_once(result, is_kept) and is_led_by(result, leader, follower, is_kept)
+
+  woven = weave(leader, follower)
+  proof dropping_keeps_order(woven, leader, follower, is_kept)
+  kept_keys(woven, is_kept)
 }
 
 // The records that both sides have, in the table's order.
@@ -161,6 +272,21 @@ fn add_followers_own(follower: Table, start: Size, leader: Table, edit keys: Lis
 
   keys.extend(rest[..size])
   prove part_in(rest[..size], follower) == rest[..size]
+}
+
+spec fn are_listed(copies: Copies) -> Bool {
+  copies.original.is_listed() and copies.ours.is_listed() and copies.theirs.is_listed()
+}
+
+// A record is only kept if a side has it, and is always kept if both do.
+spec fn can_merge(copies: Copies, is_kept: [Bool]) -> Bool {
+  are_listed(copies) and is_kept.size == copies.key_count() and every key, is_in in is_kept {
+    if is_in {
+      copies.ours.has(key) or copies.theirs.has(key)
+    } else {
+      not (copies.ours.has(key) and copies.theirs.has(key))
+    }
+  }
 }
 
 // A sorted table is in the order of its keys, and any other has the moves of both sides.

@@ -101,3 +101,83 @@ proof fn filters_keep_pairs(keys: [Key], a: Key, b: Key, copies: Copies, is_kept
   claim pair(part_in(keys, copies.ours), a, b) == pair(keys, a, b)
   claim pair(part_in(keys, copies.theirs), a, b) == pair(keys, a, b)
 }
+
+// Whether a side's rows have been placed as far as `row`, and the rest agree with the records of
+// the original that are left.
+spec fn is_in_step(
+  keys: [Key],
+  side: Table,
+  rows: [Key],
+  row: Int,
+  original: Table,
+  left: [Key],
+) -> Bool {
+  0 <= row <= rows.size
+    and part_in(keys, side) == rows[..row]
+    and part_in(rows[row..], original) == part_in(left, side)
+}
+
+spec fn has_all(table: Table, keys: [Key]) -> Bool {
+  every key in keys { table.has(key) }
+}
+
+// Whether the table has none of the keys that are new since the original.
+spec fn lacks_new(table: Table, keys: [Key], original: Table) -> Bool {
+  every key in keys { original.has(key) or not table.has(key) }
+}
+
+// If a side has the original's next record, that's its own next one too, once its new ones are
+// placed.
+proof fn stays_in_step(
+  keys: [Key],
+  side: Table,
+  rows: [Key],
+  row: Int,
+  original: Table,
+  originals: [Key],
+  at: Int,
+) {
+  require 0 <= at < originals.size, is_in_step(keys, side, rows, row, original, originals[at..])
+  require not side.has(originals[at]) or row == rows.size or original.has(rows[row])
+
+  claim is_in_step(
+    keys + [originals[at]],
+    side,
+    rows,
+    row + Int(side.has(originals[at])),
+    original,
+    originals[at + 1..],
+  )
+
+  prove originals[at..] == [originals[at]] + originals[at + 1..]
+
+  if side.has(originals[at]) {
+    prove row < rows.size
+    prove rows[row..] == [rows[row]] + rows[row + 1..]
+    prove rows[row] == originals[at]
+  }
+}
+
+proof fn kept_parts_agree(side: Table, original: Table, is_kept: [Bool]) {
+  require part_in(side.order, original) == part_in(original.order, side)
+
+  claim part_in(kept_part(side.order, is_kept), original)
+    == part_in(kept_part(original.order, is_kept), side)
+
+  filters_commute(side.order, original, is_kept)
+  filters_commute(original.order, side, is_kept)
+}
+
+proof fn both_orders_kept(keys: [Key], copies: Copies, is_kept: [Bool]) {
+  require can_merge(copies, is_kept)
+  require part_in(keys, copies.ours) == kept_part(copies.ours.order, is_kept)
+  require part_in(keys, copies.theirs) == kept_part(copies.theirs.order, is_kept)
+  require every key in keys { copies.ours.has(key) or copies.theirs.has(key) }
+
+  claim lists_each_once(keys, is_kept)
+  claim is_led_by(keys, copies.ours, copies.theirs, is_kept)
+  claim is_led_by(keys, copies.theirs, copies.ours, is_kept)
+
+  dropping_keeps_neighbors(copies.ours.order, copies.ours.order, copies.theirs, is_kept)
+  dropping_keeps_neighbors(copies.theirs.order, copies.theirs.order, copies.ours, is_kept)
+}
