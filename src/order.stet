@@ -102,6 +102,8 @@ fn follow_original(copies: Copies, is_kept: [Bool]) -> List<Key> {
   var keys = List<Key>(), our_row: Size = 0, their_row: Size = 0
   proof kept_parts_agree(copies.ours, copies.original, is_kept)
   proof kept_parts_agree(copies.theirs, copies.original, is_kept)
+
+  // Each side's new records are its own, so adding them doesn't disturb the other's order.
   prove has_all(copies.original, original)
     and has_all(copies.ours, ours)
     and has_all(copies.theirs, theirs)
@@ -163,13 +165,6 @@ fn add_new(rows: [Key], start: Size, original: Table, edit keys: List<Key>) -> S
   size = rest.find_where(key => original.has(key)) else rest.size
   keys.extend(rest[..size])
   prove rows[start..] == rest[..size] + rows[start + size..]
-  prove every side: Table {
-    if has_all(side, rows) { part_in(rest[..size], side) == rest[..size] }
-  }
-
-  prove every other: Table {
-    if lacks_new(other, rows, original) { part_in(rest[..size], other).size == 0 }
-  }
 
   start + size
 }

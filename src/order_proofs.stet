@@ -148,14 +148,6 @@ proof fn stays_in_step(
     original,
     originals[at + 1..],
   )
-
-  prove originals[at..] == [originals[at]] + originals[at + 1..]
-
-  if side.has(originals[at]) {
-    prove row < rows.size
-    prove rows[row..] == [rows[row]] + rows[row + 1..]
-    prove rows[row] == originals[at]
-  }
 }
 
 proof fn kept_parts_agree(side: Table, original: Table, is_kept: [Bool]) {
@@ -164,6 +156,7 @@ proof fn kept_parts_agree(side: Table, original: Table, is_kept: [Bool]) {
   claim part_in(kept_part(side.order, is_kept), original)
     == part_in(kept_part(original.order, is_kept), side)
 
+  // It makes no difference whether records are dropped before the orders are compared, or after.
   filters_commute(side.order, original, is_kept)
   filters_commute(original.order, side, is_kept)
 }

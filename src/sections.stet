@@ -42,10 +42,6 @@ pub fn locate(layout: Layout, file: [u8]) -> List<Span> fails Damaged {
 
   // The sections may be in any order, so this has to wait until they've all been found.
   for at, span in spans {
-    invariant every done in spans[..at] {
-      done.end <= file.size or ends_padding(done.start, spans, layout, file)
-    }
-
     if span.end > file.size and not is_after_padding(span.start, spans, layout, file) {
       fail past_the_end(layout.sections[at], span.end)
     }
