@@ -66,6 +66,30 @@ test "a file that can't be used is named" with scenarios {
   })
 }
 
+test "a terminated text needs its count in the layout, and its zero in the file" with scenarios {
+  named = `
+    endian little
+    header {
+      offset of name: u8
+      count of name: u8
+      name: terminated text in extra
+    }
+    pool extra relative
+    `
+  with_tool(() => {
+    write_file("named", named)
+    write_file("uncounted", named.replace("count of name: u8", ""))
+    write_file("good", hex("00 03 'Axe 00"))
+    write_file("bad", hex("00 03 'AxeBow 00"))
+    expect run_command("show named good") == CommandResult { stdout: "header \{name: \"Axe\"}\n" }
+    expect run_command("show uncounted good")
+      == trouble("uncounted:5: a `terminated` text needs `count of name`")
+    expect run_command("merge named good good bad -o merged")
+      == trouble("bad: header: name isn't followed by a zero within extra")
+    expect read_file_bytes("merged") is none
+  })
+}
+
 const clean_merge = "merge layout original stronger dearer -o merged"
 const conflicting_merge = "merge layout original stronger weaker -o merged"
 

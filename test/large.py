@@ -49,6 +49,12 @@ chain = {key: Item("Link", 1, upgrade=key - 1 if key else None) for key in range
 longer = chain | {count: Item("Last", 1, upgrade=count - 1)}
 check("a chain of references", chain, {}, longer, longer, count)
 
+# Each side removes every other record and changes the rest, so they're all kept, in their order.
+plain = {key: Item("Plain", 1) for key in range(count)}
+dearer = {key: Item("Plain", 2) for key in range(count)}
+odd, even = ({key: dearer[key] for key in range(first, count, 2)} for first in (1, 0))
+check("crossed removals", plain, odd, even, dearer, count)
+
 original = {key: item(key) for key in range(count)}
 ours, theirs, expected = dict(original), dict(original), dict(original)
 for key in range(0, count, 100):
