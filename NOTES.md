@@ -1,7 +1,8 @@
 # Notes
 
 ## Open questions
-None.
+- **Does rule 8 cover a `sorted` table whose original is out of order?** It's taken not to. Such a table is still written in key order, since that's what its layout asks for.
+- **If a file leaves off its last padding, may `size of file` still count that padding?** It's taken not to, since the file would look cut short. It has to be the file's real size.
 
 ## Rules that must always hold
 1. A change that only one of us made is in the merged file, unless a conflict names it.
@@ -19,14 +20,14 @@ None.
 - If the combined records don't fit the format, as when a one-byte count would have to be 256, the command names the field and writes nothing. It fills each pool in the order of the records and tries no other packing, even if a tighter one would fit.
 - Bytes that the layout doesn't describe, such as gaps between sections and unused strings in a pool, are padding, and are left out. If any isn't zero there's a warning. A change to them is lost, and the exit code can still be 0.
 - An input that doesn't match its layout is refused. That includes a repeated key, an unknown tag, overlapping sections, and a reference to a record that the same file doesn't have.
-- An empty section may start past the end of the file, but no further out than its alignment would put it. "Last" goes by where the sections lie, not by their order in the layout. `size of file` still has to be the file's real size.
+- A file's last, empty sections are those that lie last in it, whatever their order in the layout. Each may start past its end, but no further out than alignment would put it.
 - A last pool with no size and the offset 0 is empty if the file ends at or before where it would start with no offset. Otherwise the file is refused.
 - The merged file always has the padding before its empty sections, and their real offsets.
 - The merged file can't be one of the inputs, even through a link.
 - If the conflicts can't be printed, as into a closed pipe, nothing is written.
 - Changing a record's key counts as removing it and adding another.
 - Floats are compared by their bits, so 0 and -0 differ. Text is compared by its bytes, in any encoding.
-- A string whose offset means none is absent, which differs from empty. If it has a count, that has to be 0. With any other offset, a count of 0 is empty.
+- A string whose offset means none is absent, which differs from empty. If it has a count, that has to be 0. With any other offset, a count of 0 is empty, though a terminated string still needs its zero there.
 - The zero after a terminated string is no part of its value, and isn't shown. An absent one has no bytes. A `shared` pool writes equal terminated strings once, and never shares them with a string that has no zero.
 - An absent list doesn't differ from an empty one. With a count of 0 a list is empty whatever its offset, and it's written with the offset that means none, if it has one.
 - A `shared` pool shares lists as well as strings, but only lists whose items are described alike, names included.

@@ -89,7 +89,7 @@ The proofs of merging start once the files have been read into records and field
 
 **Numbers** (src/slot.stet, src/sections.stet, src/reader.stet, src/writer.stet)
 - Numbers are loaded and stored in their byte order. The function that stores counts, sizes and offsets stores exactly the number that it's given, or refuses one that's too large.
-- A file is only accepted if its sections lie inside it without overlapping, and its header's counts and sizes are exactly those of its tables and of the file. Only an empty section can lie past the end, and then only alignment padding is missing before it.
+- A file is only accepted if its sections lie inside it without overlapping, and its header's counts and sizes are exactly those of its tables and of the file. Only an empty section can lie past the end, and no further out than alignment padding reaches.
 - A terminated text is only accepted if a zero follows it inside its pool.
 
 **Checked on every run:** the writer isn't proved. Before it's saved, the merged file is read back, and has to be accepted and to hold exactly the merged records, in their order. So each terminated text in it has its zero. It's proved that no file is saved without passing that check. The check uses the program's own reader, so it would miss a slip that the reader and the writer share.
@@ -101,7 +101,7 @@ The proofs of merging start once the files have been read into records and field
 - How keys and values are put into words, and the rest of each conflict's line.
 - That the merged file is whole or untouched after a crash or a failing disk.
 
-The tests compare whole merges, byte for byte, with a plain merge and an encoder that share no code with the program. They draw layouts at random, with several tables and pools, sorted or not, either byte order, text keys, relative and shared pools, alignment, and references in the header, in lists and in unions (src/drawn_merge.tests). Some have one-byte offsets, which a merge can outgrow. Arrays are compared with the same fields on separate lines. Counts and sizes that overflow, and `bytes` as a key, aren't drawn, and have fixed examples. A script checks large files against another encoder, in Python.
+The tests compare whole merges, byte for byte, with a plain merge and an encoder that share no code with the program. They draw layouts at random, with several tables and pools, sorted or not, either byte order, text keys, terminated texts, relative and shared pools, alignment, each spelling of an empty section, and references in the header, in lists and in unions (src/drawn_merge.tests). Some have one-byte offsets, which a merge can outgrow. Arrays are compared with the same fields on separate lines. Counts and sizes that overflow, and `bytes` as a key, aren't drawn, and have fixed examples. A script checks large files against another encoder, in Python.
 
 ## Speed
 Three files of a million records and 60 MB each merge in about 3 seconds and 550 MB of memory. Data that many records share is read once for each of them, so 10,000 records that share a list of 10,000 items take 6 seconds, and shared lists inside shared lists multiply that. It's also written once for each, unless the pool is `shared` and the entries are equal.
