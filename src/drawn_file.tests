@@ -82,6 +82,8 @@ fn Encoder.pass(edit self) -> List<u8> {
   file.extend(tables[0])
   var sections = copy @format.sections
   if @style.is_backwards and sections.all(each => each.has_offset and each.has_size) {
+    // One with the offset 0 takes no room, but an empty text in it needs an offset that isn't none.
+    for section in sections { @extents[section.part] = Extent { start: file.size } }
     sections.retain(each => not @has_zero_offset(each))
     sections.reverse()
   }

@@ -160,6 +160,14 @@ fn Merge.field_name(self, table: Size, id: Id, column: Size) -> Text {
 }
 
 test "in any format, a merge gives the plain merge's bytes and conflicts" (seed: u64) {
+  check_merges(seed)
+}
+
+test "an empty text can be in a pool that has the offset 0, among reversed sections" {
+  check_merges(10446745206802845759)
+}
+
+fn check_merges(seed: u64) {
   var rng = random.new(seed)
   for _ in 0..10 {
     format = draw_format(edit rng)
