@@ -1,27 +1,29 @@
 # Notes
 
 ## Open questions
-- **Does rule 8 cover a `sorted` table whose original is out of order?** It's taken not to. Such a table is still written in key order, since that's what its layout asks for.
-- **If a file leaves off its last padding, may `size of file` still count that padding?** It's taken not to, since the file would look cut short. It has to be the file's real size.
+- **If both added a key and it isn't rekeyed, are the two one record?** They're taken to be, as before. So after `items[12]: ours`, their references to it lead to a record with our values, and the exit code can be 0. Only `rekey` keeps the two apart.
 
 ## Rules that must always hold
 1. A change that only one of us made is in the merged file, unless a conflict names it.
 2. If we changed the same field in different ways, a conflict says so.
 3. Every count, size and offset in the merged file agrees exactly with its contents, and every terminated string has its zero.
 4. A union's tag and contents always come from the same person.
-5. Every reference in the merged file leads to the record with the key that its author meant. If the other person removed that record, a conflict says so.
+5. Every reference in the merged file leads to the record with the key that its author meant, or to that record under its new key if it was rekeyed, whatever was chosen. If the other person removed that record, a conflict says so.
 6. Different padding or shifted offsets never count as a change, and nor does the way that an empty section is spelled.
-7. Our own files are never changed, and the merged file is written whole or not at all.
+7. Our own files, including the choices, are never changed, and the merged file is written whole or not at all.
 8. The merge never reorders the original's records when neither of us moved one or added the same key, except to put a `sorted` table in key order.
+9. A choice settles only what it names. Any other conflict that remains is listed as unsettled.
+10. A merge exits with 0 only if each conflict was settled by a line of the choices.
 
 ## Other rules
-- Where there's a conflict, the merged file holds the value from OURS, and the list of conflicts shows all three values.
-- If one person removed a record that the other changed or referred to, it's a conflict, and the record stays.
+- Where there's a conflict, the merged file holds the value from OURS unless `theirs` was chosen, and the list of conflicts shows all three values.
+- If one person removed a record that the other changed or referred to, it's a conflict, and the record stays unless `remove` was chosen.
 - If the combined records don't fit the format, as when a one-byte count would have to be 256, the command names the field and writes nothing. It fills each pool in the order of the records and tries no other packing, even if a tighter one would fit.
 - Bytes that the layout doesn't describe, such as gaps between sections and unused strings in a pool, are padding, and are left out. If any isn't zero there's a warning. A change to them is lost, and the exit code can still be 0.
 - An input that doesn't match its layout is refused. That includes a repeated key, an unknown tag, overlapping sections, and a reference to a record that the same file doesn't have.
 - A file's last, empty sections are those that lie last in it, whatever their order in the layout. Each may start past its end, but no further out than alignment would put it.
 - A last pool with no size and the offset 0 is empty if the file ends at or before where it would start with no offset. Otherwise the file is refused.
+- If a file leaves off its last padding, `size of file` has to be its real size. One that counts the missing padding is refused.
 - The merged file always has the padding before its empty sections, and their real offsets.
 - The merged file can't be one of the inputs, even through a link.
 - If the conflicts can't be printed, as into a closed pipe, nothing is written.
@@ -33,8 +35,15 @@
 - A `shared` pool shares lists as well as strings, but only lists whose items are described alike, names included.
 - Only the order of records that both copies have can conflict. Moving a record doesn't protect it from the other side's removal, and no conflict says so.
 - If both added the same key, any difference between their orders is a conflict, even if only one of them moved records.
-- A new record goes after the one that it followed in its copy. If both added records at one place, ours come first, unless only theirs moved records. If the one that it followed is gone, it goes after the nearest earlier one in its copy that's kept.
+- A new record goes after the one that it followed in its copy. If both added records at one place, ours come first, unless only theirs moved records or their order was chosen. If the one that it followed is gone, it goes after the nearest earlier one in its copy that's kept.
 - A removed record that's kept stays in the original's order, as rule 8 says. But if either copy moved any record of that table, or both added the same key, it's placed as a new one would be.
 - A new record of theirs that was first, or followed one that both copies have, comes after any records there that only ours has, as far as the original's order allows.
-- A `sorted` table is accepted in any order, and written in key order.
-- If their value loses a conflict and refers to a record that ours removed, the conflict says so, but that doesn't bring the record back.
+- A `sorted` table is accepted in any order, and written in key order, even if the original wasn't.
+- If their value loses a conflict and refers to a record that ours removed, the conflict says so, but that doesn't bring the record back. The conflict says the same if their value is chosen, and then the record does come back.
+- A key in the choices has just one spelling, which is `show`'s. So `007`, `0x7` and `<AB>` are refused.
+- Spaces around a line of the choices, or after its colon, don't matter, and nor does a byte order mark. A comment may be in any encoding, but can't follow a choice on its line.
+- `items[11]: theirs` is accepted if that record has a conflicting field, even if each has a line of its own. It never settles a conflict over removing the record.
+- `remove` and `rekey` need no conflict. Removing a record that would be left out anyway changes nothing, and two equal records that both added can be kept apart.
+- A reference from a record that's left out doesn't stop a `remove`.
+- A new key that means none in some reference is only a misfit if the merged file has such a reference to that record.
+- If several lines of the choices are wrong, only one is named.
