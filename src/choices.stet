@@ -1,5 +1,6 @@
 // What the user has decided about conflicts. choices_parser reads it from a file.
 import ./document { Key }
+import ./report { Notice, Topic }
 
 // The lines about one section, each under what it names.
 pub data Choices { lines: Map<Subject, Line> = Map() }
@@ -11,6 +12,10 @@ pub data Line { number: Int, choice: Choice }
 
 pub type Choice = ours | theirs
 
+Choice is Shown {
+  fn text(self) -> Text { @name }
+}
+
 // Why a line can't be followed.
 pub data Refusal { line: Int, reason: Text }
 
@@ -19,3 +24,52 @@ pub fn none_for(section_count: Size) -> List<Choices> { List.filled(section_coun
 pub fn Choices.get(self, subject: Subject) -> Choice? { @lines.get(subject)?.choice }
 
 pub fn Line.refusal(self, reason: Str) -> Refusal { Refusal { line: @number, reason } }
+
+// Returns the choice that settles a conflict. A field's own line comes before its record's.
+pub fn Choices.answer(self, topic: Topic) -> Choice? {
+  (narrow, wide) = subjects(topic)
+  @answer_in(narrow, topic) else @answer_in(wide, topic)
+}
+
+pub fn Choices.prefers_theirs(self, topic: Topic) -> Bool { @answer(topic) == :theirs }
+
+fn Choices.answer_in(self, subject: Subject, topic: Topic) -> Choice? {
+  choice = try @get(subject)
+  if can_settle(choice, topic) { choice } else { none }
+}
+
+// The narrowest and the widest name that a conflict can be settled under.
+fn subjects(topic: Topic) -> (Subject, Subject) {
+  match topic {
+    :order => (:order, :order)
+    :record(:field(key, column)) => (:field(key, column), :record(key))
+    :record(:removal(key) | :reference(key, _, _)) => (:record(key), :record(key))
+  }
+}
+
+fn can_settle(choice: Choice, topic: Topic) -> Bool {
+  match choice {
+    :ours | :theirs => topic is :record(:field(_, _))
+  }
+}
+
+// Refuses a line that fits no conflict in the final list, since it may be left from another merge.
+pub fn check_needed(all: [Choices], conflicts: [Notice]) fails Refusal {
+  var needed = Set<(Size, Subject)>()
+  for notice in conflicts {
+    (narrow, wide) = subjects(notice.topic)
+    for subject in [narrow, wide] {
+      if all[notice.section].answer_in(subject, notice.topic) is not none {
+        needed.add((notice.section, subject))
+      }
+    }
+  }
+
+  for section, each in all {
+    for subject, line in each.lines {
+      if not needed.has((section, subject)) {
+        fail line.refusal("there's no conflict there that `{line.choice}` could settle")
+      }
+    }
+  }
+}

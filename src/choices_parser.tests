@@ -24,7 +24,7 @@ fn parsed(file: [u8]) -> Text {
         :field(key, column) => "{display.record_name(section, key)} column {column}"
       }
 
-      parts.push("{line.number} {name} {if line.choice is :ours { "ours" } else { "theirs" }}")
+      parts.push("{line.number} {name} {line.choice}")
     }
   }
 

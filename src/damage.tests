@@ -1,5 +1,6 @@
 // Damages a sample file from examples/, which uses most of the layout language.
 import ./display { Display }
+import ./choices
 import ./document { Dictionary }
 import ./layout_parser
 import ./merge { merge_documents }
@@ -18,7 +19,14 @@ test "a damaged copy is refused, or else whatever it changed is kept" (damage: L
   var dictionary = Dictionary.new(layout.sections.size)
   before = read_document(layout, original, edit dictionary).document
   after = (read_document(layout, file, edit dictionary) catch _ { return }).document
-  outcome = merge_documents(layout, dictionary, before, before, after)
+  outcome = merge_documents(
+    layout,
+    dictionary,
+    before,
+    before,
+    after,
+    choices.none_for(layout.sections.size),
+  )
   merged = write_document(layout, outcome.document, edit dictionary)
   result = read_document(layout, merged, edit dictionary).document
 

@@ -1,5 +1,6 @@
 // Helpers that let a test write its layout and its files in a line or two.
 import codec
+import ./choices_parser
 import ./display { Display }
 import ./document { Dictionary }
 import ./layout { Layout }
@@ -29,14 +30,21 @@ pub fn shown(short: Str, file: [u8]) -> Text {
   Display { layout, dictionary }.document(reading.document)
 }
 
-// Takes three files in hex. Returns the merged file, and a line for each conflict.
-pub fn merged(short: Str, original: Str, ours: Str, theirs: Str) -> (List<u8>, List<Text>) {
+// Takes three files in hex, and any choices. Returns the merged file, and a line for each conflict.
+pub fn merged(
+  short: Str,
+  original: Str,
+  ours: Str,
+  theirs: Str,
+  choices: Str = "",
+) -> (List<u8>, List<Text>) {
   layout = short_layout(short)
   var dictionary = Dictionary.new(layout.sections.size)
   first = reader.read_document(layout, hex(original), edit dictionary).document
   second = reader.read_document(layout, hex(ours), edit dictionary).document
   third = reader.read_document(layout, hex(theirs), edit dictionary).document
-  outcome = merge.merge_documents(layout, dictionary, first, second, third)
+  chosen = choices_parser.parse(choices, layout, edit dictionary)
+  outcome = merge.merge_documents(layout, dictionary, first, second, third, chosen)
   lines = outcome.conflicts.map(notice => notice.line)
   (writer.write_document(layout, outcome.document, edit dictionary), lines)
 }

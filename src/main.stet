@@ -2,6 +2,8 @@
 import cli
 import io
 import system
+import ./choices { Choices, Refusal }
+import ./choices_parser
 import ./display { Display }
 import ./document { Dictionary, Document }
 import ./layout { Layout }
@@ -21,7 +23,8 @@ data Files {
   original: cli.File,
   ours: cli.File,
   theirs: cli.File,
-  out: cli.File,  // where to write the merged file
+  out: cli.File,       // where to write the merged file
+  choices: cli.File?,  // settle conflicts by its lines, such as `items[11].price: theirs`
 }
 
 Command is cli.Cli
@@ -31,7 +34,8 @@ Files is cli.Cli {
   original as "ORIGINAL",
   ours as "OURS",
   theirs as "THEIRS",
-  out as "-o --out MERGED"
+  out as "-o --out MERGED",
+  choices as "--choices FILE"
 }
 
 data Trouble { message: Text }
@@ -77,12 +81,12 @@ fn run(command: Command) -> u8 {
 }
 
 fn merge(files: Files) -> u8 {
-  // It prints a line for each conflict and nothing else, and returns 1 exactly if there is one.
+  // It prints a line for each conflict and nothing else, and returns 1 exactly if one is unsettled.
   claim merge_documents.calls.size <= 1
   claim if succeeds {
-    any merge_documents(_, _, _, _, _) returned outcome {
+    any merge_documents(_, _, _, _, _, _) returned outcome {
       io.printed() == listing(outcome.conflicts)
-        and result == if outcome.conflicts.is_empty() { 0 } else { 1 }
+        and result == if outcome.conflicts.any(notice => notice.choice is none) { 1 } else { 0 }
     }
   }
 
@@ -91,14 +95,19 @@ fn merge(files: Files) -> u8 {
 
   // What's saved is the merge of the three files, each in its own role.
   claim if succeeds { io.save returned _ }
-  claim before merge_documents(_, _, original, ours, theirs) {
+  claim before merge_documents(_, _, original, ours, theirs, _) {
     was_loaded(files.original.path(), original)
       and was_loaded(files.ours.path(), ours)
       and was_loaded(files.theirs.path(), theirs)
   }
 
+  // The only choices are the user's.
+  claim before merge_documents(_, _, _, _, _, chosen) {
+    any load_choices(_, from, _) returned loaded { from == files.choices and loaded == chosen }
+  }
+
   claim before writer.write_document(_, document, _) {
-    any merge_documents(_, _, _, _, _) returned outcome { outcome.document == document }
+    any merge_documents(_, _, _, _, _, _) returned outcome { outcome.document == document }
   }
 
   claim before io.save(path, bytes, _) {
@@ -112,6 +121,7 @@ fn merge(files: Files) -> u8 {
       and io.is_same_file(files.original.path(), path) returned false
       and io.is_same_file(files.ours.path(), path) returned false
       and io.is_same_file(files.theirs.path(), path) returned false
+      and (files.choices is not some(file) or io.is_same_file(file.path(), path) returned false)
   }
 
   out = files.out.path()
@@ -119,20 +129,28 @@ fn merge(files: Files) -> u8 {
   refuse_to_overwrite(files.original.path(), out)
   refuse_to_overwrite(files.ours.path(), out)
   refuse_to_overwrite(files.theirs.path(), out)
+  if files.choices is some(file) { refuse_to_overwrite(file.path(), out) }
 
   layout = load_layout(files.layout.path())
   var dictionary = Dictionary.new(layout.sections.size)
   original = load_document(layout, files.original.path(), edit dictionary)
   ours = load_document(layout, files.ours.path(), edit dictionary)
   theirs = load_document(layout, files.theirs.path(), edit dictionary)
-  outcome = merge_documents(layout, dictionary, original, ours, theirs)
+  outcome = {
+    chosen = load_choices(layout, files.choices, edit dictionary)
+    merge_documents(layout, dictionary, original, ours, theirs, chosen)
+  } catch Refusal(refusal) {
+    file = files.choices else panic("only a line of the choices can be refused")
+    fail Trouble { message: "{file.path()}:{refusal.line}: {refusal.reason}" }
+  }
+
   merged = writer.write_document(layout, outcome.document, edit dictionary) catch e {
     fail Trouble { message: "the merged records don't fit the layout: {e}" }
   }
 
   print_conflicts(outcome.conflicts)
   io.save(out, merged)
-  if outcome.conflicts.is_empty() { 0 } else { exit_conflicts }
+  if outcome.is_settled() { 0 } else { exit_conflicts }
 }
 
 spec fn was_loaded(path: Path, document: Document) -> Bool {
@@ -172,6 +190,23 @@ fn show(layout: Layout, path: Path) -> u8 {
 fn load_layout(path: Path) -> Layout {
   text = io.read_text(path)
   layout_parser.parse(text) catch e { fail Trouble { message: "{path}:{e.line}: {e.message}" } }
+}
+
+fn load_choices(layout: Layout, file: cli.File?, edit dictionary: Dictionary) -> List<Choices> {
+  // They're what the parser made of the whole of that file, and there are none without one.
+  claim if succeeds {
+    match file {
+      none => result.all(each => each.lines.is_empty())
+      some(named) => any io.read(from, _) returned contents {
+        from == named.path() and any choices_parser.parse(bytes, _, _) returned parsed {
+          bytes == contents and parsed == result
+        }
+      }
+    }
+  }
+
+  named = file else return choices.none_for(layout.sections.size)
+  choices_parser.parse(io.read(named.path()), layout, edit dictionary)
 }
 
 fn load_document(layout: Layout, path: Path, edit dictionary: Dictionary) -> Document {

@@ -163,6 +163,88 @@ test "two merges to one file act as if one ran after the other" with scenarios {
   with_tool(() => check_concurrent(clean_merge, conflicting_merge))
 }
 
+const chosen_merge = "{conflicting_merge} --choices choices"
+
+test "a merge exits with 0 once each conflict is settled" with scenarios {
+  line = "items[1].attack: both changed it from 10, ours to 12 and theirs to 8"
+  with_tool(() => {
+    write_file("choices", "")
+    expect run_command(chosen_merge)
+      == CommandResult { exit_code: 1, stdout: "{line}; kept ours\n" }
+    expect read_file_bytes("merged") == hex("'EQ 02  01 0c 14  02 0b 16")
+
+    write_file("choices", "items[1].attack: theirs")
+    expect run_command(chosen_merge) == CommandResult { stdout: "{line}; chose theirs\n" }
+    expect read_file_bytes("merged") == weaker
+  })
+}
+
+test "the choices are an input like the others" with scenarios {
+  with_tool(() => {
+    expect run_command(chosen_merge) == trouble("choices: no such file or folder")
+
+    write_file("choices", "items[1]: ours\nitems[1]: theirs")
+    expect run_command(chosen_merge) == trouble("choices:2: line 1 has the same name")
+    expect read_file_bytes("merged") is none
+
+    write_file("choices", "items[1]: ours")
+    expect run_command("merge layout original stronger weaker -o ./choices --choices choices")
+      == trouble("./choices is one of the inputs")
+    expect read_file_bytes("choices") == concat(["items[1]: ours"])
+  })
+}
+
+const linked_layout = `
+  endian little
+  header {
+    count of items: u8
+  }
+  table items {
+    key id: u8
+    price: u8
+    weight: u8
+    upgrade: u8 row of items or 127
+  }
+  `
+
+// Takes the files in hex. Returns the command's result and the merged file, if there is one.
+fn merge_by(choices: Str, base: Str, ours: Str, theirs: Str) -> (CommandResult, List<u8>?) {
+  write_file("linked", linked_layout)
+  write_file("base", hex(base))
+  write_file("ours", hex(ours))
+  write_file("theirs", hex(theirs))
+  write_file("choices", choices)
+  outcome = run_command("merge linked base ours theirs -o merged --choices choices")
+  (outcome, read_file_bytes("merged"))
+}
+
+test "conflicts that no line names are left, and a choice can raise a new one" with scenarios {
+  stdout = `
+    items[1].price: both changed it from 10, ours to 11 and theirs to 12; chose theirs
+    items[1].weight: both changed it from 1, ours to 5 and theirs to 7; chose ours
+    items[2].upgrade: both changed it from none, ours to items[3] and theirs to items[4] (but ours removed items[4]); chose theirs
+    items[3].price: both changed it from 30, ours to 31 and theirs to 32; kept ours
+    items[4]: ours removed it, but items[2].upgrade refers to it; kept the record
+
+    `
+  with_tool(() => {
+    expect merge_by(
+      "# after the balance meeting\nitems[1].weight: ours\nitems[1]: theirs\n\nitems[2].upgrade: theirs\n",
+      "04 010a017f 0214027f 031e037f 0428047f",
+      "03 010b0501 02140202 031f037f",
+      "04 010c077f 02140203 0320037f 0428047f",
+    ) == (CommandResult { exit_code: 1, stdout }, hex("04 010c0501 02140203 031f037f 0428047f"))
+  })
+}
+
+test "a line that settles nothing is refused, with no list and no file" with scenarios {
+  choices = "items[1].price: theirs\nitems[1].weight: theirs\n"
+  with_tool(() => {
+    expect merge_by(choices, "01 010a017f", "01 010b057f", "01 010c017f")
+      == (trouble("choices:2: there's no conflict there that `theirs` could settle"), none)
+  })
+}
+
 const examples = embed "../examples/"
 
 test "the example in README.md" with scenarios {

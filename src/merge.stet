@@ -1,4 +1,5 @@
 // Merges three documents into one, and lists their conflicts.
+import ./choices { Choice, Choices, Refusal, check_needed }
 import ./display { Display }
 import ./document { Dictionary, Document, Key, Table, is_well_formed }
 import ./layout { Layout }
@@ -11,38 +12,56 @@ part merge_rules, merge_proofs
 
 pub data Outcome { document: Document, conflicts: List<Notice> }
 
+pub fn Outcome.is_settled(self) -> Bool { @conflicts.all(notice => notice.choice is not none) }
+
+// `choices` has an item for each section.
 pub fn merge_documents(
   layout: Layout,
   dictionary: Dictionary,
   take original: Document,
   take ours: Document,
   take theirs: Document,
-) -> Outcome {
+  choices: [Choices],
+) -> Outcome fails Refusal {
   spec inputs = Inputs {
     layout,
     dictionary,
     original: old original,
     ours: old ours,
     theirs: old theirs,
+    choices,
   }
 
   proved require inputs.are_well_formed()
   proved require is_closed(ours, layout, dictionary) and is_closed(theirs, layout, dictionary)
 
-  claim is_well_formed(result.document, layout)
-  claim inputs.has_merged_fields(result)
-  claim inputs.has_merged_orders(result)
-  claim inputs.reports_removed_targets(result)
-  claim every notice in result.conflicts { inputs.is_cause_of(notice, result.document) }
-  claim every notice in result.conflicts { inputs.is_resolved(notice, result.document) }
+  // Only a line of the choices can be refused.
+  claim if choices.all(each => each.lines.is_empty()) { succeeds }
+
+  claim if succeeds { is_well_formed(result.document, layout) }
+  claim if succeeds { inputs.has_merged_fields(result) }
+  claim if succeeds { inputs.has_merged_orders(result) }
+  claim if succeeds { inputs.reports_removed_targets(result) }
+  claim if succeeds {
+    every notice in result.conflicts { inputs.is_cause_of(notice, result.document) }
+  }
+
+  claim if succeeds {
+    every notice in result.conflicts { inputs.is_settled_as_named(notice) }
+  }
+
+  claim if succeeds {
+    every notice in result.conflicts { inputs.is_resolved(notice, result.document) }
+  }
 
   // A merge never leaves a reference dangling.
-  claim is_closed(result.document, layout, dictionary)
+  claim if succeeds { is_closed(result.document, layout, dictionary) }
 
-  var tables = merge_tables(layout.sections.size, original, ours, theirs)
+  var tables = merge_tables(original, ours, theirs, choices)
   references.keep_referenced(layout, dictionary, edit tables)
   orders = List.filled_by(tables.size, i => order.of_section(layout, dictionary, i, tables[i]))
   conflicts = Report { display: Display { layout, dictionary }, tables }.notices(orders)
+  check_needed(choices, conflicts)
 
   spec merged = tables
   spec all_orders = orders
@@ -73,12 +92,13 @@ fn into_document(take tables: List<Merged>, take orders: List<Order>) -> Documen
 }
 
 fn merge_tables(
-  count: Size,
   take original: Document,
   take ours: Document,
   take theirs: Document,
+  choices: [Choices],
 ) -> List<Merged> {
-  claim result.size == count
+  claim result.size == choices.size
+  claim every section, table in result { identical(table.choices, choices[section]) }
   claim every table in result {
     every conflict in table.conflicts { conflict is not :reference(_, _, _) }
   }
@@ -88,7 +108,7 @@ fn merge_tables(
   }
 
   var tables = List<Merged>()
-  for section in 0..count {
+  for section in 0..choices.size {
     invariant original == (old original)[section..]
       and ours == (old ours)[section..]
       and theirs == (old theirs)[section..]
@@ -97,7 +117,7 @@ fn merge_tables(
     }
 
     copies = Copies { original: original.remove(0), ours: ours.remove(0), theirs: theirs.remove(0) }
-    tables.push(Merged(copies))
+    tables.push(Merged(copies, choices[section]))
   }
 
   tables

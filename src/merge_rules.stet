@@ -7,12 +7,14 @@ spec data Inputs {
   original: [Table],
   ours: [Table],
   theirs: [Table],
+  choices: [Choices],
 }
 
 spec fn Inputs.are_well_formed(self) -> Bool {
   is_well_formed(@original, @layout)
     and is_well_formed(@ours, @layout)
     and is_well_formed(@theirs, @layout)
+    and @choices.size == @layout.sections.size
 }
 
 spec fn Inputs.copies(self, section: Int) -> Copies {
@@ -109,13 +111,28 @@ spec fn Inputs.is_cause_of(self, notice: Notice, merged: [Table]) -> Bool {
   }
 }
 
+// Rule 9: a conflict is settled exactly if a line names it, with a choice that suits it.
+spec fn Inputs.is_settled_as_named(self, notice: Notice) -> Bool {
+  choices = @choices.get(notice.section) else return false
+  notice.choice == match notice.topic {
+    :record(:field(key, column)) =>
+      side(choices.get(:field(key, column))) else side(choices.get(:record(key)))
+    else => none
+  }
+}
+
+spec fn side(choice: Choice?) -> Choice? {
+  if choice is some(:ours | :theirs) { choice } else { none }
+}
+
 // A conflict excuses a lost change, so this says what's there instead. It's what the conflict's
-// line tells the user: "kept ours" or "kept the record".
+// line tells the user: "kept ours", "kept the record", or what was chosen.
 spec fn Inputs.is_resolved(self, notice: Notice, merged: [Table]) -> Bool {
-  notice.section < merged.size and notice.section < @ours.size and match notice.topic {
+  preferred = if notice.choice == :theirs { @theirs } else { @ours }
+  notice.section < merged.size and notice.section < preferred.size and match notice.topic {
     :order => true
     :record(:field(key, column)) =>
-      value(merged[notice.section], key, column) == value(@ours[notice.section], key, column)
+      value(merged[notice.section], key, column) == value(preferred[notice.section], key, column)
     :record(:removal(key) | :reference(key, _, _)) => merged[notice.section].has(key)
   }
 }

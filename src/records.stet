@@ -1,4 +1,5 @@
 // Merges the records of one table, field by field. It knows nothing of layouts or of order.
+import ./choices { Choices }
 import ./document { Key, Table }
 
 pub data Copies { original: Table, ours: Table, theirs: Table }
@@ -7,7 +8,7 @@ pub data Copies { original: Table, ours: Table, theirs: Table }
 pub data RecordId { section: Size, key: Key }
 
 pub type Conflict =
-  // The two sides gave a field different new values. Ours is kept.
+  // The two sides gave a field different new values. Ours is kept, unless theirs is chosen.
   | field(key: Key, column: Size)
   // One side removed a record that the other changed. It's kept.
   | removal(key: Key)
@@ -23,6 +24,7 @@ pub fn Conflict.key(self) -> Key {
 // `columns` also has the cells of a record that one side removed, so that it can be kept after all.
 pub type Merged {
   pub readonly copies: Copies,
+  pub readonly choices: Choices,
   pub readonly is_kept: List<Bool>,
   pub readonly columns: List<List<u64>>,
   pub readonly conflicts: List<Conflict>,
@@ -56,7 +58,9 @@ pub type Merged {
 
   // The cells don't depend on `is_kept`, so keeping a record later can't break those rules.
   claim every key in 0..@is_kept.size {
-    every column in 0..@columns.size { @columns[column][key] == chosen(@copies, key, column) }
+    every column in 0..@columns.size {
+      @columns[column][key] == chosen(@copies, @choices, key, column)
+    }
   }
 
   // Naming everything would satisfy the rules, so each conflict also has to have a cause.
@@ -132,10 +136,12 @@ spec fn Copies.is_reported(self, key: Key, conflicts: [Conflict]) -> Bool {
   }
 }
 
-spec fn chosen(copies: Copies, key: Int, column: Int) -> u64 {
+spec fn chosen(copies: Copies, choices: Choices, key: Key, column: Size) -> u64 {
   ours = value(copies.ours, key, column)
   theirs = value(copies.theirs, key, column)
-  if ours == value(copies.original, key, column) {
+  if ours == value(copies.original, key, column)
+      or (all_differ(copies, key, column)
+        and choices.prefers_theirs(:record(:field(key, column)))) {
     theirs else ours else 0
   } else {
     ours else theirs else 0
@@ -152,12 +158,12 @@ pub fn Copies.is_removed_by_one(self, key: Key) -> Bool {
   @original.has(key) and @ours.has(key) != @theirs.has(key)
 }
 
-pub fn Merged.new(take copies: Copies) -> Merged {
+pub fn Merged.new(take copies: Copies, take choices: Choices = Choices {}) -> Merged {
   claim every conflict in result.conflicts { conflict is not :reference(_, _, _) }
 
   key_count = copies.key_count()
   is_kept = List.filled_by(key_count, key => copies.keeps(key))
-  columns = List.filled_by(copies.width(), column => copies.merged_column(column))
+  columns = List.filled_by(copies.width(), column => copies.merged_column(column, choices))
   var conflicts = List<Conflict>()
   for key in 0..key_count {
     // Each clash so far is named.
@@ -173,18 +179,21 @@ pub fn Merged.new(take copies: Copies) -> Merged {
 
   // Without this step, the search for a proof of the rules only just finishes.
   prove every key in 0..key_count {
-    every column in 0..copies.width() { copies.is_merged(key, column, is_kept[key], conflicts) }
+    every column in 0..copies.width() {
+      copies.is_merged(choices, key, column, is_kept[key], conflicts)
+    }
   } by {
-    field_obeys_rules(copies, key, column, is_kept[key], conflicts)
+    field_obeys_rules(copies, choices, key, column, is_kept[key], conflicts)
   }
 
-  Merged { copies, is_kept, columns, conflicts }
+  Merged { copies, choices, is_kept, columns, conflicts }
 }
 
 spec fn Copies.is_merged(
   self,
+  choices: Choices,
   key: Key,
-  column: Int,
+  column: Size,
   is_kept: Bool,
   conflicts: [Conflict],
 ) -> Bool {
@@ -192,23 +201,22 @@ spec fn Copies.is_merged(
     value(@original, key, column),
     value(@ours, key, column),
     value(@theirs, key, column),
-    merged: if is_kept { chosen(self, key, column) } else { none },
+    merged: if is_kept { chosen(self, choices, key, column) } else { none },
     is_named: conflicts.any(conflict => names(conflict, key, column)),
   )
 }
 
 proof fn field_obeys_rules(
   copies: Copies,
+  choices: Choices,
   key: Key,
-  column: Int,
+  column: Size,
   is_kept: Bool,
   conflicts: [Conflict],
 ) {
-  require 0 <= column < copies.width(),
-    is_kept == copies.keeps(key),
-    copies.is_reported(key, conflicts)
+  require column < copies.width(), is_kept == copies.keeps(key), copies.is_reported(key, conflicts)
 
-  claim copies.is_merged(key, column, is_kept, conflicts)
+  claim copies.is_merged(choices, key, column, is_kept, conflicts)
 }
 
 pub fn Merged.keep_for_reference(edit self, key: Key, referrer: RecordId, column: Size) {
@@ -249,17 +257,20 @@ fn Copies.is_new_or_changed(self, side: Table, key: Key) -> Bool {
   false
 }
 
-fn Copies.merged_column(self, column: Size) -> List<u64> {
+fn Copies.merged_column(self, column: Size, choices: Choices) -> List<u64> {
   require column < @width()
 
   claim result.size == @key_count()
-  claim every key in 0..result.size { result[key] == chosen(self, key, column) }
+  claim every key in 0..result.size { result[key] == chosen(self, choices, key, column) }
 
   original = @original.columns[column]
   ours = @ours.columns[column]
   theirs = @theirs.columns[column]
   List.filled_by(@key_count(), key => match (@ours.has(key), @theirs.has(key)) {
     (true, true) if @original.has(key) and ours[key] == original[key] => theirs[key]
+    (true, true)
+      if @clashes(key, column) and choices.prefers_theirs(:record(:field(key, column))) =>
+        theirs[key]
     (true, _) => ours[key]
     (false, true) => theirs[key]
     (false, false) => 0
@@ -281,14 +292,16 @@ fn Copies.add_conflicts(self, key: Key, edit conflicts: List<Conflict>) {
   }
 
   for column in 0..@width() {
-    ours = @ours.columns[column][key]
-    theirs = @theirs.columns[column][key]
-    if ours == theirs { continue }
-    if @original.has(key) {
-      original = @original.columns[column][key]
-      if ours == original or theirs == original { continue }
-    }
-
-    conflicts.push(:field(key, column))
+    if @clashes(key, column) { conflicts.push(:field(key, column)) }
   }
+}
+
+// Whether the two sides, which both have the record, gave its field different new values.
+fn Copies.clashes(self, key: Key, column: Size) -> Bool {
+  ours = @ours.columns[column][key]
+  theirs = @theirs.columns[column][key]
+  if ours == theirs { return false }
+  if not @original.has(key) { return true }
+  original = @original.columns[column][key]
+  ours != original and theirs != original
 }

@@ -1,5 +1,6 @@
 // Puts conflicts into words. Each line starts with the field, the record or the table that it's
-// about, and ends with what the merged file has.
+// about, and ends with what the merged file has, or with what was chosen.
+import ./choices { Choice }
 import ./display { Display }
 import ./document { Key, Table }
 import ./order { Order }
@@ -8,8 +9,8 @@ import ./references
 
 pub data Report { display: Display, tables: [Merged] }
 
-// A conflict, and the line that tells the user about it.
-pub data Notice { section: Size, topic: Topic, line: Text }
+// A conflict, the choice that settled it if one did, and the line that tells the user about it.
+pub data Notice { section: Size, topic: Topic, choice: Choice?, line: Text }
 pub type Topic = record(Conflict) | order
 
 pub fn Report.notices(self, orders: [Order]) -> List<Notice> {
@@ -24,6 +25,7 @@ pub fn Report.notices(self, orders: [Order]) -> List<Notice> {
 
   // Each line starts with the name of what it's about.
   claim every notice in result { @starts_with_subject(notice) }
+  claim every notice in result { @is_answered(notice) }
 
   var notices = List<Notice>()
   for section, table in @tables {
@@ -48,14 +50,10 @@ pub fn Report.notices(self, orders: [Order]) -> List<Notice> {
         }
       }
 
-      notices.push(Notice { section, topic: :record(conflict), line: @line(section, conflict) })
+      notices.push(@notice(section, :record(conflict)))
     }
 
-    if orders[section].is_conflict {
-      name = @display.layout.sections[section].name
-      line = "{name}: both ordered the records differently; kept the order of ours"
-      notices.push(Notice { section, topic: :order, line })
-    }
+    if orders[section].is_conflict { notices.push(@notice(section, :order)) }
   }
 
   notices
@@ -73,6 +71,11 @@ fn Report.starts_with_subject(self, notice: Notice) -> Bool {
   notice.line.starts_with("{subject}: ")
 }
 
+spec fn Report.is_answered(self, notice: Notice) -> Bool {
+  notice.section < @tables.size
+    and notice.choice == @tables[notice.section].choices.answer(notice.topic)
+}
+
 pub spec fn mentions(notices: [Notice], section: Int, topic: Topic) -> Bool {
   notices.any(notice => notice.section == section and notice.topic == topic)
 }
@@ -84,11 +87,31 @@ pub spec fn is_raised(topic: Topic, section: Size, tables: [Merged], orders: [Or
   }
 }
 
-fn Report.line(self, section: Size, conflict: Conflict) -> Text {
-  match conflict {
-    :field(key, column) => @field_line(section, key, column)
-    :removal(key) => @removal_line(section, key, @changes(section, key))
-    :reference(key, referrer, column) => @removal_line(
+fn Report.notice(self, section: Size, topic: Topic) -> Notice {
+  choice = @tables[section].choices.answer(topic)
+  var line = @description(section, topic)
+  match choice {
+    some(chosen) => line.add("; chose {chosen}")
+    none => line.add("; {unsettled_ending(topic)}")
+  }
+
+  Notice { section, topic, choice, line }
+}
+
+fn unsettled_ending(topic: Topic) -> Str {
+  match topic {
+    :order => "kept the order of ours"
+    :record(:field(_, _)) => "kept ours"
+    :record(:removal(_) | :reference(_, _, _)) => "kept the record"
+  }
+}
+
+fn Report.description(self, section: Size, topic: Topic) -> Text {
+  match topic {
+    :order => "{@display.layout.sections[section].name}: both ordered the records differently"
+    :record(:field(key, column)) => @field_line(section, key, column)
+    :record(:removal(key)) => @removal_line(section, key, @changes(section, key))
+    :record(:reference(key, referrer, column)) => @removal_line(
       section,
       key,
       "{@field_path(referrer.section, referrer.key, column)} refers to it",
@@ -106,10 +129,10 @@ fn Report.field_line(self, section: Size, key: Key, column: Size) -> Text {
     "both added the record, ours with {ours} and theirs with {theirs}"
   }
 
-  "{@field_path(section, key, column)}: {cause}; kept ours"
+  "{@field_path(section, key, column)}: {cause}"
 }
 
-// Their value isn't in the merged file, so the records that it refers to may not be either.
+// Unless their value is chosen, the records that it refers to may not be in the merged file.
 fn Report.removal_note(self, section: Size, key: Key, column: Size) -> Text {
   field = @display.layout.sections[section].shape.fields[column]
   cell = @tables[section].copies.theirs.columns[column][key]
@@ -120,7 +143,7 @@ fn Report.removal_note(self, section: Size, key: Key, column: Size) -> Text {
 
 fn Report.removal_line(self, section: Size, key: Key, objection: Str) -> Text {
   remover = if @tables[section].copies.ours.has(key) { "theirs" } else { "ours" }
-  "{@display.record_name(section, key)}: {remover} removed it, but {objection}; kept the record"
+  "{@display.record_name(section, key)}: {remover} removed it, but {objection}"
 }
 
 // What the side that still has the record did to it.

@@ -1,0 +1,63 @@
+import ./fixtures { hex, merged }
+
+const items = `
+  endian little; header (version: u8; count of items: u8)
+  table items (key id: u8; price: u8; weight: u8; upgrade: u8 key of items or 0)
+  `
+
+// Returns the merged file, and the start and the end of each conflict's line.
+fn settled(files: [Str; 3], choices: Str) -> (List<u8>, Text) {
+  (file, lines) = merged(items, files[0], files[1], files[2], choices)
+  (file, lines.map(line => "{line.cut(':').0}{line.cut_last(';').1 else ""}").join(", "))
+}
+
+fn refusal(files: [Str; 3], choices: Str) -> Text {
+  _ = settled(files, choices) catch Refusal(e) { return "{e.line}: {e.reason}" }
+  "it's accepted"
+}
+
+// Both changed the version and the price. Only ours changed the weight, and only theirs the
+// upgrade.
+const clash: [Str; 3] = ["01 01  010a0100", "02 01  010b0500", "03 01  010c0101"]
+
+test "a choice of side settles the fields that it names, and the others merge as ever" {
+  expect settled(clash, "items[1].price: theirs")
+    == (hex("02 01  010c0501"), "header.version kept ours, items[1].price chose theirs")
+  expect settled(clash, "items[1]: theirs\nheader.version: ours")
+    == (hex("02 01  010c0501"), "header.version chose ours, items[1].price chose theirs")
+  expect settled(clash, "header: theirs\nitems[1]: ours")
+    == (hex("03 01  010b0501"), "header.version chose theirs, items[1].price chose ours")
+}
+
+test "a field's own line comes before its record's, even if that leaves it nothing to settle" {
+  lines = each("items[1]: theirs\nitems[1].price: ours", "items[1].price: ours\nitems[1]: theirs")
+  expect settled(clash, lines)
+    == (hex("02 01  010b0501"), "header.version kept ours, items[1].price chose ours")
+}
+
+test "the fields of a record that both added can be chosen one by one" {
+  expect settled(["01 00", "01 01  010b0500", "01 01  010c0700"], "items[1].weight: theirs")
+    == (hex("01 01  010b0700"), "items[1].price kept ours, items[1].weight chose theirs")
+}
+
+// Each side makes item 1 refer to a record that the other removed.
+const crossed: [Str; 3] = [
+  "01 03  01000000 02000000 03000000",
+  "01 02  01000002 02000000",
+  "01 02  01000003 03000000",
+]
+
+test "removed records are kept for the references that were chosen" {
+  expect settled(crossed, "")
+    == (hex(crossed[1]), "items[1].upgrade kept ours, items[2] kept the record")
+  expect settled(crossed, "items[1].upgrade: theirs")
+    == (hex(crossed[2]), "items[1].upgrade chose theirs, items[3] kept the record")
+}
+
+test "a choice of side is refused where there's no such conflict" {
+  name = each("items[1].weight", "items[1].upgrade", "items[1].id", "items[9]", "items")
+  expect refusal(clash, "header: ours\n{name}: theirs")
+    == "2: there's no conflict there that `theirs` could settle"
+  expect refusal(crossed, "items[2]: ours")
+    == "1: there's no conflict there that `ours` could settle"
+}
