@@ -49,7 +49,7 @@ fn subjects(topic: Topic) -> (Subject, Subject) {
 
 fn can_settle(choice: Choice, topic: Topic) -> Bool {
   match choice {
-    :ours | :theirs => topic is :record(:field(_, _))
+    :ours | :theirs => topic is :order | :record(:field(_, _))
   }
 }
 

@@ -61,3 +61,23 @@ test "a choice of side is refused where there's no such conflict" {
   expect refusal(crossed, "items[2]: ours")
     == "1: there's no conflict there that `ours` could settle"
 }
+
+// Each side moves a record, and adds one at the end.
+const moved: [Str; 3] = [
+  "01 03  01000000 02000000 03000000",
+  "01 04  02000000 01000000 03000000 04000000",
+  "01 04  01000000 03000000 02000000 05000000",
+]
+
+test "their order is chosen as it would be with the copies swapped" {
+  (ours_first, _) = settled(moved, "")
+  (theirs_first, _) = settled([moved[0], moved[2], moved[1]], "")
+  expect ours_first != theirs_first
+  expect settled(moved, "items: ours") == (ours_first, "items chose ours")
+  expect settled(moved, "items: theirs") == (theirs_first, "items chose theirs")
+}
+
+test "an order can't be chosen if only one side moved records" {
+  expect refusal([moved[0], moved[1], moved[0]], "items: theirs")
+    == "1: there's no conflict there that `theirs` could settle"
+}

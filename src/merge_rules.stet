@@ -60,6 +60,7 @@ spec fn Inputs.has_merged_orders(self, outcome: Outcome) -> Bool {
       mentions(outcome.conflicts, section, :order),
       @layout.sections[section],
       @copies(section),
+      @choices[section].get(:order) == :theirs,
       table.is_present,
       table.columns,
       @dictionary,
@@ -117,6 +118,7 @@ spec fn Inputs.is_settled_as_named(self, notice: Notice) -> Bool {
   notice.choice == match notice.topic {
     :record(:field(key, column)) =>
       side(choices.get(:field(key, column))) else side(choices.get(:record(key)))
+    :order => side(choices.get(:order))
     else => none
   }
 }

@@ -17,13 +17,15 @@ pub fn of_section(layout: Layout, dictionary: Dictionary, section: Size, merged:
     result.is_conflict,
     layout.sections[section],
     merged.copies,
+    merged.choices.get(:order) == :theirs,
     merged.is_kept,
     merged.columns,
     dictionary,
   )
 
   described = layout.sections[section]
-  :table(key_column, true) = described.role else return merge(merged.copies, merged.is_kept)
+  :table(key_column, true) = described.role
+    else return merge(merged.copies, merged.is_kept, merged.choices.prefers_theirs(:order))
 
   var keys = weave(merged.copies.ours, merged.copies.theirs)
   keys.retain(key => merged.is_kept[key])
@@ -38,29 +40,29 @@ pub fn of_section(layout: Layout, dictionary: Dictionary, section: Size, merged:
 }
 
 // The original gives the order if both sides agree with it. Otherwise one side leads, which is the
-// one that moved records, or else ours. A record that only the other side has goes after the one
-// that it follows there, and after the leader's own additions.
-fn merge(copies: Copies, is_kept: [Bool]) -> Order {
+// one that moved records. If both did, it's ours unless theirs is chosen. A record that only the
+// other side has goes after the one that it follows there, and after the leader's own additions.
+fn merge(copies: Copies, is_kept: [Bool], prefers_theirs: Bool = false) -> Order {
   proved require can_merge(copies, is_kept)
 
   claim lists_each_once(result.keys, is_kept)
-  claim obeys_rules(result.keys, result.is_conflict, copies, is_kept)
+  claim obeys_rules(result.keys, result.is_conflict, copies, prefers_theirs, is_kept)
   claim loses_no_move(result.keys, copies, result.is_conflict)
   claim invents_no_move(result.keys, copies, is_kept)
 
   original = shared_keys(copies, copies.original)
   ours = shared_keys(copies, copies.ours)
   theirs = shared_keys(copies, copies.theirs)
+  is_conflict = ours != theirs and ours != original and theirs != original
   keys = if agree_with_original(copies) {
     follow_original(copies, is_kept)
-  } else if ours == original and theirs != original {
+  } else if (ours == original and theirs != original) or (is_conflict and prefers_theirs) {
     weave_kept(copies.theirs, copies.ours, is_kept)
   } else {
     weave_kept(copies.ours, copies.theirs, is_kept)
   }
 
-  is_conflict = ours != theirs and ours != original and theirs != original
-  proof rules_lose_no_move(keys, is_conflict, copies, is_kept)
+  proof rules_lose_no_move(keys, is_conflict, copies, prefers_theirs, is_kept)
   Order { keys, is_conflict }
 }
 
@@ -290,6 +292,7 @@ pub spec fn is_merged(
   is_conflict: Bool,
   section: Section,
   copies: Copies,
+  prefers_theirs: Bool,
   is_kept: [Bool],
   columns: [List<u64>],
   dictionary: Dictionary,
@@ -300,7 +303,7 @@ pub spec fn is_merged(
       and column < section.shape.fields.size
       and is_in_key_order(keys, columns[column], section.shape.fields[column].kind, dictionary)
   } else {
-    obeys_rules(keys, is_conflict, copies, is_kept)
+    obeys_rules(keys, is_conflict, copies, prefers_theirs, is_kept)
       and loses_no_move(keys, copies, is_conflict)
       and invents_no_move(keys, copies, is_kept)
   }
@@ -319,13 +322,19 @@ spec fn is_in_key_order(keys: [Key], cells: [u64], kind: Kind, dictionary: Dicti
 }
 
 // The order is that of the side that moved records, or else ours. It's a conflict if both did, in
-// different ways.
-spec fn obeys_rules(keys: [Key], is_conflict: Bool, copies: Copies, is_kept: [Bool]) -> Bool {
+// different ways, and then theirs can be chosen.
+spec fn obeys_rules(
+  keys: [Key],
+  is_conflict: Bool,
+  copies: Copies,
+  prefers_theirs: Bool,
+  is_kept: [Bool],
+) -> Bool {
   original = shared_part(copies.original.order, copies)
   ours = shared_part(copies.ours.order, copies)
   theirs = shared_part(copies.theirs.order, copies)
   is_conflict == (ours != original and theirs != original and ours != theirs)
-    and if ours == original and theirs != original {
+    and if (ours == original and theirs != original) or (is_conflict and prefers_theirs) {
       is_led_by(keys, copies.theirs, copies.ours, is_kept)
     } else {
       is_led_by(keys, copies.ours, copies.theirs, is_kept)

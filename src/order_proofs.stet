@@ -71,8 +71,14 @@ proof fn dropping_keeps_neighbors(keys: [Key], rows: [Key], leader: Table, is_ke
   }
 }
 
-proof fn rules_lose_no_move(keys: [Key], is_conflict: Bool, copies: Copies, is_kept: [Bool]) {
-  require obeys_rules(keys, is_conflict, copies, is_kept)
+proof fn rules_lose_no_move(
+  keys: [Key],
+  is_conflict: Bool,
+  copies: Copies,
+  prefers_theirs: Bool,
+  is_kept: [Bool],
+) {
+  require obeys_rules(keys, is_conflict, copies, prefers_theirs, is_kept)
   require every key: Key {
     if is_shared(key, copies) { is_kept.get(key) == true }
   }
