@@ -1,5 +1,6 @@
 // What the user has decided about conflicts. choices_parser reads it from a file.
 import ./document { Key }
+import ./records { Copies }
 import ./report { Notice, Topic }
 
 // The lines about one section, each under what it names.
@@ -10,7 +11,7 @@ pub type Subject = order | record(Key) | field(Key, column: Size)
 
 pub data Line { number: Int, choice: Choice }
 
-pub type Choice = ours | theirs
+pub type Choice = ours | theirs | keep | remove
 
 Choice is Shown {
   fn text(self) -> Text { @name }
@@ -33,6 +34,8 @@ pub fn Choices.answer(self, topic: Topic) -> Choice? {
 
 pub fn Choices.prefers_theirs(self, topic: Topic) -> Bool { @answer(topic) == :theirs }
 
+pub fn Choices.removes(self, key: Key) -> Bool { @get(:record(key)) == :remove }
+
 fn Choices.answer_in(self, subject: Subject, topic: Topic) -> Choice? {
   choice = try @get(subject)
   if can_settle(choice, topic) { choice } else { none }
@@ -50,6 +53,23 @@ fn subjects(topic: Topic) -> (Subject, Subject) {
 fn can_settle(choice: Choice, topic: Topic) -> Bool {
   match choice {
     :ours | :theirs => topic is :order | :record(:field(_, _))
+    :keep => topic is :record(:removal(_) | :reference(_, _, _))
+    :remove => topic is :record(:removal(_))
+  }
+}
+
+// A choice can only confirm a removal that one side made.
+pub fn Choices.check_removals(self, copies: Copies) fails Refusal {
+  claim if succeeds {
+    every key: Key {
+      if @removes(key) { copies.is_removed_by_one(key) }
+    }
+  }
+
+  for subject, line in @lines {
+    if line.choice is :remove and not (subject is :record(key) and copies.is_removed_by_one(key)) {
+      fail line.refusal("`remove` is only for a record that just one side removed")
+    }
   }
 }
 
@@ -67,7 +87,7 @@ pub fn check_needed(all: [Choices], conflicts: [Notice]) fails Refusal {
 
   for section, each in all {
     for subject, line in each.lines {
-      if not needed.has((section, subject)) {
+      if line.choice is :ours | :theirs | :keep and not needed.has((section, subject)) {
         fail line.refusal("there's no conflict there that `{line.choice}` could settle")
       }
     }

@@ -81,3 +81,51 @@ test "an order can't be chosen if only one side moved records" {
   expect refusal([moved[0], moved[1], moved[0]], "items: theirs")
     == "1: there's no conflict there that `theirs` could settle"
 }
+
+// Ours removes every record. Theirs changes item 1, which refers to 2, and that refers back to it.
+const removed: [Str; 3] = [
+  "01 03  010a0002 02140001 031e0000",
+  "01 00",
+  "01 03  010b0002 02140001 031e0000",
+]
+
+test "`keep` settles each conflict that keeps its record, and no other" {
+  expect settled(removed, "items[1]: keep")
+    == (
+      hex("01 02  010b0002 02140001"),
+      "items[1] chose keep, items[1] chose keep, items[2] kept the record",
+    )
+}
+
+test "a record that's removed takes with it those that only it referred to" {
+  files = each(removed, [removed[0], removed[2], removed[1]])
+  lines = each("items[1]: remove", "items[2]: remove\nitems[1]: remove\nitems[3]: remove")
+  expect settled(files, lines) == (hex("01 00"), "items[1] chose remove")
+}
+
+test "`keep` is refused for a record that no conflict keeps" {
+  reason = "there's no conflict there that `keep` could settle"
+  expect refusal(removed, "items[3]: keep") == "1: {reason}"
+  expect refusal(removed, "items[1]: remove\nitems[2]: keep") == "2: {reason}"
+  expect refusal(clash, "{each("items[1]", "items[1].price", "header")}: keep") == "1: {reason}"
+  expect refusal(moved, "items: keep") == "1: {reason}"
+  expect settled(crossed, "items[1]: theirs\nitems[3]: keep").1
+    == "items[1].upgrade chose theirs, items[3] chose keep"
+  expect refusal(crossed, "items[1]: theirs\nitems[2]: keep") == "2: {reason}"
+}
+
+test "`remove` is refused unless just one side removed the record" {
+  reason = "1: `remove` is only for a record that just one side removed"
+  name = each("items[1]", "items[4]", "items[9]", "items", "header")
+  expect refusal(moved, "{name}: remove") == reason
+  expect refusal(removed, "items[1].price: remove") == reason
+  expect refusal([removed[0], removed[1], removed[1]], "items[1]: remove") == reason
+}
+
+test "`remove` is refused if the chosen values refer to the record" {
+  expect refusal(removed, "items[2]: remove")
+    == "1: it can't be removed, since items[1].upgrade refers to it"
+  expect refusal(crossed, "items[1]: theirs\nitems[3]: remove")
+    == "2: it can't be removed, since items[1].upgrade refers to it"
+  expect settled(crossed, "items[1]: theirs\nitems[2]: remove").0 == hex(crossed[2])
+}

@@ -86,7 +86,11 @@ fn parse_choice(word: Str) -> Choice fails Mistake {
   match word {
     "ours" => :ours
     "theirs" => :theirs
-    else => fail Mistake { reason: "expected `ours` or `theirs`, but found `{word}`" }
+    "keep" => :keep
+    "remove" => :remove
+    else => fail Mistake {
+      reason: "expected `ours`, `theirs`, `keep` or `remove`, but found `{word}`",
+    }
   }
 }
 

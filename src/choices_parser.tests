@@ -36,6 +36,7 @@ test parsed {
   "header: ours\nheader.version: theirs"     => "1 header ours; 2 header column 0 theirs"
   "items: theirs\nitems2: ours"              => "1 order of 1 theirs; 2 order of 2 ours"
   "items[255]: ours\nitems[255].price: theirs" => "1 items[255] ours; 2 items[255] column 1 theirs"
+  "items[1]: keep\nitems[2]: remove"         => "1 items[1] keep; 2 items[2] remove"
   "items[0].flags.tier: ours"                => "1 items[0] column 2 ours"
   "items[0].resist[1]: ours"                 => "1 items[0] column 4 ours"
   `items[0]."a: b": ours`                    => "1 items[0] column 5 ours"
@@ -56,7 +57,7 @@ test parsed {
   "header[0]: ours"                          => "1: expected `:` and a choice after the name"
   "items[1: ours"                            => "1: expected `]` after the key"
   "items[1].flags: ours"                     => "1: items has no field `flags`"
-  "items[1]: ours # why"                     => "1: expected `ours` or `theirs`, but found `ours # why`"
+  "items[1]: ours # why"                     => "1: expected `ours`, `theirs`, `keep` or `remove`, but found `ours # why`"
 }
 
 test "a key is only understood as `show` prints it" {

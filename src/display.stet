@@ -28,6 +28,11 @@ pub fn Display.record_name(self, section: Size, key: Key) -> Text {
   "{described.name}[{@value(key_field, @dictionary.key_cell(section, key))}]"
 }
 
+// As in `items[7].price`.
+pub fn Display.field_path(self, section: Size, key: Key, column: Size) -> Text {
+  "{@record_name(section, key)}.{@layout.sections[section].shape.fields[column].name}"
+}
+
 pub fn Display.value(self, field: Field, cell: u64) -> Text {
   match field.kind {
     :number(slot, format) => number(cell, slot.width, format)

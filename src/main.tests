@@ -245,6 +245,34 @@ test "a line that settles nothing is refused, with no list and no file" with sce
   })
 }
 
+test "an order and two removals are settled, in a file from Windows" with scenarios {
+  stdout = `
+    items[4]: ours removed it, but theirs changed price from 40 to 41; chose remove
+    items[5]: ours removed it, but theirs changed price from 50 to 51; chose keep
+    items: both ordered the records differently; chose theirs
+
+    `
+  with_tool(() => {
+    expect merge_by(
+      "items: theirs\r\nitems[4]: remove\r\nitems[5]: keep\r\n",
+      "06 010a017f 0214027f 031e037f 04280405 0532057f 063c067f",
+      "03 0214027f 010a017f 031e037f",
+      "06 010a017f 031e037f 0214027f 04290405 0533057f 063c067f",
+    ) == (CommandResult { stdout }, hex("04 010a017f 031e037f 0214027f 0533057f"))
+  })
+}
+
+test "a record that's still referred to isn't removed" with scenarios {
+  with_tool(() => {
+    expect merge_by(
+      "items[2]: remove\n",
+      "02 010a017f 0214027f",
+      "01 010a017f",
+      "02 010a0101 0214027f",
+    ) == (trouble("choices:1: it can't be removed, since items[1].upgrade refers to it"), none)
+  })
+}
+
 const examples = embed "../examples/"
 
 test "the example in README.md" with scenarios {

@@ -58,9 +58,16 @@ pub fn merge_documents(
   claim if succeeds { is_closed(result.document, layout, dictionary) }
 
   var tables = merge_tables(original, ours, theirs, choices)
-  references.keep_referenced(layout, dictionary, edit tables)
+  for table in tables { table.choices.check_removals(table.copies) }
+  display = Display { layout, dictionary }
+  references.keep_referenced(layout, dictionary, edit tables) catch e {
+    line = choices[e.target.section].lines[:record(e.target.key)]
+    referrer = display.field_path(e.referrer.section, e.referrer.key, e.column)
+    fail line.refusal("it can't be removed, since {referrer} refers to it")
+  }
+
   orders = List.filled_by(tables.size, i => order.of_section(layout, dictionary, i, tables[i]))
-  conflicts = Report { display: Display { layout, dictionary }, tables }.notices(orders)
+  conflicts = Report { display, tables }.notices(orders)
   check_needed(choices, conflicts)
 
   spec merged = tables

@@ -116,15 +116,16 @@ spec fn Inputs.is_cause_of(self, notice: Notice, merged: [Table]) -> Bool {
 spec fn Inputs.is_settled_as_named(self, notice: Notice) -> Bool {
   choices = @choices.get(notice.section) else return false
   notice.choice == match notice.topic {
-    :record(:field(key, column)) =>
-      side(choices.get(:field(key, column))) else side(choices.get(:record(key)))
-    :order => side(choices.get(:order))
-    else => none
+    :order => among(choices.get(:order), [:ours, :theirs])
+    :record(:field(key, column)) => among(choices.get(:field(key, column)), [:ours, :theirs])
+      else among(choices.get(:record(key)), [:ours, :theirs])
+    :record(:removal(key)) => among(choices.get(:record(key)), [:keep, :remove])
+    :record(:reference(key, _, _)) => among(choices.get(:record(key)), [:keep])
   }
 }
 
-spec fn side(choice: Choice?) -> Choice? {
-  if choice is some(:ours | :theirs) { choice } else { none }
+spec fn among(choice: Choice?, suitable: [Choice]) -> Choice? {
+  if choice is some(made) and suitable.has(made) { choice } else { none }
 }
 
 // A conflict excuses a lost change, so this says what's there instead. It's what the conflict's
@@ -135,6 +136,7 @@ spec fn Inputs.is_resolved(self, notice: Notice, merged: [Table]) -> Bool {
     :order => true
     :record(:field(key, column)) =>
       value(merged[notice.section], key, column) == value(preferred[notice.section], key, column)
-    :record(:removal(key) | :reference(key, _, _)) => merged[notice.section].has(key)
+    :record(:removal(key) | :reference(key, _, _)) =>
+      merged[notice.section].has(key) == (notice.choice != :remove)
   }
 }

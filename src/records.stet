@@ -10,7 +10,7 @@ pub data RecordId { section: Size, key: Key }
 pub type Conflict =
   // The two sides gave a field different new values. Ours is kept, unless theirs is chosen.
   | field(key: Key, column: Size)
-  // One side removed a record that the other changed. It's kept.
+  // One side removed a record that the other changed. It's kept, unless `remove` is chosen.
   | removal(key: Key)
   // One side removed a record that a field of another record refers to. It's kept.
   | reference(key: Key, referrer: RecordId, column: Size)
@@ -66,8 +66,12 @@ pub type Merged {
   // Naming everything would satisfy the rules, so each conflict also has to have a cause.
   claim every conflict in @conflicts { has_cause(conflict, @copies) }
 
-  // A conflict never costs anyone a record.
-  claim every conflict in @conflicts { @is_kept.get(conflict.key()) == true }
+  // A conflict never costs anyone a record, unless that's chosen. Then nothing brings it back.
+  claim every conflict in @conflicts {
+    @is_kept.get(conflict.key()) == true or (conflict is :removal(key) and @choices.removes(key))
+  }
+
+  claim every key, is_kept in @is_kept { not (is_kept and is_dropped(@copies, @choices, key)) }
 
 // A field has no value in a copy that lacks its record, so adding or removing a record is a change
 // to each of its fields.
@@ -158,11 +162,16 @@ pub fn Copies.is_removed_by_one(self, key: Key) -> Bool {
   @original.has(key) and @ours.has(key) != @theirs.has(key)
 }
 
+fn is_dropped(copies: Copies, choices: Choices, key: Key) -> Bool {
+  copies.is_removed_by_one(key) and choices.removes(key)
+}
+
 pub fn Merged.new(take copies: Copies, take choices: Choices = Choices {}) -> Merged {
   claim every conflict in result.conflicts { conflict is not :reference(_, _, _) }
 
   key_count = copies.key_count()
-  is_kept = List.filled_by(key_count, key => copies.keeps(key))
+  is_kept =
+    List.filled_by(key_count, key => copies.keeps(key) and not is_dropped(copies, choices, key))
   columns = List.filled_by(copies.width(), column => copies.merged_column(column, choices))
   var conflicts = List<Conflict>()
   for key in 0..key_count {
@@ -214,13 +223,15 @@ proof fn field_obeys_rules(
   is_kept: Bool,
   conflicts: [Conflict],
 ) {
-  require column < copies.width(), is_kept == copies.keeps(key), copies.is_reported(key, conflicts)
+  require column < copies.width(),
+    is_kept == (copies.keeps(key) and not is_dropped(copies, choices, key)),
+    copies.is_reported(key, conflicts)
 
   claim copies.is_merged(choices, key, column, is_kept, conflicts)
 }
 
 pub fn Merged.keep_for_reference(edit self, key: Key, referrer: RecordId, column: Size) {
-  require @copies.is_removed_by_one(key)
+  require @copies.is_removed_by_one(key), not @choices.removes(key)
 
   @is_kept[key] = true
   @conflicts.push(:reference(key, referrer, column))

@@ -5,16 +5,25 @@ import ./records { Conflict, Merged, RecordId, value }
 
 part references_proofs
 
+// The user chose to remove `target`, but the merged records refer to it.
+pub data StillNeeded { target: RecordId, referrer: RecordId, column: Size }
+
 // Each merged cell comes from a side that has the records that it refers to. So a record is only
 // missing if the other side removed it, and then it can be taken from the first.
-pub fn keep_referenced(layout: Layout, dictionary: Dictionary, edit tables: [Merged]) {
+pub fn keep_referenced(layout: Layout, dictionary: Dictionary, edit tables: [Merged])
+    fails StillNeeded {
   proved require fits_layout(tables, layout)
 
-  claim every section, table in tables { table.copies == (old tables)[section].copies }
+  claim every section, table in tables {
+    table.copies == (old tables)[section].copies
+      and identical(table.choices, (old tables)[section].choices)
+  }
+
+  claim if (old tables).all(table => table.choices.lines.is_empty()) { succeeds }
 
   // Whenever a kept record refers to one that a side removed, that's kept too, and is a conflict.
   claim every record: RecordId {
-    if is_kept(record, tables) { is_settled(record, layout, dictionary, tables) }
+    if succeeds and is_kept(record, tables) { is_settled(record, layout, dictionary, tables) }
   }
 
   // No other conflict is added.
@@ -88,7 +97,7 @@ fn keep_targets(
   dictionary: Dictionary,
   edit tables: [Merged],
   edit queue: List<RecordId>,
-) {
+) fails StillNeeded {
   proved require fits_layout(tables, layout)
     and lists_kept(queue, tables)
     and is_kept(record, tables)
@@ -96,7 +105,8 @@ fn keep_targets(
 
   claim is_grown(tables, old tables, layout, dictionary)
   claim lists_kept(queue, tables) and (old queue).is_prefix_of(queue)
-  claim is_settled(record, layout, dictionary, tables)
+  claim if succeeds { is_settled(record, layout, dictionary, tables) }
+  claim if (old tables).all(table => table.choices.lines.is_empty()) { succeeds }
 
   for at, column in columns {
     invariant is_grown(tables, old tables, layout, dictionary)
@@ -116,6 +126,10 @@ fn keep_targets(
       }
 
       invariant every other in targets[..index] { is_reported(record, column, other, tables) }
+
+      if tables[target.section].choices.removes(target.key) {
+        fail StillNeeded { target, referrer: record, column }
+      }
 
       if not tables[target.section].is_kept[target.key] { queue.push(target) }
       tables[target.section].keep_for_reference(target.key, record, column)

@@ -31,6 +31,7 @@ spec fn is_grown(
   tables.size == before.size and every section, table in tables {
     earlier = before[section]
     table.copies == earlier.copies
+      and identical(table.choices, earlier.choices)
       and table.columns == earlier.columns
       and (every key, is_in in earlier.is_kept {
         if is_in { table.is_kept.get(key) == true }

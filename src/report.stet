@@ -114,7 +114,7 @@ fn Report.description(self, section: Size, topic: Topic) -> Text {
     :record(:reference(key, referrer, column)) => @removal_line(
       section,
       key,
-      "{@field_path(referrer.section, referrer.key, column)} refers to it",
+      "{@display.field_path(referrer.section, referrer.key, column)} refers to it",
     )
   }
 }
@@ -129,7 +129,7 @@ fn Report.field_line(self, section: Size, key: Key, column: Size) -> Text {
     "both added the record, ours with {ours} and theirs with {theirs}"
   }
 
-  "{@field_path(section, key, column)}: {cause}"
+  "{@display.field_path(section, key, column)}: {cause}"
 }
 
 // Unless their value is chosen, the records that it refers to may not be in the merged file.
@@ -159,11 +159,6 @@ fn Report.changes(self, section: Size, key: Key) -> Text {
   }
 
   "{if is_ours { "ours" } else { "theirs" }} changed {changes.join(", ")}"
-}
-
-fn Report.field_path(self, section: Size, key: Key, column: Size) -> Text {
-  field = @display.layout.sections[section].shape.fields[column]
-  "{@display.record_name(section, key)}.{field.name}"
 }
 
 fn Report.value(self, section: Size, table: Table, key: Key, column: Size) -> Text {
