@@ -11,10 +11,18 @@ pub type Subject = order | record(Key) | field(Key, column: Size)
 
 pub data Line { number: Int, choice: Choice }
 
-pub type Choice = ours | theirs | keep | remove
+pub type Choice = ours | theirs | keep | remove | rekey(Key)
 
 Choice is Shown {
-  fn text(self) -> Text { @name }
+  fn text(self) -> Text {
+    match self {
+      :ours => "ours"
+      :theirs => "theirs"
+      :keep => "keep"
+      :remove => "remove"
+      :rekey(_) => "rekey"
+    }
+  }
 }
 
 // Why a line can't be followed.
@@ -36,6 +44,13 @@ pub fn Choices.prefers_theirs(self, topic: Topic) -> Bool { @answer(topic) == :t
 
 pub fn Choices.removes(self, key: Key) -> Bool { @get(:record(key)) == :remove }
 
+pub fn Choices.has_rekey(self) -> Bool { @lines.any((_, line) => line.choice is :rekey(_)) }
+
+// The key that a record of THEIRS has in the merge.
+pub fn Choices.new_key(self, key: Key) -> Key {
+  if @get(:record(key)) is some(:rekey(new_key)) { new_key } else { key }
+}
+
 fn Choices.answer_in(self, subject: Subject, topic: Topic) -> Choice? {
   choice = try @get(subject)
   if can_settle(choice, topic) { choice } else { none }
@@ -55,6 +70,7 @@ fn can_settle(choice: Choice, topic: Topic) -> Bool {
     :ours | :theirs => topic is :order | :record(:field(_, _))
     :keep => topic is :record(:removal(_) | :reference(_, _, _))
     :remove => topic is :record(:removal(_))
+    :rekey(_) => false
   }
 }
 

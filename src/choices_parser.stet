@@ -3,7 +3,7 @@ import codec
 import ./choices { Choice, Choices, Line, Refusal, Subject }
 import ./display { Display }
 import ./document { Dictionary, Key }
-import ./layout { Layout }
+import ./layout { Encoding, Layout, Storage }
 
 // `columns` has each section's fields by name, since an array can make very many.
 type Parser { layout: read Layout, columns: List<Map<Text, Size>> }
@@ -69,6 +69,10 @@ fn Parser.line(self, bytes: [u8], edit dictionary: Dictionary) -> (Size, Subject
 
   word = (rest.strip_prefix(":") else fail no_colon()).trim()
   key = record else return (section, :order, parse_choice(word))
+  if described.role is :table(_, _) and word.strip_prefix("rekey ") is some(new_key) {
+    return (section, :record(key), :rekey(@key(section, new_key.trim(), edit dictionary)))
+  }
+
   (section, :record(key), parse_choice(word))
 }
 
@@ -88,8 +92,11 @@ fn parse_choice(word: Str) -> Choice fails Mistake {
     "theirs" => :theirs
     "keep" => :keep
     "remove" => :remove
+    _ if word.starts_with("rekey ") => fail Mistake {
+      reason: "`rekey` is only for a table's record",
+    }
     else => fail Mistake {
-      reason: "expected `ours`, `theirs`, `keep` or `remove`, but found `{word}`",
+      reason: "expected `ours`, `theirs`, `keep`, `remove` or `rekey KEY`, but found `{word}`",
     }
   }
 }
@@ -111,8 +118,15 @@ fn Parser.key(self, section: Size, text: Str, edit dictionary: Dictionary) -> Ke
   field = described.key_field() else panic("a table has a key")
   cell: u64? = match field.kind {
     :number(slot, _) => number_bits(text).map(bits => bits & slot.width.largest)
-    :string(_, :text) => unquoted(text).map(bytes => dictionary.add_string(bytes))
-    else => bracketed_hex(text).map(bytes => dictionary.add_string(bytes))
+    :string(storage, encoding) => {
+      spelled = if encoding is :text { unquoted(text) } else { bracketed_hex(text) }
+      if spelled is some(bytes) and can_hold(storage, encoding, bytes) {
+        dictionary.add_string(bytes)
+      } else {
+        none
+      }
+    }
+    else => panic("a key is a number or a string")
   }
 
   // Printing it again refuses a number that's out of range, and any second spelling of a key.
@@ -122,6 +136,16 @@ fn Parser.key(self, section: Size, text: Str, edit dictionary: Dictionary) -> Ke
 
   fail Mistake {
     reason: "`{text}` isn't a key that {described.name} can hold, spelled as `show` prints it",
+  }
+}
+
+// Whether a string would be read back as it was written. The writer checks that a pool has room.
+fn can_hold(storage: Storage, encoding: Encoding, bytes: [u8]) -> Bool {
+  if storage.place is :in_record(_, capacity) and bytes.size > capacity { return false }
+  match (storage.count, encoding) {
+    (some(count), _) => bytes.size <= count.width.largest
+    (none, :text) => not bytes.has(0)
+    (none, :bytes) => storage.place is :in_record(_, capacity) and bytes.size == capacity
   }
 }
 

@@ -37,6 +37,7 @@ test parsed {
   "items: theirs\nitems2: ours"              => "1 order of 1 theirs; 2 order of 2 ours"
   "items[255]: ours\nitems[255].price: theirs" => "1 items[255] ours; 2 items[255] column 1 theirs"
   "items[1]: keep\nitems[2]: remove"         => "1 items[1] keep; 2 items[2] remove"
+  `names["a"]: rekey "b: c"`                 => `1 names["a"] rekey`
   "items[0].flags.tier: ours"                => "1 items[0] column 2 ours"
   "items[0].resist[1]: ours"                 => "1 items[0] column 4 ours"
   `items[0]."a: b": ours`                    => "1 items[0] column 5 ours"
@@ -55,9 +56,11 @@ test parsed {
   "items[1] ours"                            => "1: expected `:` and a choice after the name"
   "items.price: ours"                        => "1: expected `:` and a choice after the name"
   "header[0]: ours"                          => "1: expected `:` and a choice after the name"
+  "header: rekey 1"                          => "1: `rekey` is only for a table's record"
+  "items[1].id: rekey 2"                     => "1: `rekey` is only for a table's record"
   "items[1: ours"                            => "1: expected `]` after the key"
   "items[1].flags: ours"                     => "1: items has no field `flags`"
-  "items[1]: ours # why"                     => "1: expected `ours`, `theirs`, `keep` or `remove`, but found `ours # why`"
+  "items[1]: ours # why"                     => "1: expected `ours`, `theirs`, `keep`, `remove` or `rekey KEY`, but found `ours # why`"
 }
 
 test "a key is only understood as `show` prints it" {
@@ -76,6 +79,36 @@ test "a key is only understood as `show` prints it" {
   )
   expect parsed("{table}[{key}]: ours")
     == "1: `{key}` isn't a key that {table} can hold, spelled as `show` prints it"
+}
+
+// Whether a new key is accepted, in a table that has these lines.
+fn is_new_key(lines: Str, key: Str) -> Bool {
+  layout = short_layout("endian big; header (count of t: u8) table t (key id: {lines}) pool p")
+  var dictionary = Dictionary.new(layout.sections.size)
+  old_key = if key.starts_with("<") { "<0000>" } else if key.starts_with("\"") { `""` } else { "0" }
+  _ = parse("t[{old_key}]: keep", layout, edit dictionary)
+  _ = parse("t[{old_key}]: rekey {key}", layout, edit dictionary) catch _ { return false }
+  true
+}
+
+test is_new_key {
+  "u8", "255"                              => true
+  "u8", "256"                              => false
+  "i8", "-128"                             => true
+  "i8", "128"                              => false
+  "u64", "18446744073709551615"            => true
+  "u64", "18446744073709551616"            => false
+  "text[2]", `"é"`                         => true
+  "text[2]", `"éa"`                        => false
+  "text[2]", `"\x00"`                      => false
+  "text[2]; count of id: u8", `"\x00"`     => true
+  "text[2]; count of id: u8", `"abc"`      => false
+  "text in p; offset of id: u8", `"a\x00"` => false
+  "text in p; offset of id: u8; count of id: u8", "\"{"a".repeat(255)}\"" => true
+  "text in p; offset of id: u8; count of id: u8", "\"{"a".repeat(256)}\"" => false
+  "bytes[2]", "<0100>"                     => true
+  "bytes[2]", "<01>"                       => false
+  "bytes[2]; count of id: u8", "<01>"      => true
 }
 
 type Piece = byte(u8) | text(Text) | quote | backslash | bracket | colon

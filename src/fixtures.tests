@@ -7,6 +7,7 @@ import ./layout { Layout }
 import ./layout_parser
 import ./merge
 import ./reader
+import ./rekey
 import ./writer
 
 // Takes `;` for a line break, and `(` and `)` for braces.
@@ -44,7 +45,8 @@ pub fn merged(
   second = reader.read_document(layout, hex(ours), edit dictionary).document
   third = reader.read_document(layout, hex(theirs), edit dictionary).document
   chosen = choices_parser.parse(choices, layout, edit dictionary)
-  outcome = merge.merge_documents(layout, dictionary, first, second, third, chosen)
+  rekeyed = rekey.apply(layout, chosen, first, second, third, edit dictionary)
+  outcome = merge.merge_documents(layout, dictionary, first, second, rekeyed, chosen)
   lines = outcome.conflicts.map(notice => notice.line)
   (writer.write_document(layout, outcome.document, edit dictionary), lines)
 }

@@ -10,6 +10,7 @@ import ./layout { Layout }
 import ./layout_parser
 import ./merge { merge_documents }
 import ./reader
+import ./rekey
 import ./report { Notice }
 import ./writer
 
@@ -93,12 +94,14 @@ fn merge(files: Files) -> u8 {
   // Nothing is saved until the list of conflicts has been printed.
   claim before io.save(_, _, _) { io.write_stdout returned _ }
 
-  // What's saved is the merge of the three files, each in its own role.
+  // What's saved is the merge of the three files, each in its own role, after any rekeys.
   claim if succeeds { io.save returned _ }
-  claim before merge_documents(_, _, original, ours, theirs, _) {
+  claim before merge_documents(_, _, original, ours, rekeyed, chosen) {
     was_loaded(files.original.path(), original)
       and was_loaded(files.ours.path(), ours)
-      and was_loaded(files.theirs.path(), theirs)
+      and any rekey.apply(_, used, _, _, theirs, _) returned document {
+        used == chosen and was_loaded(files.theirs.path(), theirs) and document == rekeyed
+      }
   }
 
   // The only choices are the user's.
@@ -138,7 +141,8 @@ fn merge(files: Files) -> u8 {
   theirs = load_document(layout, files.theirs.path(), edit dictionary)
   outcome = {
     chosen = load_choices(layout, files.choices, edit dictionary)
-    merge_documents(layout, dictionary, original, ours, theirs, chosen)
+    rekeyed = rekey.apply(layout, chosen, original, ours, theirs, edit dictionary)
+    merge_documents(layout, dictionary, original, ours, rekeyed, chosen)
   } catch Refusal(refusal) {
     file = files.choices else panic("only a line of the choices can be refused")
     fail Trouble { message: "{file.path()}:{refusal.line}: {refusal.reason}" }

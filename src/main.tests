@@ -273,6 +273,18 @@ test "a record that's still referred to isn't removed" with scenarios {
   })
 }
 
+test "two new records with one key are both kept, and other lines use the new name" with scenarios {
+  stdout = "items[3].upgrade: both changed it from none, ours to items[4] and theirs to items[9]; chose theirs\n"
+  with_tool(() => {
+    expect merge_by(
+      "items[3].upgrade: theirs\nitems[4]: rekey 9\n",
+      "03 010a017f 0214027f 031e037f",
+      "04 010a0103 0214027f 031e0303 0428047f",
+      "04 010a017f 02140203 031e0303 045a097f",
+    ) == (CommandResult { stdout }, hex("05 010a0103 02140204 031e0304 0428047f 095a097f"))
+  })
+}
+
 const examples = embed "../examples/"
 
 test "the example in README.md" with scenarios {

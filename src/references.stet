@@ -198,7 +198,7 @@ fn add_removed_targets(
   }
 }
 
-fn can_refer(field: Field) -> Bool {
+pub fn can_refer(field: Field) -> Bool {
   claim result == has_reference(field)
 
   match field.kind {

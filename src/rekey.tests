@@ -1,0 +1,61 @@
+import ./fixtures { hex, merged }
+
+const items = `
+  endian big; header (count of t: u8)
+  table t (key id: u8; price: u8; next: u8 key of t or 0)
+  `
+
+// Both add 2 and 3, and make record 1 refer to their own 2.
+const both_added: [Str; 3] = [
+  "01 010500",
+  "03 010502 020600 030700",
+  "04 010502 020803 030700 040002",
+]
+
+fn merged_by(choices: Str) -> (List<u8>, List<Text>) {
+  merged(items, both_added[0], both_added[1], both_added[2], choices)
+}
+
+test "both records are kept, and their references follow theirs" {
+  clash = "t[1].next: both changed it from none, ours to t[2] and theirs to t[9]"
+  expect merged_by("t[2]: rekey 9")
+    == (hex("05 010502 020600 090803 030700 040009"), ["{clash}; kept ours"])
+
+  // Two records that are equal can be kept apart too.
+  expect merged_by("t[3]: rekey 8\nt[1]: theirs\nt[2]: rekey 9")
+    == (hex("06 010509 020600 030700 090808 080700 040009"), ["{clash}; chose theirs"])
+}
+
+test "references are changed in the header, in lists and in unions, but only in theirs" {
+  nested = `
+    endian big
+    header (count of t: u8; count of a: u8; a: list[2] (tag of b: u8; b: union (0 no; 1 yes (c: u8 row of t))))
+    table t sorted (key id: text[1])
+    `
+  same = "01 02 00000100 'y"
+  expect merged(nested, "00 00 00000000", same, same, `t["y"]: rekey "x"`)
+    == (
+      hex("02 02 00000101 'xy"),
+      [
+        `header.a: both changed it from [], ours to [{b: no}, {b: yes {c: t["y"]}}] and theirs to [{b: no}, {b: yes {c: t["x"]}}]; kept ours`,
+      ],
+    )
+}
+
+fn refusal(choices: Str) -> Text {
+  _ = merged_by(choices) catch Refusal(e) { return "{e.line}: {e.reason}" }
+  "it's accepted"
+}
+
+test refusal {
+  "t[1]: rekey 9"                   => "1: `rekey` is only for a record that both sides added"
+  "t[4]: rekey 9"                   => "1: `rekey` is only for a record that both sides added"
+  "t[9]: rekey 8\nt[2]: rekey 9"    => "1: `rekey` is only for a record that both sides added"
+  "t[2]: rekey 1"                   => "1: the original has a record with the new key"
+  "t[2]: rekey 2"                   => "1: ours has a record with the new key"
+  "t[2]: rekey 3\nt[3]: rekey 9"    => "1: ours has a record with the new key"
+  "t[2]: rekey 4"                   => "1: theirs has a record with the new key"
+  "t[2]: rekey 9\nt[3]: rekey 9"    => "2: line 1 gives the same new key"
+  "t[2]: rekey 9\nt[2].price: ours" => "2: there's no conflict there that `ours` could settle"
+  "t[2]: rekey 9\nt[9]: remove"     => "2: `remove` is only for a record that just one side removed"
+}
