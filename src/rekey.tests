@@ -1,4 +1,5 @@
 import ./fixtures { hex, merged }
+import ./writer { DoesNotFit }
 
 const items = `
   endian big; header (count of t: u8)
@@ -40,6 +41,23 @@ test "references are changed in the header, in lists and in unions, but only in 
         `header.a: both changed it from [], ours to [{b: no}, {b: yes {c: t["y"]}}] and theirs to [{b: no}, {b: yes {c: t["x"]}}]; kept ours`,
       ],
     )
+}
+
+test "a new key that means none doesn't fit, if a merged reference needs it" {
+  expect merged_by("t[2]: rekey 0") fails DoesNotFit { subject: "the key of next", value: 0 }
+
+  // Their only reference to it loses a conflict.
+  expect merged(items, "01 010500", "02 010502 020600", "02 010502 020800", "t[2]: rekey 0").0
+    == hex("03 010502 020600 000800")
+}
+
+test "a new key that means none is named as `show` would print it" {
+  (type_name, key, value) =
+    each<(Str, Str, i128)>(("i64", "-1", -1), ("u64", "18446744073709551615", 18446744073709551615))
+  wide = "endian big; header (count of t: u8) table t (key id: {type_name}; next: {type_name} key of t or -1)"
+  file = "01 0000000000000001 0000000000000001"
+  expect merged(wide, "00", file, file, "t[1]: rekey {key}") fails DoesNotFit(e)
+    and e.value == value
 }
 
 fn refusal(choices: Str) -> Text {

@@ -6,7 +6,7 @@ import ./records
 import ./slot { Slot }
 
 // Two valid copies can add up to more than one of the layout's numbers can hold.
-pub data DoesNotFit { subject: Text, value: Int }
+pub data DoesNotFit { subject: Text, value: i128 }
 
 DoesNotFit is Shown {
   fn text(self) -> Text { "{@subject} would be {@value}, which its field can't hold" }
@@ -170,11 +170,23 @@ fn Writer.put_reference(edit self, link: Link, addressing: Addressing, key: Key,
 
   row = @rows[link.target][key]
   match addressing {
-    :key => link.slot.store(edit @bytes(record), @dictionary.key_cell(link.target, key))
+    :key => @put_key(link, key, record)
     :row => put_link(link, edit @bytes(record), row, "row")
     :offset =>
       @fixups.push(Fixup { link, record, position: row * @layout.sections[link.target].shape.size })
   }
+}
+
+// No file can refer to a key that means none, but a rekey can give one to a record.
+fn Writer.put_key(edit self, link: Link, key: Key, record: Address) fails DoesNotFit {
+  bits = @dictionary.key_cell(link.target, key)
+  if bits == link.null {
+    is_signed = @layout.sections[link.target].key_field()?.kind is some(:number(_, :signed))
+    value = if is_signed { i128(link.slot.width.signed(bits)) } else { i128(bits) }
+    fail DoesNotFit { subject: "the key of {link.field_name}", value }
+  }
+
+  link.slot.store(edit @bytes(record), bits)
 }
 
 fn Writer.put_string(edit self, field: Field, storage: Storage, cell: u64, record: Address) {
