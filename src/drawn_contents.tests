@@ -126,6 +126,26 @@ fn draw_values(fields: [Field], ids: [List<Id>], edit rng: Rng) -> List<Value> {
   fields.map(field => draw_value(field, ids, edit rng))
 }
 
+// As if the record had always had another id, which its table doesn't use.
+pub fn renamed(format: Format, contents: Contents, table: Size, from: Id, to: Id) -> Contents {
+  List.filled_by(contents.size, at => contents[at].map(record => {
+    var values = record.values.map(value => redirected(value, table, from, to))
+    if (at, record.id) != (table, from) { return Record { id: record.id, values } }
+    values[0] = key_value(format.tables[table].fields[0], to)
+    Record { id: to, values }
+  }))
+}
+
+fn redirected(value: Value, table: Size, from: Id, to: Id) -> Value {
+  match value {
+    :reference(at, some(id)) if (at, id) == (table, from) => :reference(table, to)
+    :list(items) =>
+      :list(items.map(values => values.map(each => redirected(each, table, from, to))))
+    :union(case, values) => :union(case, values.map(each => redirected(each, table, from, to)))
+    else => value
+  }
+}
+
 // Puts the records of each sorted table in the order of their keys.
 pub fn sorted(format: Format, take contents: Contents) -> Contents {
   for index, table in format.tables {

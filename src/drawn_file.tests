@@ -277,9 +277,10 @@ pub fn merged_copies(
   format: Format,
   copies: [Contents; 3],
   edit rng: Rng,
+  choices: Str = "",
 ) -> (List<u8>, List<Text>) {
   files = copies.map(contents => codec.hex(encode(format, contents, draw_style(edit rng))))
-  merged(format.description(), files[0], files[1], files[2])
+  merged(format.description(), files[0], files[1], files[2], choices)
 }
 
 test "in any format, padding and offsets are no change, and each number is rebuilt" (seed: u64) {

@@ -8,16 +8,29 @@ import ./fixtures { merged, shown, subject }
 import ./sections { Damaged }
 import ./writer { DoesNotFit }
 
-type Merge {
+pub data Merge {
   format: read Format,
   original: read Contents,
   ours: read Contents,
   theirs: read Contents,
+  choices: Map<Text, Text> = Map(),  // The word for each name, leaving out rekeys.
   records: Map<(Size, Id), Record> = Map(),
-  conflicts: List<Text> = [],  // What each one is about.
+  conflicts: List<Text> = [],  // What each one is about, and then any choice that settled it.
+  allowed: Set<(Text, Text)> = Set(),  // Each name and word that wouldn't be refused.
 }
 
-fn Merge.run(edit self) -> Contents {
+// Lists a conflict, and returns the first of its names' choices that's one of `words`.
+fn Merge.raise(edit self, about: Str, names: [Text], words: [Text]) -> Text? {
+  for name in names {
+    for word in words { @allowed.add((name, word)) }
+  }
+
+  choice = names.filter_map(name => @choices.get(name)).first_where(word => words.has(word))
+  @conflicts.push_unique(if choice is some(word) { "{about} chose {word}" } else { about })
+  choice
+}
+
+pub fn Merge.run(edit self) -> Contents {
   for table in 0..@original.size {
     for id in 0..6 { @merge_record(table, id) }
   }
@@ -38,18 +51,26 @@ fn Merge.run(edit self) -> Contents {
 
 fn Merge.merge_record(edit self, table: Size, id: Id) {
   before = find(@original, table, id)
+  name = @record_name(table, id)
   match (find(@ours, table, id), find(@theirs, table, id)) {
     (none, none) => {}
-    (some(only), none) | (none, some(only)) => if before != only {
-      @records[(table, id)] = only
-      if before is not none { @conflicts.push("{@record_name(table, id)} changed") }
+    (some(only), none) | (none, some(only)) => {
+      if before is not none { @allowed.add((name, "remove")) }
+      if before == only { return }
+      if before is none or @raise("{name} changed", [name], ["keep", "remove"]) != "remove" {
+        @records[(table, id)] = only
+      }
     }
     (some(mine), some(other)) => {
       values = List.filled_by(mine.values.size, column => {
         changed = [mine.values[column], other.values[column]].filter(
           value => before is not some(record) or record.values[column] != value
         )
-        if changed is [a, b] and a != b { @conflicts.push(@field_name(table, id, column)) }
+        if changed is [a, b] and a != b {
+          field = @field_name(table, id, column)
+          if @raise(field, [field, name], ["ours", "theirs"]) == "theirs" { return b }
+        }
+
         changed.first() else mine.values[column]
       })
 
@@ -64,8 +85,11 @@ fn Merge.keep_targets(edit self, table: Size, id: Id) {
       survivors =
         [find(@ours, its_table, target), find(@theirs, its_table, target)].filter_map(it => it)
       if find(@original, its_table, target) is not none and survivors is [only] {
+        name = @record_name(its_table, target)
+        @allowed.swap_remove((name, "remove"))
+        if @choices.get(name) == "remove" { continue }
         @records[(its_table, target)] = only
-        @conflicts.push_unique("{@record_name(its_table, target)} {@field_name(table, id, column)}")
+        _ = @raise("{name} {@field_name(table, id, column)}", [name], ["keep"])
       }
     }
   }
@@ -78,17 +102,18 @@ fn Merge.order(edit self, table: Size) -> List<Id> {
   original = ids(@original, table).filter(id => ours.has(id) and theirs.has(id))
   our_order = ours.filter(id => theirs.has(id))
   their_order = theirs.filter(id => ours.has(id))
+  var is_swapped = false
   if not @format.tables[table].is_sorted
       and our_order != original
       and their_order != original
       and our_order != their_order {
-    @conflicts.push(table_name(table))
+    is_swapped = @raise(table_name(table), [table_name(table)], ["ours", "theirs"]) == "theirs"
   }
 
   if @has_crossed_removals(table) { return @order_by_original(table) }
 
   only_theirs_moved = our_order == original and their_order != original
-  (first, second) = if only_theirs_moved { (theirs, ours) } else { (ours, theirs) }
+  (first, second) = if only_theirs_moved or is_swapped { (theirs, ours) } else { (ours, theirs) }
   var order = copy first
   for row, id in second {
     if first.has(id) { continue }
@@ -136,25 +161,26 @@ fn Merge.kept_ids(self, contents: Contents, table: Size) -> List<Id> {
 
 fn ids(contents: Contents, table: Size) -> List<Id> { contents[table].map(record => record.id) }
 
-fn find(contents: Contents, table: Size, id: Id) -> Record? {
+pub fn find(contents: Contents, table: Size, id: Id) -> Record? {
   contents[table].first_where(record => record.id == id)
 }
 
-fn Merge.record_name(self, table: Size, id: Id) -> Text {
-  if table == 0 { return "header" }
+pub fn Merge.record_name(self, table: Size, id: Id) -> Text {
+  if table == 0 { "header" } else { "{table_name(table)}[{@key_text(table, id)}]" }
+}
+
+pub fn Merge.key_text(self, table: Size, id: Id) -> Text {
   key = @format.tables[table].fields[0]
-  shown = match key_value(key, id) {
+  match key_value(key, id) {
     :number(bits) if key.kind is :number(true) and bits >> (8 * key.width - 1) == 1 =>
       "{i128(bits) - (i128(1) << (8 * key.width))}"
     :number(bits) => "{bits}"
     :text(some(text)) => "\"{text}\""
     else => panic("a key is a number or a text")
   }
-
-  "{table_name(table)}[{shown}]"
 }
 
-fn Merge.field_name(self, table: Size, id: Id, column: Size) -> Text {
+pub fn Merge.field_name(self, table: Size, id: Id, column: Size) -> Text {
   is_bits = @format.tables[table].fields[column].kind is :bits(_, _)
   "{@record_name(table, id)}.f{column}{if is_bits { ".x" } else { "" }}"
 }

@@ -162,6 +162,10 @@ pub fn Copies.is_removed_by_one(self, key: Key) -> Bool {
   @original.has(key) and @ours.has(key) != @theirs.has(key)
 }
 
+pub fn Copies.is_their_new(self, key: Key) -> Bool {
+  not @original.has(key) and not @ours.has(key) and @theirs.has(key)
+}
+
 fn is_dropped(copies: Copies, choices: Choices, key: Key) -> Bool {
   copies.is_removed_by_one(key) and choices.removes(key)
 }

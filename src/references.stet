@@ -13,6 +13,7 @@ pub data StillNeeded { target: RecordId, referrer: RecordId, column: Size }
 pub fn keep_referenced(layout: Layout, dictionary: Dictionary, edit tables: [Merged])
     fails StillNeeded {
   proved require fits_layout(tables, layout)
+  proved require every table in tables { table.copies.theirs.is_listed() }
 
   claim every section, table in tables {
     table.copies == (old tables)[section].copies
@@ -61,7 +62,11 @@ pub fn keep_referenced(layout: Layout, dictionary: Dictionary, edit tables: [Mer
   }
 }
 
+// The conflicts over one record are listed in this order. Records that only theirs has go by their
+// rows, since a rekeyed one's Key says nothing of where it was.
 fn kept_records(tables: [Merged]) -> List<RecordId> {
+  proved require every table in tables { table.copies.theirs.is_listed() }
+
   claim lists_kept(result, tables)
 
   var records = List<RecordId>()
@@ -70,13 +75,20 @@ fn kept_records(tables: [Merged]) -> List<RecordId> {
 
     for key, is_in in table.is_kept {
       invariant every record: RecordId {
-        if (record.section < section or (record.section == section and record.key < key))
+        if (record.section < section
+              or (record.section == section
+                and record.key < key
+                and not table.copies.is_their_new(record.key)))
             and is_kept(record, tables) {
           records.has(record)
         }
       }
 
-      if is_in { records.push(RecordId { section, key }) }
+      if is_in and not table.copies.is_their_new(key) { records.push(RecordId { section, key }) }
+    }
+
+    for key in table.copies.theirs.order {
+      if table.copies.is_their_new(key) { records.push(RecordId { section, key }) }
     }
   }
 

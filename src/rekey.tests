@@ -43,6 +43,13 @@ test "references are changed in the header, in lists and in unions, but only in 
     )
 }
 
+test "a rekeyed record's conflicts are listed where they would have been" {
+  expect merged(items, "01 010500", "01 020600", "03 010500 020701 030801", "t[2]: rekey 9").1 == [
+    "t[1]: ours removed it, but t[9].next refers to it; kept the record",
+    "t[1]: ours removed it, but t[3].next refers to it; kept the record",
+  ]
+}
+
 test "a new key that means none doesn't fit, if a merged reference needs it" {
   expect merged_by("t[2]: rekey 0") fails DoesNotFit { subject: "the key of next", value: 0 }
 
