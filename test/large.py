@@ -17,15 +17,19 @@ from equipment import Item, encode
 count = int(sys.argv[1]) if len(sys.argv) > 1 else 200_000
 
 
-def check(title, original, ours, theirs, expected, conflict_count):
+def check(title, original, ours, theirs, expected, conflict_count, choices=None):
+    """If there are choices, they have to settle every conflict."""
     Path("original").write_bytes(encode(original))
     Path("ours").write_bytes(encode(ours, junk=0xCC))
     Path("theirs").write_bytes(encode(theirs, junk=0x55, gap=48))
     files = [EXAMPLES / "equipment.layout", "original", "ours", "theirs", "-o", "merged"]
+    if choices:
+        Path("choices").write_text("\n".join(choices))
+        files += ["--choices", "choices"]
     start = time.monotonic()
     run = subprocess.run([os.environ["PROGRAM"], "merge", *files], capture_output=True)
     print(f"{title}: {count} records in {time.monotonic() - start:.2f} s")
-    assert (run.returncode, run.stderr) == (1, b""), (run.returncode, run.stderr)
+    assert (run.returncode, run.stderr) == (0 if choices else 1, b""), (run.returncode, run.stderr)
     assert run.stdout.count(b"\n") == conflict_count, run.stdout.count(b"\n")
     assert Path("merged").read_bytes() == encode(expected)
 
@@ -54,6 +58,25 @@ plain = {key: Item("Plain", 1) for key in range(count)}
 dearer = {key: Item("Plain", 2) for key in range(count)}
 odd, even = ({key: dearer[key] for key in range(first, count, 2)} for first in (1, 0))
 check("crossed removals", plain, odd, even, dearer, count)
+
+removals = [f"items[{key}]: {'keep' if key % 2 else 'remove'}" for key in range(count)]
+check("chosen removals", plain, odd, even, odd, count, removals)
+
+cheaper = {key: Item("Plain", 0) for key in range(count)}
+prices = [f"items[{key}].price: {'ours' if key % 2 else 'theirs'}" for key in range(count)]
+check("chosen prices", plain, dearer, cheaper, cheaper | odd, count, prices)
+
+# Both add the same keys, and their records refer to each other from lists and by row.
+added = {key: item(key) for key in range(count)}
+moved = {
+    count + key: each._replace(
+        parts=tuple((count + part, amount) for part, amount in each.parts),
+        upgrade=count + each.upgrade,
+    )
+    for key, each in added.items()
+}
+rekeys = [f"items[{key}]: rekey {count + key}" for key in range(count)]
+check("new keys", {}, chain, added, chain | moved, 0, rekeys)
 
 original = {key: item(key) for key in range(count)}
 ours, theirs, expected = dict(original), dict(original), dict(original)

@@ -40,6 +40,15 @@ expect_exit 1 "$PROGRAM" merge layout original stronger weaker -o merged
 expect_text out 'items[7].attack: both changed it from 10, ours to 12 and theirs to 8; kept ours'
 printf '\001\007\014\036' | cmp - merged
 
+echo 'items[7].attack: theirs' > choices
+expect_exit 0 "$PROGRAM" merge layout original stronger weaker -o merged --choices choices
+expect_text out 'ours to 12 and theirs to 8; chose theirs'
+cmp weaker merged
+
+ln -s choices chosen
+expect_exit 2 "$PROGRAM" merge layout original stronger weaker -o chosen --choices choices
+expect_text err 'chosen is one of the inputs'
+
 ln -s stronger link
 expect_exit 2 "$PROGRAM" merge layout original stronger weaker -o link
 expect_text err 'link is one of the inputs'
