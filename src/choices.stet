@@ -76,6 +76,7 @@ fn can_settle(choice: Choice, topic: Topic) -> Bool {
 
 // A choice can only confirm a removal that one side made.
 pub fn Choices.check_removals(self, copies: Copies) fails Refusal {
+  claim if @lines.is_empty() { succeeds }
   claim if succeeds {
     every key: Key {
       if @removes(key) { copies.is_removed_by_one(key) }
@@ -91,6 +92,8 @@ pub fn Choices.check_removals(self, copies: Copies) fails Refusal {
 
 // Refuses a line that fits no conflict in the final list, since it may be left from another merge.
 pub fn check_needed(all: [Choices], conflicts: [Notice]) fails Refusal {
+  claim if all.all(each => each.lines.is_empty()) { succeeds }
+
   var needed = Set<(Size, Subject)>()
   for notice in conflicts {
     (narrow, wide) = subjects(notice.topic)

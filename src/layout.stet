@@ -72,6 +72,10 @@ pub fn Section.key_field(self) -> read Field? {
   @shape.fields[key_column]
 }
 
+pub fn Section.has_key_in(self, column: Size) -> Bool {
+  @role is :table(key_column, _) and column == key_column
+}
+
 // A relative pool's offsets count from its own start. All others count from the file's.
 pub fn Section.offset_bias(self, start: Size) -> Size {
   if @role is :pool(true, _) { 0 } else { start }

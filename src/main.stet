@@ -75,6 +75,13 @@ fn main() -> u8 {
 }
 
 fn run(command: Command) -> u8 {
+  // A merge's answer or failure is passed on as it is, which `main` relies on.
+  claim if command is :merge(files) { merge(files) called }
+  claim if succeeds { (result == 1) == (merge returned 1) }
+  claim if merge returned 0 { succeeds and result == 0 }
+  claim if merge returned 1 { succeeds }
+  claim if merge failed _ { fails }
+
   match command {
     :merge(files) => merge(files)
     :show(layout_file, file) => show(load_layout(layout_file.path()), file.path())
@@ -99,8 +106,12 @@ fn merge(files: Files) -> u8 {
   claim before merge_documents(_, _, original, ours, rekeyed, chosen) {
     was_loaded(files.original.path(), original)
       and was_loaded(files.ours.path(), ours)
-      and any rekey.apply(_, used, _, _, theirs, _) returned document {
-        used == chosen and was_loaded(files.theirs.path(), theirs) and document == rekeyed
+      and any rekey.apply(_, used, base, mine, theirs, _) returned document {
+        used == chosen
+          and base == original
+          and mine == ours
+          and was_loaded(files.theirs.path(), theirs)
+          and document == rekeyed
       }
   }
 

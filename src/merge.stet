@@ -54,6 +54,9 @@ pub fn merge_documents(
     every notice in result.conflicts { inputs.is_resolved(notice, result.document) }
   }
 
+  // A record is left out if `remove` was chosen, which is only accepted if one side removed it.
+  claim if succeeds { inputs.obeys_removals(result.document) }
+
   // A merge never leaves a reference dangling.
   claim if succeeds { is_closed(result.document, layout, dictionary) }
 

@@ -27,6 +27,7 @@ spec fn is_assembled(inputs: Inputs, tables: [Merged], orders: [Order], outcome:
     and orders.size == tables.size
     and (every section, table in tables {
       is_from(table.copies, section, inputs.original, inputs.ours, inputs.theirs)
+        and identical(table.choices, inputs.choices[section])
         and is_table_of(outcome.document[section], table, orders[section])
     })
     and every section: Size {
@@ -95,6 +96,12 @@ proof fn notices_have_causes(inputs: Inputs, tables: [Merged], orders: [Order], 
     }
   }
 
+  require every notice in outcome.conflicts {
+    notice.section < tables.size
+      and notice.choice == tables[notice.section].choices.answer(notice.topic)
+  }
+
+  claim every notice in outcome.conflicts { inputs.is_settled_as_named(notice) }
   claim every notice in outcome.conflicts { inputs.is_cause_of(notice, outcome.document) }
   claim every notice in outcome.conflicts { inputs.is_resolved(notice, outcome.document) }
 

@@ -140,3 +140,16 @@ spec fn Inputs.is_resolved(self, notice: Notice, merged: [Table]) -> Bool {
       merged[notice.section].has(key) == (notice.choice != :remove)
   }
 }
+
+spec fn Inputs.obeys_removals(self, merged: [Table]) -> Bool {
+  every section, choices in @choices {
+    every key: Key {
+      record = RecordId { section, key }
+      if choices.get(:record(key)) == :remove {
+        not has_record(merged, record)
+          and has_record(@original, record)
+          and has_record(@ours, record) != has_record(@theirs, record)
+      }
+    }
+  }
+}

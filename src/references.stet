@@ -72,6 +72,9 @@ fn kept_records(tables: [Merged]) -> List<RecordId> {
   var records = List<RecordId>()
   for section, table in tables {
     invariant every record in records { is_kept(record, tables) }
+    invariant every record: RecordId {
+      if record.section < section and is_kept(record, tables) { records.has(record) }
+    }
 
     for key, is_in in table.is_kept {
       invariant every record: RecordId {
@@ -87,7 +90,13 @@ fn kept_records(tables: [Merged]) -> List<RecordId> {
       if is_in and not table.copies.is_their_new(key) { records.push(RecordId { section, key }) }
     }
 
-    for key in table.copies.theirs.order {
+    spec others = records
+    for row, key in table.copies.theirs.order {
+      invariant others.is_prefix_of(records)
+      invariant every done in table.copies.theirs.order[..row] {
+        if table.copies.is_their_new(done) { records.has(RecordId { section, key: done }) }
+      }
+
       if table.copies.is_their_new(key) { records.push(RecordId { section, key }) }
     }
   }

@@ -1,7 +1,7 @@
 // Why the search in references.stet misses no reference.
 part of references
 
-spec fn has_reference(field: Field) -> Bool {
+pub spec fn has_reference(field: Field) -> Bool {
   match field.kind {
     :number(_, _) | :bits(_, _, _) | :string(_, _) => false
     :reference(_, _) => true
