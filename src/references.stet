@@ -72,9 +72,6 @@ fn kept_records(tables: [Merged]) -> List<RecordId> {
   var records = List<RecordId>()
   for section, table in tables {
     invariant every record in records { is_kept(record, tables) }
-    invariant every record: RecordId {
-      if record.section < section and is_kept(record, tables) { records.has(record) }
-    }
 
     for key, is_in in table.is_kept {
       invariant every record: RecordId {
@@ -130,8 +127,11 @@ fn keep_targets(
   claim if (old tables).all(table => table.choices.lines.is_empty()) { succeeds }
 
   for at, column in columns {
+    // The tables only grow, and the queue keeps up with them.
     invariant is_grown(tables, old tables, layout, dictionary)
     invariant lists_kept(queue, tables) and (old queue).is_prefix_of(queue)
+
+    // The fields before this one have been searched.
     invariant every done in columns[..at] {
       is_field_settled(record, done, layout, dictionary, tables)
     }

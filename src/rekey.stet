@@ -50,6 +50,8 @@ pub fn apply(
   var document = Document()
   for section, table in theirs {
     invariant document.size == section and dictionary.extends(old dictionary)
+
+    // The groups that a later table adds don't change what the earlier ones mean.
     invariant every done, each in document {
       each.is_listed() and is_rekeyed_table(each, theirs[done], done, layout, choices, dictionary)
     }
@@ -114,7 +116,6 @@ fn rekeyed_table(
     is_present[key] = true
   }
 
-  prove order.all_distinct(key => key)
   described = layout.sections[section]
   var columns = List<List<u64>>()
   for column, field in described.shape.fields {

@@ -148,7 +148,6 @@ proof fn link_has_target(
   key = before[record.section].order[row]
   was = before[record.section].columns[column][key]
   now = after[record.section].columns[column][record.key]
-  prove dictionary.extends(dictionary)
   prove is_rekeyed(field, was, now, choices, dictionary)
   targets_have_sources(field, was, now, choices, dictionary, target)
   prove every source: RecordId {
