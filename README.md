@@ -2,10 +2,10 @@
 
 Merges two edited copies of a binary record file. It matches records by key, combines changes field by field, lists the conflicts, and writes a valid file with new counts and offsets.
 
-    binmerge merge LAYOUT ORIGINAL OURS THEIRS -o MERGED
+    binmerge merge LAYOUT ORIGINAL OURS THEIRS -o MERGED [--choices FILE]
     binmerge show LAYOUT FILE
 
-It exits with 0 for a clean merge, 1 if there were conflicts (the file is still written), and 2 if it couldn't merge. `show` prints a file's records, which is the way to check a layout.
+It exits with 0 if there's no conflict or you've settled them all, 1 if any is left (the file is still written), and 2 if it couldn't merge. `show` prints a file's records, which is the way to check a layout.
 
 ## Try it
 
@@ -28,7 +28,44 @@ The merge has Ann's new name for the dagger and Bo's curse on it, and prints:
 | One removed a record that the merged file refers to | the record, and whatever that refers to |
 | Both put the records in different new orders | our order |
 
-Swap the two copies to prefer the other person's values.
+Swap the two copies to prefer the other person's values, or settle the conflicts one at a time.
+
+## Settling conflicts
+After that merge, write a line for each conflict that you've decided, starting with its name. This is examples/choices.txt:
+
+    # Bo's price, Ann's effect, and the scale stays.
+    items[11].price: theirs
+    items[20]: ours
+    items[2]: keep
+
+Then merge the same files again:
+
+    ../tmp/binmerge merge equipment.layout original.bin ann.bin bo.bin -o ../tmp/merged.bin --choices choices.txt
+
+The sword now costs 75. Each conflict is still listed, with what you chose, and since none is left the exit code is 0:
+
+    items[2]: ours removed it, but items[21].parts refers to it; chose keep
+    items[11].price: both changed it from 90, ours to 120 and theirs to 75; chose theirs
+    items[20].effect: both changed it from armor {defense: 3}, ours to weapon {damage: 3, reach: 1} and theirs to armor {defense: 5}; chose ours
+
+| Line | What it does |
+|-|-|
+| `items[11].price: theirs`, or `ours` | Gives that conflicting field that side's value, whole |
+| `items[11]: theirs`, or `ours` | The same, for each conflicting field of the record, or of `header`, that has no line of its own |
+| `items: theirs`, or `ours` | Settles a conflict over order. With `theirs`, it goes as it would with the copies swapped |
+| `items[2]: keep` | Accepts that a removed record is kept, in each conflict that says so |
+| `items[2]: remove` | Leaves out a record that just one side removed, even if the other changed it |
+| `items[12]: rekey 13` | Keeps both records where both added a key, as if THEIRS had always used the new one, for that record and each reference to it. It prints no line, and other lines use the new name |
+
+Spell a key as `show` prints it, as in `13`, `"Axe"` or `<00ff>`. The order of the lines doesn't matter, and blank ones and those that start with `#` are skipped. Removed records are kept for the references that you chose, so a choice may end a conflict, or raise a new one that the same file can settle.
+
+These are refused with exit code 2 and a message that gives `FILE:LINE`. No conflicts are printed, and nothing is written.
+- A line that can't be understood, or a name that's given twice.
+- `ours`, `theirs` or `keep` where the final list has no such conflict.
+- `remove` unless just one side removed the record, or if the merged file would still refer to it.
+- `rekey` unless both added the record, or if the new key doesn't fit its field, or is used in that table by any of the three files or by another rekey.
+
+If a merged reference would need a new key that means none in it, the merge doesn't fit the layout.
 
 ## Layouts
 A layout has `endian little` or `endian big`, a `header { … }`, and then the file's tables and pools in order. `#` starts a comment. [examples/equipment.layout](examples/equipment.layout) is a whole one.
@@ -63,12 +100,12 @@ A `{` ends its line, and a `}` has a line to itself. A record is at most 1 MiB, 
 **If your format puts a zero after a counted string, say `terminated`.** Without that word, such zeros are taken for padding, and the merged file leaves them out with no warning.
 
 ## What's proved
-The proofs of merging start once the files have been read into records and fields, and end at the merged records and the list of conflicts. They hold for any layout, in every table and in the header.
+The proofs of merging start once the files have been read into records and fields, and end at the merged records and the list of conflicts. They hold for any layout and any choices that are accepted, in every table and in the header. After a rekey, they're about THEIRS with its new keys.
 
 **Fields** (src/merge.stet, src/records.stet)
 - A change that only one side made is kept, unless a conflict names its field or its record. That includes adding and removing records.
 - Different changes to one field are always named in a conflict.
-- Each merged value is one side's or the other's, whole. A field that's in conflict has our value, and a record that's in conflict is kept.
+- Each merged value is one side's or the other's, whole. A field that's in conflict has our value unless `theirs` was chosen, and then it has theirs. A record that's in conflict is kept unless `remove` was chosen.
 - A conflict over a field is only raised if both sides changed it differently. One over a record is only raised if one side removed it, and the other changed it or a merged record refers to it.
 
 **References** (src/references.stet, src/reader.stet)
@@ -78,30 +115,39 @@ The proofs of merging start once the files have been read into records and field
 
 **Order** (src/order.stet)
 - Each kept record is placed exactly once, and a `sorted` table is in key order. The rest is about other tables.
-- If only one side moved the records that both have, its order is kept, whatever the other added or removed. If both did, ours is kept, and it's a conflict exactly if the two orders differ. A record that both added counts as moved by both.
+- If only one side moved the records that both have, its order is kept, whatever the other added or removed. If both did, ours is kept unless `theirs` was chosen, and it's a conflict exactly if the two orders differ. A record that both added counts as moved by both.
 - If neither side moved a record, and they added no key in common, the original's records that are kept stay in its order. That includes those that one side removed.
 - A record that only one side has comes next after the record that it followed there, among that side's records, unless that one is gone.
 
+**Choices** (src/merge.stet, src/rekey.stet)
+- A conflict counts as settled exactly if a line names it, or its record, with a choice that suits it. A field's own line comes before its record's.
+- `remove` is only accepted for a record that just one side removed, and that record is left out. So it's never accepted if a merged record refers to it.
+- `rekey` is only accepted for a record that both added, and with a key that none of the three files has and no other record gets.
+- After rekeys, each record of THEIRS is in its row, and each of its references leads to the same record under its new key, even from inside a list or a union. No other field changes, apart from the key itself.
+- With no lines, THEIRS is merged as it was read, and merging the records can't be refused.
+
 **The command** (src/main.stet, src/report.stet)
 - A merge that finishes prints a line for each conflict, and nothing else on standard output. Each line starts with the name of its field, record or table, assuming that the code which names records returns.
-- It then exits with 1 if there was a conflict, and with 0 if there wasn't. A merge that fails exits with 2, unless it crashes, and nothing else exits with 1.
-- No file is changed except MERGED. It's only saved once each input has been found to be a different file, and the conflicts have been printed. What's saved is what the writer made of the merge of ORIGINAL, OURS and THEIRS, each read whole.
+- It then exits with 1 if a conflict is unsettled, and with 0 if none is. A merge that fails exits with 2, unless it crashes, and nothing else exits with 1.
+- No file is changed except MERGED. It's only saved once each input, including the choices, has been found to be a different file, and the conflicts have been printed. What's saved is what the writer made of the merge of ORIGINAL, OURS and THEIRS by your choices, each read whole.
 
 **Numbers** (src/slot.stet, src/sections.stet, src/reader.stet, src/writer.stet)
 - Numbers are loaded and stored in their byte order. The function that stores counts, sizes and offsets stores exactly the number that it's given, or refuses one that's too large.
 - A file is only accepted if its sections lie inside it without overlapping, and its header's counts and sizes are exactly those of its tables and of the file. Only an empty section can lie past the end, and no further out than alignment padding reaches.
 - A terminated text is only accepted if a zero follows it inside its pool.
 
-**Checked on every run:** the writer isn't proved. Before it's saved, the merged file is read back, and has to be accepted and to hold exactly the merged records, in their order. So each terminated text in it has its zero. It's proved that no file is saved without passing that check. The check uses the program's own reader, so it would miss a slip that the reader and the writer share.
+**Checked on every run:** the writer isn't proved. Before it's saved, the merged file is read back, and has to be accepted and to hold exactly the merged records, in their order. So each terminated text in it has its zero, and a rekeyed record has its new key. It's proved that no file is saved without passing that check. The check uses the program's own reader, so it would miss a slip that the reader and the writer share.
 
 **Only tested:**
 - Parsing layouts, and that a valid file is accepted and a valid merge is written.
+- Reading the lines of the choices, and whether a new key fits its field. That a line which settles nothing is refused, that a good one isn't, and what a refusal says.
+- That a merge after a rekey lists its conflicts in the same words and order as if THEIRS had always used the new key.
 - Reading the right bytes for each field. That's what ignores padding and shifted offsets, follows counts and offsets into pools, and makes a union's tag and contents one value.
 - Where a new record goes among the records that only the other side has, and the sign of a key when sorting.
 - How keys and values are put into words, and the rest of each conflict's line.
 - That the merged file is whole or untouched after a crash or a failing disk.
 
-The tests compare whole merges, byte for byte, with a plain merge and an encoder that share no code with the program. They draw layouts at random, with several tables and pools, sorted or not, either byte order, text keys, terminated texts, relative and shared pools, alignment, each spelling of an empty section, and references in the header, in lists and in unions (src/drawn_merge.tests). Some have one-byte offsets, which a merge can outgrow. Arrays are compared with the same fields on separate lines. Counts and sizes that overflow, and `bytes` as a key, aren't drawn, and have fixed examples. A script checks large files against another encoder, in Python.
+The tests compare whole merges, byte for byte, with a plain merge and an encoder that share no code with the program. They draw layouts at random, with several tables and pools, sorted or not, either byte order, text keys, terminated texts, relative and shared pools, alignment, each spelling of an empty section, and references in the header, in lists and in unions (src/drawn_merge.tests). Choices are drawn too, including wrong ones (src/drawn_choices.tests). Some layouts have one-byte offsets, which a merge can outgrow. Arrays are compared with the same fields on separate lines. Counts and sizes that overflow, and `bytes` as a key, aren't drawn, and have fixed examples. A script checks large files against another encoder, in Python.
 
 ## Speed
-Three files of a million records and 60 MB each merge in about 3 seconds and 550 MB of memory. Data that many records share is read once for each of them, so 10,000 records that share a list of 10,000 items take 6 seconds, and shared lists inside shared lists multiply that. It's also written once for each, unless the pool is `shared` and the entries are equal.
+Three files of a million records and 60 MB each merge in about 3 seconds and 550 MB of memory. Settling a million conflicts, or rekeying a million records, also takes about 3 seconds. Data that many records share is read once for each of them, so 10,000 records that share a list of 10,000 items take 6 seconds, and shared lists inside shared lists multiply that. It's also written once for each, unless the pool is `shared` and the entries are equal.

@@ -304,3 +304,19 @@ test "the example in README.md" with scenarios {
     expect shown.contains("parts: [\{item: items[2], amount: 6}]")
   })
 }
+
+test "the choices in README.md" with scenarios {
+  stdout = `
+    items[2]: ours removed it, but items[21].parts refers to it; chose keep
+    items[11].price: both changed it from 90, ours to 120 and theirs to 75; chose theirs
+    items[20].effect: both changed it from armor {defense: 3}, ours to weapon {damage: 3, reach: 1} and theirs to armor {defense: 5}; chose ours
+
+    `
+  scenarios.run(main, autostart: false, files: examples, () => {
+    expect run_command(
+      "merge equipment.layout original.bin ann.bin bo.bin -o merged.bin --choices choices.txt"
+    ) == CommandResult { stdout }
+    expect run_command("show equipment.layout merged.bin").stdout
+      .contains("price: 75, weight: 1.75")
+  })
+}
