@@ -1,22 +1,24 @@
 # Notes
 
 ## Open questions
-- **If both added a key and it isn't rekeyed, are the two one record?** They're taken to be, as before. So after `items[12]: ours`, their references to it lead to a record with our values, and the exit code can be 0. Only `rekey` keeps the two apart.
+- **What should `original` do if that value refers to a record that both of us removed?** The line is refused, though the ticket doesn't list that case. The reference can't dangle (rule 5) or be changed (rule 11), and bringing the record back would undo a removal that the line doesn't name (rule 12). If the record should come back instead, with a conflict, rule 12 needs that exception.
 
 ## Rules that must always hold
 1. A change that only one of us made is in the merged file, unless a conflict names it.
 2. If we changed the same field in different ways, a conflict says so.
 3. Every count, size and offset in the merged file agrees exactly with its contents, and every terminated string has its zero.
-4. A union's tag and contents always come from the same person.
+4. A union's tag and contents always come from the same file.
 5. Every reference in the merged file leads to the record with the key that its author meant, or to that record under its new key if it was rekeyed, whatever was chosen. If the other person removed that record, a conflict says so.
 6. Different padding or shifted offsets never count as a change, and nor does the way that an empty section is spelled.
 7. Our own files, including the choices, are never changed, and the merged file is written whole or not at all.
 8. The merge never reorders the original's records when neither of us moved one or added the same key, except to put a `sorted` table in key order.
 9. A choice settles only what it names. Any other conflict that remains is listed as unsettled.
 10. A merge exits with 0 only if each conflict was settled by a line of the choices.
+11. In a merged file, a field that was settled by `original` has exactly the value that it had in ORIGINAL.
+12. `original` undoes only the conflicting changes that it names. A change that just one of us made to another field of that record is still kept.
 
 ## Other rules
-- Where there's a conflict, the merged file holds the value from OURS unless `theirs` was chosen, and the list of conflicts shows all three values.
+- Where there's a conflict, the merged file holds the value from OURS unless `theirs` or `original` was chosen, and the list of conflicts shows all three values.
 - If one person removed a record that the other changed or referred to, it's a conflict, and the record stays unless `remove` was chosen.
 - If the combined records don't fit the format, as when a one-byte count would have to be 256, the command names the field and writes nothing. It fills each pool in the order of the records and tries no other packing, even if a tighter one would fit.
 - Bytes that the layout doesn't describe, such as gaps between sections and unused strings in a pool, are padding, and are left out. If any isn't zero there's a warning. A change to them is lost, and the exit code can still be 0.
@@ -40,9 +42,11 @@
 - A new record of theirs that was first, or followed one that both copies have, comes after any records there that only ours has, as far as the original's order allows.
 - A `sorted` table is accepted in any order, and written in key order, even if the original wasn't.
 - If their value loses a conflict and refers to a record that ours removed, the conflict says so, but that doesn't bring the record back. The conflict says the same if their value is chosen, and then the record does come back.
+- If `original` is chosen and that value refers to a record that just one side removed, the record is kept, with a conflict of its own, as for any other reference. If both removed it, the line is refused.
+- If both added a key and it isn't rekeyed, the two are one record. So after `items[12]: ours`, their references to it lead to a record with our values, and the exit code can be 0. Only `rekey` keeps the two apart.
 - A key in the choices has just one spelling, which is `show`'s. So `007`, `0x7` and `<AB>` are refused.
 - Spaces around a line of the choices, or after its colon, don't matter, and nor does a byte order mark. A comment may be in any encoding, but can't follow a choice on its line.
-- `items[11]: theirs` is accepted if that record has a conflicting field, even if each has a line of its own. It never settles a conflict over removing the record.
+- `items[11]: theirs` is accepted if that record has a conflicting field, even if each has a line of its own. So is `items[11]: original`, unless both added the record. Neither settles a conflict over removing it.
 - `remove` and `rekey` need no conflict. Removing a record that would be left out anyway changes nothing, and two equal records that both added can be kept apart.
 - A reference from a record that's left out doesn't stop a `remove`.
 - A new key that means none in some reference is only a misfit if the merged file has such a reference to that record.
