@@ -52,6 +52,8 @@ The sword now costs 75. Each conflict is still listed, with what you chose, and 
 |-|-|
 | `items[11].price: theirs`, or `ours` | Gives that conflicting field that side's value, whole |
 | `items[11]: theirs`, or `ours` | The same, for each conflicting field of the record, or of `header`, that has no line of its own |
+| `items[11].price: original` | Gives that conflicting field the value that it has in ORIGINAL, whole |
+| `items[11]: original` | The same, for each conflicting field of the record, or of `header`, that has no line of its own. Its other fields merge as ever |
 | `items: theirs`, or `ours` | Settles a conflict over order. With `theirs`, it goes as it would with the copies swapped |
 | `items[2]: keep` | Accepts that a removed record is kept, in each conflict that says so |
 | `items[2]: remove` | Leaves out a record that just one side removed, even if the other changed it |
@@ -61,7 +63,8 @@ Spell a key as `show` prints it, as in `13`, `"Axe"` or `<00ff>`. The order of t
 
 These are refused with exit code 2 and a message that gives `FILE:LINE`. No conflicts are printed, and nothing is written.
 - A line that can't be understood, or a name that's given twice.
-- `ours`, `theirs` or `keep` where the final list has no such conflict.
+- `ours`, `theirs`, `original` or `keep` where the final list has no such conflict.
+- `original` for a table's order, or for a record that both added or a field of one.
 - `remove` unless just one side removed the record, or if the merged file would still refer to it.
 - `rekey` unless both added the record, or if the new key doesn't fit its field, or is used in that table by any of the three files or by another rekey.
 

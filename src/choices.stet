@@ -11,13 +11,14 @@ pub type Subject = order | record(Key) | field(Key, column: Size)
 
 pub data Line { number: Int, choice: Choice }
 
-pub type Choice = ours | theirs | keep | remove | rekey(Key)
+pub type Choice = ours | theirs | original | keep | remove | rekey(Key)
 
 Choice is Shown {
   fn text(self) -> Text {
     match self {
       :ours => "ours"
       :theirs => "theirs"
+      :original => "original"
       :keep => "keep"
       :remove => "remove"
       :rekey(_) => "rekey"
@@ -68,6 +69,7 @@ fn subjects(topic: Topic) -> (Subject, Subject) {
 fn can_settle(choice: Choice, topic: Topic) -> Bool {
   match choice {
     :ours | :theirs => topic is :order | :record(:field(_, _))
+    :original => topic is :record(:field(_, _))
     :keep => topic is :record(:removal(_) | :reference(_, _, _))
     :remove => topic is :record(:removal(_))
     :rekey(_) => false
@@ -90,6 +92,19 @@ pub fn Choices.check_removals(self, copies: Copies) fails Refusal {
   }
 }
 
+// Only the fields of the original's records have a value to go back to.
+pub fn Choices.check_originals(self, copies: Copies) fails Refusal {
+  for subject, line in @lines {
+    if line.choice is not :original { continue }
+    match subject {
+      :order => fail line.refusal("`original` isn't a choice for a table's order")
+      :record(key) | :field(key, _) => if copies.is_added_by_both(key) {
+        fail line.refusal("both sides added that record, so there's no original value")
+      }
+    }
+  }
+}
+
 // Refuses a line that fits no conflict in the final list, since it may be left from another merge.
 pub fn check_needed(all: [Choices], conflicts: [Notice]) fails Refusal {
   claim if all.all(each => each.lines.is_empty()) { succeeds }
@@ -106,7 +121,7 @@ pub fn check_needed(all: [Choices], conflicts: [Notice]) fails Refusal {
 
   for section, each in all {
     for subject, line in each.lines {
-      if line.choice is :ours | :theirs | :keep and not needed.has((section, subject)) {
+      if line.choice is :ours | :theirs | :original | :keep and not needed.has((section, subject)) {
         fail line.refusal("there's no conflict there that `{line.choice}` could settle")
       }
     }

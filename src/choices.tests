@@ -129,3 +129,40 @@ test "`remove` is refused if the chosen values refer to the record" {
     == "2: it can't be removed, since items[1].upgrade refers to it"
   expect settled(crossed, "items[1]: theirs\nitems[2]: remove").0 == hex(crossed[2])
 }
+
+test "`original` undoes the conflicting changes that it names, and keeps the others" {
+  expect settled(clash, "{each("items[1].price", "items[1]")}: original")
+    == (hex("02 01  010a0501"), "header.version kept ours, items[1].price chose original")
+  expect settled(clash, "{each("header.version", "header")}: original")
+    == (hex("01 01  010b0501"), "header.version chose original, items[1].price kept ours")
+}
+
+test "`original` doesn't undo a change that both made alike" {
+  expect settled(["01 01  010a0100", "01 01  010b0500", "01 01  010c0500"], "items[1]: original")
+    == (hex("01 01  010a0500"), "items[1].price chose original")
+}
+
+test "a field's own line comes before its record's, whichever of them says `original`" {
+  expect settled(clash, "items[1]: original\nitems[1].price: theirs").0 == hex("02 01  010c0501")
+  expect settled(clash, "items[1]: theirs\nitems[1].price: original").0 == hex("02 01  010a0501")
+}
+
+test "`original` is refused where no field is in conflict" {
+  reason = "1: there's no conflict there that `original` could settle"
+  name = each("items[1].weight", "items[1].upgrade", "items[1].id", "items[9]")
+  expect refusal(clash, "{name}: original") == reason
+  expect refusal(removed, "{each("items[1]", "items[1].price", "items[2]")}: original") == reason
+  expect refusal(moved, "{each("items[4]", "items[5]", "header")}: original") == reason
+}
+
+test "`original` is refused for a record that both added, even with nothing left for it to settle" {
+  added: [Str; 3] = ["01 00", "01 01  010b0500", "01 01  010c0500"]
+  reason = "1: both sides added that record, so there's no original value"
+  expect refusal(added, "{each("items[1]", "items[1].price")}: original") == reason
+  expect refusal(added, "items[1]: original\nitems[1].price: ours") == reason
+}
+
+test "`original` is refused for a table, whether or not its order is in conflict" {
+  expect refusal(each(moved, clash), "items: original")
+    == "1: `original` isn't a choice for a table's order"
+}

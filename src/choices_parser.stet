@@ -90,13 +90,14 @@ fn parse_choice(word: Str) -> Choice fails Mistake {
   match word {
     "ours" => :ours
     "theirs" => :theirs
+    "original" => :original
     "keep" => :keep
     "remove" => :remove
     _ if word.starts_with("rekey ") => fail Mistake {
       reason: "`rekey` is only for a table's record",
     }
     else => fail Mistake {
-      reason: "expected `ours`, `theirs`, `keep`, `remove` or `rekey KEY`, but found `{word}`",
+      reason: "expected `ours`, `theirs`, `original`, `keep`, `remove` or `rekey KEY`, but found `{word}`",
     }
   }
 }

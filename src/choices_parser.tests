@@ -36,6 +36,7 @@ test parsed {
   "header: ours\nheader.version: theirs"     => "1 header ours; 2 header column 0 theirs"
   "items: theirs\nitems2: ours"              => "1 order of 1 theirs; 2 order of 2 ours"
   "items[255]: ours\nitems[255].price: theirs" => "1 items[255] ours; 2 items[255] column 1 theirs"
+  "header: original\nitems[1].price: original" => "1 header original; 2 items[1] column 1 original"
   "items[1]: keep\nitems[2]: remove"         => "1 items[1] keep; 2 items[2] remove"
   `names["a"]: rekey "b: c"`                 => `1 names["a"] rekey`
   "items[0].flags.tier: ours"                => "1 items[0] column 2 ours"
@@ -60,7 +61,7 @@ test parsed {
   "items[1].id: rekey 2"                     => "1: `rekey` is only for a table's record"
   "items[1: ours"                            => "1: expected `]` after the key"
   "items[1].flags: ours"                     => "1: items has no field `flags`"
-  "items[1]: ours # why"                     => "1: expected `ours`, `theirs`, `keep`, `remove` or `rekey KEY`, but found `ours # why`"
+  "items[1]: ours # why"                     => "1: expected `ours`, `theirs`, `original`, `keep`, `remove` or `rekey KEY`, but found `ours # why`"
 }
 
 test "a key is only understood as `show` prints it" {

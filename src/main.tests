@@ -285,6 +285,91 @@ test "two new records with one key are both kept, and other lines use the new na
   })
 }
 
+test "a field goes back to its original value, and another conflict is left" with scenarios {
+  stdout = `
+    items[1].price: both changed it from 10, ours to 11 and theirs to 12; chose original
+    items[1].weight: both changed it from 1, ours to 5 and theirs to 7; kept ours
+
+    `
+  with_tool(() => {
+    expect merge_by(
+      "items[1].price: original\n",
+      "02 010a017f 0214027f",
+      "02 010b057f 0215027f",
+      "02 010c0701 0214027f",
+    ) == (CommandResult { exit_code: 1, stdout }, hex("02 010a0501 0215027f"))
+  })
+}
+
+test "the header, a text and a union go back to their original values, whole" with scenarios {
+  effects = `
+    endian little
+    header {
+      version: u8
+      count of items: u8
+    }
+    table items {
+      key id: u8
+      offset of name: u8
+      name: text in extra
+      price: u8
+      tag of effect: u8
+      effect: union {
+        0 plain
+        1 weapon {
+          damage: u8
+          reach: u8
+        }
+        2 armor {
+          defense: u8
+        }
+      }
+    }
+    pool extra
+    `
+  stdout = `
+    header.version: both changed it from 1, ours to 2 and theirs to 3; chose original
+    items[1].name: both changed it from "Buckler", ours to "Spike" and theirs to "Targe"; chose original
+    items[1].price: both changed it from 35, ours to 40 and theirs to 45; chose theirs
+    items[1].effect: both changed it from armor {defense: 3}, ours to weapon {damage: 3, reach: 1} and theirs to armor {defense: 5}; chose original
+
+    `
+  with_tool(() => {
+    write_file("effects", effects)
+    write_file("base", hex("01 02  010e23020300 021614000000  'Buckler 00 'Axe 00"))
+    write_file("ours", hex("02 02  010e28010301 021414000000  'Spike 00 'Axe 00"))
+    write_file("theirs", hex("03 02  010e2d020500 021414000000  'Targe 00 'Great 20 'axe 00"))
+    write_file("choices", "items[1]: original\nitems[1].price: theirs\nheader: original\n")
+    expect run_command("merge effects base ours theirs -o merged --choices choices")
+      == CommandResult { stdout }
+    expect read_file_bytes("merged")
+      == hex("01 02  010e2d020300 021614000000  'Buckler 00 'Great 20 'axe 00")
+  })
+}
+
+test "`original` is refused for a lone change, a new record or an order" with scenarios {
+  with_tool(() => {
+    expect merge_by(
+      "items[1].price: original\nitems[1].weight: original\n",
+      "01 010a017f",
+      "01 010b057f",
+      "01 010c017f",
+    ) == (trouble("choices:2: there's no conflict there that `original` could settle"), none)
+    expect merge_by(
+      "items[1]: original\nitems[2].price: original\n",
+      "01 010a017f",
+      "02 010b017f 0214027f",
+      "02 010c017f 021e027f",
+    ) == (trouble("choices:2: both sides added that record, so there's no original value"), none)
+    expect merge_by(
+      "items[1].price: original\nitems: original\n",
+      "03 010a017f 0214027f 031e037f",
+      "03 0214027f 010b017f 031e037f",
+      "03 010c017f 031e037f 0214027f",
+    ) == (trouble("choices:2: `original` isn't a choice for a table's order"), none)
+  })
+}
+
 const examples = embed "../examples/"
 
 test "the example in README.md" with scenarios {

@@ -61,7 +61,11 @@ pub fn merge_documents(
   claim if succeeds { is_closed(result.document, layout, dictionary) }
 
   var tables = merge_tables(original, ours, theirs, choices)
-  for table in tables { table.choices.check_removals(table.copies) }
+  for table in tables {
+    table.choices.check_removals(table.copies)
+    table.choices.check_originals(table.copies)
+  }
+
   display = Display { layout, dictionary }
   references.keep_referenced(layout, dictionary, edit tables) catch e {
     line = choices[e.target.section].lines[:record(e.target.key)]

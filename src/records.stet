@@ -8,7 +8,7 @@ pub data Copies { original: Table, ours: Table, theirs: Table }
 pub data RecordId { section: Size, key: Key }
 
 pub type Conflict =
-  // The two sides gave a field different new values. Ours is kept, unless theirs is chosen.
+  // The two sides gave a field different new values. Ours is kept, unless another is chosen.
   | field(key: Key, column: Size)
   // One side removed a record that the other changed. It's kept, unless `remove` is chosen.
   | removal(key: Key)
@@ -162,6 +162,10 @@ pub fn Copies.is_removed_by_one(self, key: Key) -> Bool {
   @original.has(key) and @ours.has(key) != @theirs.has(key)
 }
 
+pub fn Copies.is_added_by_both(self, key: Key) -> Bool {
+  not @original.has(key) and @ours.has(key) and @theirs.has(key)
+}
+
 pub fn Copies.is_their_new(self, key: Key) -> Bool {
   not @original.has(key) and not @ours.has(key) and @theirs.has(key)
 }
@@ -283,9 +287,11 @@ fn Copies.merged_column(self, column: Size, choices: Choices) -> List<u64> {
   theirs = @theirs.columns[column]
   List.filled_by(@key_count(), key => match (@ours.has(key), @theirs.has(key)) {
     (true, true) if @original.has(key) and ours[key] == original[key] => theirs[key]
-    (true, true)
-      if @clashes(key, column) and choices.prefers_theirs(:record(:field(key, column))) =>
-        theirs[key]
+    (true, true) if @clashes(key, column) => match choices.answer(:record(:field(key, column))) {
+      some(:theirs) => theirs[key]
+      some(:original) if @original.has(key) => original[key]
+      else => ours[key]
+    }
     (true, _) => ours[key]
     (false, true) => theirs[key]
     (false, false) => 0
