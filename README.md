@@ -65,6 +65,7 @@ These are refused with exit code 2 and a message that gives `FILE:LINE`. No conf
 - A line that can't be understood, or a name that's given twice.
 - `ours`, `theirs`, `original` or `keep` where the final list has no such conflict.
 - `original` for a table's order, or for a record that both added or a field of one.
+- `original` if that value refers to a record that both sides removed. If just one did, the record is kept, with a conflict of its own.
 - `remove` unless just one side removed the record, or if the merged file would still refer to it.
 - `rekey` unless both added the record, or if the new key doesn't fit its field, or is used in that table by any of the three files or by another rekey.
 

@@ -35,11 +35,13 @@ pub fn Choices.get(self, subject: Subject) -> Choice? { @lines.get(subject)?.cho
 
 pub fn Line.refusal(self, reason: Str) -> Refusal { Refusal { line: @number, reason } }
 
-// Returns the choice that settles a conflict. A field's own line comes before its record's.
-pub fn Choices.answer(self, topic: Topic) -> Choice? {
+// Returns the line that settles a conflict. A field's own line comes before its record's.
+pub fn Choices.line_for(self, topic: Topic) -> Line? {
   (narrow, wide) = subjects(topic)
-  @answer_in(narrow, topic) else @answer_in(wide, topic)
+  @line_in(narrow, topic) else @line_in(wide, topic)
 }
+
+pub fn Choices.answer(self, topic: Topic) -> Choice? { @line_for(topic)?.choice }
 
 pub fn Choices.prefers_theirs(self, topic: Topic) -> Bool { @answer(topic) == :theirs }
 
@@ -52,9 +54,9 @@ pub fn Choices.new_key(self, key: Key) -> Key {
   if @get(:record(key)) is some(:rekey(new_key)) { new_key } else { key }
 }
 
-fn Choices.answer_in(self, subject: Subject, topic: Topic) -> Choice? {
-  choice = try @get(subject)
-  if can_settle(choice, topic) { choice } else { none }
+fn Choices.line_in(self, subject: Subject, topic: Topic) -> Line? {
+  line = try @lines.get(subject)
+  if can_settle(line.choice, topic) { line } else { none }
 }
 
 // The narrowest and the widest name that a conflict can be settled under.
@@ -113,7 +115,7 @@ pub fn check_needed(all: [Choices], conflicts: [Notice]) fails Refusal {
   for notice in conflicts {
     (narrow, wide) = subjects(notice.topic)
     for subject in [narrow, wide] {
-      if all[notice.section].answer_in(subject, notice.topic) is not none {
+      if all[notice.section].line_in(subject, notice.topic) is not none {
         needed.add((notice.section, subject))
       }
     }

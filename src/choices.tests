@@ -166,3 +166,30 @@ test "`original` is refused for a table, whether or not its order is in conflict
   expect refusal(each(moved, clash), "items: original")
     == "1: `original` isn't a choice for a table's order"
 }
+
+// Item 1 referred to 2, and that to 3. Both lead it elsewhere, and ours removes 2 and 3.
+const redirected: [Str; 3] = [
+  "01 03  010a0002 02140003 031e0000",
+  "01 01  010b0000",
+  "01 03  010c0001 02140003 031e0000",
+]
+
+test "an original reference brings back what one side removed, with conflicts of its own" {
+  files = each(redirected, [redirected[0], redirected[2], redirected[1]])
+  fields = "items[1].price chose original, items[1].upgrade chose original"
+  expect settled(files, "items[1]: original")
+    == (hex(files[0]), "{fields}, items[2] kept the record, items[3] kept the record")
+  expect settled(files, "items[1]: original\nitems[2]: keep\nitems[3]: keep")
+    == (hex(files[0]), "{fields}, items[2] chose keep, items[3] chose keep")
+  expect refusal(files, "items[1]: original\nitems[2]: remove")
+    == "2: it can't be removed, since items[1].upgrade refers to it"
+}
+
+test "`original` is refused, on the line that chose it, if it refers to a record that both removed" {
+  files: [Str; 3] = [redirected[0], redirected[1], "01 01  010c0001"]
+  reason = "the original value of items[1].upgrade refers to items[2], which both sides removed"
+  expect refusal(files, "items[1].price: original\nitems[1]: original") == "2: {reason}"
+  expect refusal(files, "items[1]: original\nitems[1].upgrade: original") == "2: {reason}"
+  expect refusal(files, "items[1].upgrade: keep\nitems[1]: original") == "2: {reason}"
+  expect settled(files, "items[1]: original\nitems[1].upgrade: theirs").0 == hex("01 01  010a0001")
+}

@@ -5,7 +5,7 @@ import ./document { Dictionary, Document, Key, Table, is_well_formed }
 import ./layout { Layout }
 import ./order { Order }
 import ./records { Copies, Merged, RecordId, value }
-import ./references { has_link, has_record, is_closed }
+import ./references { StillNeeded, has_link, has_record, is_closed }
 import ./report { Notice, Report, Topic, is_raised, mentions }
 
 part merge_rules, merge_proofs
@@ -68,9 +68,7 @@ pub fn merge_documents(
 
   display = Display { layout, dictionary }
   references.keep_referenced(layout, dictionary, edit tables) catch e {
-    line = choices[e.target.section].lines[:record(e.target.key)]
-    referrer = display.field_path(e.referrer.section, e.referrer.key, e.column)
-    fail line.refusal("it can't be removed, since {referrer} refers to it")
+    fail refusal_for(e, choices, display)
   }
 
   orders = List.filled_by(tables.size, i => order.of_section(layout, dictionary, i, tables[i]))
@@ -85,6 +83,21 @@ pub fn merge_documents(
   proof references_stay_closed(inputs, merged, all_orders, outcome)
   proof notices_have_causes(inputs, merged, all_orders, outcome)
   outcome
+}
+
+// Blames the line that would leave a reference dangling.
+fn refusal_for(needed: StillNeeded, choices: [Choices], display: Display) -> Refusal {
+  StillNeeded { target, referrer, column } = needed
+  field = display.field_path(referrer.section, referrer.key, column)
+  if choices[target.section].removes(target.key) {
+    line = choices[target.section].lines[:record(target.key)]
+    return line.refusal("it can't be removed, since {field} refers to it")
+  }
+
+  line = choices[referrer.section].line_for(:record(:field(referrer.key, column)))
+    else panic("only an original value can refer to a record that both removed")
+  name = display.record_name(target.section, target.key)
+  line.refusal("the original value of {field} refers to {name}, which both sides removed")
 }
 
 fn into_document(take tables: List<Merged>, take orders: List<Order>) -> Document {

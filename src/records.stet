@@ -162,6 +162,10 @@ pub fn Copies.is_removed_by_one(self, key: Key) -> Bool {
   @original.has(key) and @ours.has(key) != @theirs.has(key)
 }
 
+pub fn Copies.is_removed(self, key: Key) -> Bool {
+  @original.has(key) and not (@ours.has(key) and @theirs.has(key))
+}
+
 pub fn Copies.is_added_by_both(self, key: Key) -> Bool {
   not @original.has(key) and @ours.has(key) and @theirs.has(key)
 }
@@ -238,8 +242,13 @@ proof fn field_obeys_rules(
   claim copies.is_merged(choices, key, column, is_kept, conflicts)
 }
 
+// Whether a removed record can be kept after all.
+pub fn Merged.can_keep(self, key: Key) -> Bool {
+  @copies.is_removed_by_one(key) and not @choices.removes(key)
+}
+
 pub fn Merged.keep_for_reference(edit self, key: Key, referrer: RecordId, column: Size) {
-  require @copies.is_removed_by_one(key), not @choices.removes(key)
+  require @can_keep(key)
 
   @is_kept[key] = true
   @conflicts.push(:reference(key, referrer, column))

@@ -5,11 +5,12 @@ import ./records { Conflict, Merged, RecordId, value }
 
 part references_proofs
 
-// The user chose to remove `target`, but the merged records refer to it.
+// The merged records refer to `target`, but the user chose to remove it, or both sides did.
 pub data StillNeeded { target: RecordId, referrer: RecordId, column: Size }
 
-// Each merged cell comes from a side that has the records that it refers to. So a record is only
-// missing if the other side removed it, and then it can be taken from the first.
+// Each merged cell comes from a file that has the records that it refers to. So a record is only
+// missing if a side removed it, and then it can be taken from the other. But a cell that was chosen
+// from the original may refer to a record that neither side has.
 pub fn keep_referenced(layout: Layout, dictionary: Dictionary, edit tables: [Merged])
     fails StillNeeded {
   proved require fits_layout(tables, layout)
@@ -148,7 +149,7 @@ fn keep_targets(
 
       invariant every other in targets[..index] { is_reported(record, column, other, tables) }
 
-      if tables[target.section].choices.removes(target.key) {
+      if not tables[target.section].can_keep(target.key) {
         fail StillNeeded { target, referrer: record, column }
       }
 
@@ -158,7 +159,7 @@ fn keep_targets(
   }
 }
 
-// Returns the records that a cell refers to and that one side has removed, each once.
+// Returns the records that a cell refers to and that either side has removed, each once.
 pub fn removed_targets(
   field: Field,
   cell: u64,
@@ -191,7 +192,7 @@ fn add_removed_targets(
   fields = match field.kind {
     :number(_, _) | :bits(_, _, _) | :string(_, _) => return
     :reference(link, _) => {
-      if cell != nothing and tables[link.target].copies.is_removed_by_one(Key(cell)) {
+      if cell != nothing and tables[link.target].copies.is_removed(Key(cell)) {
         targets.push(RecordId { section: link.target, key: Key(cell) })
       }
 
@@ -262,7 +263,7 @@ pub spec fn is_kept(record: RecordId, tables: [Merged]) -> Bool {
 }
 
 pub spec fn is_removed(record: RecordId, tables: [Merged]) -> Bool {
-  record.section < tables.size and tables[record.section].copies.is_removed_by_one(record.key)
+  record.section < tables.size and tables[record.section].copies.is_removed(record.key)
 }
 
 // Whether the merged value of a record's field refers to `target`.

@@ -1,3 +1,4 @@
+import ./choices { Refusal }
 import ./fixtures { hex, merged }
 
 const chain =
@@ -60,4 +61,19 @@ test "references are found inside lists and unions, and in other tables" {
       hex("01 02 01000100 'y"),
       [`t["y"]: ours removed it, but header.a refers to it; kept the record`],
     )
+}
+
+test "an original value's references are followed inside lists and unions, and to other tables" {
+  nested = `
+    endian big
+    header (count of t: u8; count of a: u8; a: list[1] (tag of b: u8; b: union (0 no; 1 yes (c: u8 row of t))))
+    table t (key id: text[1])
+    `
+  (original, ours) = ("02 01 0101 'xy", "00 00 0000")
+  expect merged(nested, original, ours, "02 01 0000 'xy", "header: original").0
+    == hex("01 01 0100 'y")
+  expect merged(nested, original, ours, "01 01 0000 'x", "header: original") fails Refusal {
+    line: 1,
+    reason: `the original value of header.a refers to t["y"], which both sides removed`,
+  }
 }
