@@ -50,7 +50,8 @@ fn draw_choices(start: Merge, edit rng: Rng) -> Map<Text, Text> {
     id = Id(rng.below(6))
     column = rng.below(start.format.tables[table].fields.size)
     names = [table_name(table), start.record_name(table, id), start.field_name(table, id, column)]
-    choices[pick(edit rng, names)] = pick<Text>(edit rng, ["ours", "theirs", "keep", "remove"])
+    choices[pick(edit rng, names)] =
+      pick<Text>(edit rng, ["ours", "theirs", "original", "keep", "remove"])
   }
 
   choices
@@ -110,6 +111,7 @@ test "each kind of choice is drawn, and some are refused" {
     ": rekey ",
     "chose ours",
     "differently; chose theirs",
+    "chose original",
     "chose keep",
     "chose remove",
   ] {

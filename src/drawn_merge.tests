@@ -68,7 +68,11 @@ fn Merge.merge_record(edit self, table: Size, id: Id) {
         )
         if changed is [a, b] and a != b {
           field = @field_name(table, id, column)
-          if @raise(field, [field, name], ["ours", "theirs"]) == "theirs" { return b }
+          var words: List<Text> = ["ours", "theirs"]
+          if before is not none { words.push("original") }
+          choice = @raise(field, [field, name], words)
+          if choice == "theirs" { return b }
+          if choice == "original" and before is some(record) { return record.values[column] }
         }
 
         changed.first() else mine.values[column]
@@ -84,6 +88,13 @@ fn Merge.keep_targets(edit self, table: Size, id: Id) {
     for (its_table, target) in targets(value) {
       survivors =
         [find(@ours, its_table, target), find(@theirs, its_table, target)].filter_map(it => it)
+      if survivors.is_empty() {
+        // Both removed it, so the line that chose the original value is wrong.
+        field = @field_name(table, id, column)
+        culprit = if @choices.get(field) == "original" { field } else { @record_name(table, id) }
+        @allowed.swap_remove((culprit, "original"))
+      }
+
       if find(@original, its_table, target) is not none and survivors is [only] {
         name = @record_name(its_table, target)
         @allowed.swap_remove((name, "remove"))
