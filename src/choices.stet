@@ -96,12 +96,27 @@ pub fn Choices.check_removals(self, copies: Copies) fails Refusal {
 
 // Only the fields of the original's records have a value to go back to.
 pub fn Choices.check_originals(self, copies: Copies) fails Refusal {
+  claim if @lines.is_empty() { succeeds }
+  claim if succeeds { @has_originals(copies) }
+
   for subject, line in @lines {
     if line.choice is not :original { continue }
     match subject {
       :order => fail line.refusal("`original` isn't a choice for a table's order")
       :record(key) | :field(key, _) => if copies.is_added_by_both(key) {
         fail line.refusal("both sides added that record, so there's no original value")
+      }
+    }
+  }
+}
+
+pub spec fn Choices.has_originals(self, copies: Copies) -> Bool {
+  every subject: Subject {
+    if @get(subject) == :original {
+      match subject {
+        :order => false
+        :record(key) | :field(key, _) =>
+          copies.original.has(key) or not (copies.ours.has(key) and copies.theirs.has(key))
       }
     }
   }

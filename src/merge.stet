@@ -33,6 +33,7 @@ pub fn merge_documents(
   }
 
   proved require inputs.are_well_formed()
+  proved require is_closed(original, layout, dictionary)
   proved require is_closed(ours, layout, dictionary) and is_closed(theirs, layout, dictionary)
 
   // Only a line of the choices can be refused.
@@ -40,6 +41,7 @@ pub fn merge_documents(
 
   claim if succeeds { is_well_formed(result.document, layout) }
   claim if succeeds { inputs.has_merged_fields(result) }
+  claim if succeeds { inputs.keeps_unopposed_changes(result.document) }
   claim if succeeds { inputs.has_merged_orders(result) }
   claim if succeeds { inputs.reports_removed_targets(result) }
   claim if succeeds {
@@ -57,6 +59,9 @@ pub fn merge_documents(
   // A record is left out if `remove` was chosen, which is only accepted if one side removed it.
   claim if succeeds { inputs.obeys_removals(result.document) }
 
+  // `original` is never accepted for an order, or for a record that both added.
+  claim if succeeds { inputs.has_originals() }
+
   // A merge never leaves a reference dangling.
   claim if succeeds { is_closed(result.document, layout, dictionary) }
 
@@ -66,6 +71,7 @@ pub fn merge_documents(
     table.choices.check_originals(table.copies)
   }
 
+  proof sides_have_targets(inputs, tables)
   display = Display { layout, dictionary }
   references.keep_referenced(layout, dictionary, edit tables) catch e {
     fail refusal_for(e, choices, display)

@@ -19,6 +19,22 @@ spec fn is_table_of(table: Table, merged: Merged, order: Order) -> Bool {
     and table.columns == merged.columns
 }
 
+// With no lines, each merged cell comes from a side, which has the records that it refers to.
+proof fn sides_have_targets(inputs: Inputs, tables: [Merged]) {
+  spec layout = inputs.layout
+  spec dictionary = inputs.dictionary
+
+  require inputs.are_well_formed(), references.fits_layout(tables, layout)
+  require is_closed(inputs.ours, layout, dictionary), is_closed(inputs.theirs, layout, dictionary)
+  require every section, table in tables {
+    is_from(table.copies, section, inputs.original, inputs.ours, inputs.theirs)
+  }
+
+  claim if tables.all(table => table.choices.lines.is_empty()) {
+    references.can_keep_targets(layout, dictionary, tables)
+  }
+}
+
 // How an outcome is put together from the merged tables and their orders.
 spec fn is_assembled(inputs: Inputs, tables: [Merged], orders: [Order], outcome: Outcome) -> Bool {
   inputs.are_well_formed()
@@ -37,14 +53,53 @@ spec fn is_assembled(inputs: Inputs, tables: [Merged], orders: [Order], outcome:
     }
 }
 
+spec fn is_answered(tables: [Merged], outcome: Outcome) -> Bool {
+  every notice in outcome.conflicts {
+    notice.section < tables.size
+      and notice.choice == tables[notice.section].choices.answer(notice.topic)
+  }
+}
+
 proof fn fields_are_merged(inputs: Inputs, tables: [Merged], orders: [Order], outcome: Outcome) {
-  require is_assembled(inputs, tables, orders, outcome)
+  require is_assembled(inputs, tables, orders, outcome), is_answered(tables, outcome)
+  require inputs.has_originals()
 
   claim inputs.has_merged_fields(outcome)
+  claim inputs.keeps_unopposed_changes(outcome.document)
 
   prove every section, table in tables {
     every conflict in table.conflicts { mentions(outcome.conflicts, section, :record(conflict)) }
   }
+
+  prove every section, table in tables {
+    every key: Key {
+      every column in 0..table.columns.size {
+        is_undone(outcome.conflicts, section, key, column)
+          == records.is_undone(table.copies, table.choices, key, column)
+      }
+    }
+  } by {
+    undoing_is_listed(inputs, tables, orders, outcome, section, key, column)
+  }
+}
+
+proof fn undoing_is_listed(
+  inputs: Inputs,
+  tables: [Merged],
+  orders: [Order],
+  outcome: Outcome,
+  section: Size,
+  key: Key,
+  column: Size,
+) {
+  require is_assembled(inputs, tables, orders, outcome), is_answered(tables, outcome)
+  require inputs.has_originals(), section < tables.size, column < tables[section].columns.size
+
+  claim is_undone(outcome.conflicts, section, key, column)
+    == records.is_undone(tables[section].copies, tables[section].choices, key, column)
+
+  prove mentions(outcome.conflicts, section, :record(:field(key, column)))
+    == tables[section].conflicts.has(:field(key, column))
 }
 
 proof fn targets_are_reported(inputs: Inputs, tables: [Merged], orders: [Order], outcome: Outcome) {
@@ -69,17 +124,19 @@ proof fn references_stay_closed(
 
   require is_assembled(inputs, tables, orders, outcome), inputs.reports_removed_targets(outcome)
 
-  claim if is_closed(inputs.ours, layout, dictionary)
+  claim if is_closed(inputs.original, layout, dictionary)
+      and is_closed(inputs.ours, layout, dictionary)
       and is_closed(inputs.theirs, layout, dictionary) {
     is_closed(outcome.document, layout, dictionary)
   }
 
-  // Each merged cell comes from a side, and that side has the records that it refers to.
+  // Each merged cell comes from one of the files, which has the records that it refers to.
   prove every record: RecordId {
     every column: Size {
       every target: RecordId {
         if has_link(outcome.document, record, column, target, layout, dictionary) {
-          has_link(inputs.ours, record, column, target, layout, dictionary)
+          has_link(inputs.original, record, column, target, layout, dictionary)
+            or has_link(inputs.ours, record, column, target, layout, dictionary)
             or has_link(inputs.theirs, record, column, target, layout, dictionary)
         }
       }
@@ -96,10 +153,7 @@ proof fn notices_have_causes(inputs: Inputs, tables: [Merged], orders: [Order], 
     }
   }
 
-  require every notice in outcome.conflicts {
-    notice.section < tables.size
-      and notice.choice == tables[notice.section].choices.answer(notice.topic)
-  }
+  require is_answered(tables, outcome), inputs.has_originals()
 
   claim every notice in outcome.conflicts { inputs.is_settled_as_named(notice) }
   claim every notice in outcome.conflicts { inputs.is_cause_of(notice, outcome.document) }

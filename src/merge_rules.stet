@@ -36,6 +36,7 @@ spec fn Inputs.has_merged_fields(self, outcome: Outcome) -> Bool {
           value(@theirs[section], key, column),
           merged: value(table, key, column),
           is_named: is_named(outcome.conflicts, section, key, column),
+          is_undone: is_undone(outcome.conflicts, section, key, column),
         )
       }
     }
@@ -48,6 +49,39 @@ spec fn is_named(notices: [Notice], section: Int, key: Int, column: Int) -> Bool
       and notice.topic is :record(conflict)
       and records.names(conflict, key, column)
   )
+}
+
+spec fn is_undone(notices: [Notice], section: Int, key: Key, column: Size) -> Bool {
+  notices.any(
+    notice => notice.section == section
+      and notice.topic == :record(:field(key, column))
+      and notice.choice == :original
+  )
+}
+
+// Rule 12: whatever is chosen, a record that both have loses no change that the other didn't
+// oppose, and a record that both removed stays out.
+spec fn Inputs.keeps_unopposed_changes(self, merged: [Table]) -> Bool {
+  require @are_well_formed(), is_well_formed(merged, @layout)
+
+  every section, table in merged {
+    every key: Key {
+      if @ours[section].has(key) and @theirs[section].has(key) {
+        every column in 0..table.columns.size {
+          original = value(@original[section], key, column)
+          ours = value(@ours[section], key, column)
+          theirs = value(@theirs[section], key, column)
+          if theirs == original or theirs == ours {
+            value(table, key, column) == ours
+          } else if ours == original {
+            value(table, key, column) == theirs
+          }
+        }
+      } else {
+        @ours[section].has(key) or @theirs[section].has(key) or not table.has(key)
+      }
+    }
+  }
 }
 
 // The rules of order.stet, with a notice for each table whose orders conflict.
@@ -68,7 +102,7 @@ spec fn Inputs.has_merged_orders(self, outcome: Outcome) -> Bool {
   }
 }
 
-// Rule 5: if a merged field refers to a record that one side removed, that record is kept, and a
+// Rule 5: if a merged field refers to a record that either side removed, that record is kept, and a
 // conflict names them both.
 spec fn Inputs.reports_removed_targets(self, outcome: Outcome) -> Bool {
   every record: RecordId {
@@ -76,7 +110,7 @@ spec fn Inputs.reports_removed_targets(self, outcome: Outcome) -> Bool {
       every target: RecordId {
         if has_link(outcome.document, record, column, target, @layout, @dictionary)
             and has_record(@original, target)
-            and has_record(@ours, target) != has_record(@theirs, target) {
+            and not (has_record(@ours, target) and has_record(@theirs, target)) {
           has_record(outcome.document, target)
             and mentions(
               outcome.conflicts,
@@ -117,8 +151,11 @@ spec fn Inputs.is_settled_as_named(self, notice: Notice) -> Bool {
   choices = @choices.get(notice.section) else return false
   notice.choice == match notice.topic {
     :order => among(choices.get(:order), [:ours, :theirs])
-    :record(:field(key, column)) => among(choices.get(:field(key, column)), [:ours, :theirs])
-      else among(choices.get(:record(key)), [:ours, :theirs])
+    :record(:field(key, column)) => among(choices.get(:field(key, column)), [
+      :ours,
+      :theirs,
+      :original,
+    ]) else among(choices.get(:record(key)), [:ours, :theirs, :original])
     :record(:removal(key)) => among(choices.get(:record(key)), [:keep, :remove])
     :record(:reference(key, _, _)) => among(choices.get(:record(key)), [:keep])
   }
@@ -129,9 +166,14 @@ spec fn among(choice: Choice?, suitable: [Choice]) -> Choice? {
 }
 
 // A conflict excuses a lost change, so this says what's there instead. It's what the conflict's
-// line tells the user: "kept ours", "kept the record", or what was chosen.
+// line tells the user: "kept ours", "kept the record", or what was chosen. That includes rule 11.
 spec fn Inputs.is_resolved(self, notice: Notice, merged: [Table]) -> Bool {
-  preferred = if notice.choice == :theirs { @theirs } else { @ours }
+  preferred = match notice.choice {
+    some(:theirs) => @theirs
+    some(:original) => @original
+    else => @ours
+  }
+
   notice.section < merged.size and notice.section < preferred.size and match notice.topic {
     :order => true
     :record(:field(key, column)) =>
@@ -139,6 +181,12 @@ spec fn Inputs.is_resolved(self, notice: Notice, merged: [Table]) -> Bool {
     :record(:removal(key) | :reference(key, _, _)) =>
       merged[notice.section].has(key) == (notice.choice != :remove)
   }
+}
+
+spec fn Inputs.has_originals(self) -> Bool {
+  require @are_well_formed()
+
+  every section, choices in @choices { choices.has_originals(@copies(section)) }
 }
 
 spec fn Inputs.obeys_removals(self, merged: [Table]) -> Bool {

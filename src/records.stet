@@ -43,7 +43,15 @@ pub type Merged {
         value(@copies.theirs, key, column),
         merged: if @is_kept[key] { @columns[column][key] } else { none },
         is_named: @conflicts.any(conflict => names(conflict, key, column)),
+        is_undone: is_undone(@copies, @choices, key, column),
       )
+    }
+  }
+
+  // A field only goes back to its original value in a conflict.
+  claim every key in 0..@is_kept.size {
+    every column in 0..@columns.size {
+      if is_undone(@copies, @choices, key, column) { @conflicts.has(:field(key, column)) }
     }
   }
 
@@ -91,6 +99,7 @@ pub spec fn obeys_rules(
   theirs: u64?,
   merged: u64?,
   is_named: Bool,
+  is_undone: Bool,
 ) -> Bool {
   // A change made on only one side is kept unless it's named in a conflict.
   keeps_ours = theirs != original or merged == ours or is_named
@@ -99,8 +108,9 @@ pub spec fn obeys_rules(
   // Different changes to the same field are never settled silently.
   reports_clash = ours == original or theirs == original or ours == theirs or is_named
 
-  // Conflict or not, nobody finds a value that neither of them had.
-  keeps_ours and keeps_theirs and reports_clash and (merged == ours or merged == theirs)
+  // Conflict or not, nobody finds a value that neither of them had, unless they chose the original.
+  is_known = if is_undone { merged == original } else { merged == ours or merged == theirs }
+  keeps_ours and keeps_theirs and reports_clash and is_known
 }
 
 pub spec fn names(conflict: Conflict, key: Int, column: Int) -> Bool {
@@ -140,10 +150,18 @@ spec fn Copies.is_reported(self, key: Key, conflicts: [Conflict]) -> Bool {
   }
 }
 
+pub spec fn is_undone(copies: Copies, choices: Choices, key: Key, column: Size) -> Bool {
+  copies.original.has(key)
+    and has_cause(:field(key, column), copies)
+    and choices.answer(:record(:field(key, column))) == :original
+}
+
 spec fn chosen(copies: Copies, choices: Choices, key: Key, column: Size) -> u64 {
   ours = value(copies.ours, key, column)
   theirs = value(copies.theirs, key, column)
-  if ours == value(copies.original, key, column)
+  if is_undone(copies, choices, key, column) {
+    value(copies.original, key, column) else 0
+  } else if ours == value(copies.original, key, column)
       or (all_differ(copies, key, column)
         and choices.prefers_theirs(:record(:field(key, column)))) {
     theirs else ours else 0
@@ -224,6 +242,7 @@ spec fn Copies.is_merged(
     value(@theirs, key, column),
     merged: if is_kept { chosen(self, choices, key, column) } else { none },
     is_named: conflicts.any(conflict => names(conflict, key, column)),
+    is_undone: is_undone(self, choices, key, column),
   )
 }
 

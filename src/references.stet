@@ -21,7 +21,7 @@ pub fn keep_referenced(layout: Layout, dictionary: Dictionary, edit tables: [Mer
       and identical(table.choices, (old tables)[section].choices)
   }
 
-  claim if (old tables).all(table => table.choices.lines.is_empty()) { succeeds }
+  claim if can_keep_targets(layout, dictionary, old tables) { succeeds }
 
   // Whenever a kept record refers to one that a side removed, that's kept too, and is a conflict.
   claim every record: RecordId {
@@ -125,7 +125,7 @@ fn keep_targets(
   claim is_grown(tables, old tables, layout, dictionary)
   claim lists_kept(queue, tables) and (old queue).is_prefix_of(queue)
   claim if succeeds { is_settled(record, layout, dictionary, tables) }
-  claim if (old tables).all(table => table.choices.lines.is_empty()) { succeeds }
+  claim if can_keep_targets(layout, dictionary, old tables) { succeeds }
 
   for at, column in columns {
     // The tables only grow, and the queue keeps up with them.
@@ -285,6 +285,26 @@ pub spec fn is_link(
       dictionary,
       target,
     )
+}
+
+// Whether each removed record that a merged cell refers to can be kept after all.
+pub spec fn can_keep_targets(layout: Layout, dictionary: Dictionary, tables: [Merged]) -> Bool {
+  every record: RecordId {
+    every column: Size {
+      every target: RecordId {
+        if is_link(record, column, target, layout, dictionary, tables)
+            and is_in_a_copy(record, tables)
+            and is_removed(target, tables) {
+          tables[target.section].can_keep(target.key)
+        }
+      }
+    }
+  }
+}
+
+spec fn is_in_a_copy(record: RecordId, tables: [Merged]) -> Bool {
+  tables.get(record.section) is some(table)
+    and (table.copies.ours.has(record.key) or table.copies.theirs.has(record.key))
 }
 
 pub spec fn is_reported(
