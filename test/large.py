@@ -66,6 +66,9 @@ cheaper = {key: Item("Plain", 0) for key in range(count)}
 prices = [f"items[{key}].price: {'ours' if key % 2 else 'theirs'}" for key in range(count)]
 check("chosen prices", plain, dearer, cheaper, cheaper | odd, count, prices)
 
+undone = [f"items[{key}]{'.price' if key % 2 else ''}: original" for key in range(count)]
+check("original prices", plain, dearer, cheaper, plain, count, undone)
+
 # Both add the same keys, and their records refer to each other from lists and by row.
 added = {key: item(key) for key in range(count)}
 moved = {
