@@ -109,7 +109,7 @@ The proofs of merging start once the files have been read into records and field
 **Fields** (src/merge.stet, src/records.stet)
 - A change that only one side made is kept, unless a conflict names its field or its record. That includes adding and removing records.
 - Different changes to one field are always named in a conflict.
-- Each merged value is one side's or the other's, whole. A field that's in conflict has our value unless `theirs` was chosen, and then it has theirs. A record that's in conflict is kept unless `remove` was chosen.
+- Each merged value is one side's or the other's, whole, unless `original` settled its conflict. A field that's in conflict has our value, or else exactly the value from THEIRS or ORIGINAL if that was chosen. A record that's in conflict is kept unless `remove` was chosen.
 - A conflict over a field is only raised if both sides changed it differently. One over a record is only raised if one side removed it, and the other changed it or a merged record refers to it.
 
 **References** (src/references.stet, src/reader.stet)
@@ -125,6 +125,8 @@ The proofs of merging start once the files have been read into records and field
 
 **Choices** (src/merge.stet, src/rekey.stet)
 - A conflict counts as settled exactly if a line names it, or its record, with a choice that suits it. A field's own line comes before its record's.
+- `original` undoes nothing but the conflicting changes that it names. Whatever is chosen, a record that both sides have keeps each change that just one made or that both made alike, and a record that both removed stays out.
+- `original` is never accepted for an order, for a record that both added, or if it would leave a reference to a record that both removed.
 - `remove` is only accepted for a record that just one side removed, and that record is left out. So it's never accepted if a merged record refers to it.
 - `rekey` is only accepted for a record that both added, and with a key that none of the three files has and no other record gets.
 - After rekeys, each record of THEIRS is in its row, and each of its references leads to the same record under its new key, even from inside a list or a union. No other field changes, apart from the key itself.
