@@ -149,13 +149,11 @@ spec fn Inputs.is_cause_of(self, notice: Notice, merged: [Table]) -> Bool {
 // Rule 9: a conflict is settled exactly if a line names it, with a choice that suits it.
 spec fn Inputs.is_settled_as_named(self, notice: Notice) -> Bool {
   choices = @choices.get(notice.section) else return false
+  files: [Choice; 3] = [:ours, :theirs, :original]
   notice.choice == match notice.topic {
     :order => among(choices.get(:order), [:ours, :theirs])
-    :record(:field(key, column)) => among(choices.get(:field(key, column)), [
-      :ours,
-      :theirs,
-      :original,
-    ]) else among(choices.get(:record(key)), [:ours, :theirs, :original])
+    :record(:field(key, column)) =>
+      among(choices.get(:field(key, column)), files) else among(choices.get(:record(key)), files)
     :record(:removal(key)) => among(choices.get(:record(key)), [:keep, :remove])
     :record(:reference(key, _, _)) => among(choices.get(:record(key)), [:keep])
   }
