@@ -106,49 +106,58 @@ A `{` ends its line, and a `}` has a line to itself. A record is at most 1 MiB, 
 ## What's proved
 The proofs of merging start once the files have been read into records and fields, and end at the merged records and the list of conflicts. They hold for any layout and any choices that are accepted, in every table and in the header. After a rekey, they're about THEIRS with its new keys.
 
+Padding isn't a field, so they don't cover a change to it. Changing a key counts as removing one record and adding another, so if the two sides give a record different keys, both are kept with no conflict.
+
 **Fields** (src/merge.stet, src/records.stet)
 - A change that only one side made is kept, unless a conflict names its field or its record. That includes adding and removing records.
 - Different changes to one field are always named in a conflict.
-- Each merged value is one side's or the other's, whole, unless `original` settled its conflict. A field that's in conflict has our value, or else exactly the value from THEIRS or ORIGINAL if that was chosen. A record that's in conflict is kept unless `remove` was chosen.
+- Each merged value comes whole from OURS or THEIRS, unless `original` settled its conflict.
+- A field that's in conflict has our value, or exactly the value from THEIRS or ORIGINAL if that was chosen. A record that's in conflict is kept unless `remove` was chosen.
 - A conflict over a field is only raised if both sides changed it differently. One over a record is only raised if one side removed it, and the other changed it or a merged record refers to it.
 
-**References** (src/references.stet, src/reader.stet)
-- Every reference in the merged records leads to a record that's kept, even from inside a list or a union. An input with a reference that leads nowhere is never accepted.
+**References** (src/references.stet)
+- Every reference in the merged records leads to a record that's kept, even from inside a list or a union.
 - If one side removed that record, a conflict names both it and the field that refers to it.
-- The number in a reference is taken to mean the record that has that key, is in that row, or starts at exactly that offset. A reference, or a string in a pool, is read as none exactly if it has the number that means none.
 
 **Order** (src/order.stet)
-- Each kept record is placed exactly once, and a `sorted` table is in key order. The rest is about other tables.
+- Each kept record is placed exactly once, and a `sorted` table is in key order. The next three rules are for tables that aren't `sorted`.
 - If only one side moved the records that both have, its order is kept, whatever the other added or removed. If both did, ours is kept unless `theirs` was chosen, and it's a conflict exactly if the two orders differ. A record that both added counts as moved by both.
 - If neither side moved a record, and they added no key in common, the original's records that are kept stay in its order. That includes those that one side removed.
-- A record that only one side has comes next after the record that it followed there, among that side's records, unless that one is gone.
+- A record that only one copy has still follows the record that it followed there, if that one is kept. Only records that the copy lacks can come between them.
 
 **Choices** (src/merge.stet, src/rekey.stet)
 - A conflict counts as settled exactly if a line names it, or its record, with a choice that suits it. A field's own line comes before its record's.
-- `original` undoes nothing but the conflicting changes that it names. Whatever is chosen, a record that both sides have keeps each change that just one made or that both made alike, and a record that both removed stays out.
+- `original` changes only the conflicting fields that it names. But if the old value refers to a record that one side removed, that record is kept, with a conflict of its own.
+- Whatever is chosen, a record that both sides have keeps each change to a field that just one made, or that both made alike. A record that both removed stays out.
 - `original` is never accepted for an order, for a record that both added, or if it would leave a reference to a record that both removed.
 - `remove` is only accepted for a record that just one side removed, and that record is left out. So it's never accepted if a merged record refers to it.
 - `rekey` is only accepted for a record that both added, and with a key that none of the three files has and no other record gets.
 - After rekeys, each record of THEIRS is in its row, and each of its references leads to the same record under its new key, even from inside a list or a union. No other field changes, apart from the key itself.
-- With no lines, THEIRS is merged as it was read, and merging the records can't be refused.
+- Without choices, no key changes, and merging the records is never refused. Writing them still is, if they don't fit the layout.
 
 **The command** (src/main.stet, src/report.stet)
-- A merge that finishes prints a line for each conflict, and nothing else on standard output. Each line starts with the name of its field, record or table, assuming that the code which names records returns.
+- A merge that finishes prints a line for each conflict, and nothing else on standard output. Each line starts with the name of its field, record or table.
 - It then exits with 1 if a conflict is unsettled, and with 0 if none is. A merge that fails exits with 2, unless it crashes, and nothing else exits with 1.
-- No file is changed except MERGED. It's only saved once each input, including the choices, has been found to be a different file, and the conflicts have been printed. What's saved is what the writer made of the merge of ORIGINAL, OURS and THEIRS by your choices, each read whole.
+- No file is changed except MERGED. It's only saved once each input, including the choices, has been found to be a different file, and the conflicts have been printed.
+- The files that you named as ORIGINAL, OURS, THEIRS and the choices are each read whole and used in that role. It's their merge that's written.
 
-**Numbers** (src/slot.stet, src/sections.stet, src/reader.stet, src/writer.stet)
-- Numbers are loaded and stored in their byte order. The function that stores counts, sizes and offsets stores exactly the number that it's given, or refuses one that's too large.
+**Reading and writing** (src/slot.stet, src/sections.stet, src/reader.stet, src/writer.stet)
+- Numbers are loaded and stored in their byte order. The code that stores a count, size or offset stores it exactly, or refuses one that's too large. That it's given the right number isn't proved, and is left to the check below.
 - A file is only accepted if its sections lie inside it without overlapping, and its header's counts and sizes are exactly those of its tables and of the file. Only an empty section can lie past the end, and no further out than alignment padding reaches.
+- A reference is read as the record that has that key, is in that row, or starts at exactly that offset. One that leads nowhere is refused.
+- A reference, or a string in a pool, is read as none exactly if it has the number that means none.
 - A terminated text is only accepted if a zero follows it inside its pool.
 
-**Checked on every run:** the writer isn't proved. Before it's saved, the merged file is read back, and has to be accepted and to hold exactly the merged records, in their order. So each terminated text in it has its zero, and a rekeyed record has its new key. It's proved that no file is saved without passing that check. The check uses the program's own reader, so it would miss a slip that the reader and the writer share.
+The last three are proved of reading one field. That every field is read that way, and its value put in the right record, is only tested.
+
+**Checked on every run:** the code that writes the merged file isn't proved. So before the file is saved it's read back, and has to be accepted and to hold exactly the merged records, in their order. That includes the zero after each terminated text, and a rekeyed record's new key. It's proved that no file is saved without passing that check. The check uses the program's own reader, so it would miss a slip that the reader and the writer share.
 
 **Only tested:**
 - Parsing layouts, and that a valid file is accepted and a valid merge is written.
 - Reading the lines of the choices, and whether a new key fits its field. That a line which settles nothing is refused, that a good one isn't, and what a refusal says.
 - That a merge after a rekey lists its conflicts in the same words and order as if THEIRS had always used the new key.
 - Reading the right bytes for each field. That's what ignores padding and shifted offsets, follows counts and offsets into pools, and makes a union's tag and contents one value.
+- Telling whether two keys, texts, lists or unions are the same. The proofs of merging take that as given.
 - Where a new record goes among the records that only the other side has, and the sign of a key when sorting.
 - How keys and values are put into words, and the rest of each conflict's line.
 - That the merged file is whole or untouched after a crash or a failing disk.
