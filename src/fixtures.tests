@@ -11,9 +11,11 @@ import ./rekey
 import ./writer
 
 // Takes `;` for a line break, and `(` and `)` for braces.
-pub fn short_layout(short: Str) -> Layout {
-  layout_parser.parse(short.replace(";", "\n").replace("(", "\{\n").replace(")", "\n}\n"))
+pub fn layout_text(short: Str) -> Text {
+  short.replace(";", "\n").replace("(", "\{\n").replace(")", "\n}\n")
 }
+
+pub fn short_layout(short: Str) -> Layout { layout_parser.parse(layout_text(short)) }
 
 // Takes words of hex digits, and words such as 'axe for ASCII.
 pub fn hex(words: Str) -> List<u8> {

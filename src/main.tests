@@ -1,9 +1,9 @@
 // These tests run the real main on a simulated machine.
 import server/scenarios {
-  CommandResult, check_all_or_nothing, check_concurrent, read_file_bytes, run_command,
+  CommandResult, check_all_or_nothing, check_concurrent, main_host, read_file_bytes, run_command,
   start_command, write_file,
 }
-import ./fixtures { hex }
+import ./fixtures { hex, layout_text }
 
 const small_layout = `
   endian little
@@ -194,6 +194,25 @@ test "the choices are an input like the others" with scenarios {
   })
 }
 
+// Takes a layout in the short form, and three files. Returns the command's result and the merged
+// file, if there is one.
+fn merge_files(
+  short: Str,
+  base: [u8],
+  ours: [u8],
+  theirs: [u8],
+  choices: Str = "",
+) -> (CommandResult, List<u8>?) {
+  main_host().edit_disk(disk => { _ = disk.files.swap_remove("merged") })
+  write_file("described", layout_text(short))
+  write_file("base", base)
+  write_file("ours", ours)
+  write_file("theirs", theirs)
+  write_file("choices", choices)
+  outcome = run_command("merge described base ours theirs -o merged --choices choices")
+  (outcome, read_file_bytes("merged"))
+}
+
 const linked_layout = `
   endian little
   header {
@@ -207,15 +226,9 @@ const linked_layout = `
   }
   `
 
-// Takes the files in hex. Returns the command's result and the merged file, if there is one.
+// Takes the files in hex.
 fn merge_by(choices: Str, base: Str, ours: Str, theirs: Str) -> (CommandResult, List<u8>?) {
-  write_file("linked", linked_layout)
-  write_file("base", hex(base))
-  write_file("ours", hex(ours))
-  write_file("theirs", hex(theirs))
-  write_file("choices", choices)
-  outcome = run_command("merge linked base ours theirs -o merged --choices choices")
-  (outcome, read_file_bytes("merged"))
+  merge_files(linked_layout, hex(base), hex(ours), hex(theirs), choices)
 }
 
 test "conflicts that no line names are left, and a choice can raise a new one" with scenarios {
@@ -367,6 +380,43 @@ test "`original` is refused for a lone change, a new record or an order" with sc
       "03 0214027f 010b017f 031e037f",
       "03 010c017f 031e037f 0214027f",
     ) == (trouble("choices:2: `original` isn't a choice for a table's order"), none)
+  })
+}
+
+const priced = "endian little; header (count of items: u8) table items (key id: u8; price: u8)"
+
+fn zeros(size: Size) -> List<u8> { List.filled(size, u8(0)) }
+
+fn all_zeros(name: Str) -> CommandResult {
+  trouble("{name}: it's all zeros, and longer than a file with no records")
+}
+
+test "a copy that's all zeros is refused" with scenarios {
+  two = hex("02 010a 0214")
+  with_tool(() => {
+    expect merge_files(priced, two, two, zeros(7)) == (all_zeros("theirs"), none)
+    expect merge_files(priced, two, zeros(2), two) == (all_zeros("ours"), none)
+
+    // It's the better reason even where the magic would do.
+    write_file("zeroed", zeros(original.size))
+    expect run_command("merge layout original stronger zeroed -o merged") == all_zeros("zeroed")
+  })
+}
+
+test "a copy that was really emptied still merges, with its padding" with scenarios {
+  aligned = priced.replace("table items", "table items align 4")
+  stdout = "items[2]: theirs removed it, but ours changed price from 20 to 21; kept the record\n"
+  with_tool(() => {
+    expect merge_files(aligned, hex("02000000 010a 0214"), hex("02000000 010a 0215"), zeros(4))
+      == (CommandResult { exit_code: 1, stdout }, hex("01000000 0215"))
+  })
+}
+
+test "zeros are accepted if the original has no records, and by `show`" with scenarios {
+  with_tool(() => {
+    expect merge_files(priced, zeros(7), hex("01 010a"), zeros(7))
+      == (CommandResult {}, hex("01 010a"))
+    expect run_command("show described theirs") == CommandResult { stdout: "header \{}\n" }
   })
 }
 
