@@ -1,8 +1,12 @@
 // These tests run the real main on a simulated machine.
+import random { Rng }
 import server/scenarios {
   CommandResult, check_all_or_nothing, check_concurrent, main_host, read_file_bytes, run_command,
   start_command, write_file,
 }
+import ./drawn_contents { Contents, Record, Value, draw_contents }
+import ./drawn_file { Style, encode }
+import ./drawn_format { Field, Format, Kind, Place, draw_format, pick }
 import ./fixtures { hex, layout_text }
 
 const small_layout = `
@@ -417,6 +421,64 @@ test "zeros are accepted if the original has no records, and by `show`" with sce
     expect merge_files(priced, zeros(7), hex("01 010a"), zeros(7))
       == (CommandResult {}, hex("01 010a"))
     expect run_command("show described theirs") == CommandResult { stdout: "header \{}\n" }
+  })
+}
+
+// Draws a format whose header has at most a text, and the blankest contents that it can have.
+fn draw_blank(edit rng: Rng) -> (Format, Contents) {
+  var format = draw_format(edit rng), blank = Contents.filled(format.tables.size, [])
+  null = pick<Int?>(edit rng, [none, 0, -1])
+  place: Place = :in_pool(rng.below(format.pools.size), null)
+  kinds: List<Kind> = [:text(place, false), :text(place, true), :terminated(place)]
+  format.tables[0].fields = kinds
+    .filter(_ => rng.chance(0.3))
+    .first_items(1)
+    .map(kind => Field { kind, width: 2, padding: 0 })
+  value: Value = if null == 0 { :text(none) } else { :text("") }
+  blank[0].push(Record { id: 0, values: format.tables[0].fields.map(_ => value) })
+  (format, blank)
+}
+
+// Leaves out the magic and the size of the file, either of which would give zeros away.
+fn unmarked(format: Format, contents: Contents, style: Style) -> List<u8> {
+  concat([zeros(3), encode(format, contents, style)[3..]])
+}
+
+test "in any format, an emptied copy merges, and any more zeros than that are refused" (seed: u64)
+    with scenarios {
+  var rng = random.new(seed)
+  (format, blank) = draw_blank(edit rng)
+  short = format.description().replace("magic 0x7f; size of file: u16", "pad 3")
+  contents = draw_contents(format, edit rng)
+  if contents[1..].all(records => records.is_empty()) { return }
+
+  full = unmarked(format, contents, Style {})
+  emptied = unmarked(format, blank, Style { zeroes_offsets: true })
+  expected = (CommandResult {}, some(unmarked(format, blank, Style {})))
+  longer = zeros(emptied.size + pick(edit rng, [1, 1, 2, full.size]))
+  with_tool(() => {
+    expect merge_files(short, full, full, emptied) == expected
+    expect merge_files(short, full, emptied, full) == expected
+    expect merge_files(short, full, full, longer) == (all_zeros("theirs"), none)
+    expect merge_files(short, full, longer, full) == (all_zeros("ours"), none)
+  })
+}
+
+test "an emptied copy may need a zero to end the texts in its header" with scenarios {
+  title = "offset of title: u8; title: text in extra"
+  with_tool(() => {
+    for lines in [
+      title,
+      "{title}; offset of note: u8; note: text in extra",
+      "offset of title: u8; count of title: u8; title: terminated text in extra",
+      "tag of kind: u8; kind: union (1 plain; 0 named ({title}))",
+    ] {
+      short = "{priced} pool extra relative".replace("items: u8", "items: u8; {lines}")
+      numbers = zeros(lines.count("u8"))
+      full = concat([[1], numbers, [1, 10, 0]])
+      expect merge_files(short, full, full, zeros(full.size - 2)).0 == CommandResult {}
+      expect merge_files(short, full, full, zeros(full.size - 1)) == (all_zeros("theirs"), none)
+    }
   })
 }
 
