@@ -23,6 +23,7 @@
 - If the combined records don't fit the format, as when a one-byte count would have to be 256, the command names the field and writes nothing. It fills each pool in the order of the records and tries no other packing, even if a tighter one would fit.
 - Bytes that the layout doesn't describe, such as gaps between sections and unused strings in a pool, are padding, and are left out. If any isn't zero there's a warning. A change to them is lost, and the exit code can still be 0.
 - An input that doesn't match its layout is refused. That includes a repeated key, an unknown tag, overlapping sections, and a reference to a record that the same file doesn't have.
+- The length that a file with no records needs, by which a copy of all zeros is judged, includes one byte in each pool where a text in the header needs a closing zero. The header doesn't count as a record, and ORIGINAL itself may be all zeros.
 - A file's last, empty sections are those that lie last in it, whatever their order in the layout. Each may start past its end, but no further out than alignment would put it.
 - A last pool with no size and the offset 0 is empty if the file ends at or before where it would start with no offset. Otherwise the file is refused.
 - If a file leaves off its last padding, `size of file` has to be its real size. One that counts the missing padding is refused.

@@ -71,6 +71,9 @@ These are refused with exit code 2 and a message that gives `FILE:LINE`. No conf
 
 If a merged reference would need a new key that means none in it, the merge doesn't fit the layout.
 
+## Mistakes that it catches
+**A copy that's all zeros,** as a crash can leave, is refused if ORIGINAL has any record and the copy is longer than a file with no records needs, counting its alignment padding. One that's no longer than that can't be told from a copy that was really emptied, and is merged as one. A `magic` in the layout catches those too.
+
 ## Layouts
 A layout has `endian little` or `endian big`, a `header { … }`, and then the file's tables and pools in order. `#` starts a comment. [examples/equipment.layout](examples/equipment.layout) is a whole one.
 
@@ -160,6 +163,7 @@ The last three are proved of reading one field. That every field is read that wa
 - Telling whether two keys, texts, lists or unions are the same. The proofs of merging take that as given.
 - Where a new record goes among the records that only the other side has, and the sign of a key when sorting.
 - How keys and values are put into words, and the rest of each conflict's line.
+- That a zeroed copy is refused, and an emptied one isn't.
 - That the merged file is whole or untouched after a crash or a failing disk.
 
 The tests compare whole merges, byte for byte, with a plain merge and an encoder that share no code with the program. They draw layouts at random, with several tables and pools, sorted or not, either byte order, text keys, terminated texts, relative and shared pools, alignment, each spelling of an empty section, and references in the header, in lists and in unions (src/drawn_merge.tests). Choices are drawn too, including wrong ones (src/drawn_choices.tests). Some layouts have one-byte offsets, which a merge can outgrow. Arrays are compared with the same fields on separate lines. Counts and sizes that overflow, and `bytes` as a key, aren't drawn, and have fixed examples. A script checks large files against another encoder, in Python.

@@ -12,6 +12,7 @@ import ./merge { merge_documents }
 import ./reader
 import ./rekey
 import ./report { Notice }
+import ./sections
 import ./writer
 
 // Merges two edited copies of a binary record file, field by field.
@@ -148,8 +149,9 @@ fn merge(files: Files) -> u8 {
   layout = load_layout(files.layout.path())
   var dictionary = Dictionary.new(layout.sections.size)
   original = load_document(layout, files.original.path(), edit dictionary)
-  ours = load_document(layout, files.ours.path(), edit dictionary)
-  theirs = load_document(layout, files.theirs.path(), edit dictionary)
+  had_records = original[1..].any(table => not table.order.is_empty())
+  ours = load_document(layout, files.ours.path(), edit dictionary, had_records)
+  theirs = load_document(layout, files.theirs.path(), edit dictionary, had_records)
   outcome = {
     chosen = load_choices(layout, files.choices, edit dictionary)
     rekeyed = rekey.apply(layout, chosen, original, ours, theirs, edit dictionary)
@@ -169,7 +171,7 @@ fn merge(files: Files) -> u8 {
 }
 
 spec fn was_loaded(path: Path, document: Document) -> Bool {
-  any load_document(_, from, _) returned loaded { from == path and loaded == document }
+  any load_document(_, from, _, _) returned loaded { from == path and loaded == document }
 }
 
 fn refuse_to_overwrite(input: Path, out: Path) {
@@ -224,7 +226,13 @@ fn load_choices(layout: Layout, file: cli.File?, edit dictionary: Dictionary) ->
   choices_parser.parse(io.read(named.path()), layout, edit dictionary)
 }
 
-fn load_document(layout: Layout, path: Path, edit dictionary: Dictionary) -> Document {
+// `had_records` says that it's a copy of a file with records, which zeros mustn't wipe out.
+fn load_document(
+  layout: Layout,
+  path: Path,
+  edit dictionary: Dictionary,
+  had_records: Bool = false,
+) -> Document {
   // It's what the reader made of the whole of that file, by this layout.
   claim if succeeds {
     any io.read(from, _) returned contents {
@@ -235,6 +243,10 @@ fn load_document(layout: Layout, path: Path, edit dictionary: Dictionary) -> Doc
   }
 
   file = io.read(path)
+  if had_records and sections.is_zeroed(layout, file) {
+    fail Trouble { message: "{path}: it's all zeros, and longer than a file with no records" }
+  }
+
   reading = reader.read_document(layout, file, edit dictionary) catch e {
     fail Trouble { message: "{path}: {e.message}" }
   }

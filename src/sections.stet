@@ -1,5 +1,5 @@
 // Finds a file's sections, and checks that its header's counts, sizes and offsets add up.
-import ./layout { Layout, Section }
+import ./layout { Layout, Section, Shape }
 import ./slot { Slot }
 
 pub data Damaged { message: Text }
@@ -103,6 +103,37 @@ fn stated_size(section: Section, file: [u8]) -> i128? fails Damaged {
   }
 
   size
+}
+
+// Whether it's only zeros, and more of them than a file with no records needs. A crash can leave
+// such a file, which may still read as empty tables and some padding.
+pub fn is_zeroed(layout: Layout, file: [u8]) -> Bool {
+  file.all(byte => byte == 0) and file.size > size_without_records(layout)
+}
+
+fn size_without_records(layout: Layout) -> Size {
+  header = layout.sections[0].shape
+  var size: Size = header.size
+  for at, section in layout.sections {
+    if at > 0 {
+      size = size.round_up(section.alignment) + Int(needs_closing_zero(header, at))
+    }
+  }
+
+  size
+}
+
+// Whether a record of only zeros has a text that ends with a zero in that pool. All such texts have
+// the same offset, so one byte does for them.
+fn needs_closing_zero(shape: Shape, pool: Size) -> Bool {
+  shape.fields.any(field => match field.kind {
+    :string(storage, _) => storage.place is :in_pool(link)
+      and link.target == pool
+      and link.null != 0
+      and (storage.count is none or storage.is_terminated)
+    :union(_, _, cases) => cases.any(case => case.tag == 0 and needs_closing_zero(case.shape, pool))
+    :number(_, _) | :bits(_, _, _) | :reference(_, _) | :list(_, _) => false
+  })
 }
 
 // Whether the header's numbers agree exactly with the spans, which are apart, and are inside the
