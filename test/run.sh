@@ -53,6 +53,15 @@ ln -s stronger link
 expect_exit 2 "$PROGRAM" merge layout original stronger weaker -o link
 expect_text err 'link is one of the inputs'
 
+for name in /dev/stdout out; do
+  expect_exit 2 "$PROGRAM" merge layout original stronger weaker -o $name --choices choices
+  expect_text err "$name is where standard output goes"
+  cmp /dev/null out
+done
+
+expect_exit 1 "$PROGRAM" merge layout original stronger weaker -o /dev/null
+expect_text out 'items[7].attack: both changed it'
+
 expect_exit 2 "$PROGRAM" show layout missing
 expect_text err 'no such file or folder'
 
