@@ -42,6 +42,18 @@ Files is cli.Cli {
 
 data Trouble { message: Text }
 
+// Where messages go.
+type Stream = output | error
+
+fn Stream.path(self) -> Path {
+  match self {
+    :output => "/dev/stdout"
+    :error => "/dev/stderr"
+  }
+}
+
+fn null_device() -> Path { "/dev/null" }
+
 const exit_conflicts: u8 = 1
 const exit_trouble: u8 = 2
 
@@ -137,6 +149,13 @@ fn merge(files: Files) -> u8 {
       and io.is_same_file(files.ours.path(), path) returned false
       and io.is_same_file(files.theirs.path(), path) returned false
       and (files.choices is not some(file) or io.is_same_file(file.path(), path) returned false)
+  }
+
+  // Nor does it go where messages do, unless that's nowhere.
+  claim before io.save(path, _, _) {
+    io.is_same_file(null_device(), path) returned true
+      or (io.is_same_file(Stream.output.path(), path) returned false
+        and io.is_same_file(Stream.error.path(), path) returned false)
   }
 
   out = files.out.path()
