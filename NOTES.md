@@ -16,6 +16,7 @@
 10. A merge exits with 0 only if each conflict was settled by a line of the choices.
 11. In a merged file, a field that was settled by `original` has exactly the value that it had in ORIGINAL.
 12. `original` undoes only the conflicting changes that it names. A change that just one of us made to another field of that record is still kept.
+13. The merged file never shares its destination with messages, unless that's /dev/null.
 
 ## Other rules
 - Where there's a conflict, the merged file holds the value from OURS unless `theirs` or `original` was chosen, and the list of conflicts shows all three values.
@@ -29,6 +30,7 @@
 - If a file leaves off its last padding, `size of file` has to be its real size. One that counts the missing padding is refused.
 - The merged file always has the padding before its empty sections, and their real offsets.
 - The merged file can't be one of the inputs, even through a link.
+- Any name for /dev/null is a trial run, so `-o /dev/stdout > /dev/null` is one. /dev/tty is taken to be whichever terminal it's compared with, so `-o /dev/tty` is refused if messages go to any terminal.
 - If the conflicts can't be printed, as into a closed pipe, nothing is written.
 - Changing a record's key counts as removing it and adding another.
 - Floats are compared by their bits, so 0 and -0 differ. Text is compared by its bytes, in any encoding.

@@ -74,6 +74,8 @@ If a merged reference would need a new key that means none in it, the merge does
 ## Mistakes that it catches
 **A copy that's all zeros,** as a crash can leave, is refused if ORIGINAL has any record and the copy is longer than a file with no records needs, counting its alignment padding. One that's no longer than that can't be told from a copy that was really emptied, and is merged as one. A `magic` in the layout catches those too.
 
+**MERGED can't be where messages go.** It's refused if it's standard output or standard error under any name, as in `-o /dev/stdout` or `-o merged > merged`, even with no conflict. For a trial run, use `-o /dev/null`, which works even with `> /dev/null`.
+
 ## Layouts
 A layout has `endian little` or `endian big`, a `header { … }`, and then the file's tables and pools in order. `#` starts a comment. [examples/equipment.layout](examples/equipment.layout) is a whole one.
 
@@ -142,6 +144,7 @@ Padding isn't a field, so they don't cover a change to it. Changing a key counts
 - A merge that finishes prints a line for each conflict, and nothing else on standard output. Each line starts with the name of its field, record or table.
 - It then exits with 1 if a conflict is unsettled, and with 0 if none is. A merge that fails exits with 2, unless it crashes, and nothing else exits with 1.
 - No file is changed except MERGED. It's only saved once each input, including the choices, has been found to be a different file, and the conflicts have been printed.
+- Unless it's /dev/null, MERGED is only saved once it has been found to be a different file from standard output and standard error. Telling that /dev/tty is the same terminal is only tested.
 - The files that you named as ORIGINAL, OURS, THEIRS and the choices are each read whole and used in that role. It's their merge that's written.
 
 **Reading and writing** (src/slot.stet, src/sections.stet, src/reader.stet, src/writer.stet)

@@ -2,6 +2,7 @@
 import cli
 import io
 import system
+import unix { Stream, Terminal }
 import ./choices { Choices, Refusal }
 import ./choices_parser
 import ./display { Display }
@@ -43,9 +44,12 @@ Files is cli.Cli {
 data Trouble { message: Text }
 
 // Where messages go.
-type Stream = output | error
+table Channel | title: Str        | stream: Stream {
+  output      | "standard output" | :output
+  error       | "standard error"  | :error
+}
 
-fn Stream.path(self) -> Path {
+fn Channel.path(self) -> Path {
   match self {
     :output => "/dev/stdout"
     :error => "/dev/stderr"
@@ -154,8 +158,8 @@ fn merge(files: Files) -> u8 {
   // Nor does it go where messages do, unless that's nowhere.
   claim before io.save(path, _, _) {
     io.is_same_file(null_device(), path) returned true
-      or (io.is_same_file(Stream.output.path(), path) returned false
-        and io.is_same_file(Stream.error.path(), path) returned false)
+      or (io.is_same_file(Channel.output.path(), path) returned false
+        and io.is_same_file(Channel.error.path(), path) returned false)
   }
 
   out = files.out.path()
@@ -164,6 +168,10 @@ fn merge(files: Files) -> u8 {
   refuse_to_overwrite(files.ours.path(), out)
   refuse_to_overwrite(files.theirs.path(), out)
   if files.choices is some(file) { refuse_to_overwrite(file.path(), out) }
+  if not io.is_same_file(null_device(), out) {
+    refuse_to_mix(:output, out)
+    refuse_to_mix(:error, out)
+  }
 
   layout = load_layout(files.layout.path())
   var dictionary = Dictionary.new(layout.sections.size)
@@ -195,6 +203,19 @@ spec fn was_loaded(path: Path, document: Document) -> Bool {
 
 fn refuse_to_overwrite(input: Path, out: Path) {
   if io.is_same_file(input, out) { fail Trouble { message: "{out} is one of the inputs" } }
+}
+
+fn refuse_to_mix(channel: Channel, out: Path) {
+  if io.is_same_file(channel.path(), out) or is_same_terminal(channel, out) {
+    fail Trouble { message: "{out} is where {channel.title} goes" }
+  }
+}
+
+// /dev/tty is a file of its own that stands for the user's terminal, so it may be any terminal.
+fn is_same_terminal(channel: Channel, out: Path) -> Bool {
+  Terminal.is_terminal(channel.stream)
+    and io.stat(out)?.kind == :char_device
+    and (io.is_same_file("/dev/tty", out) or io.is_same_file("/dev/tty", channel.path()))
 }
 
 fn print_conflicts(conflicts: [Notice]) {
