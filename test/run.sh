@@ -62,6 +62,11 @@ done
 expect_exit 1 "$PROGRAM" merge layout original stronger weaker -o /dev/null
 expect_text out 'items[7].attack: both changed it'
 
+# Here the choices are the file that standard output goes to.
+expect_exit 2 "$PROGRAM" merge layout original stronger weaker -o merged --choices out
+expect_text err 'standard output goes to one of the inputs'
+cmp /dev/null out
+
 expect_exit 2 "$PROGRAM" show layout missing
 expect_text err 'no such file or folder'
 
