@@ -1,5 +1,5 @@
 #!/usr/bin/env python3
-"""Sends $PROGRAM's messages to each kind of place, and gives MERGED each name of that place.
+"""Sends $PROGRAM's messages to each kind of place, which MERGED and the inputs mustn't share.
 
 The simulated machine of the other tests has no redirections. This writes in the current folder.
 """
@@ -19,6 +19,7 @@ INPUTS = {
     "original": b"\x01\x07\x0a",
     "ours": b"\x01\x07\x0cx",
     "weaker": b"\x01\x07\x08",
+    "choices": b"# None yet.\n",
 }
 MERGED = b"\x01\x07\x0c"
 WARNING = b"binmerge: warning: ours: ignoring 1 nonzero byte that the layout doesn't describe\n"
@@ -26,10 +27,10 @@ CONFLICT = b"items[7].price: both changed it from 10, ours to 12 and theirs to 8
 STREAMS = {"stdout": (1, "standard output"), "stderr": (2, "standard error")}
 
 
-def merge(out, theirs="weaker", **options):
+def merge(out, theirs="weaker", choices="choices", **options):
     options = {"stdout": subprocess.PIPE, "stderr": subprocess.PIPE} | options
-    command = [os.environ["PROGRAM"], "merge", "layout", "original", "ours", theirs, "-o", out]
-    return subprocess.run(command, timeout=60, **options)
+    files = ["layout", "original", "ours", theirs, "-o", out, "--choices", choices]
+    return subprocess.run([os.environ["PROGRAM"], "merge", *files], timeout=60, **options)
 
 
 # Each place gives a descriptor to write to, one to read that from, and its own names.
@@ -118,6 +119,18 @@ for stream in STREAMS:
     for place in [file, pipe, named_pipe, connection, terminal]:
         check_place(place, stream)
     check_place(terminal, stream, is_reopened=True)
+
+# No message is added to an input, not even the reason for a refusal.
+for name, streams, out in itertools.product(
+    INPUTS, [["stdout"], ["stderr"], ["stdout", "stderr"]], ["merged", "/dev/null", "layout"]
+):
+    with open(name, "ab") as opened:
+        run = merge(out, **dict.fromkeys(streams, opened))
+    assert all(Path(each).read_bytes() == INPUTS[each] for each in INPUTS), (name, streams, out)
+    assert run.returncode == 2 and not run.stdout and not Path("merged").exists(), run
+
+# Messages don't change an input that's a device.
+assert merge("merged", choices="/dev/null", stdout=subprocess.DEVNULL).returncode == 1
 
 # A trial run can be silent too.
 assert merge("/dev/null", stdout=subprocess.DEVNULL, stderr=subprocess.DEVNULL).returncode == 1
