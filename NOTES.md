@@ -30,6 +30,7 @@
 - If a file leaves off its last padding, `size of file` has to be its real size. One that counts the missing padding is refused.
 - The merged file always has the padding before its empty sections, and their real offsets.
 - The merged file can't be one of the inputs, even through a link.
+- If standard error goes to one of a merge's input files, it exits with 2 and says nothing, since the reason would change that file (rule 7). It can't stop the shell from emptying a file for `>`, and a command line that can't be understood is reported wherever standard error goes.
 - Any name for /dev/null is a trial run, so `-o /dev/stdout > /dev/null` is one. /dev/tty is taken to be whichever terminal it's compared with, so `-o /dev/tty` is refused if messages go to any terminal.
 - If the conflicts can't be printed, as into a closed pipe, nothing is written.
 - Changing a record's key counts as removing it and adding another.

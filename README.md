@@ -74,7 +74,7 @@ If a merged reference would need a new key that means none in it, the merge does
 ## Mistakes that it catches
 **A copy that's all zeros,** as a crash can leave, is refused if ORIGINAL has any record and the copy is longer than a file with no records needs, counting its alignment padding. One that's no longer than that can't be told from a copy that was really emptied, and is merged as one. A `magic` in the layout catches those too.
 
-**MERGED can't be where messages go.** It's refused if it's standard output or standard error under any name, as in `-o /dev/stdout` or `-o merged > merged`, even with no conflict. For a trial run, use `-o /dev/null`, which works even with `> /dev/null`.
+**MERGED can't be where messages go.** It's refused if it's standard output or standard error under any name, as in `-o /dev/stdout` or `-o merged > merged`, even with no conflict. For a trial run, use `-o /dev/null`, which works even with `> /dev/null`. A merge is also refused if messages go to one of its input files, as with `>> choices.txt`.
 
 ## Layouts
 A layout has `endian little` or `endian big`, a `header { … }`, and then the file's tables and pools in order. `#` starts a comment. [examples/equipment.layout](examples/equipment.layout) is a whole one.
@@ -143,7 +143,7 @@ Padding isn't a field, so they don't cover a change to it. Changing a key counts
 **The command** (src/main.stet, src/report.stet)
 - A merge that finishes prints a line for each conflict, and nothing else on standard output. Each line starts with the name of its field, record or table.
 - It then exits with 1 if a conflict is unsettled, and with 0 if none is. A merge that fails exits with 2, unless it crashes, and nothing else exits with 1.
-- No file is changed except MERGED. It's only saved once each input, including the choices, has been found to be a different file, and the conflicts have been printed.
+- No file is changed except MERGED, and any that you send messages to. MERGED is only saved once each input, including the choices, has been found to be a different file, and the conflicts have been printed.
 - Unless it's /dev/null, MERGED is only saved once it has been found to be a different file from standard output and standard error. Telling that /dev/tty is the same terminal is only tested.
 - The files that you named as ORIGINAL, OURS, THEIRS and the choices are each read whole and used in that role. It's their merge that's written.
 
@@ -167,6 +167,7 @@ The last three are proved of reading one field. That every field is read that wa
 - Where a new record goes among the records that only the other side has, and the sign of a key when sorting.
 - How keys and values are put into words, and the rest of each conflict's line.
 - That a zeroed copy is refused, and an emptied one isn't.
+- That a merge's messages never go to one of its input files.
 - That the merged file is whole or untouched after a crash or a failing disk.
 
 The tests compare whole merges, byte for byte, with a plain merge and an encoder that share no code with the program. They draw layouts at random, with several tables and pools, sorted or not, either byte order, text keys, terminated texts, relative and shared pools, alignment, each spelling of an empty section, and references in the header, in lists and in unions (src/drawn_merge.tests). Choices are drawn too, including wrong ones (src/drawn_choices.tests). Some layouts have one-byte offsets, which a merge can outgrow. Arrays are compared with the same fields on separate lines. Counts and sizes that overflow, and `bytes` as a key, aren't drawn, and have fixed examples. A script checks large files against another encoder, in Python.

@@ -43,6 +43,9 @@ Files is cli.Cli {
 
 data Trouble { message: Text }
 
+// Standard error goes to an input, so even saying why would change that file.
+data Unreportable {}
+
 // Where messages go.
 table Channel | title: Str        | stream: Stream {
   output      | "standard output" | :output
@@ -85,6 +88,7 @@ fn main() -> u8 {
     message = match e {
       Trouble(trouble) => trouble.message
       io.Error(error) => error.unquoted()
+      Unreportable(_) => return exit_trouble
     }
 
     io.report(exit_trouble, "binmerge: {system.unquoted_line(message)}")
@@ -162,6 +166,11 @@ fn merge(files: Files) -> u8 {
         and io.is_same_file(Channel.error.path(), path) returned false)
   }
 
+  if goes_to_input(:error, files) { fail Unreportable {} }
+  if goes_to_input(:output, files) {
+    fail Trouble { message: "standard output goes to one of the inputs" }
+  }
+
   out = files.out.path()
   refuse_to_overwrite(files.layout.path(), out)
   refuse_to_overwrite(files.original.path(), out)
@@ -203,6 +212,13 @@ spec fn was_loaded(path: Path, document: Document) -> Bool {
 
 fn refuse_to_overwrite(input: Path, out: Path) {
   if io.is_same_file(input, out) { fail Trouble { message: "{out} is one of the inputs" } }
+}
+
+// Messages don't change a terminal or /dev/null, so an input may be one of those.
+fn goes_to_input(channel: Channel, files: Files) -> Bool {
+  if io.stat(channel.path())?.kind != :file { return false }
+  inputs = [some(files.layout), files.original, files.ours, files.theirs, files.choices]
+  inputs.any(input => input is some(file) and io.is_same_file(file.path(), channel.path()))
 }
 
 fn refuse_to_mix(channel: Channel, out: Path) {
