@@ -4,19 +4,14 @@ import ./choices { Refusal }
 import ./drawn_contents { Contents, Id, draw_contents, edited, renamed }
 import ./drawn_file { Style, encode, merged_copies }
 import ./drawn_format { Format, draw_format, pick, table_name }
-import ./drawn_merge { Merge, find }
+import ./drawn_merge { Merge, find, unused_ids }
 import ./fixtures { subject }
 
 // Returns THEIRS with some new keys, and the lines that ask for them.
-fn draw_rekeys(plain: Merge, edit rng: Rng) -> (Contents, List<Text>) {
+pub fn draw_rekeys(plain: Merge, edit rng: Rng) -> (Contents, List<Text>) {
   var theirs = copy plain.theirs, lines = List<Text>()
   for table in 1..theirs.size {
-    var unused = List
-      .filled_by(6, id => Id(id))
-      .filter(
-        id => [plain.original, plain.ours, plain.theirs].all(each => find(each, table, id) is none)
-      )
-    rng.shuffle(edit unused)
+    var unused = unused_ids([plain.original, plain.ours, plain.theirs], table, edit rng)
     for record in plain.theirs[table] {
       id = record.id
       if find(plain.original, table, id) is not none or find(plain.ours, table, id) is none {

@@ -1,6 +1,6 @@
 // Compares whole merges in drawn formats with a plain merge that's written from NOTES.md.
 import codec
-import random
+import random { Rng }
 import ./drawn_contents { Contents, Id, Record, draw_contents, edited, key_value, sorted, targets }
 import ./drawn_file { Style, draw_style, encode, encode_if_fits, merged_copies }
 import ./drawn_format { Format, draw_format, narrowed, pick, table_name }
@@ -174,6 +174,14 @@ fn ids(contents: Contents, table: Size) -> List<Id> { contents[table].map(record
 
 pub fn find(contents: Contents, table: Size, id: Id) -> Record? {
   contents[table].first_where(record => record.id == id)
+}
+
+// The ids that none of the files has in a table, shuffled.
+pub fn unused_ids(files: [Contents], table: Size, edit rng: Rng) -> List<Id> {
+  var ids = List.filled_by(6, id => Id(id))
+  ids.retain(id => files.all(each => find(each, table, id) is none))
+  rng.shuffle(edit ids)
+  ids
 }
 
 pub fn Merge.record_name(self, table: Size, id: Id) -> Text {

@@ -4,9 +4,12 @@ import server/scenarios {
   CommandResult, check_all_or_nothing, check_concurrent, main_host, read_file_bytes, run_command,
   start_command, write_file,
 }
-import ./drawn_contents { Contents, Record, Value, draw_contents }
+import ./drawn_choices { draw_rekeys }
+import ./drawn_contents { Contents, Record, Value, draw_contents, renamed }
 import ./drawn_file { Style, encode }
 import ./drawn_format { Field, Format, Kind, Place, draw_format, pick }
+import ./drawn_merge { Merge, unused_ids }
+import ./drawn_renumbering { plain_warnings, renumbered }
 import ./fixtures { hex, layout_text }
 
 const small_layout = `
@@ -482,7 +485,7 @@ test "an emptied copy may need a zero to end the texts in its header" with scena
   })
 }
 
-fn warnings(lines: [Str]) -> Text { lines.map(line => "binmerge: warning: {line}\n").join("") }
+fn warnings(lines: [Text]) -> Text { lines.map(line => "binmerge: warning: {line}\n").join("") }
 
 test "a record that both renumbered gets a warning, with the first such key of each"
     with scenarios {
@@ -534,6 +537,58 @@ test "a record that refers to itself is recognized under a new key" with scenari
   with_tool(() => {
     expect merge_by("", "01 050a0100", "01 060a0100", "01 070a0100")
       == (CommandResult { stderr }, hex("02 060a0100 070a0101"))
+  })
+}
+
+fn merge_drawn(
+  format: Format,
+  copies: [Contents; 3],
+  choices: Str = "",
+) -> (CommandResult, List<u8>?) {
+  files = copies.map(contents => encode(format, contents, Style {}))
+  merge_files(format.description(), files[0], files[1], files[2], choices)
+}
+
+// This needs no model of the rule. The record may be referred to from anywhere, even by itself.
+test "in any format, we're told if we only gave a record different, unused keys" (seed: u64)
+    with scenarios {
+  var rng = random.new(seed)
+  format = draw_format(edit rng)
+  base = draw_contents(format, edit rng)
+  with_tool(() => {
+    for table in 1..base.size {
+      [a, b, ..] = unused_ids([base], table, edit rng) else continue
+      for record in base[table] {
+        ours = renamed(format, base, table, record.id, a)
+        theirs = renamed(format, base, table, record.id, b)
+        plain = Merge { format, original: base, ours, theirs }
+        name = plain.record_name(table, record.id)
+        keys = "{plain.key_text(table, a)}, and theirs to {plain.key_text(table, b)}"
+        expect merge_drawn(format, [base, ours, theirs]).0.stderr
+          == warnings(["{name}: ours may have changed its key to {keys}"])
+      }
+    }
+  })
+}
+
+test "in any format, new keys get the plain rule's warnings, and merge as ever" (seed: u64)
+    with scenarios {
+  var rng = random.new(seed)
+  with_tool(() => {
+    for _ in 0..5 {
+      format = draw_format(edit rng)
+      base = draw_contents(format, edit rng)
+      ours = renumbered(format, base, edit rng)
+      theirs = renumbered(format, base, edit rng)
+      (rekeyed, rekeys) = draw_rekeys(Merge { format, original: base, ours, theirs }, edit rng)
+      (outcome, file) = merge_drawn(format, [base, ours, theirs], rekeys.join("\n"))
+
+      var plain = Merge { format, original: base, ours, theirs: rekeyed }
+      expect file == encode(format, plain.run(), Style {})
+      expect outcome.stdout.lines().size == plain.conflicts.size
+      expect outcome.exit_code == Int(not plain.conflicts.is_empty())
+      expect outcome.stderr == warnings(plain_warnings(plain))
+    }
   })
 }
 
