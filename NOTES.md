@@ -17,6 +17,7 @@
 11. In a merged file, a field that was settled by `original` has exactly the value that it had in ORIGINAL.
 12. `original` undoes only the conflicting changes that it names. A change that just one of us made to another field of that record is still kept.
 13. The merged file never shares its destination with messages, unless that's /dev/null.
+14. If we gave a record different, unused keys and changed nothing else, a warning says so.
 
 ## Other rules
 - Where there's a conflict, the merged file holds the value from OURS unless `theirs` or `original` was chosen, and the list of conflicts shows all three values.
@@ -33,7 +34,9 @@
 - If standard error goes to one of a merge's input files, it exits with 2 and says nothing, since the reason would change that file (rule 7). It can't stop the shell from emptying a file for `>`, and a command line that can't be understood is reported wherever standard error goes.
 - Any name for /dev/null is a trial run, so `-o /dev/stdout > /dev/null` is one. /dev/tty is taken to be whichever terminal it's compared with, so `-o /dev/tty` is refused if messages go to any terminal.
 - If the conflicts can't be printed, as into a closed pipe, nothing is written.
-- Changing a record's key counts as removing it and adding another.
+- Changing a record's key counts as removing it and adding another, whether or not there's a warning about it.
+- For that warning, a record's reference to itself is unchanged if it follows the record to its new key (rule 14).
+- Those warnings come in the layout's order of tables, and the original's order of records. Several may name the same new key. They're printed even if the merge doesn't fit the layout, but not if a line of the choices is refused.
 - Floats are compared by their bits, so 0 and -0 differ. Text is compared by its bytes, in any encoding.
 - A string whose offset means none is absent, which differs from empty. If it has a count, that has to be 0. With any other offset, a count of 0 is empty, though a terminated string still needs its zero there.
 - The zero after a terminated string is no part of its value, and isn't shown. An absent one has no bytes. A `shared` pool writes equal terminated strings once, and never shares them with a string that has no zero.

@@ -74,6 +74,13 @@ If a merged reference would need a new key that means none in it, the merge does
 ## Mistakes that it catches
 **A copy that's all zeros,** as a crash can leave, is refused if ORIGINAL has any record and the copy is longer than a file with no records needs, counting its alignment padding. One that's no longer than that can't be told from a copy that was really emptied, and is merged as one. A `magic` in the layout catches those too.
 
+**A record that may have been renumbered** gets a warning on standard error. That's a record of ORIGINAL whose key neither copy has, if a copy has a record with the same other fields and a key that only it has, after any rekeys. The warning names the first such record in each copy:
+
+    binmerge: warning: items[5]: ours may have changed its key to 6, and theirs to 7
+    binmerge: warning: items[5]: ours may have changed its key to 6, and theirs removed it
+
+It doesn't change the merged file, which has the record under each new key, or the conflicts or the exit code. **A record that was also edited isn't recognized,** and nor is one that refers to another record whose key changed. If just one side edited it as well, the warning says that that side removed it.
+
 **MERGED can't be where messages go.** It's refused if it's standard output or standard error under any name, as in `-o /dev/stdout` or `-o merged > merged`, even with no conflict. For a trial run, use `-o /dev/null`, which works even with `> /dev/null`. A merge is also refused if messages go to one of its input files, as with `>> choices.txt`.
 
 ## Layouts
@@ -111,7 +118,7 @@ A `{` ends its line, and a `}` has a line to itself. A record is at most 1 MiB, 
 ## What's proved
 The proofs of merging start once the files have been read into records and fields, and end at the merged records and the list of conflicts. They hold for any layout and any choices that are accepted, in every table and in the header. After a rekey, they're about THEIRS with its new keys.
 
-Padding isn't a field, so they don't cover a change to it. Changing a key counts as removing one record and adding another, so if the two sides give a record different keys, both are kept with no conflict.
+Padding isn't a field, so they don't cover a change to it. Changing a key counts as removing one record and adding another, so if the two sides give a record different keys, both are kept with no conflict. The warning about that is only tested.
 
 **Fields** (src/merge.stet, src/records.stet)
 - A change that only one side made is kept, unless a conflict names its field or its record. That includes adding and removing records.
@@ -167,10 +174,11 @@ The last three are proved of reading one field. That every field is read that wa
 - Where a new record goes among the records that only the other side has, and the sign of a key when sorting.
 - How keys and values are put into words, and the rest of each conflict's line.
 - That a zeroed copy is refused, and an emptied one isn't.
+- Which records get a warning that their key may have changed, and what it says.
 - That a merge's messages never go to one of its input files.
 - That the merged file is whole or untouched after a crash or a failing disk.
 
-The tests compare whole merges, byte for byte, with a plain merge and an encoder that share no code with the program. They draw layouts at random, with several tables and pools, sorted or not, either byte order, text keys, terminated texts, relative and shared pools, alignment, each spelling of an empty section, and references in the header, in lists and in unions (src/drawn_merge.tests). Choices are drawn too, including wrong ones (src/drawn_choices.tests). Some layouts have one-byte offsets, which a merge can outgrow. Arrays are compared with the same fields on separate lines. Counts and sizes that overflow, and `bytes` as a key, aren't drawn, and have fixed examples. A script checks large files against another encoder, in Python.
+The tests compare whole merges, byte for byte, with a plain merge and an encoder that share no code with the program. They draw layouts at random, with several tables and pools, sorted or not, either byte order, text keys, terminated texts, relative and shared pools, alignment, each spelling of an empty section, and references in the header, in lists and in unions (src/drawn_merge.tests). Choices are drawn too, including wrong ones (src/drawn_choices.tests), and so are renumbered records (src/drawn_renumbering.tests). Some layouts have one-byte offsets, which a merge can outgrow. Arrays are compared with the same fields on separate lines. Counts and sizes that overflow, and `bytes` as a key, aren't drawn, and have fixed examples. A script checks large files against another encoder, in Python.
 
 ## Speed
-Three files of a million records and 60 MB each merge in about 3 seconds and 550 MB of memory. Settling a million conflicts, or rekeying a million records, also takes about 3 seconds. Data that many records share is read once for each of them, so 10,000 records that share a list of 10,000 items take 6 seconds, and shared lists inside shared lists multiply that. It's also written once for each, unless the pool is `shared` and the entries are equal.
+Three files of a million records and 60 MB each merge in about 3 seconds and 550 MB of memory. Settling a million conflicts, or rekeying a million records, also takes about 3 seconds, and warning of a million renumbered ones takes 2 to 6. Data that many records share is read once for each of them, so 10,000 records that share a list of 10,000 items take 6 seconds, and shared lists inside shared lists multiply that. It's also written once for each, unless the pool is `shared` and the entries are equal.

@@ -24,8 +24,16 @@ pub fn Display.document(self, document: Document) -> Text {
 // As in `items[7]`, where 7 is the value of the record's key field.
 pub fn Display.record_name(self, section: Size, key: Key) -> Text {
   described = @layout.sections[section]
-  key_field = described.key_field() else return described.name
-  "{described.name}[{@value(key_field, @dictionary.key_cell(section, key))}]"
+  if described.role is :table(_, _) {
+    "{described.name}[{@key(section, key)}]"
+  } else {
+    described.name
+  }
+}
+
+pub fn Display.key(self, section: Size, key: Key) -> Text {
+  field = @layout.sections[section].key_field() else panic("a table has a key")
+  @value(field, @dictionary.key_cell(section, key))
 }
 
 // As in `items[7].price`.

@@ -30,7 +30,8 @@ pub fn renumbered(format: Format, original: Contents, edit rng: Rng) -> Contents
 
 pub fn plain_warnings(plain: Merge) -> List<Text> {
   var lines = List<Text>()
-  for table in 1..plain.original.size {
+  for section in plain.format.sections {
+    :table(table) = section.part else continue
     for record in plain.original[table] {
       if [plain.ours, plain.theirs].any(side => find(side, table, record.id) is not none) {
         continue

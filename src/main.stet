@@ -12,6 +12,7 @@ import ./layout_parser
 import ./merge { merge_documents }
 import ./reader
 import ./rekey
+import ./renumbering
 import ./report { Notice }
 import ./sections
 import ./writer
@@ -188,15 +189,17 @@ fn merge(files: Files) -> u8 {
   had_records = original[1..].any(table => not table.order.is_empty())
   ours = load_document(layout, files.ours.path(), edit dictionary, had_records)
   theirs = load_document(layout, files.theirs.path(), edit dictionary, had_records)
-  outcome = {
+  (outcome, warnings) = {
     chosen = load_choices(layout, files.choices, edit dictionary)
     rekeyed = rekey.apply(layout, chosen, original, ours, theirs, edit dictionary)
-    merge_documents(layout, dictionary, original, ours, rekeyed, chosen)
+    guesses = renumbering.warnings(Display { layout, dictionary }, original, ours, rekeyed)
+    (merge_documents(layout, dictionary, original, ours, rekeyed, chosen), guesses)
   } catch Refusal(refusal) {
     file = files.choices else panic("only a line of the choices can be refused")
     fail Trouble { message: "{file.path()}:{refusal.line}: {refusal.reason}" }
   }
 
+  for warning in warnings { warn(warning) }
   merged = writer.write_document(layout, outcome.document, edit dictionary) catch e {
     fail Trouble { message: "the merged records don't fit the layout: {e}" }
   }
@@ -310,8 +313,10 @@ fn load_document(
   // They may be an editor's leftovers, but they may also be data that the layout forgot.
   if reading.stray_bytes > 0 {
     bytes = reading.stray_bytes.with_noun("nonzero byte", "nonzero bytes")
-    io.print_error("binmerge: warning: {path}: ignoring {bytes} that the layout doesn't describe")
+    warn("{path}: ignoring {bytes} that the layout doesn't describe")
   }
 
   reading.document
 }
+
+fn warn(message: Str) { io.print_error("binmerge: warning: {message}") }

@@ -17,7 +17,7 @@ from equipment import Item, encode
 count = int(sys.argv[1]) if len(sys.argv) > 1 else 200_000
 
 
-def check(title, original, ours, theirs, expected, conflict_count, choices=None):
+def check(title, original, ours, theirs, expected, conflict_count, choices=None, warnings=""):
     """If there are choices, they have to settle every conflict."""
     Path("original").write_bytes(encode(original))
     Path("ours").write_bytes(encode(ours, junk=0xCC))
@@ -29,7 +29,8 @@ def check(title, original, ours, theirs, expected, conflict_count, choices=None)
     start = time.monotonic()
     run = subprocess.run([os.environ["PROGRAM"], "merge", *files], capture_output=True)
     print(f"{title}: {count} records in {time.monotonic() - start:.2f} s")
-    assert (run.returncode, run.stderr) == (0 if choices else 1, b""), (run.returncode, run.stderr)
+    code = 1 if conflict_count and not choices else 0
+    assert (run.returncode, run.stderr.decode()) == (code, warnings), (run.returncode, run.stderr[:999])
     assert run.stdout.count(b"\n") == conflict_count, run.stdout.count(b"\n")
     assert Path("merged").read_bytes() == encode(expected)
 
@@ -80,6 +81,22 @@ moved = {
 }
 rekeys = [f"items[{key}]: rekey {count + key}" for key in range(count)]
 check("new keys", {}, chain, added, chain | moved, 0, rekeys)
+
+# Both renumber every record. Half are alike, and the rest each have a price and refer to themselves.
+def numbered(first):
+    return {
+        first + key: Item("Own", key, parts=((first + key, 1),)) if key % 2 else Item("Plain", 1)
+        for key in range(count)
+    }
+
+
+before, mine, other = numbered(0), numbered(count), numbered(2 * count)
+guesses = "".join(
+    f"binmerge: warning: items[{key}]: ours may have changed its key to {count + key % 2 * key}, "
+    f"and theirs to {2 * count + key % 2 * key}\n"
+    for key in range(count)
+)
+check("renumbered", before, mine, other, mine | other, 0, warnings=guesses)
 
 original = {key: item(key) for key in range(count)}
 ours, theirs, expected = dict(original), dict(original), dict(original)
