@@ -201,6 +201,25 @@ test "the choices are an input like the others" with scenarios {
   })
 }
 
+test "an option that's given twice is refused, and no file changes" with scenarios {
+  with_tool(() => {
+    write_file("first", "items[1].attack: theirs")
+    write_file("second", "")
+    for (options, name) in [
+      ("-o merged --choices first --choices second", "--choices"),
+      ("-o merged --choices=first --choices first", "--choices"),
+      ("-o first --choices first --choices second", "--choices"),
+      ("-o merged -o second", "--out"),
+      ("--out=second -omerged", "--out"),
+    ] {
+      expect run_command("merge layout original stronger weaker {options}")
+        == trouble("{name} was given twice (see --help)")
+      expect read_file_bytes("merged") is none and read_file_bytes("second") == []
+      expect read_file_bytes("first") == concat(["items[1].attack: theirs"])
+    }
+  })
+}
+
 // Takes a layout in the short form, and three files. Returns the command's result and the merged
 // file, if there is one.
 fn merge_files(
