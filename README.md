@@ -83,6 +83,8 @@ It doesn't change the merged file, which has the record under each new key, or t
 
 **MERGED can't be where messages go.** It's refused if it's standard output or standard error under any name, as in `-o /dev/stdout` or `-o merged > merged`, even with no conflict. For a trial run, use `-o /dev/null`, which works even with `> /dev/null`. A merge is also refused if messages go to one of its input files, as with `>> choices.txt`.
 
+**`--choices` and `-o` can each be given only once.** To use two files of choices, join them into one.
+
 ## Layouts
 A layout has `endian little` or `endian big`, a `header { … }`, and then the file's tables and pools in order. `#` starts a comment. [examples/equipment.layout](examples/equipment.layout) is a whole one.
 
@@ -173,7 +175,7 @@ The last three are proved of reading one field. That every field is read that wa
 - Telling whether two keys, texts, lists or unions are the same. The proofs of merging take that as given.
 - Where a new record goes among the records that only the other side has, and the sign of a key when sorting.
 - How keys and values are put into words, and the rest of each conflict's line.
-- That a zeroed copy is refused, and an emptied one isn't.
+- That a zeroed copy is refused, and an emptied one isn't. That a repeated option is refused.
 - Which records get a warning that their key may have changed, and what it says.
 - That a merge's messages never go to one of its input files.
 - That the merged file is whole or untouched after a crash or a failing disk.

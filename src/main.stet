@@ -84,7 +84,7 @@ fn main() -> u8 {
   claim if merge returned 0 { result == 0 }
   claim if merge failed _ { result == 2 }
 
-  command = cli.read<Command>("binmerge") catch e { return cli.report(e) }
+  command = cli.read<Command>("binmerge", reject_repeats: true) catch e { return cli.report(e) }
   run(command) catch e {
     message = match e {
       Trouble(trouble) => trouble.message
