@@ -611,6 +611,47 @@ test "in any format, new keys get the plain rule's warnings, and merge as ever" 
   })
 }
 
+test "a merge that doesn't fit lists the conflict that would mend it" with scenarios {
+  full = file_with_ids(0, 255)
+  ours = file_with_ids(1, 256)
+  var theirs = copy full
+  theirs[5] = 9
+  line = "items[0]: ours removed it, but theirs changed price from 0 to 9"
+  misfit = trouble(
+    "the merged records don't fit the layout: the count of items would be 256, which its field can't hold"
+  )
+  with_tool(() => {
+    expect merge_files(small_layout, full, ours, theirs)
+      == (CommandResult { ..misfit, stdout: "{line}; kept the record\n" }, none)
+    expect merge_files(small_layout, full, ours, theirs, "items[0]: keep")
+      == (CommandResult { ..misfit, stdout: "{line}; chose keep\n" }, none)
+    expect merge_files(small_layout, full, ours, theirs, "items[0]: remove")
+      == (CommandResult { stdout: "{line}; chose remove\n" }, ours)
+    expect merge_files(small_layout, full, ours, theirs, "items[1]: keep")
+      == (trouble("choices:1: there's no conflict there that `keep` could settle"), none)
+  })
+}
+
+test "so does one whose offset doesn't fit" with scenarios {
+  named = "{priced} pool extra relative".replace(
+    "price: u8",
+    "price: u8; offset of name: u8; name: text in extra",
+  )
+  (x, y) = ("x".repeat(130), "y".repeat(130))
+  stdout = "items[1]: ours removed it, but theirs changed price from 10 to 11; kept the record\n"
+  misfit = trouble(
+    "the merged records don't fit the layout: the offset of name would be 262, which its field can't hold"
+  )
+  with_tool(() => {
+    expect merge_files(
+      named,
+      hex("01 010a00 '{x} 00"),
+      hex("01 021400 '{y} 00"),
+      hex("02 010b04 031e00 'Bow 00 '{x} 00"),
+    ) == (CommandResult { ..misfit, stdout }, none)
+  })
+}
+
 const examples = embed "../examples/"
 
 test "the example in README.md" with scenarios {
