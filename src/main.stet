@@ -120,6 +120,16 @@ fn merge(files: Files) -> u8 {
     }
   }
 
+  // No later failure hides a conflict. If the records can't be merged, nothing is printed.
+  claim after merge_documents(_, _, _, _, _, _) returned outcome {
+    io.write_stdout failed _ or io.printed() == listing(outcome.conflicts)
+  }
+
+  claim merge_documents returned _ or io.write_stdout never called
+
+  // A merge that's refused writes no file.
+  claim if fails { io.save never returned _ }
+
   // Nothing is saved until the list of conflicts has been printed.
   claim before io.save(_, _, _) { io.write_stdout returned _ }
 
