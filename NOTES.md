@@ -18,11 +18,12 @@
 12. `original` undoes only the conflicting changes that it names. A change that just one of us made to another field of that record is still kept.
 13. The merged file never shares its destination with messages, unless that's /dev/null.
 14. If we gave a record different, unused keys and changed nothing else, a warning says so.
+15. A merge that's refused writes no file and exits with 2.
 
 ## Other rules
 - Where there's a conflict, the merged file holds the value from OURS unless `theirs` or `original` was chosen, and the list of conflicts shows all three values.
 - If one person removed a record that the other changed or referred to, it's a conflict, and the record stays unless `remove` was chosen.
-- If the combined records don't fit the format, as when a one-byte count would have to be 256, the command names the field and writes nothing. It fills each pool in the order of the records and tries no other packing, even if a tighter one would fit.
+- If the combined records don't fit the format, as when a one-byte count would have to be 256, the command lists the conflicts as usual, names the field and writes nothing. It fills each pool in the order of the records and tries no other packing, even if a tighter one would fit.
 - Bytes that the layout doesn't describe, such as gaps between sections and unused strings in a pool, are padding, and are left out. If any isn't zero there's a warning. A change to them is lost, and the exit code can still be 0.
 - An input that doesn't match its layout is refused. That includes a repeated key, an unknown tag, overlapping sections, and a reference to a record that the same file doesn't have.
 - The length that a file with no records needs, by which a copy of all zeros is judged, includes one byte in each pool where a text in the header needs a closing zero. The header doesn't count as a record, and ORIGINAL itself may be all zeros.

@@ -85,6 +85,8 @@ It doesn't change the merged file, which has the record under each new key, or t
 
 **`--choices` and `-o` can each be given only once.** To use two files of choices, join them into one.
 
+**If the merged records don't fit the layout,** the conflicts are still listed, since settling one may make them fit. Then it names the field that's too small, writes nothing and exits with 2.
+
 ## Layouts
 A layout has `endian little` or `endian big`, a `header { … }`, and then the file's tables and pools in order. `#` starts a comment. [examples/equipment.layout](examples/equipment.layout) is a whole one.
 
@@ -150,8 +152,8 @@ Padding isn't a field, so they don't cover a change to it. Changing a key counts
 - Without choices, no key changes, and merging the records is never refused. Writing them still is, if they don't fit the layout.
 
 **The command** (src/main.stet, src/report.stet)
-- A merge that finishes prints a line for each conflict, and nothing else on standard output. Each line starts with the name of its field, record or table.
-- It then exits with 1 if a conflict is unsettled, and with 0 if none is. A merge that fails exits with 2, unless it crashes, and nothing else exits with 1.
+- Once the records are merged, it prints a line for each conflict and nothing else on standard output, even if they then don't fit the layout, unless the printing itself fails. Each line starts with the name of its field, record or table. A merge that's refused earlier prints nothing there.
+- A merge that finishes exits with 1 if a conflict is unsettled, and with 0 if none is. One that fails has completed no save and exits with 2, unless it crashes, and nothing else exits with 1.
 - No file is changed except MERGED, and any that you send messages to. MERGED is only saved once each input, including the choices, has been found to be a different file, and the conflicts have been printed.
 - Unless it's /dev/null, MERGED is only saved once it has been found to be a different file from standard output and standard error. Telling that /dev/tty is the same terminal is only tested.
 - The files that you named as ORIGINAL, OURS, THEIRS and the choices are each read whole and used in that role. It's their merge that's written.

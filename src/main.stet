@@ -210,12 +210,15 @@ fn merge(files: Files) -> u8 {
   }
 
   for warning in warnings { warn(warning) }
+  print_conflicts(outcome.conflicts)
+
   merged = writer.write_document(layout, outcome.document, edit dictionary) catch e {
     fail Trouble { message: "the merged records don't fit the layout: {e}" }
   }
 
-  print_conflicts(outcome.conflicts)
   io.save(out, merged)
+  prove io.printed() == listing(outcome.conflicts)
+  prove outcome.is_settled() != outcome.conflicts.any(notice => notice.choice is none)
   if outcome.is_settled() { 0 } else { exit_conflicts }
 }
 
@@ -251,6 +254,8 @@ fn print_conflicts(conflicts: [Notice]) {
   claim if succeeds {
     io.printed() == listing(conflicts) and io.write_stdout returned _
   }
+
+  claim if fails { io.write_stdout failed _ }
 
   var text = ""
   for at, notice in conflicts {
