@@ -1,7 +1,7 @@
 # Notes
 
 ## Open questions
-- **What should `original` do if that value refers to a record that both of us removed?** The line is refused, though the ticket doesn't list that case. The reference can't dangle (rule 5) or be changed (rule 11), and bringing the record back would undo a removal that the line doesn't name (rule 12). If the record should come back instead, with a conflict, rule 12 needs that exception.
+- **Should a renumbered record be recognized if it refers to another that was renumbered too?** It isn't, since that reference no longer equals the original's, and the owner asked for one simple rule. So if two records refer to each other and both get new keys, neither gets a warning.
 
 ## Rules that must always hold
 1. A change that only one of us made is in the merged file, unless a conflict names it.
@@ -50,7 +50,8 @@
 - A new record of theirs that was first, or followed one that both copies have, comes after any records there that only ours has, as far as the original's order allows.
 - A `sorted` table is accepted in any order, and written in key order, even if the original wasn't.
 - If their value loses a conflict and refers to a record that ours removed, the conflict says so, but that doesn't bring the record back. The conflict says the same if their value is chosen, and then the record does come back.
-- If `original` is chosen and that value refers to a record that just one side removed, the record is kept, with a conflict of its own, as for any other reference. If both removed it, the line is refused.
+- If `original` is chosen and that value refers to a record that just one side removed, the record is kept, with a conflict of its own, as for any other reference.
+- If `original` is chosen and that value refers to a record that both sides removed, the line is refused. The reference can't dangle (rule 5) or be changed (rule 11), and bringing the record back would undo a removal that the line doesn't name (rule 12).
 - If both added a key and it isn't rekeyed, the two are one record. So after `items[12]: ours`, their references to it lead to a record with our values, and the exit code can be 0. Only `rekey` keeps the two apart.
 - A key in the choices has just one spelling, which is `show`'s. So `007`, `0x7` and `<AB>` are refused.
 - Spaces around a line of the choices, or after its colon, don't matter, and nor does a byte order mark. A comment may be in any encoding, but can't follow a choice on its line.

@@ -1,4 +1,5 @@
 # Reviews
+Cases 1, 8, 9 and 10 and the second review's bug have since been dealt with, as README.md says under "Mistakes that it catches". The owner has left the other cases as they are.
 
 ## 2027-01-07, at 46d7e27
 **No bug found.**
