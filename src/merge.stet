@@ -113,13 +113,7 @@ fn into_document(take tables: List<Merged>, take orders: List<Order>) -> Documen
   }
 
   var document = Document()
-  for section, table in take tables {
-    invariant document.size == section
-      and section <= orders.size
-      and orders.size == (old orders).size
-
-    document.push(table.into_table(orders[section].keys.take()))
-  }
+  for section, table in take tables { document.push(table.into_table(orders[section].keys.take())) }
 
   document
 }

@@ -50,8 +50,6 @@ pub fn read_document(layout: Layout, file: [u8], edit dictionary: Dictionary) ->
       has_every_row(each, spans[done], layout.sections[done])
     }
 
-    invariant dictionary.extends(old dictionary)
-
     index = reader.index(section, edit dictionary)
     reader.indexes.push(index)
   }

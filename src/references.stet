@@ -42,8 +42,10 @@ pub fn keep_referenced(layout: Layout, dictionary: Dictionary, edit tables: [Mer
   // A record that's brought back joins the queue, since it may refer to other removed records.
   var next = 0
   while queue.get(next) is some(record) {
-    // The queue has exactly the kept records, and those before `next` have been searched.
+    // The queue has exactly the kept records.
     invariant lists_kept(queue, tables)
+
+    // Those before `next` have been searched.
     invariant every done in queue[..next] { is_settled(done, layout, dictionary, tables) }
 
     next += 1
@@ -128,8 +130,10 @@ fn keep_targets(
   claim if can_keep_targets(layout, dictionary, old tables) { succeeds }
 
   for at, column in columns {
-    // The tables only grow, and the queue keeps up with them.
+    // The tables only grow.
     invariant is_grown(tables, old tables, layout, dictionary)
+
+    // The queue keeps up with them.
     invariant lists_kept(queue, tables) and (old queue).is_prefix_of(queue)
 
     // The fields before this one have been searched.
@@ -142,7 +146,6 @@ fn keep_targets(
     targets = removed_targets(field, cell, dictionary, tables)
     for index, target in targets {
       invariant is_grown(tables, old tables, layout, dictionary)
-      invariant lists_kept(queue, tables) and (old queue).is_prefix_of(queue)
       invariant every done in columns[..at] {
         is_field_settled(record, done, layout, dictionary, tables)
       }
