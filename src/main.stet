@@ -121,11 +121,13 @@ fn merge(files: Files) -> u8 {
   }
 
   // No later failure hides a conflict. If the records can't be merged, nothing is printed.
-  claim after merge_documents(_, _, _, _, _, _) returned outcome {
-    io.write_stdout failed _ or io.printed() == listing(outcome.conflicts)
+  claim if merge_documents returned _ and io.write_stdout never failed _ {
+    any merge_documents(_, _, _, _, _, _) returned outcome {
+      io.printed() == listing(outcome.conflicts)
+    }
   }
 
-  claim merge_documents returned _ or io.write_stdout never called
+  claim if merge_documents never returned _ { io.printed() is some([]) }
 
   // A merge that's refused writes no file.
   claim if fails { io.save never returned _ }
@@ -212,12 +214,14 @@ fn merge(files: Files) -> u8 {
   for warning in warnings { warn(warning) }
   print_conflicts(outcome.conflicts)
 
+  // Stating this here keeps the proofs about what's printed well inside their limit.
+  prove io.printed() == listing(outcome.conflicts)
+
   merged = writer.write_document(layout, outcome.document, edit dictionary) catch e {
     fail Trouble { message: "the merged records don't fit the layout: {e}" }
   }
 
   io.save(out, merged)
-  prove io.printed() == listing(outcome.conflicts)
   prove outcome.is_settled() != outcome.conflicts.any(notice => notice.choice is none)
   if outcome.is_settled() { 0 } else { exit_conflicts }
 }
