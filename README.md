@@ -155,7 +155,7 @@ Padding isn't a field, so they don't cover a change to it. Changing a key counts
 - Once the records are merged, it prints a line for each conflict and nothing else on standard output, even if they then don't fit the layout, unless the printing itself fails. Each line starts with the name of its field, record or table. A merge that's refused earlier prints nothing there.
 - A merge that finishes exits with 1 if a conflict is unsettled, and with 0 if none is. One that fails has completed no save and exits with 2, unless it crashes, and nothing else exits with 1.
 - No file is changed except MERGED, and any that you send messages to. MERGED is only saved once each input, including the choices, has been found to be a different file, and the conflicts have been printed.
-- Unless it's /dev/null, MERGED is only saved once it has been found to be a different file from standard output and standard error. Telling that /dev/tty is the same terminal is only tested.
+- Unless it's /dev/null, MERGED is only saved once it has been found to be a different file from /dev/stdout and /dev/stderr. That this catches each name of the place where messages go is only tested, as is the separate check of /dev/tty.
 - The files that you named as ORIGINAL, OURS, THEIRS and the choices are each read whole and used in that role. It's their merge that's written.
 
 **Reading and writing** (src/slot.stet, src/sections.stet, src/reader.stet, src/writer.stet)

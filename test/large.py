@@ -30,7 +30,8 @@ def check(title, original, ours, theirs, expected, conflict_count, choices=None,
     run = subprocess.run([os.environ["PROGRAM"], "merge", *files], capture_output=True)
     print(f"{title}: {count} records in {time.monotonic() - start:.2f} s")
     code = 1 if conflict_count and not choices else 0
-    assert (run.returncode, run.stderr.decode()) == (code, warnings), (run.returncode, run.stderr[:999])
+    assert run.returncode == code, (run.returncode, run.stderr[:999])
+    assert run.stderr.decode() == warnings, run.stderr[:999]
     assert run.stdout.count(b"\n") == conflict_count, run.stdout.count(b"\n")
     assert Path("merged").read_bytes() == encode(expected)
 
@@ -82,7 +83,8 @@ moved = {
 rekeys = [f"items[{key}]: rekey {count + key}" for key in range(count)]
 check("new keys", {}, chain, added, chain | moved, 0, rekeys)
 
-# Both renumber every record. Half are alike, and the rest each have a price and refer to themselves.
+
+# Both renumber every record. Half are alike, and the rest differ in price and refer to themselves.
 def numbered(first):
     return {
         first + key: Item("Own", key, parts=((first + key, 1),)) if key % 2 else Item("Plain", 1)
