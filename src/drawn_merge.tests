@@ -1,4 +1,5 @@
-// Compares whole merges in drawn formats with a plain merge that's written from NOTES.md.
+// Compares whole merges in drawn formats with a plain merge that's written from the rules in
+// README.md and NOTES.md.
 import codec
 import random { Rng }
 import ./drawn_contents { Contents, Id, Record, draw_contents, edited, key_value, sorted, targets }

@@ -23,7 +23,8 @@ spec fn Inputs.copies(self, section: Int) -> Copies {
   Copies { original: @original[section], ours: @ours[section], theirs: @theirs[section] }
 }
 
-// Rules 1 and 2 of NOTES.md, for every field of every record.
+// In every field of every record, a change that only one side made is kept unless a conflict names
+// it, and different changes are always named.
 spec fn Inputs.has_merged_fields(self, outcome: Outcome) -> Bool {
   require @are_well_formed(), is_well_formed(outcome.document, @layout)
 
@@ -59,8 +60,8 @@ spec fn is_undone(notices: [Notice], section: Int, key: Key, column: Size) -> Bo
   )
 }
 
-// Rule 12: whatever is chosen, a record that both have loses no change that the other didn't
-// oppose, and a record that both removed stays out.
+// Whatever is chosen, a record that both have loses no change that the other didn't oppose, and a
+// record that both removed stays out.
 spec fn Inputs.keeps_unopposed_changes(self, merged: [Table]) -> Bool {
   require @are_well_formed(), is_well_formed(merged, @layout)
 
@@ -102,7 +103,7 @@ spec fn Inputs.has_merged_orders(self, outcome: Outcome) -> Bool {
   }
 }
 
-// Rule 5: if a merged field refers to a record that either side removed, that record is kept, and a
+// If a merged field refers to a record that either side removed, that record is kept, and a
 // conflict names them both.
 spec fn Inputs.reports_removed_targets(self, outcome: Outcome) -> Bool {
   every record: RecordId {
@@ -146,7 +147,7 @@ spec fn Inputs.is_cause_of(self, notice: Notice, merged: [Table]) -> Bool {
   }
 }
 
-// Rule 9: a conflict is settled exactly if a line names it, with a choice that suits it.
+// A conflict is settled exactly if a line names it, with a choice that suits it.
 spec fn Inputs.is_settled_as_named(self, notice: Notice) -> Bool {
   choices = @choices.get(notice.section) else return false
   files: [Choice; 3] = [:ours, :theirs, :original]
@@ -164,7 +165,7 @@ spec fn among(choice: Choice?, suitable: [Choice]) -> Choice? {
 }
 
 // A conflict excuses a lost change, so this says what's there instead. It's what the conflict's
-// line tells the user: "kept ours", "kept the record", or what was chosen. That includes rule 11.
+// line tells the user: "kept ours", "kept the record", or what was chosen.
 spec fn Inputs.is_resolved(self, notice: Notice, merged: [Table]) -> Bool {
   preferred = match notice.choice {
     some(:theirs) => @theirs
