@@ -1,9 +1,11 @@
 // These tests run the real main on a simulated machine.
+import arrays
 import random { Rng }
 import server/scenarios {
-  CommandResult, check_all_or_nothing, check_concurrent, main_host, read_file_bytes, run_command,
+  CommandResult, check_all_or_nothing, check_concurrent, read_file_bytes, run_command,
   start_command, write_file,
 }
+import ./command_fixtures { merge_files, trouble, with_files }
 import ./drawn_choices { draw_rekeys }
 import ./drawn_contents { Contents, Record, Value, draw_contents, renamed }
 import ./drawn_file { Style, encode }
@@ -30,7 +32,7 @@ const stronger = hex("'EQ 02  01 0c 14  02 0b 15")
 const dearer = hex("'EQ 01  01 0a 1e")
 const weaker = hex("'EQ 02  01 08 14  02 0b 16")
 
-fn with_tool(scene: fn()) {
+fn with_samples(scene: fn()) {
   files = [
     ("layout", small_layout.bytes),
     ("original", original[..]),
@@ -38,11 +40,7 @@ fn with_tool(scene: fn()) {
     ("dearer", dearer[..]),
     ("weaker", weaker[..]),
   ]
-  scenarios.run(main, autostart: false, files: files, scene)
-}
-
-fn trouble(message: Str) -> CommandResult {
-  CommandResult { exit_code: 2, stderr: "binmerge: {message}\n" }
+  with_files(files, scene)
 }
 
 test "show prints a line for each record" with scenarios {
@@ -52,7 +50,7 @@ test "show prints a line for each record" with scenarios {
     items[2] {id: 2, attack: 11, price: 21}
 
     `
-  with_tool(() => {
+  with_samples(() => {
     expect run_command("show layout original") == CommandResult { stdout }
 
     write_file("longer", concat([original, "xy"]))
@@ -63,7 +61,7 @@ test "show prints a line for each record" with scenarios {
 }
 
 test "a file that can't be used is named" with scenarios {
-  with_tool(() => {
+  with_samples(() => {
     write_file("typo", "endian little\nheader \{\n  a: u9\n}")
     expect run_command("show typo original") == trouble("typo:3: `u9` isn't a type")
     expect run_command("show layout gone") == trouble("gone: no such file or folder")
@@ -83,7 +81,7 @@ test "a terminated text needs its count in the layout, and its zero in the file"
     }
     pool extra relative
     `
-  with_tool(() => {
+  with_files([], () => {
     write_file("named", named)
     write_file("uncounted", named.replace("count of name: u8", ""))
     write_file("good", hex("00 03 'Axe 00"))
@@ -101,7 +99,7 @@ const clean_merge = "merge layout original stronger dearer -o merged"
 const conflicting_merge = "merge layout original stronger weaker -o merged"
 
 test "a clean merge prints nothing" with scenarios {
-  with_tool(() => {
+  with_samples(() => {
     expect run_command(clean_merge) == CommandResult {}
     expect read_file_bytes("merged") == hex("'EQ 01  01 0c 1e")
   })
@@ -109,14 +107,14 @@ test "a clean merge prints nothing" with scenarios {
 
 test "a merge with conflicts lists them, writes its file, and exits with 1" with scenarios {
   stdout = "items[1].attack: both changed it from 10, ours to 12 and theirs to 8; kept ours\n"
-  with_tool(() => {
+  with_samples(() => {
     expect run_command(conflicting_merge) == CommandResult { exit_code: 1, stdout }
     expect read_file_bytes("merged") == hex("'EQ 02  01 0c 14  02 0b 16")
   })
 }
 
 test "nothing is written if the conflicts can't be printed" with scenarios {
-  with_tool(() => {
+  with_samples(() => {
     process = start_command(conflicting_merge)
     process.close_output()
     expect process.wait_for_exit(1m) == 2
@@ -125,7 +123,7 @@ test "nothing is written if the conflicts can't be printed" with scenarios {
 }
 
 test "an input is never overwritten" with scenarios {
-  with_tool(() => {
+  with_samples(() => {
     for name in ["layout", "original", "./stronger", "dearer"] {
       before = read_file_bytes(name.trim_prefix("./"))
       expect run_command("merge layout original stronger dearer -o {name}")
@@ -143,38 +141,35 @@ fn file_with_ids(from: Int, to: Int) -> List<u8> {
   ])
 }
 
-test "records that would overflow their count are refused, and nothing is written" with scenarios {
-  with_tool(() => {
-    write_file("none", file_with_ids(0, 0))
-    write_file("low", file_with_ids(0, 128))
-    write_file("high", file_with_ids(128, 256))
-    write_file("one_less", file_with_ids(128, 255))
-    expect run_command("merge layout none low high -o merged") == trouble(
-      "the merged records don't fit the layout: the count of items would be 256, which its field can't hold"
-    )
-    expect read_file_bytes("merged") is none
+fn misfit(subject: Str, value: Int) -> CommandResult {
+  reason = "{subject} would be {value}, which its field can't hold"
+  trouble("the merged records don't fit the layout: {reason}")
+}
 
-    expect run_command("merge layout none low one_less -o merged") == CommandResult {}
-    expect read_file_bytes("merged") == file_with_ids(0, 255)
-  })
+test "records that would overflow their count are refused, and nothing is written" with scenarios {
+  (empty, low) = (file_with_ids(0, 0), file_with_ids(0, 128))
+  expect merge_files(small_layout, [empty, low, file_with_ids(128, 256)])
+    == (misfit("the count of items", 256), none)
+  expect merge_files(small_layout, [empty, low, file_with_ids(128, 255)])
+    == (CommandResult {}, file_with_ids(0, 255))
 }
 
 test "whatever fails, the merged file is the old one or the new one" with scenarios {
-  with_tool(() => {
+  with_samples(() => {
     write_file("merged", original)
     check_all_or_nothing(clean_merge, reads: ["show layout merged"])
   })
 }
 
 test "two merges to one file act as if one ran after the other" with scenarios {
-  with_tool(() => check_concurrent(clean_merge, conflicting_merge))
+  with_samples(() => check_concurrent(clean_merge, conflicting_merge))
 }
 
 const chosen_merge = "{conflicting_merge} --choices choices"
 
 test "a merge exits with 0 once each conflict is settled" with scenarios {
   line = "items[1].attack: both changed it from 10, ours to 12 and theirs to 8"
-  with_tool(() => {
+  with_samples(() => {
     write_file("choices", "")
     expect run_command(chosen_merge)
       == CommandResult { exit_code: 1, stdout: "{line}; kept ours\n" }
@@ -187,7 +182,7 @@ test "a merge exits with 0 once each conflict is settled" with scenarios {
 }
 
 test "the choices are an input like the others" with scenarios {
-  with_tool(() => {
+  with_samples(() => {
     expect run_command(chosen_merge) == trouble("choices: no such file or folder")
 
     write_file("choices", "items[1]: ours\nitems[1]: theirs")
@@ -202,7 +197,7 @@ test "the choices are an input like the others" with scenarios {
 }
 
 test "an option that's given twice is refused, and no file changes" with scenarios {
-  with_tool(() => {
+  with_samples(() => {
     write_file("first", "items[1].attack: theirs")
     write_file("second", "")
     for (options, name) in [
@@ -220,25 +215,6 @@ test "an option that's given twice is refused, and no file changes" with scenari
   })
 }
 
-// Takes a layout in the short form, and three files. Returns the command's result and the merged
-// file, if there is one.
-fn merge_files(
-  short: Str,
-  base: [u8],
-  ours: [u8],
-  theirs: [u8],
-  choices: Str = "",
-) -> (CommandResult, List<u8>?) {
-  main_host().edit_disk(disk => { _ = disk.files.swap_remove("merged") })
-  write_file("described", layout_text(short))
-  write_file("base", base)
-  write_file("ours", ours)
-  write_file("theirs", theirs)
-  write_file("choices", choices)
-  outcome = run_command("merge described base ours theirs -o merged --choices choices")
-  (outcome, read_file_bytes("merged"))
-}
-
 const linked_layout = `
   endian little
   header {
@@ -252,11 +228,6 @@ const linked_layout = `
   }
   `
 
-// Takes the files in hex.
-fn merge_by(choices: Str, base: Str, ours: Str, theirs: Str) -> (CommandResult, List<u8>?) {
-  merge_files(linked_layout, hex(base), hex(ours), hex(theirs), choices)
-}
-
 test "conflicts that no line names are left, and a choice can raise a new one" with scenarios {
   stdout = `
     items[1].price: both changed it from 10, ours to 11 and theirs to 12; chose theirs
@@ -266,22 +237,24 @@ test "conflicts that no line names are left, and a choice can raise a new one" w
     items[4]: ours removed it, but items[2].upgrade refers to it; kept the record
 
     `
-  with_tool(() => {
-    expect merge_by(
-      "# after the balance meeting\nitems[1].weight: ours\nitems[1]: theirs\n\nitems[2].upgrade: theirs\n",
-      "04 010a017f 0214027f 031e037f 0428047f",
-      "03 010b0501 02140202 031f037f",
-      "04 010c077f 02140203 0320037f 0428047f",
-    ) == (CommandResult { exit_code: 1, stdout }, hex("04 010c0501 02140203 031f037f 0428047f"))
-  })
+  expect merge_files(
+    linked_layout,
+    [
+      hex("04 010a017f 0214027f 031e037f 0428047f"),
+      hex("03 010b0501 02140202 031f037f"),
+      hex("04 010c077f 02140203 0320037f 0428047f"),
+    ],
+    "# after the balance meeting\nitems[1].weight: ours\nitems[1]: theirs\n\nitems[2].upgrade: theirs\n",
+  ) == (CommandResult { exit_code: 1, stdout }, hex("04 010c0501 02140203 031f037f 0428047f"))
 }
 
 test "a line that settles nothing is refused, with no list and no file" with scenarios {
   choices = "items[1].price: theirs\nitems[1].weight: theirs\n"
-  with_tool(() => {
-    expect merge_by(choices, "01 010a017f", "01 010b057f", "01 010c017f")
-      == (trouble("choices:2: there's no conflict there that `theirs` could settle"), none)
-  })
+  expect merge_files(
+    linked_layout,
+    [hex("01 010a017f"), hex("01 010b057f"), hex("01 010c017f")],
+    choices,
+  ) == (trouble("choices:2: there's no conflict there that `theirs` could settle"), none)
 }
 
 test "an order and two removals are settled, in a file from Windows" with scenarios {
@@ -291,37 +264,36 @@ test "an order and two removals are settled, in a file from Windows" with scenar
     items: both ordered the records differently; chose theirs
 
     `
-  with_tool(() => {
-    expect merge_by(
-      "items: theirs\r\nitems[4]: remove\r\nitems[5]: keep\r\n",
-      "06 010a017f 0214027f 031e037f 04280405 0532057f 063c067f",
-      "03 0214027f 010a017f 031e037f",
-      "06 010a017f 031e037f 0214027f 04290405 0533057f 063c067f",
-    ) == (CommandResult { stdout }, hex("04 010a017f 031e037f 0214027f 0533057f"))
-  })
+  expect merge_files(
+    linked_layout,
+    [
+      hex("06 010a017f 0214027f 031e037f 04280405 0532057f 063c067f"),
+      hex("03 0214027f 010a017f 031e037f"),
+      hex("06 010a017f 031e037f 0214027f 04290405 0533057f 063c067f"),
+    ],
+    "items: theirs\r\nitems[4]: remove\r\nitems[5]: keep\r\n",
+  ) == (CommandResult { stdout }, hex("04 010a017f 031e037f 0214027f 0533057f"))
 }
 
 test "a record that's still referred to isn't removed" with scenarios {
-  with_tool(() => {
-    expect merge_by(
-      "items[2]: remove\n",
-      "02 010a017f 0214027f",
-      "01 010a017f",
-      "02 010a0101 0214027f",
-    ) == (trouble("choices:1: it can't be removed, since items[1].upgrade refers to it"), none)
-  })
+  expect merge_files(
+    linked_layout,
+    [hex("02 010a017f 0214027f"), hex("01 010a017f"), hex("02 010a0101 0214027f")],
+    "items[2]: remove\n",
+  ) == (trouble("choices:1: it can't be removed, since items[1].upgrade refers to it"), none)
 }
 
 test "two new records with one key are both kept, and other lines use the new name" with scenarios {
   stdout = "items[3].upgrade: both changed it from none, ours to items[4] and theirs to items[9]; chose theirs\n"
-  with_tool(() => {
-    expect merge_by(
-      "items[3].upgrade: theirs\nitems[4]: rekey 9\n",
-      "03 010a017f 0214027f 031e037f",
-      "04 010a0103 0214027f 031e0303 0428047f",
-      "04 010a017f 02140203 031e0303 045a097f",
-    ) == (CommandResult { stdout }, hex("05 010a0103 02140204 031e0304 0428047f 095a097f"))
-  })
+  expect merge_files(
+    linked_layout,
+    [
+      hex("03 010a017f 0214027f 031e037f"),
+      hex("04 010a0103 0214027f 031e0303 0428047f"),
+      hex("04 010a017f 02140203 031e0303 045a097f"),
+    ],
+    "items[3].upgrade: theirs\nitems[4]: rekey 9\n",
+  ) == (CommandResult { stdout }, hex("05 010a0103 02140204 031e0304 0428047f 095a097f"))
 }
 
 test "a field goes back to its original value, and another conflict is left" with scenarios {
@@ -330,14 +302,11 @@ test "a field goes back to its original value, and another conflict is left" wit
     items[1].weight: both changed it from 1, ours to 5 and theirs to 7; kept ours
 
     `
-  with_tool(() => {
-    expect merge_by(
-      "items[1].price: original\n",
-      "02 010a017f 0214027f",
-      "02 010b057f 0215027f",
-      "02 010c0701 0214027f",
-    ) == (CommandResult { exit_code: 1, stdout }, hex("02 010a0501 0215027f"))
-  })
+  expect merge_files(
+    linked_layout,
+    [hex("02 010a017f 0214027f"), hex("02 010b057f 0215027f"), hex("02 010c0701 0214027f")],
+    "items[1].price: original\n",
+  ) == (CommandResult { exit_code: 1, stdout }, hex("02 010a0501 0215027f"))
 }
 
 test "the header, a text and a union go back to their original values, whole" with scenarios {
@@ -373,40 +342,34 @@ test "the header, a text and a union go back to their original values, whole" wi
     items[1].effect: both changed it from armor {defense: 3}, ours to weapon {damage: 3, reach: 1} and theirs to armor {defense: 5}; chose original
 
     `
-  with_tool(() => {
-    write_file("effects", effects)
-    write_file("base", hex("01 02  010e23020300 021614000000  'Buckler 00 'Axe 00"))
-    write_file("ours", hex("02 02  010e28010301 021414000000  'Spike 00 'Axe 00"))
-    write_file("theirs", hex("03 02  010e2d020500 021414000000  'Targe 00 'Great 20 'axe 00"))
-    write_file("choices", "items[1]: original\nitems[1].price: theirs\nheader: original\n")
-    expect run_command("merge effects base ours theirs -o merged --choices choices")
-      == CommandResult { stdout }
-    expect read_file_bytes("merged")
-      == hex("01 02  010e2d020300 021614000000  'Buckler 00 'Great 20 'axe 00")
-  })
+  base = hex("01 02  010e23020300 021614000000  'Buckler 00 'Axe 00")
+  ours = hex("02 02  010e28010301 021414000000  'Spike 00 'Axe 00")
+  theirs = hex("03 02  010e2d020500 021414000000  'Targe 00 'Great 20 'axe 00")
+  choices = "items[1]: original\nitems[1].price: theirs\nheader: original\n"
+  merged = hex("01 02  010e2d020300 021614000000  'Buckler 00 'Great 20 'axe 00")
+  expect merge_files(effects, [base, ours, theirs], choices) == (CommandResult { stdout }, merged)
 }
 
 test "`original` is refused for a lone change, a new record or an order" with scenarios {
-  with_tool(() => {
-    expect merge_by(
-      "items[1].price: original\nitems[1].weight: original\n",
-      "01 010a017f",
-      "01 010b057f",
-      "01 010c017f",
-    ) == (trouble("choices:2: there's no conflict there that `original` could settle"), none)
-    expect merge_by(
-      "items[1]: original\nitems[2].price: original\n",
-      "01 010a017f",
-      "02 010b017f 0214027f",
-      "02 010c017f 021e027f",
-    ) == (trouble("choices:2: both sides added that record, so there's no original value"), none)
-    expect merge_by(
-      "items[1].price: original\nitems: original\n",
-      "03 010a017f 0214027f 031e037f",
-      "03 0214027f 010b017f 031e037f",
-      "03 010c017f 031e037f 0214027f",
-    ) == (trouble("choices:2: `original` isn't a choice for a table's order"), none)
-  })
+  expect merge_files(
+    linked_layout,
+    [hex("01 010a017f"), hex("01 010b057f"), hex("01 010c017f")],
+    "items[1].price: original\nitems[1].weight: original\n",
+  ) == (trouble("choices:2: there's no conflict there that `original` could settle"), none)
+  expect merge_files(
+    linked_layout,
+    [hex("01 010a017f"), hex("02 010b017f 0214027f"), hex("02 010c017f 021e027f")],
+    "items[1]: original\nitems[2].price: original\n",
+  ) == (trouble("choices:2: both sides added that record, so there's no original value"), none)
+  expect merge_files(
+    linked_layout,
+    [
+      hex("03 010a017f 0214027f 031e037f"),
+      hex("03 0214027f 010b017f 031e037f"),
+      hex("03 010c017f 031e037f 0214027f"),
+    ],
+    "items[1].price: original\nitems: original\n",
+  ) == (trouble("choices:2: `original` isn't a choice for a table's order"), none)
 }
 
 const priced = "endian little; header (count of items: u8) table items (key id: u8; price: u8)"
@@ -419,30 +382,27 @@ fn all_zeros(name: Str) -> CommandResult {
 
 test "a copy that's all zeros is refused" with scenarios {
   two = hex("02 010a 0214")
-  with_tool(() => {
-    expect merge_files(priced, two, two, zeros(7)) == (all_zeros("theirs"), none)
-    expect merge_files(priced, two, zeros(2), two) == (all_zeros("ours"), none)
+  expect merge_files(priced, [two, two, zeros(7)]) == (all_zeros("theirs.bin"), none)
+  expect merge_files(priced, [two, zeros(2), two]) == (all_zeros("ours.bin"), none)
 
-    // It's the better reason even where the magic would do.
-    write_file("zeroed", zeros(original.size))
-    expect run_command("merge layout original stronger zeroed -o merged") == all_zeros("zeroed")
-  })
+  // It's the better reason even where the magic would do.
+  marked = priced.replace("header (", `header (magic "EQ"; `)
+  full = concat(["EQ", two])
+  expect merge_files(marked, [full, full, zeros(full.size)]) == (all_zeros("theirs.bin"), none)
 }
 
 test "a copy that was really emptied still merges, with its padding" with scenarios {
   aligned = priced.replace("table items", "table items align 4")
   stdout = "items[2]: theirs removed it, but ours changed price from 20 to 21; kept the record\n"
-  with_tool(() => {
-    expect merge_files(aligned, hex("02000000 010a 0214"), hex("02000000 010a 0215"), zeros(4))
-      == (CommandResult { exit_code: 1, stdout }, hex("01000000 0215"))
-  })
+  expect merge_files(aligned, [hex("02000000 010a 0214"), hex("02000000 010a 0215"), zeros(4)])
+    == (CommandResult { exit_code: 1, stdout }, hex("01000000 0215"))
 }
 
 test "zeros are accepted if the original has no records, and by `show`" with scenarios {
-  with_tool(() => {
-    expect merge_files(priced, zeros(7), hex("01 010a"), zeros(7))
-      == (CommandResult {}, hex("01 010a"))
-    expect run_command("show described theirs") == CommandResult { stdout: "header \{}\n" }
+  expect merge_files(priced, [zeros(7), hex("01 010a"), zeros(7)])
+    == (CommandResult {}, hex("01 010a"))
+  with_files([("layout", layout_text(priced).bytes), ("zeroed", zeros(7)[..])], () => {
+    expect run_command("show layout zeroed") == CommandResult { stdout: "header \{}\n" }
   })
 }
 
@@ -478,30 +438,26 @@ test "in any format, an emptied copy merges, and any more zeros than that are re
   emptied = unmarked(format, blank, Style { zeroes_offsets: true })
   expected = (CommandResult {}, some(unmarked(format, blank, Style {})))
   longer = zeros(emptied.size + pick(edit rng, [1, 1, 2, full.size]))
-  with_tool(() => {
-    expect merge_files(short, full, full, emptied) == expected
-    expect merge_files(short, full, emptied, full) == expected
-    expect merge_files(short, full, full, longer) == (all_zeros("theirs"), none)
-    expect merge_files(short, full, longer, full) == (all_zeros("ours"), none)
-  })
+  expect merge_files(short, [full, full, emptied]) == expected
+  expect merge_files(short, [full, emptied, full]) == expected
+  expect merge_files(short, [full, full, longer]) == (all_zeros("theirs.bin"), none)
+  expect merge_files(short, [full, longer, full]) == (all_zeros("ours.bin"), none)
 }
 
 test "an emptied copy may need a zero to end the texts in its header" with scenarios {
   title = "offset of title: u8; title: text in extra"
-  with_tool(() => {
-    for lines in [
-      title,
-      "{title}; offset of note: u8; note: text in extra",
-      "offset of title: u8; count of title: u8; title: terminated text in extra",
-      "tag of kind: u8; kind: union (1 plain; 0 named ({title}))",
-    ] {
-      short = "{priced} pool extra relative".replace("items: u8", "items: u8; {lines}")
-      numbers = zeros(lines.count("u8"))
-      full = concat([[1], numbers, [1, 10, 0]])
-      expect merge_files(short, full, full, zeros(full.size - 2)).0 == CommandResult {}
-      expect merge_files(short, full, full, zeros(full.size - 1)) == (all_zeros("theirs"), none)
-    }
-  })
+  for lines in [
+    title,
+    "{title}; offset of note: u8; note: text in extra",
+    "offset of title: u8; count of title: u8; title: terminated text in extra",
+    "tag of kind: u8; kind: union (1 plain; 0 named ({title}))",
+  ] {
+    short = "{priced} pool extra relative".replace("items: u8", "items: u8; {lines}")
+    numbers = zeros(lines.count("u8"))
+    full = concat([[1], numbers, [1, 10, 0]])
+    expect merge_files(short, [full, full, zeros(full.size - 2)]).0 == CommandResult {}
+    expect merge_files(short, [full, full, zeros(full.size - 1)]) == (all_zeros("theirs.bin"), none)
+  }
 }
 
 fn warnings(lines: [Text]) -> Text { lines.map(line => "binmerge: warning: {line}\n").join("") }
@@ -509,63 +465,49 @@ fn warnings(lines: [Text]) -> Text { lines.map(line => "binmerge: warning: {line
 test "a record that both renumbered gets a warning, with the first such key of each"
     with scenarios {
   stderr = warnings(["items[5]: ours may have changed its key to 8, and theirs to 7"])
-  with_tool(() => {
-    expect merge_files(priced, hex("01 050a"), hex("03 0414 080a 060a"), hex("01 070a"))
-      == (CommandResult { stderr }, hex("04 0414 080a 060a 070a"))
-  })
+  expect merge_files(priced, [hex("01 050a"), hex("03 0414 080a 060a"), hex("01 070a")])
+    == (CommandResult { stderr }, hex("04 0414 080a 060a 070a"))
 }
 
 test "so does one that one renumbered and the other removed" with scenarios {
   named = priced.replace("id: u8", "name: text[4]")
-  with_tool(() => {
-    expect merge_files(priced, hex("01 050a"), hex("01 060a"), hex("00")).0 == CommandResult {
-      stderr: warnings(["items[5]: ours may have changed its key to 6, and theirs removed it"]),
-    }
+  expect merge_files(priced, [hex("01 050a"), hex("01 060a"), hex("00")]).0 == CommandResult {
+    stderr: warnings(["items[5]: ours may have changed its key to 6, and theirs removed it"]),
+  }
 
-    expect merge_files(
-      named,
-      hex("02 'Axe 00 0a 'Bow 00 14"),
-      hex("01 'Bow 00 15"),
-      hex("02 'Adze 0a 'Bow 00 16"),
-    ).0
-      == CommandResult {
-        exit_code: 1,
-        stdout: "items[\"Bow\"].price: both changed it from 20, ours to 21 and theirs to 22; kept ours\n",
-        stderr: warnings([
-          `items["Axe"]: theirs may have changed its key to "Adze", and ours removed it`,
-        ]),
-      }
-  })
+  expect merge_files(named, [
+    hex("02 'Axe 00 0a 'Bow 00 14"),
+    hex("01 'Bow 00 15"),
+    hex("02 'Adze 0a 'Bow 00 16"),
+  ]).0
+    == CommandResult {
+      exit_code: 1,
+      stdout: "items[\"Bow\"].price: both changed it from 20, ours to 21 and theirs to 22; kept ours\n",
+      stderr: warnings([
+        `items["Axe"]: theirs may have changed its key to "Adze", and ours removed it`,
+      ]),
+    }
 }
 
 test "there's no warning for an edited record, or for one new key unless it's rekeyed"
     with scenarios {
   (five, six) = (hex("01 050a"), hex("01 060a"))
   stderr = warnings(["items[5]: ours may have changed its key to 6, and theirs to 9"])
-  with_tool(() => {
-    expect merge_files(priced, five, hex("01 060b"), hex("00")).0 == CommandResult {}
-    expect merge_files(priced, five, six, five) == (CommandResult {}, six)
-    expect merge_files(priced, five, six, six) == (CommandResult {}, six)
-    expect merge_files(priced, five, six, six, "items[6]: rekey 9")
-      == (CommandResult { stderr }, hex("02 060a 090a"))
-  })
+  expect merge_files(priced, [five, hex("01 060b"), hex("00")]).0 == CommandResult {}
+  expect merge_files(priced, [five, six, five]) == (CommandResult {}, six)
+  expect merge_files(priced, [five, six, six]) == (CommandResult {}, six)
+  expect merge_files(priced, [five, six, six], "items[6]: rekey 9")
+    == (CommandResult { stderr }, hex("02 060a 090a"))
 }
 
 test "a record that refers to itself is recognized under a new key" with scenarios {
   stderr = warnings(["items[5]: ours may have changed its key to 6, and theirs to 7"])
-  with_tool(() => {
-    expect merge_by("", "01 050a0100", "01 060a0100", "01 070a0100")
-      == (CommandResult { stderr }, hex("02 060a0100 070a0101"))
-  })
+  expect merge_files(linked_layout, [hex("01 050a0100"), hex("01 060a0100"), hex("01 070a0100")])
+    == (CommandResult { stderr }, hex("02 060a0100 070a0101"))
 }
 
-fn merge_drawn(
-  format: Format,
-  copies: [Contents; 3],
-  choices: Str = "",
-) -> (CommandResult, List<u8>?) {
-  files = copies.map(contents => encode(format, contents, Style {}))
-  merge_files(format.description(), files[0], files[1], files[2], choices)
+fn encode_each(format: Format, copies: [Contents; 3]) -> [List<u8>; 3] {
+  arrays.map(copies, contents => encode(format, contents, Style {}))
 }
 
 // This needs no model of the rule. The record may be referred to from anywhere, even by itself.
@@ -574,41 +516,41 @@ test "in any format, we're told if we only gave a record different, unused keys"
   var rng = random.new(seed)
   format = draw_format(edit rng)
   base = draw_contents(format, edit rng)
-  with_tool(() => {
-    for table in 1..base.size {
-      [a, b, ..] = unused_ids([base], table, edit rng) else continue
-      for record in base[table] {
-        ours = renamed(format, base, table, record.id, a)
-        theirs = renamed(format, base, table, record.id, b)
-        plain = Merge { format, original: base, ours, theirs }
-        name = plain.record_name(table, record.id)
-        keys = "{plain.key_text(table, a)}, and theirs to {plain.key_text(table, b)}"
-        expect merge_drawn(format, [base, ours, theirs]).0.stderr
-          == warnings(["{name}: ours may have changed its key to {keys}"])
-      }
+  for table in 1..base.size {
+    [a, b, ..] = unused_ids([base], table, edit rng) else continue
+    for record in base[table] {
+      ours = renamed(format, base, table, record.id, a)
+      theirs = renamed(format, base, table, record.id, b)
+      plain = Merge { format, original: base, ours, theirs }
+      name = plain.record_name(table, record.id)
+      keys = "{plain.key_text(table, a)}, and theirs to {plain.key_text(table, b)}"
+      expect merge_files(format.description(), encode_each(format, [base, ours, theirs])).0.stderr
+        == warnings(["{name}: ours may have changed its key to {keys}"])
     }
-  })
+  }
 }
 
 test "in any format, new keys get the plain rule's warnings, and merge as ever" (seed: u64)
     with scenarios {
   var rng = random.new(seed)
-  with_tool(() => {
-    for _ in 0..5 {
-      format = draw_format(edit rng)
-      base = draw_contents(format, edit rng)
-      ours = renumbered(format, base, edit rng)
-      theirs = renumbered(format, base, edit rng)
-      (rekeyed, rekeys) = draw_rekeys(Merge { format, original: base, ours, theirs }, edit rng)
-      (outcome, file) = merge_drawn(format, [base, ours, theirs], rekeys.join("\n"))
+  for _ in 0..5 {
+    format = draw_format(edit rng)
+    base = draw_contents(format, edit rng)
+    ours = renumbered(format, base, edit rng)
+    theirs = renumbered(format, base, edit rng)
+    (rekeyed, rekeys) = draw_rekeys(Merge { format, original: base, ours, theirs }, edit rng)
+    (outcome, file) = merge_files(
+      format.description(),
+      encode_each(format, [base, ours, theirs]),
+      rekeys.join("\n"),
+    )
 
-      var plain = Merge { format, original: base, ours, theirs: rekeyed }
-      expect file == encode(format, plain.run(), Style {})
-      expect outcome.stdout.lines().size == plain.conflicts.size
-      expect outcome.exit_code == Int(not plain.conflicts.is_empty())
-      expect outcome.stderr == warnings(plain_warnings(plain))
-    }
-  })
+    var plain = Merge { format, original: base, ours, theirs: rekeyed }
+    expect file == encode(format, plain.run(), Style {})
+    expect outcome.stdout.lines().size == plain.conflicts.size
+    expect outcome.exit_code == Int(not plain.conflicts.is_empty())
+    expect outcome.stderr == warnings(plain_warnings(plain))
+  }
 }
 
 test "a merge that doesn't fit lists the conflict that would mend it" with scenarios {
@@ -617,19 +559,15 @@ test "a merge that doesn't fit lists the conflict that would mend it" with scena
   var theirs = copy full
   theirs[5] = 9
   line = "items[0]: ours removed it, but theirs changed price from 0 to 9"
-  misfit = trouble(
-    "the merged records don't fit the layout: the count of items would be 256, which its field can't hold"
-  )
-  with_tool(() => {
-    expect merge_files(small_layout, full, ours, theirs)
-      == (CommandResult { ..misfit, stdout: "{line}; kept the record\n" }, none)
-    expect merge_files(small_layout, full, ours, theirs, "items[0]: keep")
-      == (CommandResult { ..misfit, stdout: "{line}; chose keep\n" }, none)
-    expect merge_files(small_layout, full, ours, theirs, "items[0]: remove")
-      == (CommandResult { stdout: "{line}; chose remove\n" }, ours)
-    expect merge_files(small_layout, full, ours, theirs, "items[1]: keep")
-      == (trouble("choices:1: there's no conflict there that `keep` could settle"), none)
-  })
+  refused = misfit("the count of items", 256)
+  expect merge_files(small_layout, [full, ours, theirs])
+    == (CommandResult { ..refused, stdout: "{line}; kept the record\n" }, none)
+  expect merge_files(small_layout, [full, ours, theirs], "items[0]: keep")
+    == (CommandResult { ..refused, stdout: "{line}; chose keep\n" }, none)
+  expect merge_files(small_layout, [full, ours, theirs], "items[0]: remove")
+    == (CommandResult { stdout: "{line}; chose remove\n" }, ours)
+  expect merge_files(small_layout, [full, ours, theirs], "items[1]: keep")
+    == (trouble("choices:1: there's no conflict there that `keep` could settle"), none)
 }
 
 test "so does one whose offset doesn't fit" with scenarios {
@@ -639,17 +577,12 @@ test "so does one whose offset doesn't fit" with scenarios {
   )
   (x, y) = ("x".repeat(130), "y".repeat(130))
   stdout = "items[1]: ours removed it, but theirs changed price from 10 to 11; kept the record\n"
-  misfit = trouble(
-    "the merged records don't fit the layout: the offset of name would be 262, which its field can't hold"
-  )
-  with_tool(() => {
-    expect merge_files(
-      named,
-      hex("01 010a00 '{x} 00"),
-      hex("01 021400 '{y} 00"),
-      hex("02 010b04 031e00 'Bow 00 '{x} 00"),
-    ) == (CommandResult { ..misfit, stdout }, none)
-  })
+  refused = misfit("the offset of name", 262)
+  expect merge_files(named, [
+    hex("01 010a00 '{x} 00"),
+    hex("01 021400 '{y} 00"),
+    hex("02 010b04 031e00 'Bow 00 '{x} 00"),
+  ]) == (CommandResult { ..refused, stdout }, none)
 }
 
 const examples = embed "../examples/"
@@ -661,7 +594,7 @@ test "the example in README.md" with scenarios {
     items[20].effect: both changed it from armor {defense: 3}, ours to weapon {damage: 3, reach: 1} and theirs to armor {defense: 5}; kept ours
 
     `
-  scenarios.run(main, autostart: false, files: examples, () => {
+  with_files(examples, () => {
     expect run_command("merge equipment.layout original.bin ann.bin bo.bin -o merged.bin")
       == CommandResult { exit_code: 1, stdout }
 
@@ -679,7 +612,7 @@ test "the choices in README.md" with scenarios {
     items[20].effect: both changed it from armor {defense: 3}, ours to weapon {damage: 3, reach: 1} and theirs to armor {defense: 5}; chose ours
 
     `
-  scenarios.run(main, autostart: false, files: examples, () => {
+  with_files(examples, () => {
     expect run_command(
       "merge equipment.layout original.bin ann.bin bo.bin -o merged.bin --choices choices.txt"
     ) == CommandResult { stdout }
