@@ -3,6 +3,21 @@ import server/scenarios { CommandResult, read_file_bytes, run_command }
 import ./fixtures { layout_text }
 import ./main
 
+pub const priced = "endian little; header (count of items: u8) table items (key id: u8; price: u8)"
+
+pub const linked = `
+  endian little
+  header {
+    count of items: u8
+  }
+  table items {
+    key id: u8
+    price: u8
+    weight: u8
+    upgrade: u8 row of items or 127
+  }
+  `
+
 // Runs `scene` on a new machine, which has just these files.
 pub fn with_files(files: [(Str, [u8])], scene: fn()) {
   scenarios.run(main.main, autostart: false, files: files, scene)
@@ -36,3 +51,6 @@ pub fn merge_files(
 pub fn trouble(message: Str) -> CommandResult {
   CommandResult { exit_code: 2, stderr: "binmerge: {message}\n" }
 }
+
+// What standard error has after these warnings.
+pub fn warned(lines: [Text]) -> Text { lines.map(line => "binmerge: warning: {line}\n").join("") }

@@ -1,11 +1,16 @@
 // Draws copies in which records have new keys, and says plainly which warnings they should get.
+import arrays
 import random { Rng }
+import server/scenarios
+import ./command_fixtures { merge_files, warned }
+import ./drawn_choices { draw_rekeys }
 import ./drawn_contents { Contents, Record, draw_contents, edited, renamed }
+import ./drawn_file { Style, encode }
 import ./drawn_format { Format, draw_format }
 import ./drawn_merge { Merge, find, unused_ids }
 
 // Gives some records new keys, and duplicates some, so that several may be alike.
-pub fn renumbered(format: Format, original: Contents, edit rng: Rng) -> Contents {
+fn renumbered(format: Format, original: Contents, edit rng: Rng) -> Contents {
   var contents = if rng.chance(0.5) {
     edited(format, original, original, edit rng)
   } else {
@@ -28,7 +33,7 @@ pub fn renumbered(format: Format, original: Contents, edit rng: Rng) -> Contents
   contents
 }
 
-pub fn plain_warnings(plain: Merge) -> List<Text> {
+fn plain_warnings(plain: Merge) -> List<Text> {
   var lines = List<Text>()
   for section in plain.format.sections {
     :table(table) = section.part else continue
@@ -61,6 +66,55 @@ fn new_key(plain: Merge, table: Size, record: Record, side: Contents, other: Con
       and renamed(plain.format, side, table, each.id, record.id)[table].has(record)
   )
   plain.key_text(table, found.id)
+}
+
+fn encode_each(format: Format, copies: [Contents; 3]) -> [List<u8>; 3] {
+  arrays.map(copies, contents => encode(format, contents, Style {}))
+}
+
+// This needs no model of the rule. The record may be referred to from anywhere, even by itself.
+test "in any format, we're told if we only gave a record different, unused keys" (seed: u64)
+    with scenarios {
+  var rng = random.new(seed)
+  format = draw_format(edit rng)
+  original = draw_contents(format, edit rng)
+  for table in 1..original.size {
+    [a, b, ..] = unused_ids([original], table, edit rng) else continue
+    for record in original[table] {
+      ours = renamed(format, original, table, record.id, a)
+      theirs = renamed(format, original, table, record.id, b)
+      plain = Merge { format, original, ours, theirs }
+      name = plain.record_name(table, record.id)
+      keys = "{plain.key_text(table, a)}, and theirs to {plain.key_text(table, b)}"
+      expect merge_files(
+        format.description(),
+        encode_each(format, [original, ours, theirs]),
+      ).0.stderr == warned(["{name}: ours may have changed its key to {keys}"])
+    }
+  }
+}
+
+test "in any format, new keys get the plain rule's warnings, and merge as ever" (seed: u64)
+    with scenarios {
+  var rng = random.new(seed)
+  for _ in 0..5 {
+    format = draw_format(edit rng)
+    original = draw_contents(format, edit rng)
+    ours = renumbered(format, original, edit rng)
+    theirs = renumbered(format, original, edit rng)
+    (rekeyed, rekeys) = draw_rekeys(Merge { format, original, ours, theirs }, edit rng)
+    (outcome, file) = merge_files(
+      format.description(),
+      encode_each(format, [original, ours, theirs]),
+      rekeys.join("\n"),
+    )
+
+    var plain = Merge { format, original, ours, theirs: rekeyed }
+    expect file == encode(format, plain.run(), Style {})
+    expect outcome.stdout.lines().size == plain.conflicts.size
+    expect outcome.exit_code == Int(not plain.conflicts.is_empty())
+    expect outcome.stderr == warned(plain_warnings(plain))
+  }
 }
 
 test "each kind of warning is drawn" {
