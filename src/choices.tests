@@ -1,4 +1,4 @@
-import ./fixtures { hex, merged }
+import ./fixtures { hex, merged, refusal }
 
 const items = `
   endian little; header (version: u8; count of items: u8)
@@ -9,11 +9,6 @@ const items = `
 fn settled(files: [Str; 3], choices: Str) -> (List<u8>, Text) {
   (file, lines) = merged(items, files[0], files[1], files[2], choices)
   (file, lines.map(line => "{line.cut(':').0}{line.cut_last(';').1 else ""}").join(", "))
-}
-
-fn refusal(files: [Str; 3], choices: Str) -> Text {
-  _ = settled(files, choices) catch Refusal(e) { return "{e.line}: {e.reason}" }
-  "it's accepted"
 }
 
 // Both changed the version and the price. Only ours changed the weight, and only theirs the
@@ -56,9 +51,9 @@ test "removed records are kept for the references that were chosen" {
 
 test "a choice of side is refused where there's no such conflict" {
   name = each("items[1].weight", "items[1].upgrade", "items[1].id", "items[9]", "items")
-  expect refusal(clash, "header: ours\n{name}: theirs")
+  expect refusal(items, clash, "header: ours\n{name}: theirs")
     == "2: there's no conflict there that `theirs` could settle"
-  expect refusal(crossed, "items[2]: ours")
+  expect refusal(items, crossed, "items[2]: ours")
     == "1: there's no conflict there that `ours` could settle"
 }
 
@@ -78,7 +73,7 @@ test "their order is chosen as it would be with the copies swapped" {
 }
 
 test "an order can't be chosen if only one side moved records" {
-  expect refusal([moved[0], moved[1], moved[0]], "items: theirs")
+  expect refusal(items, [moved[0], moved[1], moved[0]], "items: theirs")
     == "1: there's no conflict there that `theirs` could settle"
 }
 
@@ -105,27 +100,28 @@ test "a record that's removed takes with it those that only it referred to" {
 
 test "`keep` is refused for a record that no conflict keeps" {
   reason = "there's no conflict there that `keep` could settle"
-  expect refusal(removed, "items[3]: keep") == "1: {reason}"
-  expect refusal(removed, "items[1]: remove\nitems[2]: keep") == "2: {reason}"
-  expect refusal(clash, "{each("items[1]", "items[1].price", "header")}: keep") == "1: {reason}"
-  expect refusal(moved, "items: keep") == "1: {reason}"
+  expect refusal(items, removed, "items[3]: keep") == "1: {reason}"
+  expect refusal(items, removed, "items[1]: remove\nitems[2]: keep") == "2: {reason}"
+  expect refusal(items, clash, "{each("items[1]", "items[1].price", "header")}: keep")
+    == "1: {reason}"
+  expect refusal(items, moved, "items: keep") == "1: {reason}"
   expect settled(crossed, "items[1]: theirs\nitems[3]: keep").1
     == "items[1].upgrade chose theirs, items[3] chose keep"
-  expect refusal(crossed, "items[1]: theirs\nitems[2]: keep") == "2: {reason}"
+  expect refusal(items, crossed, "items[1]: theirs\nitems[2]: keep") == "2: {reason}"
 }
 
 test "`remove` is refused unless just one side removed the record" {
   reason = "1: `remove` is only for a record that just one side removed"
   name = each("items[1]", "items[4]", "items[9]", "items", "header")
-  expect refusal(moved, "{name}: remove") == reason
-  expect refusal(removed, "items[1].price: remove") == reason
-  expect refusal([removed[0], removed[1], removed[1]], "items[1]: remove") == reason
+  expect refusal(items, moved, "{name}: remove") == reason
+  expect refusal(items, removed, "items[1].price: remove") == reason
+  expect refusal(items, [removed[0], removed[1], removed[1]], "items[1]: remove") == reason
 }
 
 test "`remove` is refused if the chosen values refer to the record" {
-  expect refusal(removed, "items[2]: remove")
+  expect refusal(items, removed, "items[2]: remove")
     == "1: it can't be removed, since items[1].upgrade refers to it"
-  expect refusal(crossed, "items[1]: theirs\nitems[3]: remove")
+  expect refusal(items, crossed, "items[1]: theirs\nitems[3]: remove")
     == "2: it can't be removed, since items[1].upgrade refers to it"
   expect settled(crossed, "items[1]: theirs\nitems[2]: remove").0 == hex(crossed[2])
 }
@@ -150,20 +146,21 @@ test "a field's own line comes before its record's, whichever of them says `orig
 test "`original` is refused where no field is in conflict" {
   reason = "1: there's no conflict there that `original` could settle"
   name = each("items[1].weight", "items[1].upgrade", "items[1].id", "items[9]")
-  expect refusal(clash, "{name}: original") == reason
-  expect refusal(removed, "{each("items[1]", "items[1].price", "items[2]")}: original") == reason
-  expect refusal(moved, "{each("items[4]", "items[5]", "header")}: original") == reason
+  expect refusal(items, clash, "{name}: original") == reason
+  expect refusal(items, removed, "{each("items[1]", "items[1].price", "items[2]")}: original")
+    == reason
+  expect refusal(items, moved, "{each("items[4]", "items[5]", "header")}: original") == reason
 }
 
 test "`original` is refused for a record that both added, even with nothing left for it to settle" {
   added: [Str; 3] = ["01 00", "01 01  010b0500", "01 01  010c0500"]
   reason = "1: both sides added that record, so there's no original value"
-  expect refusal(added, "{each("items[1]", "items[1].price")}: original") == reason
-  expect refusal(added, "items[1]: original\nitems[1].price: ours") == reason
+  expect refusal(items, added, "{each("items[1]", "items[1].price")}: original") == reason
+  expect refusal(items, added, "items[1]: original\nitems[1].price: ours") == reason
 }
 
 test "`original` is refused for a table, whether or not its order is in conflict" {
-  expect refusal(each(moved, clash), "items: original")
+  expect refusal(items, each(moved, clash), "items: original")
     == "1: `original` isn't a choice for a table's order"
 }
 
@@ -181,15 +178,15 @@ test "an original reference brings back what one side removed, with conflicts of
     == (hex(files[0]), "{fields}, items[2] kept the record, items[3] kept the record")
   expect settled(files, "items[1]: original\nitems[2]: keep\nitems[3]: keep")
     == (hex(files[0]), "{fields}, items[2] chose keep, items[3] chose keep")
-  expect refusal(files, "items[1]: original\nitems[2]: remove")
+  expect refusal(items, files, "items[1]: original\nitems[2]: remove")
     == "2: it can't be removed, since items[1].upgrade refers to it"
 }
 
 test "`original` is refused, on the line that chose it, if it refers to a record that both removed" {
   files: [Str; 3] = [redirected[0], redirected[1], "01 01  010c0001"]
   reason = "the original value of items[1].upgrade refers to items[2], which both sides removed"
-  expect refusal(files, "items[1].price: original\nitems[1]: original") == "2: {reason}"
-  expect refusal(files, "items[1]: original\nitems[1].upgrade: original") == "2: {reason}"
-  expect refusal(files, "items[1].upgrade: keep\nitems[1]: original") == "2: {reason}"
+  expect refusal(items, files, "items[1].price: original\nitems[1]: original") == "2: {reason}"
+  expect refusal(items, files, "items[1]: original\nitems[1].upgrade: original") == "2: {reason}"
+  expect refusal(items, files, "items[1].upgrade: keep\nitems[1]: original") == "2: {reason}"
   expect settled(files, "items[1]: original\nitems[1].upgrade: theirs").0 == hex("01 01  010a0001")
 }

@@ -1,7 +1,7 @@
 // Draws choices for merges in drawn formats, and compares what they do with the plain merge.
 import random { Rng }
 import ./choices { Refusal }
-import ./drawn_contents { Contents, Id, draw_contents, edited, renamed }
+import ./drawn_contents { Contents, Id, draw_copies, renamed }
 import ./drawn_file { Style, encode, merged_copies }
 import ./drawn_format { Format, draw_format, pick, table_name }
 import ./drawn_merge { Merge, find, unused_ids }
@@ -60,9 +60,7 @@ fn subject_and_choice(line: Str) -> Text {
 // Returns the lines of the choices and of the conflicts, or none if it's rightly refused.
 fn check_choices(edit rng: Rng) -> List<Text>? {
   format = draw_format(edit rng)
-  original = draw_contents(format, edit rng)
-  ours = edited(format, original, original, edit rng)
-  theirs = edited(format, original, ours, edit rng)
+  (original, ours, theirs) = draw_copies(format, edit rng)
   (rekeyed, rekeys) = draw_rekeys(Merge { format, original, ours, theirs }, edit rng)
   var plain = Merge { format, original, ours, theirs: rekeyed }
   plain.choices = draw_choices(plain, edit rng)

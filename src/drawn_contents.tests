@@ -46,6 +46,14 @@ pub fn draw_contents(format: Format, edit rng: Rng) -> Contents {
   contents
 }
 
+// Returns ORIGINAL, OURS and THEIRS. Theirs shares some of our changes.
+pub fn draw_copies(format: Format, edit rng: Rng) -> (Contents, Contents, Contents) {
+  original = draw_contents(format, edit rng)
+  ours = edited(format, original, original, edit rng)
+  theirs = edited(format, original, ours, edit rng)
+  (original, ours, theirs)
+}
+
 // Removes, adds, moves and changes records. Some of the new values are those in `other`, so that
 // two people can make the same change. Like an editor, it never leaves a reference dangling.
 pub fn edited(format: Format, contents: Contents, other: Contents, edit rng: Rng) -> Contents {

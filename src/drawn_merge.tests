@@ -2,7 +2,9 @@
 // README.md and NOTES.md.
 import codec
 import random { Rng }
-import ./drawn_contents { Contents, Id, Record, draw_contents, edited, key_value, sorted, targets }
+import ./drawn_contents {
+  Contents, Id, Record, draw_contents, draw_copies, edited, key_value, sorted, targets,
+}
 import ./drawn_file { Style, draw_style, encode, encode_if_fits, merged_copies }
 import ./drawn_format { Format, draw_format, narrowed, pick, table_name }
 import ./fixtures { merged, shown, subject }
@@ -217,9 +219,7 @@ fn check_merges(seed: u64) {
   var rng = random.new(seed)
   for _ in 0..10 {
     format = draw_format(edit rng)
-    original = draw_contents(format, edit rng)
-    ours = edited(format, original, original, edit rng)
-    theirs = edited(format, original, ours, edit rng)
+    (original, ours, theirs) = draw_copies(format, edit rng)
     (file, lines) = merged_copies(format, [original, ours, theirs], edit rng)
 
     var plain = Merge { format, original, ours, theirs }
@@ -234,9 +234,7 @@ fn check_narrow_merge(seed: u64) -> Bool? {
   var rng = random.new(seed)
   var format = draw_format(edit rng)
   for edit table in format.tables { table.fields = narrowed(table.fields) }
-  original = draw_contents(format, edit rng)
-  ours = edited(format, original, original, edit rng)
-  theirs = edited(format, original, ours, edit rng)
+  (original, ours, theirs) = draw_copies(format, edit rng)
   [first, second, third] = [original, ours, theirs].filter_map(
     contents => encode_if_fits(format, contents, Style {}).map(file => codec.hex(file))
   ) else return none

@@ -9,6 +9,14 @@ import ./drawn_file { Style, encode }
 import ./drawn_format { Format, draw_format }
 import ./drawn_merge { Merge, find, unused_ids }
 
+// Returns ORIGINAL, OURS and THEIRS.
+fn draw_renumbered(format: Format, edit rng: Rng) -> (Contents, Contents, Contents) {
+  original = draw_contents(format, edit rng)
+  ours = renumbered(format, original, edit rng)
+  theirs = renumbered(format, original, edit rng)
+  (original, ours, theirs)
+}
+
 // Gives some records new keys, and duplicates some, so that several may be alike.
 fn renumbered(format: Format, original: Contents, edit rng: Rng) -> Contents {
   var contents = if rng.chance(0.5) {
@@ -99,9 +107,7 @@ test "in any format, new keys get the plain rule's warnings, and merge as ever" 
   var rng = random.new(seed)
   for _ in 0..5 {
     format = draw_format(edit rng)
-    original = draw_contents(format, edit rng)
-    ours = renumbered(format, original, edit rng)
-    theirs = renumbered(format, original, edit rng)
+    (original, ours, theirs) = draw_renumbered(format, edit rng)
     (rekeyed, rekeys) = draw_rekeys(Merge { format, original, ours, theirs }, edit rng)
     (outcome, file) = merge_files(
       format.description(),
@@ -122,9 +128,7 @@ test "each kind of warning is drawn" {
   lines = List
     .filled_by(300, _ => {
       format = draw_format(edit rng)
-      original = draw_contents(format, edit rng)
-      ours = renumbered(format, original, edit rng)
-      theirs = renumbered(format, original, edit rng)
+      (original, ours, theirs) = draw_renumbered(format, edit rng)
       plain_warnings(Merge { format, original, ours, theirs })
     })
     .flatten()

@@ -1,5 +1,6 @@
 // Helpers that let a test write its layout and its files in a line or two.
 import codec
+import ./choices { Refusal }
 import ./choices_parser
 import ./display { Display }
 import ./document { Dictionary }
@@ -16,6 +17,13 @@ pub fn layout_text(short: Str) -> Text {
 }
 
 pub fn short_layout(short: Str) -> Layout { layout_parser.parse(layout_text(short)) }
+
+// The header refers to a table from inside a union, which is inside a list of up to `room` items.
+pub fn nested_layout(room: Size, table_options: Str = "") -> Text {
+  item = "tag of b: u8; b: union (0 no; 1 yes (c: u8 row of t))"
+  header = "count of t: u8; count of a: u8; a: list[{room}] ({item})"
+  "endian big; header ({header}) table t {table_options} (key id: text[1])"
+}
 
 // Takes words of hex digits, and words such as 'axe for ASCII.
 pub fn hex(words: Str) -> List<u8> {
@@ -51,6 +59,15 @@ pub fn merged(
   outcome = merge.merge_documents(layout, dictionary, first, second, rekeyed, chosen)
   lines = outcome.conflicts.map(notice => notice.line)
   (writer.write_document(layout, outcome.document, edit dictionary), lines)
+}
+
+// Returns the line of the choices that a merge refuses, and the reason.
+pub fn refusal(short: Str, files: [Str; 3], choices: Str) -> Text {
+  _ = merged(short, files[0], files[1], files[2], choices) catch Refusal(e) {
+    return "{e.line}: {e.reason}"
+  }
+
+  "it's accepted"
 }
 
 // What a conflict's line is about, without its values.

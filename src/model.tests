@@ -1,5 +1,10 @@
 // Compares the whole merge with a plain model, which has its own records, encoder and merge, and
 // calls none of the program's.
+//
+// The drawn_*.tests files cover far more layouts, but they draw from a seed, which can't be shrunk.
+// Here the layout is fixed and the edits are the test's parameters, so a failure shrinks to the few
+// edits that cause it. It shares no code with their model either, so it can catch a slip that the
+// program and that model both have.
 import codec
 import ./fixtures { merged, subject }
 

@@ -1,5 +1,5 @@
 import ./choices { Refusal }
-import ./fixtures { hex, merged }
+import ./fixtures { hex, merged, nested_layout }
 
 const chain =
   "endian big; header (count of t: u8) table t (key id: u8; price: u8; next: u8 key of t or 0)"
@@ -51,11 +51,7 @@ test "a reference that loses a conflict doesn't bring its record back, but says 
 }
 
 test "references are found inside lists and unions, and in other tables" {
-  nested = `
-    endian big
-    header (count of t: u8; count of a: u8; a: list[2] (tag of b: u8; b: union (0 no; 1 yes (c: u8 row of t))))
-    table t (key id: text[1])
-    `
+  nested = nested_layout(room: 2)
   expect merged(nested, "02 00 00000000 'xy", "00 00 00000000", "02 02 01010101 'xy")
     == (
       hex("01 02 01000100 'y"),
@@ -64,11 +60,7 @@ test "references are found inside lists and unions, and in other tables" {
 }
 
 test "an original value's references are followed inside lists and unions, and to other tables" {
-  nested = `
-    endian big
-    header (count of t: u8; count of a: u8; a: list[1] (tag of b: u8; b: union (0 no; 1 yes (c: u8 row of t))))
-    table t (key id: text[1])
-    `
+  nested = nested_layout(room: 1)
   (original, ours) = ("02 01 0101 'xy", "00 00 0000")
   expect merged(nested, original, ours, "02 01 0000 'xy", "header: original").0
     == hex("01 01 0100 'y")

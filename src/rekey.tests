@@ -1,4 +1,4 @@
-import ./fixtures { hex, merged }
+import ./fixtures { hex, merged, nested_layout, refusal }
 import ./writer { DoesNotFit }
 
 const items = `
@@ -28,11 +28,7 @@ test "both records are kept, and their references follow theirs" {
 }
 
 test "references are changed in the header, in lists and in unions, but only in theirs" {
-  nested = `
-    endian big
-    header (count of t: u8; count of a: u8; a: list[2] (tag of b: u8; b: union (0 no; 1 yes (c: u8 row of t))))
-    table t sorted (key id: text[1])
-    `
+  nested = nested_layout(room: 2, table_options: "sorted")
   same = "01 02 00000100 'y"
   expect merged(nested, "00 00 00000000", same, same, `t["y"]: rekey "x"`)
     == (
@@ -67,12 +63,9 @@ test "a new key that means none is named as `show` would print it" {
     and e.value == value
 }
 
-fn refusal(choices: Str) -> Text {
-  _ = merged_by(choices) catch Refusal(e) { return "{e.line}: {e.reason}" }
-  "it's accepted"
-}
+fn refusal_of(choices: Str) -> Text { refusal(items, both_added, choices) }
 
-test refusal {
+test refusal_of {
   "t[1]: rekey 9"                   => "1: `rekey` is only for a record that both sides added"
   "t[4]: rekey 9"                   => "1: `rekey` is only for a record that both sides added"
   "t[9]: rekey 8\nt[2]: rekey 9"    => "1: `rekey` is only for a record that both sides added"
