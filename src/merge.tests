@@ -1,4 +1,4 @@
-import ./fixtures { hex, merged }
+import ./fixtures { hex, merged, shown }
 
 const items = `
   endian little
@@ -66,6 +66,30 @@ test "each run of bits and each item of an array is merged by itself" {
         "header.resist[1]: both changed it from 2, ours to -1 and theirs to -2; kept ours",
       ],
     )
+}
+
+test "bits and arrays are merged in a sorted table whose keys are big-endian" {
+  packed = `
+    endian big; header (magic "EQ"; count of items: u16)
+    table items sorted (key id: u16; flags: u8 bits (cursed: 1; pad 2; tier: 4; pad 1); resist[2]: i8)
+    `
+  expected = `
+    header {}
+    items[1] {id: 1, flags.cursed: 0, flags.tier: 0, resist[0]: 0, resist[1]: 0}
+    items[2] {id: 2, flags.cursed: 1, flags.tier: 2, resist[0]: 5, resist[1]: 7}
+    items[3] {id: 3, flags.cursed: 0, flags.tier: 0, resist[0]: 0, resist[1]: 0}
+    items[256] {id: 256, flags.cursed: 0, flags.tier: 0, resist[0]: 0, resist[1]: 0}
+
+    `
+  (file, lines) = merged(
+    packed,
+    "'EQ 0002  0002080102 0100000000",
+    "'EQ 0003  0002090507 0100000000 0003000000",
+    "'EQ 0003  0002160109 0100000000 0001000000",
+  )
+  expect shown(packed, file) == expected
+  expect lines
+    == ["items[2].resist[1]: both changed it from 2, ours to 7 and theirs to 9; kept ours"]
 }
 
 const effects = `

@@ -108,6 +108,12 @@ test terminated_file {
   "04 7f 03 'Axe 00"     => "header: a doesn't lie within p"
 }
 
+test "UTF-16 is cut short as text, and whole as bytes" {
+  axe = hex("41007800 65000000")
+  expect shown("endian little; header (narrow: text[8]; wide: bytes[8])", axe + axe)
+    == "header \{narrow: \"A\", wide: <4100780065000000>}\n"
+}
+
 test "a count in a record says how much of the room is used" {
   counted = "endian big; header (a: text[3]; count of a: u8)"
   expect shown(counted, hex("'abc 02")) == "header \{a: \"ab\"}\n"

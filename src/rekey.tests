@@ -39,6 +39,20 @@ test "references are changed in the header, in lists and in unions, but only in 
     )
 }
 
+test "a reference by offset follows its record, from a union in a shared pool's list" {
+  pooled = `
+    endian little; header (count of items: u8)
+    table items (
+      key id: u8; count of parts: u8; offset of parts: u8
+      parts: list in extra or 0 (tag of part: u8; part: union (0 gold (amount: u8); 1 item (which: u8 offset of items)))
+    )
+    pool extra shared
+    `
+  (ours, theirs) = ("02 010000 020107  0005", "02 010207 02010b  0104 0003 0005")
+  expect merged(pooled, "01 010000", ours, theirs, "items[2]: rekey 9")
+    == (hex("03 01020a 02010e 09010e  0107 0003 0005"), [])
+}
+
 test "a rekeyed record's conflicts are listed where they would have been" {
   expect merged(items, "01 010500", "01 020600", "03 010500 020701 030801", "t[2]: rekey 9").1 == [
     "t[1]: ours removed it, but t[9].next refers to it; kept the record",

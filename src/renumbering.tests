@@ -45,3 +45,10 @@ test "a record that refers to itself is recognized under a new key" with scenari
   expect merge_files(linked, [hex("01 050a0100"), hex("01 060a0100"), hex("01 070a0100")])
     == (CommandResult { stderr }, hex("02 060a0100 070a0101"))
 }
+
+test "a record that refers to itself from a list is recognized too" with scenarios {
+  listed = priced.replace("price: u8", "count of parts: u8; parts: list[2] (item: u8 key of items)")
+  stderr = warned(["items[5]: ours may have changed its key to 6, and theirs to 7"])
+  copies = [hex("02 01000000 05020105"), hex("02 01000000 06020106"), hex("02 01000000 07020107")]
+  expect merge_files(listed, copies).0 == CommandResult { stderr }
+}

@@ -50,3 +50,11 @@ test "an emptied copy may need a zero to end the texts in its header" with scena
     expect merge_files(short, [full, full, zeros(full.size - 1)]) == (all_zeros("theirs.bin"), none)
   }
 }
+
+test "an emptied copy with such a zero conflicts with a changed record" with scenarios {
+  title = "offset of title: u8; count of title: u8; title: terminated text in extra"
+  short = "{priced} pool extra relative".replace("items: u8", "items: u8; {title}")
+  stdout = "items[2]: theirs removed it, but ours changed price from 20 to 21; kept the record\n"
+  expect merge_files(short, [hex("02 0000 010a 0214 00"), hex("02 0000 010a 0215 00"), zeros(4)])
+    == (CommandResult { exit_code: 1, stdout }, hex("01 0000 0215 00"))
+}
