@@ -17,6 +17,8 @@ import ./report { Notice }
 import ./sections
 import ./writer
 
+part destinations
+
 // Merges two edited copies of a binary record file, field by field.
 type Command =
   | merge(Files)  // combine the changes in OURS and THEIRS, and list their conflicts
@@ -42,25 +44,13 @@ Files is cli.Cli {
   choices as "--choices FILE"
 }
 
+fn Files.inputs(self) -> List<Path> {
+  var paths: List<Path> = [@layout.path(), @original.path(), @ours.path(), @theirs.path()]
+  if @choices is some(file) { paths.push(file.path()) }
+  paths
+}
+
 data Trouble { message: Text }
-
-// Standard error goes to an input, so even saying why would change that file.
-data Unreportable {}
-
-// Where messages go.
-table Channel | title: Str        | stream: Stream {
-  output      | "standard output" | :output
-  error       | "standard error"  | :error
-}
-
-fn Channel.path(self) -> Path {
-  match self {
-    :output => "/dev/stdout"
-    :error => "/dev/stderr"
-  }
-}
-
-fn null_device() -> Path { "/dev/null" }
 
 const exit_conflicts: u8 = 1
 const exit_trouble: u8 = 2
@@ -179,22 +169,7 @@ fn merge(files: Files) -> u8 {
         and io.is_same_file(Channel.error.path(), path) returned false)
   }
 
-  if goes_to_input(:error, files) { fail Unreportable {} }
-  if goes_to_input(:output, files) {
-    fail Trouble { message: "standard output goes to one of the inputs" }
-  }
-
-  out = files.out.path()
-  refuse_to_overwrite(files.layout.path(), out)
-  refuse_to_overwrite(files.original.path(), out)
-  refuse_to_overwrite(files.ours.path(), out)
-  refuse_to_overwrite(files.theirs.path(), out)
-  if files.choices is some(file) { refuse_to_overwrite(file.path(), out) }
-  if not io.is_same_file(null_device(), out) {
-    refuse_to_mix(:output, out)
-    refuse_to_mix(:error, out)
-  }
-
+  check_destinations(files)
   layout = load_layout(files.layout.path())
   var dictionary = Dictionary.new(layout.sections.size)
   original = load_document(layout, files.original.path(), edit dictionary)
@@ -221,37 +196,13 @@ fn merge(files: Files) -> u8 {
     fail Trouble { message: "the merged records don't fit the layout: {e}" }
   }
 
-  io.save(out, merged)
+  io.save(files.out.path(), merged)
   prove outcome.is_settled() != outcome.conflicts.any(notice => notice.choice is none)
   if outcome.is_settled() { 0 } else { exit_conflicts }
 }
 
 spec fn was_loaded(path: Path, document: Document) -> Bool {
   any load_document(_, from, _, _) returned loaded { from == path and loaded == document }
-}
-
-fn refuse_to_overwrite(input: Path, out: Path) {
-  if io.is_same_file(input, out) { fail Trouble { message: "{out} is one of the inputs" } }
-}
-
-// Messages don't change a terminal or /dev/null, so an input may be one of those.
-fn goes_to_input(channel: Channel, files: Files) -> Bool {
-  if io.stat(channel.path())?.kind != :file { return false }
-  inputs = [some(files.layout), files.original, files.ours, files.theirs, files.choices]
-  inputs.any(input => input is some(file) and io.is_same_file(file.path(), channel.path()))
-}
-
-fn refuse_to_mix(channel: Channel, out: Path) {
-  if io.is_same_file(channel.path(), out) or is_same_terminal(channel, out) {
-    fail Trouble { message: "{out} is where {channel.title} goes" }
-  }
-}
-
-// /dev/tty is a file of its own that stands for the user's terminal, so it may be any terminal.
-fn is_same_terminal(channel: Channel, out: Path) -> Bool {
-  Terminal.is_terminal(channel.stream)
-    and io.stat(out)?.kind == :char_device
-    and (io.is_same_file("/dev/tty", out) or io.is_same_file("/dev/tty", channel.path()))
 }
 
 fn print_conflicts(conflicts: [Notice]) {
