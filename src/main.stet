@@ -17,7 +17,7 @@ import ./report { Notice }
 import ./sections
 import ./writer
 
-part destinations
+part destinations, loading
 
 // Merges two edited copies of a binary record file, field by field.
 type Command =
@@ -127,14 +127,14 @@ fn merge(files: Files) -> u8 {
 
   // What's saved is the merge of the three files, each in its own role, after any rekeys.
   claim if succeeds { io.save returned _ }
-  claim before merge_documents(_, _, original, ours, rekeyed, chosen) {
-    was_loaded(files.original.path(), original)
-      and was_loaded(files.ours.path(), ours)
+  claim before merge_documents(layout, _, original, ours, rekeyed, chosen) {
+    was_loaded(layout, files.original.path(), original)
+      and was_loaded(layout, files.ours.path(), ours)
       and any rekey.apply(_, used, base, mine, theirs, _) returned document {
         used == chosen
           and base == original
           and mine == ours
-          and was_loaded(files.theirs.path(), theirs)
+          and was_loaded(layout, files.theirs.path(), theirs)
           and document == rekeyed
       }
   }
@@ -173,9 +173,8 @@ fn merge(files: Files) -> u8 {
   layout = load_layout(files.layout.path())
   var dictionary = Dictionary.new(layout.sections.size)
   original = load_document(layout, files.original.path(), edit dictionary)
-  had_records = original[1..].any(table => not table.order.is_empty())
-  ours = load_document(layout, files.ours.path(), edit dictionary, had_records)
-  theirs = load_document(layout, files.theirs.path(), edit dictionary, had_records)
+  ours = load_copy(layout, files.ours.path(), original, edit dictionary)
+  theirs = load_copy(layout, files.theirs.path(), original, edit dictionary)
   (outcome, warnings) = {
     chosen = load_choices(layout, files.choices, edit dictionary)
     rekeyed = rekey.apply(layout, chosen, original, ours, theirs, edit dictionary)
@@ -199,10 +198,6 @@ fn merge(files: Files) -> u8 {
   io.save(files.out.path(), merged)
   prove outcome.is_settled() != outcome.conflicts.any(notice => notice.choice is none)
   if outcome.is_settled() { 0 } else { exit_conflicts }
-}
-
-spec fn was_loaded(path: Path, document: Document) -> Bool {
-  any load_document(_, from, _, _) returned loaded { from == path and loaded == document }
 }
 
 fn print_conflicts(conflicts: [Notice]) {
@@ -231,62 +226,6 @@ fn show(layout: Layout, path: Path) -> u8 {
   document = load_document(layout, path, edit dictionary)
   io.write_stdout(Display { layout, dictionary }.document(document))
   0
-}
-
-fn load_layout(path: Path) -> Layout {
-  text = io.read_text(path)
-  layout_parser.parse(text) catch e { fail Trouble { message: "{path}:{e.line}: {e.message}" } }
-}
-
-fn load_choices(layout: Layout, file: cli.File?, edit dictionary: Dictionary) -> List<Choices> {
-  // They're what the parser made of the whole of that file, and there are none without one.
-  claim if succeeds {
-    match file {
-      none => result.all(each => each.lines.is_empty())
-      some(named) => any io.read(from, _) returned contents {
-        from == named.path() and any choices_parser.parse(bytes, _, _) returned parsed {
-          bytes == contents and parsed == result
-        }
-      }
-    }
-  }
-
-  named = file else return choices.none_for(layout.sections.size)
-  choices_parser.parse(io.read(named.path()), layout, edit dictionary)
-}
-
-// `had_records` says that it's a copy of a file with records, which zeros mustn't wipe out.
-fn load_document(
-  layout: Layout,
-  path: Path,
-  edit dictionary: Dictionary,
-  had_records: Bool = false,
-) -> Document {
-  // It's what the reader made of the whole of that file, by this layout.
-  claim if succeeds {
-    any io.read(from, _) returned contents {
-      from == path and any reader.read_document(used, bytes, _) returned reading {
-        used == layout and bytes == contents and reading.document == result
-      }
-    }
-  }
-
-  file = io.read(path)
-  if had_records and sections.is_zeroed(layout, file) {
-    fail Trouble { message: "{path}: it's all zeros, and longer than a file with no records" }
-  }
-
-  reading = reader.read_document(layout, file, edit dictionary) catch e {
-    fail Trouble { message: "{path}: {e.message}" }
-  }
-
-  // They may be an editor's leftovers, but they may also be data that the layout forgot.
-  if reading.stray_bytes > 0 {
-    bytes = reading.stray_bytes.with_noun("nonzero byte", "nonzero bytes")
-    warn("{path}: ignoring {bytes} that the layout doesn't describe")
-  }
-
-  reading.document
 }
 
 fn warn(message: Str) { io.print_error("binmerge: warning: {message}") }
