@@ -61,12 +61,3 @@ fn decode(layout: Layout, path: Path, file: [u8], edit dictionary: Dictionary) -
 
   reading.document
 }
-
-// Whether it's what the reader made of the whole of that file, by this layout.
-spec fn was_loaded(layout: Layout, path: Path, document: Document) -> Bool {
-  any io.read(from, _) returned contents {
-    from == path and any reader.read_document(used, bytes, _) returned reading {
-      used == layout and bytes == contents and reading.document == document
-    }
-  }
-}

@@ -6,10 +6,10 @@ import unix { Stream, Terminal }
 import ./choices { Choices, Refusal }
 import ./choices_parser
 import ./display { Display }
-import ./document { Dictionary, Document }
+import ./document { Dictionary, Document, is_well_formed }
 import ./layout { Layout }
 import ./layout_parser
-import ./merge { merge_documents }
+import ./merge { Outcome, merge_documents }
 import ./reader
 import ./rekey
 import ./renumbering
@@ -17,7 +17,7 @@ import ./report { Notice }
 import ./sections
 import ./writer
 
-part destinations, loading
+part destinations, loading, main_rules
 
 // Merges two edited copies of a binary record file, field by field.
 type Command =
@@ -100,104 +100,79 @@ fn run(command: Command) -> u8 {
   }
 }
 
+// The terms of these claims, and of those on its steps, are in main_rules.stet.
 fn merge(files: Files) -> u8 {
   // It prints a line for each conflict and nothing else, and returns 1 exactly if one is unsettled.
   claim merge_documents.calls.size <= 1
-  claim if succeeds {
-    any merge_documents(_, _, _, _, _, _) returned outcome {
-      io.printed() == listing(outcome.conflicts)
-        and result == if outcome.conflicts.any(notice => notice.choice is none) { 1 } else { 0 }
-    }
-  }
+  claim if succeeds { has_printed_conflicts() and is_exit_code(result) }
 
   // No later failure hides a conflict. If the records can't be merged, nothing is printed.
-  claim if merge_documents returned _ and io.write_stdout never failed _ {
-    any merge_documents(_, _, _, _, _, _) returned outcome {
-      io.printed() == listing(outcome.conflicts)
-    }
-  }
-
+  claim if merge_documents returned _ and io.write_stdout never failed _ { has_printed_conflicts() }
   claim if merge_documents never returned _ { io.printed() is some([]) }
 
-  // A merge that's refused writes no file.
+  // It saves a file exactly if it isn't refused, and only once the conflicts have been printed.
+  claim if succeeds { io.save returned _ }
   claim if fails { io.save never returned _ }
-
-  // Nothing is saved until the list of conflicts has been printed.
   claim before io.save(_, _, _) { io.write_stdout returned _ }
 
-  // What's saved is the merge of the three files, each in its own role, after any rekeys.
-  claim if succeeds { io.save returned _ }
-  claim before merge_documents(layout, _, original, ours, rekeyed, chosen) {
-    was_loaded(layout, files.original.path(), original)
-      and was_loaded(layout, files.ours.path(), ours)
-      and any rekey.apply(_, used, base, mine, theirs, _) returned document {
-        used == chosen
-          and base == original
-          and mine == ours
-          and was_loaded(layout, files.theirs.path(), theirs)
-          and document == rekeyed
-      }
-  }
+  // What's saved is what `merge_inputs` made of these files.
+  claim before writer.write_document(_, document, _) { is_merge_of(files, document) }
+  claim before io.save(path, bytes, _) { path == files.out.path() and was_written(bytes) }
 
-  // The only choices are the user's.
-  claim before merge_documents(_, _, _, _, _, chosen) {
-    any load_choices(_, from, _) returned loaded { from == files.choices and loaded == chosen }
-  }
-
-  claim before writer.write_document(_, document, _) {
-    any merge_documents(_, _, _, _, _, _) returned outcome { outcome.document == document }
-  }
-
-  claim before io.save(path, bytes, _) {
-    path == files.out.path()
-      and any writer.write_document(_, _, _) returned written { written == bytes }
-  }
-
-  // It's only saved once each input has been found to be another file.
-  claim before io.save(path, _, _) {
-    io.is_same_file(files.layout.path(), path) returned false
-      and io.is_same_file(files.original.path(), path) returned false
-      and io.is_same_file(files.ours.path(), path) returned false
-      and io.is_same_file(files.theirs.path(), path) returned false
-      and (files.choices is not some(file) or io.is_same_file(file.path(), path) returned false)
-  }
-
-  // Nor does it go where messages do, unless that's nowhere.
-  claim before io.save(path, _, _) {
-    io.is_same_file(null_device(), path) returned true
-      or (io.is_same_file(Channel.output.path(), path) returned false
-        and io.is_same_file(Channel.error.path(), path) returned false)
-  }
+  // It never replaces an input, or goes where messages do.
+  claim before io.save(path, _, _) { is_apart_from_inputs(files, path) }
+  claim before io.save(path, _, _) { is_apart_from_messages(path) }
 
   check_destinations(files)
   layout = load_layout(files.layout.path())
   var dictionary = Dictionary.new(layout.sections.size)
-  original = load_document(layout, files.original.path(), edit dictionary)
-  ours = load_copy(layout, files.ours.path(), original, edit dictionary)
-  theirs = load_copy(layout, files.theirs.path(), original, edit dictionary)
-  (outcome, warnings) = {
-    chosen = load_choices(layout, files.choices, edit dictionary)
-    rekeyed = rekey.apply(layout, chosen, original, ours, theirs, edit dictionary)
-    guesses = renumbering.warnings(Display { layout, dictionary }, original, ours, rekeyed)
-    (merge_documents(layout, dictionary, original, ours, rekeyed, chosen), guesses)
-  } catch Refusal(refusal) {
+  outcome = merge_inputs(files, layout, edit dictionary) catch Refusal(refusal) {
     file = files.choices else panic("only a line of the choices can be refused")
     fail Trouble { message: "{file.path()}:{refusal.line}: {refusal.reason}" }
   }
 
-  for warning in warnings { warn(warning) }
   print_conflicts(outcome.conflicts)
 
   // Stating this here keeps the proofs about what's printed well inside their limit.
   prove io.printed() == listing(outcome.conflicts)
 
-  merged = writer.write_document(layout, outcome.document, edit dictionary) catch e {
+  save_merged(layout, outcome.document, files.out.path(), edit dictionary)
+  prove outcome.is_settled() != outcome.conflicts.any(notice => notice.choice is none)
+  if outcome.is_settled() { 0 } else { exit_conflicts }
+}
+
+fn merge_inputs(files: Files, layout: Layout, edit dictionary: Dictionary) -> Outcome {
+  // It's the merge of the three files, each in its own role, by the user's choices.
+  claim before merge_documents(used, _, original, ours, rekeyed, chosen) {
+    are_in_their_roles(files, used, original, ours, rekeyed, chosen)
+  }
+
+  claim before merge_documents(_, _, _, _, _, chosen) { are_users_choices(files, chosen) }
+  claim merge_documents.calls.size <= 1
+  claim if succeeds { merge_documents returned result } else { merge_documents never returned _ }
+  claim if succeeds { is_well_formed(result.document, layout) }
+
+  original = load_document(layout, files.original.path(), edit dictionary)
+  ours = load_copy(layout, files.ours.path(), original, edit dictionary)
+  theirs = load_copy(layout, files.theirs.path(), original, edit dictionary)
+  chosen = load_choices(layout, files.choices, edit dictionary)
+  rekeyed = rekey.apply(layout, chosen, original, ours, theirs, edit dictionary)
+
+  // The warnings are found before the merge takes the documents, but printed only if it succeeds.
+  warnings = renumbering.warnings(Display { layout, dictionary }, original, ours, rekeyed)
+  outcome = merge_documents(layout, dictionary, original, ours, rekeyed, chosen)
+  for warning in warnings { warn(warning) }
+  outcome
+}
+
+fn save_merged(layout: Layout, document: Document, path: Path, edit dictionary: Dictionary) {
+  proved require is_well_formed(document, layout)
+
+  file = writer.write_document(layout, document, edit dictionary) catch e {
     fail Trouble { message: "the merged records don't fit the layout: {e}" }
   }
 
-  io.save(files.out.path(), merged)
-  prove outcome.is_settled() != outcome.conflicts.any(notice => notice.choice is none)
-  if outcome.is_settled() { 0 } else { exit_conflicts }
+  io.save(path, file)
 }
 
 fn print_conflicts(conflicts: [Notice]) {
@@ -215,10 +190,6 @@ fn print_conflicts(conflicts: [Notice]) {
   }
 
   io.write_stdout(text)
-}
-
-spec fn listing(conflicts: [Notice]) -> [u8] {
-  conflicts.flat_map(notice => "{notice.line}\n".bytes)
 }
 
 fn show(layout: Layout, path: Path) -> u8 {
