@@ -12,6 +12,8 @@ pub type Document = List<Table>
 // A record's number in the Dictionary, which is the same in every file that has its key.
 pub type Key = Size
 
+pub data RecordId { section: Size, key: Key }
+
 // The cell of a reference to no record, or of a text that's absent, as opposed to empty.
 pub const nothing = u64.max_value()
 

@@ -1,12 +1,14 @@
 // Merges three documents into one, and lists their conflicts.
-import ./choices { Choice, Choices, Refusal, check_needed }
+import ./choice_checks { check_needed, check_originals, check_removals }
+import ./choices { Choice, Choices, Refusal }
+import ./conflicts { Topic }
 import ./display { Display }
-import ./document { Dictionary, Document, Key, Table, is_well_formed }
+import ./document { Dictionary, Document, Key, RecordId, Table, is_well_formed }
 import ./layout { Layout }
 import ./order { Order }
-import ./records { Copies, Merged, RecordId, value }
+import ./records { Copies, Merged, value }
 import ./references { StillNeeded, has_link, has_record, is_closed }
-import ./report { Notice, Report, Topic, is_raised, mentions }
+import ./report { Notice, Report, is_raised, mentions }
 
 part merge_rules, merge_proofs
 
@@ -67,8 +69,8 @@ pub fn merge_documents(
 
   var tables = merge_tables(original, ours, theirs, choices)
   for table in tables {
-    table.choices.check_removals(table.copies)
-    table.choices.check_originals(table.copies)
+    check_removals(table.choices, table.copies)
+    check_originals(table.choices, table.copies)
   }
 
   proof sides_have_targets(inputs, tables)

@@ -185,7 +185,7 @@ spec fn Inputs.is_resolved(self, notice: Notice, merged: [Table]) -> Bool {
 spec fn Inputs.has_originals(self) -> Bool {
   require @are_well_formed()
 
-  every section, choices in @choices { choices.has_originals(@copies(section)) }
+  every section, choices in @choices { choice_checks.has_originals(choices, @copies(section)) }
 }
 
 spec fn Inputs.obeys_removals(self, merged: [Table]) -> Bool {

@@ -1,7 +1,8 @@
 // Reads a file into a Document, and refuses one that doesn't match its layout.
-import ./document { Dictionary, Document, Key, Table, is_well_formed, lists_each_once, nothing }
+import ./document {
+  Dictionary, Document, Key, RecordId, Table, is_well_formed, lists_each_once, nothing,
+}
 import ./layout { Addressing, Encoding, Field, Layout, Link, Place, Section, Shape, Storage }
-import ./records { RecordId }
 import ./references { is_closed, refers_to }
 import ./sections { Damaged, Span, states }
 

@@ -1,25 +1,10 @@
 // Merges the records of one table, field by field. It knows nothing of layouts or of order.
 import ./choices { Choices }
-import ./document { Key, Table }
+import ./conflicts { Conflict }
+import ./document { Key, RecordId, Table }
 
 pub data Copies { original: Table, ours: Table, theirs: Table }
   where ours.columns.size == original.columns.size, theirs.columns.size == original.columns.size
-
-pub data RecordId { section: Size, key: Key }
-
-pub type Conflict =
-  // The two sides gave a field different new values. Ours is kept, unless another is chosen.
-  | field(key: Key, column: Size)
-  // One side removed a record that the other changed. It's kept, unless `remove` is chosen.
-  | removal(key: Key)
-  // One side removed a record that a field of another record refers to. It's kept.
-  | reference(key: Key, referrer: RecordId, column: Size)
-
-pub fn Conflict.key(self) -> Key {
-  match self {
-    :field(key, _) | :removal(key) | :reference(key, _, _) => key
-  }
-}
 
 // `columns` also has the cells of a record that one side removed, so that it can be kept after all.
 pub type Merged {

@@ -1,7 +1,8 @@
 // Keeps every record that the merged records refer to, even if one side removed it.
-import ./document { Dictionary, Key, Table, nothing }
+import ./conflicts { Conflict }
+import ./document { Dictionary, Key, RecordId, Table, nothing }
 import ./layout { Field, Layout }
-import ./records { Conflict, Merged, RecordId, value }
+import ./records { Merged, value }
 
 part references_proofs
 

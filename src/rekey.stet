@@ -1,9 +1,9 @@
 // Gives new keys to records that both sides added. It changes THEIRS before the merge, so the merge
 // goes as if that copy had always used them.
 import ./choices { Choices, Refusal }
-import ./document { Dictionary, Document, Key, Table, is_well_formed, nothing }
+import ./document { Dictionary, Document, Key, RecordId, Table, is_well_formed, nothing }
 import ./layout { Field, Layout }
-import ./records { RecordId, value }
+import ./records { value }
 import ./references { can_refer, has_link, has_record, has_reference, is_closed, refers_to }
 
 part rekey_proofs

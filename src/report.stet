@@ -1,17 +1,17 @@
 // Puts conflicts into words. Each line starts with the field, the record or the table that it's
 // about, and ends with what the merged file has, or with what was chosen.
 import ./choices { Choice }
+import ./conflicts { Topic }
 import ./display { Display }
 import ./document { Key, Table }
 import ./order { Order }
-import ./records { Conflict, Merged }
+import ./records { Merged }
 import ./references
 
 pub data Report { display: Display, tables: [Merged] }
 
 // A conflict, the choice that settled it if one did, and the line that tells the user about it.
 pub data Notice { section: Size, topic: Topic, choice: Choice?, line: Text }
-pub type Topic = record(Conflict) | order
 
 pub fn Report.notices(self, orders: [Order]) -> List<Notice> {
   proved require orders.size == @tables.size

@@ -1,0 +1,20 @@
+// What the two sides can disagree about. choices.stet says how the user can settle each, and
+// report.stet puts them into words.
+import ./document { Key, RecordId }
+
+// A conflict in one table. Our order is kept, unless theirs is chosen.
+pub type Topic = record(Conflict) | order
+
+pub type Conflict =
+  // The two sides gave a field different new values. Ours is kept, unless another is chosen.
+  | field(key: Key, column: Size)
+  // One side removed a record that the other changed. It's kept, unless `remove` is chosen.
+  | removal(key: Key)
+  // One side removed a record that a field of another record refers to. It's kept.
+  | reference(key: Key, referrer: RecordId, column: Size)
+
+pub fn Conflict.key(self) -> Key {
+  match self {
+    :field(key, _) | :removal(key) | :reference(key, _, _) => key
+  }
+}
