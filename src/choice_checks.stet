@@ -55,9 +55,9 @@ pub fn check_needed(all: [Choices], conflicts: [Notice]) fails Refusal {
 
   var needed = Set<(Size, Subject)>()
   for notice in conflicts {
-    (narrow, wide) = subjects(notice.topic)
+    (narrow, wide) = subjects(notice.conflict)
     for subject in [narrow, wide] {
-      if all[notice.section].line_in(subject, notice.topic) is not none {
+      if all[notice.section].line_in(subject, notice.conflict) is not none {
         needed.add((notice.section, subject))
       }
     }

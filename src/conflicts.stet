@@ -2,19 +2,22 @@
 // report.stet puts them into words.
 import ./document { Key, RecordId }
 
-// A conflict in one table. Our order is kept, unless theirs is chosen.
-pub type Topic = record(Conflict) | order
-
+// A conflict in one table, or in the header.
 pub type Conflict =
+  | over_record(RecordConflict)
+  // The two sides put the records in different new orders. Ours is kept, unless theirs is chosen.
+  | over_order
+
+pub type RecordConflict =
   // The two sides gave a field different new values. Ours is kept, unless another is chosen.
-  | field(key: Key, column: Size)
+  | clash(key: Key, column: Size)
   // One side removed a record that the other changed. It's kept, unless `remove` is chosen.
   | removal(key: Key)
   // One side removed a record that a field of another record refers to. It's kept.
   | reference(key: Key, referrer: RecordId, column: Size)
 
-pub fn Conflict.key(self) -> Key {
+pub fn RecordConflict.key(self) -> Key {
   match self {
-    :field(key, _) | :removal(key) | :reference(key, _, _) => key
+    :clash(key, _) | :removal(key) | :reference(key, _, _) => key
   }
 }

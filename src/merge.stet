@@ -1,7 +1,7 @@
 // Merges three documents into one, and lists their conflicts.
 import ./choice_checks { check_needed, check_originals, check_removals }
 import ./choices { Choice, Choices, Refusal }
-import ./conflicts { Topic }
+import ./conflicts { Conflict }
 import ./display { Display }
 import ./document { Dictionary, Document, Key, RecordId, Table, is_well_formed }
 import ./layout { Layout }
@@ -102,7 +102,7 @@ fn refusal_for(needed: StillNeeded, choices: [Choices], display: Display) -> Ref
     return line.refusal("it can't be removed, since {field} refers to it")
   }
 
-  line = choices[referrer.section].line_for(:record(:field(referrer.key, column)))
+  line = choices[referrer.section].line_for(:over_record(:clash(referrer.key, column)))
     else panic("only an original value can refer to a record that both removed")
   name = display.record_name(target.section, target.key)
   line.refusal("the original value of {field} refers to {name}, which both sides removed")

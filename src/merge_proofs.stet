@@ -47,8 +47,9 @@ spec fn is_assembled(inputs: Inputs, tables: [Merged], orders: [Order], outcome:
         and is_table_of(outcome.document[section], table, orders[section])
     })
     and every section: Size {
-      every topic: Topic {
-        mentions(outcome.conflicts, section, topic) == is_raised(topic, section, tables, orders)
+      every conflict: Conflict {
+        mentions(outcome.conflicts, section, conflict)
+          == is_raised(conflict, section, tables, orders)
       }
     }
 }
@@ -56,7 +57,7 @@ spec fn is_assembled(inputs: Inputs, tables: [Merged], orders: [Order], outcome:
 spec fn is_answered(tables: [Merged], outcome: Outcome) -> Bool {
   every notice in outcome.conflicts {
     notice.section < tables.size
-      and notice.choice == tables[notice.section].choices.answer(notice.topic)
+      and notice.choice == tables[notice.section].choices.answer(notice.conflict)
   }
 }
 
@@ -68,7 +69,9 @@ proof fn fields_are_merged(inputs: Inputs, tables: [Merged], orders: [Order], ou
   claim inputs.keeps_unopposed_changes(outcome.document)
 
   prove every section, table in tables {
-    every conflict in table.conflicts { mentions(outcome.conflicts, section, :record(conflict)) }
+    every conflict in table.conflicts {
+      mentions(outcome.conflicts, section, :over_record(conflict))
+    }
   }
 
   prove every section, table in tables {
@@ -98,8 +101,8 @@ proof fn undoing_is_listed(
   claim is_undone(outcome.conflicts, section, key, column)
     == records.is_undone(tables[section].copies, tables[section].choices, key, column)
 
-  prove mentions(outcome.conflicts, section, :record(:field(key, column)))
-    == tables[section].conflicts.has(:field(key, column))
+  prove mentions(outcome.conflicts, section, :over_record(:clash(key, column)))
+    == tables[section].conflicts.has(:clash(key, column))
 }
 
 proof fn targets_are_reported(inputs: Inputs, tables: [Merged], orders: [Order], outcome: Outcome) {
@@ -160,6 +163,6 @@ proof fn notices_have_causes(inputs: Inputs, tables: [Merged], orders: [Order], 
   claim every notice in outcome.conflicts { inputs.is_resolved(notice, outcome.document) }
 
   prove every notice in outcome.conflicts {
-    is_raised(notice.topic, notice.section, tables, orders)
+    is_raised(notice.conflict, notice.section, tables, orders)
   }
 }

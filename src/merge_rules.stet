@@ -47,7 +47,7 @@ spec fn Inputs.has_merged_fields(self, outcome: Outcome) -> Bool {
 spec fn is_named(notices: [Notice], section: Int, key: Int, column: Int) -> Bool {
   notices.any(
     notice => notice.section == section
-      and notice.topic is :record(conflict)
+      and notice.conflict is :over_record(conflict)
       and records.names(conflict, key, column)
   )
 }
@@ -55,7 +55,7 @@ spec fn is_named(notices: [Notice], section: Int, key: Int, column: Int) -> Bool
 spec fn is_undone(notices: [Notice], section: Int, key: Key, column: Size) -> Bool {
   notices.any(
     notice => notice.section == section
-      and notice.topic == :record(:field(key, column))
+      and notice.conflict == :over_record(:clash(key, column))
       and notice.choice == :original
   )
 }
@@ -92,7 +92,7 @@ spec fn Inputs.has_merged_orders(self, outcome: Outcome) -> Bool {
   every section, table in outcome.document {
     order.is_merged(
       table.order,
-      mentions(outcome.conflicts, section, :order),
+      mentions(outcome.conflicts, section, :over_order),
       @layout.sections[section],
       @copies(section),
       @choices[section].get(:order) == :theirs,
@@ -116,7 +116,7 @@ spec fn Inputs.reports_removed_targets(self, outcome: Outcome) -> Bool {
             and mentions(
               outcome.conflicts,
               target.section,
-              :record(:reference(target.key, record, column)),
+              :over_record(:reference(target.key, record, column)),
             )
         }
       }
@@ -129,9 +129,9 @@ spec fn Inputs.reports_removed_targets(self, outcome: Outcome) -> Bool {
 spec fn Inputs.is_cause_of(self, notice: Notice, merged: [Table]) -> Bool {
   require @are_well_formed()
 
-  notice.section < @layout.sections.size and match notice.topic {
-    :order => true
-    :record(conflict) => records.has_cause(conflict, @copies(notice.section))
+  notice.section < @layout.sections.size and match notice.conflict {
+    :over_order => true
+    :over_record(conflict) => records.has_cause(conflict, @copies(notice.section))
       and if conflict is :reference(key, record, column) {
         has_link(
           merged,
@@ -151,12 +151,12 @@ spec fn Inputs.is_cause_of(self, notice: Notice, merged: [Table]) -> Bool {
 spec fn Inputs.is_settled_as_named(self, notice: Notice) -> Bool {
   choices = @choices.get(notice.section) else return false
   files: [Choice; 3] = [:ours, :theirs, :original]
-  notice.choice == match notice.topic {
-    :order => among(choices.get(:order), [:ours, :theirs])
-    :record(:field(key, column)) =>
+  notice.choice == match notice.conflict {
+    :over_order => among(choices.get(:order), [:ours, :theirs])
+    :over_record(:clash(key, column)) =>
       among(choices.get(:field(key, column)), files) else among(choices.get(:record(key)), files)
-    :record(:removal(key)) => among(choices.get(:record(key)), [:keep, :remove])
-    :record(:reference(key, _, _)) => among(choices.get(:record(key)), [:keep])
+    :over_record(:removal(key)) => among(choices.get(:record(key)), [:keep, :remove])
+    :over_record(:reference(key, _, _)) => among(choices.get(:record(key)), [:keep])
   }
 }
 
@@ -173,11 +173,11 @@ spec fn Inputs.is_resolved(self, notice: Notice, merged: [Table]) -> Bool {
     else => @ours
   }
 
-  notice.section < merged.size and notice.section < preferred.size and match notice.topic {
-    :order => true
-    :record(:field(key, column)) =>
+  notice.section < merged.size and notice.section < preferred.size and match notice.conflict {
+    :over_order => true
+    :over_record(:clash(key, column)) =>
       value(merged[notice.section], key, column) == value(preferred[notice.section], key, column)
-    :record(:removal(key) | :reference(key, _, _)) =>
+    :over_record(:removal(key) | :reference(key, _, _)) =>
       merged[notice.section].has(key) == (notice.choice != :remove)
   }
 }

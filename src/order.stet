@@ -25,7 +25,7 @@ pub fn of_section(layout: Layout, dictionary: Dictionary, section: Size, merged:
 
   described = layout.sections[section]
   :table(key_column, true) = described.role
-    else return merge(merged.copies, merged.is_kept, merged.choices.prefers_theirs(:order))
+    else return merge(merged.copies, merged.is_kept, merged.choices.prefers_theirs(:over_order))
 
   var keys = weave(merged.copies.ours, merged.copies.theirs)
   keys.retain(key => merged.is_kept[key])

@@ -1,6 +1,6 @@
 // Merges the records of one table, field by field. It knows nothing of layouts or of order.
 import ./choices { Choices }
-import ./conflicts { Conflict }
+import ./conflicts { RecordConflict }
 import ./document { Key, RecordId, Table }
 
 pub data Copies { original: Table, ours: Table, theirs: Table }
@@ -12,7 +12,7 @@ pub type Merged {
   pub readonly choices: Choices,
   pub readonly is_kept: List<Bool>,
   pub readonly columns: List<List<u64>>,
-  pub readonly conflicts: List<Conflict>,
+  pub readonly conflicts: List<RecordConflict>,
 }
   claim @is_kept.size == @copies.key_count() and @columns.size == @copies.original.columns.size
   claim @is_kept.size >= @copies.ours.is_present.size
@@ -36,7 +36,7 @@ pub type Merged {
   // A field only goes back to its original value in a conflict.
   claim every key in 0..@is_kept.size {
     every column in 0..@columns.size {
-      if is_undone(@copies, @choices, key, column) { @conflicts.has(:field(key, column)) }
+      if is_undone(@copies, @choices, key, column) { @conflicts.has(:clash(key, column)) }
     }
   }
 
@@ -98,9 +98,9 @@ pub spec fn obeys_rules(
   keeps_ours and keeps_theirs and reports_clash and is_known
 }
 
-pub spec fn names(conflict: Conflict, key: Int, column: Int) -> Bool {
+pub spec fn names(conflict: RecordConflict, key: Int, column: Int) -> Bool {
   match conflict {
-    :field(its_key, its_column) => its_key == key and its_column == column
+    :clash(its_key, its_column) => its_key == key and its_column == column
     :removal(its_key) | :reference(its_key, _, _) => its_key == key
   }
 }
@@ -112,9 +112,9 @@ spec fn all_differ(copies: Copies, key: Int, column: Int) -> Bool {
   ours != original and theirs != original and ours != theirs
 }
 
-pub spec fn has_cause(conflict: Conflict, copies: Copies) -> Bool {
+pub spec fn has_cause(conflict: RecordConflict, copies: Copies) -> Bool {
   match conflict {
-    :field(key, column) =>
+    :clash(key, column) =>
       copies.ours.has(key) and copies.theirs.has(key) and all_differ(copies, key, column)
     :removal(key) => is_gone_from_one(copies, key)
       and any column in 0..copies.original.columns.size { all_differ(copies, key, column) }
@@ -127,18 +127,18 @@ spec fn is_gone_from_one(copies: Copies, key: Key) -> Bool {
 }
 
 // A clash over a removed record is a removal, which names the rest of its fields too.
-spec fn Copies.is_reported(self, key: Key, conflicts: [Conflict]) -> Bool {
+spec fn Copies.is_reported(self, key: Key, conflicts: [RecordConflict]) -> Bool {
   every column in 0..@original.columns.size {
     if all_differ(self, key, column) {
-      conflicts.has(if is_gone_from_one(self, key) { :removal(key) } else { :field(key, column) })
+      conflicts.has(if is_gone_from_one(self, key) { :removal(key) } else { :clash(key, column) })
     }
   }
 }
 
 pub spec fn is_undone(copies: Copies, choices: Choices, key: Key, column: Size) -> Bool {
   copies.original.has(key)
-    and has_cause(:field(key, column), copies)
-    and choices.answer(:record(:field(key, column))) == :original
+    and has_cause(:clash(key, column), copies)
+    and choices.answer(:over_record(:clash(key, column))) == :original
 }
 
 spec fn chosen(copies: Copies, choices: Choices, key: Key, column: Size) -> u64 {
@@ -148,7 +148,7 @@ spec fn chosen(copies: Copies, choices: Choices, key: Key, column: Size) -> u64 
     value(copies.original, key, column) else 0
   } else if ours == value(copies.original, key, column)
       or (all_differ(copies, key, column)
-        and choices.prefers_theirs(:record(:field(key, column)))) {
+        and choices.prefers_theirs(:over_record(:clash(key, column)))) {
     theirs else ours else 0
   } else {
     ours else theirs else 0
@@ -188,7 +188,7 @@ pub fn Merged.new(take copies: Copies, take choices: Choices = Choices {}) -> Me
   is_kept =
     List.filled_by(key_count, key => copies.keeps(key) and not is_dropped(copies, choices, key))
   columns = List.filled_by(copies.width(), column => copies.merged_column(column, choices))
-  var conflicts = List<Conflict>()
+  var conflicts = List<RecordConflict>()
   for key in 0..key_count {
     // Each clash so far is named.
     invariant every done in 0..key { copies.is_reported(done, conflicts) }
@@ -219,7 +219,7 @@ spec fn Copies.is_merged(
   key: Key,
   column: Size,
   is_kept: Bool,
-  conflicts: [Conflict],
+  conflicts: [RecordConflict],
 ) -> Bool {
   obeys_rules(
     value(@original, key, column),
@@ -237,7 +237,7 @@ proof fn field_obeys_rules(
   key: Key,
   column: Size,
   is_kept: Bool,
-  conflicts: [Conflict],
+  conflicts: [RecordConflict],
 ) {
   require column < copies.width(),
     is_kept == (copies.keeps(key) and not is_dropped(copies, choices, key)),
@@ -300,7 +300,9 @@ fn Copies.merged_column(self, column: Size, choices: Choices) -> List<u64> {
   theirs = @theirs.columns[column]
   List.filled_by(@key_count(), key => match (@ours.has(key), @theirs.has(key)) {
     (true, true) if @original.has(key) and ours[key] == original[key] => theirs[key]
-    (true, true) if @clashes(key, column) => match choices.answer(:record(:field(key, column))) {
+    (true, true) if @clashes(key, column) => match choices.answer(
+      :over_record(:clash(key, column))
+    ) {
       some(:theirs) => theirs[key]
       some(:original) if @original.has(key) => original[key]
       else => ours[key]
@@ -311,7 +313,7 @@ fn Copies.merged_column(self, column: Size, choices: Choices) -> List<u64> {
   })
 }
 
-fn Copies.add_conflicts(self, key: Key, edit conflicts: List<Conflict>) {
+fn Copies.add_conflicts(self, key: Key, edit conflicts: List<RecordConflict>) {
   claim every conflict in old conflicts { conflicts.has(conflict) }
   claim every conflict in conflicts {
     (old conflicts).has(conflict)
@@ -326,7 +328,7 @@ fn Copies.add_conflicts(self, key: Key, edit conflicts: List<Conflict>) {
   }
 
   for column in 0..@width() {
-    if @clashes(key, column) { conflicts.push(:field(key, column)) }
+    if @clashes(key, column) { conflicts.push(:clash(key, column)) }
   }
 }
 

@@ -1,5 +1,5 @@
 // Keeps every record that the merged records refer to, even if one side removed it.
-import ./conflicts { Conflict }
+import ./conflicts { RecordConflict }
 import ./document { Dictionary, Key, RecordId, Table, nothing }
 import ./layout { Field, Layout }
 import ./records { Merged, value }
@@ -347,7 +347,7 @@ pub spec fn is_settled(
 
 // Whether a conflict is about a reference that the merged records do have.
 pub spec fn is_real(
-  conflict: Conflict,
+  conflict: RecordConflict,
   section: Size,
   layout: Layout,
   dictionary: Dictionary,

@@ -1,7 +1,7 @@
 // Puts conflicts into words. Each line starts with the field, the record or the table that it's
 // about, and ends with what the merged file has, or with what was chosen.
 import ./choices { Choice }
-import ./conflicts { Topic }
+import ./conflicts { Conflict }
 import ./display { Display }
 import ./document { Key, Table }
 import ./order { Order }
@@ -11,15 +11,15 @@ import ./references
 pub data Report { display: Display, tables: [Merged] }
 
 // A conflict, the choice that settled it if one did, and the line that tells the user about it.
-pub data Notice { section: Size, topic: Topic, choice: Choice?, line: Text }
+pub data Notice { section: Size, conflict: Conflict, choice: Choice?, line: Text }
 
 pub fn Report.notices(self, orders: [Order]) -> List<Notice> {
   proved require orders.size == @tables.size
 
   // Each conflict has a notice, and nothing else does.
   claim every section: Size {
-    every topic: Topic {
-      mentions(result, section, topic) == is_raised(topic, section, @tables, orders)
+    every conflict: Conflict {
+      mentions(result, section, conflict) == is_raised(conflict, section, @tables, orders)
     }
   }
 
@@ -30,30 +30,30 @@ pub fn Report.notices(self, orders: [Order]) -> List<Notice> {
   var notices = List<Notice>()
   for section, table in @tables {
     invariant every other: Size {
-      every topic: Topic {
-        mentions(notices, other, topic)
-          == (other < section and is_raised(topic, other, @tables, orders))
+      every conflict: Conflict {
+        mentions(notices, other, conflict)
+          == (other < section and is_raised(conflict, other, @tables, orders))
       }
     }
 
     conflicts = table.conflicts.sorted_by(each => each.key())
-    for at, conflict in conflicts {
+    for at, next in conflicts {
       invariant every notice in notices { @starts_with_subject(notice) }
       invariant every other: Size {
-        every topic: Topic {
-          mentions(notices, other, topic)
+        every conflict: Conflict {
+          mentions(notices, other, conflict)
             == if other == section {
-              topic is :record(done) and conflicts[..at].has(done)
+              conflict is :over_record(done) and conflicts[..at].has(done)
             } else {
-              other < section and is_raised(topic, other, @tables, orders)
+              other < section and is_raised(conflict, other, @tables, orders)
             }
         }
       }
 
-      notices.push(@notice(section, :record(conflict)))
+      notices.push(@notice(section, :over_record(next)))
     }
 
-    if orders[section].is_conflict { notices.push(@notice(section, :order)) }
+    if orders[section].is_conflict { notices.push(@notice(section, :over_order)) }
   }
 
   notices
@@ -61,11 +61,11 @@ pub fn Report.notices(self, orders: [Order]) -> List<Notice> {
 
 fn Report.starts_with_subject(self, notice: Notice) -> Bool {
   section = @display.layout.sections[notice.section]
-  subject = match notice.topic {
-    :order => section.name
-    :record(:field(key, column)) =>
+  subject = match notice.conflict {
+    :over_order => section.name
+    :over_record(:clash(key, column)) =>
       "{@display.record_name(notice.section, key)}.{section.shape.fields[column].name}"
-    :record(:removal(key) | :reference(key, _, _)) => @display.record_name(notice.section, key)
+    :over_record(:removal(key) | :reference(key, _, _)) => @display.record_name(notice.section, key)
   }
 
   notice.line.starts_with("{subject}: ")
@@ -73,45 +73,50 @@ fn Report.starts_with_subject(self, notice: Notice) -> Bool {
 
 spec fn Report.is_answered(self, notice: Notice) -> Bool {
   notice.section < @tables.size
-    and notice.choice == @tables[notice.section].choices.answer(notice.topic)
+    and notice.choice == @tables[notice.section].choices.answer(notice.conflict)
 }
 
-pub spec fn mentions(notices: [Notice], section: Int, topic: Topic) -> Bool {
-  notices.any(notice => notice.section == section and notice.topic == topic)
+pub spec fn mentions(notices: [Notice], section: Int, conflict: Conflict) -> Bool {
+  notices.any(notice => notice.section == section and notice.conflict == conflict)
 }
 
-pub spec fn is_raised(topic: Topic, section: Size, tables: [Merged], orders: [Order]) -> Bool {
-  match topic {
-    :record(conflict) => section < tables.size and tables[section].conflicts.has(conflict)
-    :order => section < orders.size and orders[section].is_conflict
+pub spec fn is_raised(
+  conflict: Conflict,
+  section: Size,
+  tables: [Merged],
+  orders: [Order],
+) -> Bool {
+  match conflict {
+    :over_record(inner) => section < tables.size and tables[section].conflicts.has(inner)
+    :over_order => section < orders.size and orders[section].is_conflict
   }
 }
 
-fn Report.notice(self, section: Size, topic: Topic) -> Notice {
-  choice = @tables[section].choices.answer(topic)
-  var line = @description(section, topic)
+fn Report.notice(self, section: Size, conflict: Conflict) -> Notice {
+  choice = @tables[section].choices.answer(conflict)
+  var line = @description(section, conflict)
   match choice {
     some(chosen) => line.add("; chose {chosen}")
-    none => line.add("; {unsettled_ending(topic)}")
+    none => line.add("; {unsettled_ending(conflict)}")
   }
 
-  Notice { section, topic, choice, line }
+  Notice { section, conflict, choice, line }
 }
 
-fn unsettled_ending(topic: Topic) -> Str {
-  match topic {
-    :order => "kept the order of ours"
-    :record(:field(_, _)) => "kept ours"
-    :record(:removal(_) | :reference(_, _, _)) => "kept the record"
+fn unsettled_ending(conflict: Conflict) -> Str {
+  match conflict {
+    :over_order => "kept the order of ours"
+    :over_record(:clash(_, _)) => "kept ours"
+    :over_record(:removal(_) | :reference(_, _, _)) => "kept the record"
   }
 }
 
-fn Report.description(self, section: Size, topic: Topic) -> Text {
-  match topic {
-    :order => "{@display.layout.sections[section].name}: both ordered the records differently"
-    :record(:field(key, column)) => @field_line(section, key, column)
-    :record(:removal(key)) => @removal_line(section, key, @changes(section, key))
-    :record(:reference(key, referrer, column)) => @removal_line(
+fn Report.description(self, section: Size, conflict: Conflict) -> Text {
+  match conflict {
+    :over_order => "{@display.layout.sections[section].name}: both ordered the records differently"
+    :over_record(:clash(key, column)) => @field_line(section, key, column)
+    :over_record(:removal(key)) => @removal_line(section, key, @changes(section, key))
+    :over_record(:reference(key, referrer, column)) => @removal_line(
       section,
       key,
       "{@display.field_path(referrer.section, referrer.key, column)} refers to it",
