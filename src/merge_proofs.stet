@@ -109,7 +109,7 @@ proof fn targets_are_reported(inputs: Inputs, tables: [Merged], orders: [Order],
   require is_assembled(inputs, tables, orders, outcome)
   require every record: RecordId {
     if references.is_kept(record, tables) {
-      references.is_settled(record, inputs.layout, inputs.dictionary, tables)
+      references.is_searched(record, inputs.layout, inputs.dictionary, tables)
     }
   }
 

@@ -26,7 +26,7 @@ pub fn keep_referenced(layout: Layout, dictionary: Dictionary, edit tables: [Mer
 
   // Whenever a kept record refers to one that a side removed, that's kept too, and is a conflict.
   claim every record: RecordId {
-    if succeeds and is_kept(record, tables) { is_settled(record, layout, dictionary, tables) }
+    if succeeds and is_kept(record, tables) { is_searched(record, layout, dictionary, tables) }
   }
 
   // No other conflict is added.
@@ -47,7 +47,7 @@ pub fn keep_referenced(layout: Layout, dictionary: Dictionary, edit tables: [Mer
     invariant lists_kept(queue, tables)
 
     // Those before `next` have been searched.
-    invariant every done in queue[..next] { is_settled(done, layout, dictionary, tables) }
+    invariant every done in queue[..next] { is_searched(done, layout, dictionary, tables) }
 
     next += 1
     spec before = tables
@@ -60,8 +60,8 @@ pub fn keep_referenced(layout: Layout, dictionary: Dictionary, edit tables: [Mer
       edit queue,
     )
     proof growth_is_transitive(tables, before, old tables, layout, dictionary)
-    prove every done in queue[..next - 1] { is_settled(done, layout, dictionary, tables) } by {
-      stays_settled(done, tables, before, layout, dictionary)
+    prove every done in queue[..next - 1] { is_searched(done, layout, dictionary, tables) } by {
+      stays_searched(done, tables, before, layout, dictionary)
     }
   }
 }
@@ -127,7 +127,7 @@ fn keep_targets(
 
   claim is_grown(tables, old tables, layout, dictionary)
   claim lists_kept(queue, tables) and (old queue).is_prefix_of(queue)
-  claim if succeeds { is_settled(record, layout, dictionary, tables) }
+  claim if succeeds { is_searched(record, layout, dictionary, tables) }
   claim if can_keep_targets(layout, dictionary, old tables) { succeeds }
 
   for at, column in columns {
@@ -139,7 +139,7 @@ fn keep_targets(
 
     // The fields before this one have been searched.
     invariant every done in columns[..at] {
-      is_field_settled(record, done, layout, dictionary, tables)
+      is_field_searched(record, done, layout, dictionary, tables)
     }
 
     field = layout.sections[record.section].shape.fields[column]
@@ -148,7 +148,7 @@ fn keep_targets(
     for index, target in targets {
       invariant is_grown(tables, old tables, layout, dictionary)
       invariant every done in columns[..at] {
-        is_field_settled(record, done, layout, dictionary, tables)
+        is_field_searched(record, done, layout, dictionary, tables)
       }
 
       invariant every other in targets[..index] { is_reported(record, column, other, tables) }
@@ -322,7 +322,7 @@ pub spec fn is_reported(
 }
 
 // Whether each removed record that a field refers to is kept, with a conflict that names the field.
-spec fn is_field_settled(
+spec fn is_field_searched(
   record: RecordId,
   column: Size,
   layout: Layout,
@@ -336,13 +336,15 @@ spec fn is_field_settled(
   }
 }
 
-pub spec fn is_settled(
+pub spec fn is_searched(
   record: RecordId,
   layout: Layout,
   dictionary: Dictionary,
   tables: [Merged],
 ) -> Bool {
-  every column: Size { is_field_settled(record, column, layout, dictionary, tables) }
+  every column: Size {
+    is_field_searched(record, column, layout, dictionary, tables)
+  }
 }
 
 // Whether a conflict is about a reference that the merged records do have.

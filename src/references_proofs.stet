@@ -55,7 +55,7 @@ proof fn growth_is_transitive(
   claim is_grown(c, a, layout, dictionary)
 }
 
-proof fn stays_settled(
+proof fn stays_searched(
   record: RecordId,
   tables: [Merged],
   before: [Merged],
@@ -63,7 +63,7 @@ proof fn stays_settled(
   dictionary: Dictionary,
 ) {
   require is_grown(tables, before, layout, dictionary),
-    is_settled(record, layout, dictionary, before)
+    is_searched(record, layout, dictionary, before)
 
-  claim is_settled(record, layout, dictionary, tables)
+  claim is_searched(record, layout, dictionary, tables)
 }
