@@ -1,6 +1,7 @@
 // Keeps every record that the merged records refer to, even if one side removed it.
 import ./conflicts { RecordConflict }
 import ./document { Dictionary, Key, RecordId, Table, nothing }
+import ./groups
 import ./layout { Field, Layout }
 import ./records { Merged, value }
 
@@ -193,34 +194,17 @@ fn add_removed_targets(
         or (refers_to(field, cell, dictionary, target) and is_removed(target, tables)))
   }
 
-  fields = match field.kind {
-    :number(_, _) | :bits(_, _, _) | :string(_, _) => return
-    :reference(link, _) => {
-      if cell != nothing and tables[link.target].copies.is_removed(Key(cell)) {
-        targets.push(RecordId { section: link.target, key: Key(cell) })
-      }
-
-      return
+  match field.kind {
+    :number(_, _) | :bits(_, _, _) | :string(_, _) => {}
+    :reference(link, _) => if cell != nothing and tables[link.target].copies.is_removed(Key(cell)) {
+      targets.push(RecordId { section: link.target, key: Key(cell) })
     }
-    :list(_, item) => item.fields[..]
-    :union(_, _, cases) => cases[Int(dictionary.group(cell)[0])].shape.fields[..]
-  }
-
-  for index, inner in dictionary.group(cell)[1..] {
-    invariant every target: RecordId {
-      targets.has(target)
-        == ((old targets).has(target)
-          or (is_removed(target, tables) and any done in 0..index {
-            refers_to(
-              fields[done % fields.size],
-              dictionary.cells(cell)[1 + done],
-              dictionary,
-              target,
-            )
-          }))
+    :list(_, _) | :union(_, _, _) => {
+      group = dictionary.group(cell)
+      groups.walk(field, group, (at, inner) => {
+        add_removed_targets(inner, group[at], dictionary, tables, edit targets)
+      })
     }
-
-    add_removed_targets(fields[index % fields.size], inner, dictionary, tables, edit targets)
   }
 }
 

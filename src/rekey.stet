@@ -2,6 +2,7 @@
 // goes as if that copy had always used them.
 import ./choices { Choices, Refusal }
 import ./document { Dictionary, Document, Key, RecordId, Table, is_well_formed, nothing }
+import ./groups
 import ./layout { Field, Layout }
 import ./records { value }
 import ./references { can_refer, has_link, has_record, has_reference, is_closed, refers_to }
@@ -170,35 +171,27 @@ fn rekeyed_cell(field: Field, cell: u64, choices: [Choices], edit dictionary: Di
   claim dictionary.extends(old dictionary)
   claim stays_rekeyed(field, cell, result, choices, dictionary)
 
-  fields = match field.kind {
-    :number(_, _) | :bits(_, _, _) | :string(_, _) => return cell
-    :reference(_, _) if cell == nothing => return cell
-    :reference(link, _) => return u64(choices[link.target].new_key(Key(cell)))
-    :list(_, item) => item.fields[..]
-    :union(_, _, cases) => cases[Int(dictionary.group(cell)[0])].shape.fields[..]
-  }
+  match field.kind {
+    :number(_, _) | :bits(_, _, _) | :string(_, _) => cell
+    :reference(_, _) if cell == nothing => cell
+    :reference(link, _) => u64(choices[link.target].new_key(Key(cell)))
+    :list(_, _) | :union(_, _, _) => {
+      before = copy dictionary.group(cell)
+      var after = copy before
+      spec var done = 0
+      groups.walk(field, before, (at, inner) => {
+        invariant dictionary.extends(old dictionary)
+        invariant are_rekeyed(field, before, after, done, choices, dictionary)
 
-  before = copy dictionary.group(cell)
-  var after: List<u64> = [before[0]]
-  for index, inner in before[1..] {
-    invariant dictionary.extends(old dictionary)
-      and after.size == 1 + index
-      and after[0] == before[0]
-    invariant every done in 0..index {
-      fields.size > 0
-        and stays_rekeyed(
-          fields[done % fields.size],
-          before[1 + done],
-          after[1 + done],
-          choices,
-          dictionary,
-        )
+        after[at] = rekeyed_cell(inner, before[at], choices, edit dictionary)
+        spec done += 1
+      })
+
+      prove done == before.size - 1
+      prove are_rekeyed(field, before, after, done, choices, dictionary)
+      dictionary.add_group(after)
     }
-
-    after.push(rekeyed_cell(fields[index % fields.size], inner, choices, edit dictionary))
   }
-
-  dictionary.add_group(after)
 }
 
 // Only a record that both added gets a new key, and no file or other record has that.

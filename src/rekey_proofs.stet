@@ -14,6 +14,37 @@ spec fn stays_rekeyed(
   }
 }
 
+// Whether a group has the same count or case as before, and its first `done` values are rekeyed.
+spec fn are_rekeyed(
+  field: Field,
+  before: [u64],
+  after: [u64],
+  done: Int,
+  choices: [Choices],
+  dictionary: Dictionary,
+) -> Bool {
+  if not (0 <= done < before.size and after.size == before.size and after[0] == before[0]) {
+    return false
+  }
+
+  fields = match field.kind {
+    :list(_, item) => item.fields[..]
+    :union(_, _, cases) if before[0] < cases.size => cases[Int(before[0])].shape.fields[..]
+    else => return false
+  }
+
+  every index in 0..done {
+    fields.size > 0
+      and stays_rekeyed(
+        fields[index % fields.size],
+        before[1 + index],
+        after[1 + index],
+        choices,
+        dictionary,
+      )
+  }
+}
+
 // Whether the cell referred to the record that's now `target`.
 spec fn referred_to(
   field: Field,

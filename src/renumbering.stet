@@ -2,6 +2,7 @@
 // them. The files can't prove that, so it's just a warning, and the merge takes no notice of it.
 import ./display { Display }
 import ./document { Dictionary, Document, Key, Table, nothing }
+import ./groups
 import ./layout { Field, Section }
 import ./references { can_refer }
 
@@ -81,19 +82,19 @@ fn Matcher.contents(edit self, table: Table, key: Key) -> Contents {
 
 // Returns a cell to compare, in which each reference to its own record `key` is `itself`.
 fn Matcher.without_key(edit self, field: Field, cell: u64, key: Key) -> u64 {
-  fields = match field.kind {
-    :reference(link, _) if link.target == @section and cell == key => return itself
-    :number(_, _) | :bits(_, _, _) | :string(_, _) | :reference(_, _) => return cell
-    :list(_, item) => item.fields[..]
-    :union(_, _, cases) => cases[Int(@dictionary.group(cell)[0])].shape.fields[..]
-  }
+  match field.kind {
+    :reference(link, _) if link.target == @section and cell == key => itself
+    :number(_, _) | :bits(_, _, _) | :string(_, _) | :reference(_, _) => cell
+    :list(_, _) | :union(_, _, _) => {
+      before = @dictionary.group(cell)
+      var after = copy before
+      groups.walk(field, before, (at, inner) => {
+        after[at] = @without_key(inner, before[at], key)
+      })
 
-  var cells = copy @dictionary.group(cell)
-  for at in 1..cells.size {
-    cells[at] = @without_key(fields[(at - 1) % fields.size], cells[at], key)
+      @number(after)
+    }
   }
-
-  @number(cells)
 }
 
 fn Matcher.number(edit self, cells: [u64]) -> u64 { u64(@groups.position_or_insert(cells, ())) }
