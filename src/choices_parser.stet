@@ -142,11 +142,12 @@ fn Parser.key(self, section: Size, text: Str, edit dictionary: Dictionary) -> Ke
 
 // Whether a string would be read back as it was written. The writer checks that a pool has room.
 fn can_hold(storage: Storage, encoding: Encoding, bytes: [u8]) -> Bool {
-  if storage.place is :in_record(_, capacity) and bytes.size > capacity { return false }
-  match (storage.count, encoding) {
-    (some(count), _) => bytes.size <= count.width.largest
-    (none, :text) => not bytes.has(0)
-    (none, :bytes) => storage.place is :in_record(_, capacity) and bytes.size == capacity
+  match storage {
+    :fixed(_, capacity) if encoding is :bytes => bytes.size == capacity
+    :fixed(_, capacity) => bytes.size <= capacity and not bytes.has(0)
+    :counted(:in_record(_, capacity), _) if bytes.size > capacity => false
+    :counted(_, count) | :terminated(_, count) => bytes.size <= count.width.largest
+    :up_to_zero(_) => not bytes.has(0)
   }
 }
 

@@ -49,7 +49,7 @@ pub fn Display.value(self, field: Field, cell: u64) -> Text {
     :reference(link, _) => @record_name(link.target, Key(cell))
     :string(_, :text) => quoted(@dictionary.string(cell))
     :string(_, :bytes) => "<{codec.hex(@dictionary.string(cell))}>"
-    :list(_, item) => {
+    :list(_, _, item) => {
       group = @dictionary.group(cell)
       items = List.filled_by(
         Int(group[0]),

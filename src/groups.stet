@@ -5,7 +5,7 @@ import ./layout { Field }
 // first cell isn't a value, but a list's count or the position of a union's case.
 pub fn walk(field: Field, group: [u64], visit: fn(Size, Field)) {
   fields = match field.kind {
-    :list(_, item) => item.fields[..]
+    :list(_, _, item) => item.fields[..]
     :union(_, _, cases) => cases[Int(group[0])].shape.fields[..]
     else => panic("only a list or a union has a group")
   }

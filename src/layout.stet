@@ -41,7 +41,7 @@ pub type Kind =
   | bits(Slot, shift: Size, mask: u64)
   | reference(Link, Addressing)
   | string(Storage, Encoding)
-  | list(Storage, item: Shape)
+  | list(Place, count: Slot, item: Shape)
   | union(tag: Slot, at: Size, cases: List<Case>)
 
 pub data Case { tag: u64, name: Text, shape: Shape }
@@ -51,12 +51,39 @@ pub type Addressing = key | row | offset
 
 pub type Format = unsigned | signed | float
 
-// Text that has no count ends at its first zero byte.
 pub type Encoding = text | bytes
 
-// Where a string or a list is, and its count if the record has one. A list always does. A
-// terminated text is in a pool, where it's followed by a zero that its count leaves out.
-pub data Storage { place: Place, count: Slot?, is_terminated: Bool = false }
+// Where a string is, and how its end is found.
+pub type Storage =
+  // Bytes fill their room in the record, and text ends at its first zero there, if it has one.
+  | fixed(at: Size, capacity: Length)
+  | counted(Place, count: Slot)
+  // A text in a pool that ends at its first zero.
+  | up_to_zero(Link)
+  // A text in a pool, followed by a zero that its count leaves out.
+  | terminated(Link, count: Slot)
+
+pub fn Storage.link(self) -> read Link? {
+  match self {
+    :fixed(_, _) | :counted(:in_record(_, _), _) => none
+    :counted(:in_pool(link), _) | :up_to_zero(link) | :terminated(link, _) => link
+  }
+}
+
+pub fn Storage.count(self) -> Slot? {
+  match self {
+    :fixed(_, _) | :up_to_zero(_) => none
+    :counted(_, count) | :terminated(_, count) => count
+  }
+}
+
+// Whether its pool has a zero after it, even if it's empty.
+pub fn Storage.ends_with_zero(self) -> Bool {
+  match self {
+    :fixed(_, _) | :counted(_, _) => false
+    :up_to_zero(_) | :terminated(_, _) => true
+  }
+}
 
 pub type Place = in_record(at: Size, capacity: Length) | in_pool(Link)
 

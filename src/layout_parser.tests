@@ -34,10 +34,7 @@ test "fields follow each other, with no padding but what's written" {
         magics: [],
         fields: [
           Field { name: "weight", kind: :number(big(0, :four), :float) },
-          Field {
-            name: "code",
-            kind: :string(Storage { place: :in_record(4, 3), count: none }, :text),
-          },
+          Field { name: "code", kind: :string(:fixed(4, 3), :text) },
           Field { name: "bonus", kind: :number(big(7, :eight), :signed) },
         ],
       },
@@ -97,6 +94,16 @@ test "only counted text in a pool can be terminated" {
     == "only text in a pool can be `terminated`"
 }
 
+test "a misplaced `terminated` is reported before the line's other mistakes" {
+  line = each(
+    "key a: terminated u8",
+    "a[0]: terminated u8",
+    "count of a: terminated",
+    "a: terminated bits (b: 8)",
+  )
+  expect record_mistake(line) == "only text in a pool can be `terminated`"
+}
+
 test record_mistake {
   "a: u8"                                 => "no mistake"
   "id: u8"                                => "the name `id` is taken"
@@ -122,6 +129,9 @@ test record_mistake {
   "a: bytes in p; offset of a: u8"        => "the record needs `count of a`"
   "a: text in p or 256; offset of a: u8"  => "`256` isn't a number that fits here"
   "a: text in p or -129; offset of a: u8" => "`-129` isn't a number that fits here"
+  "a: terminated text in"                 => "`terminated text in` isn't a type"
+  "a: terminated text in p"               => "a `terminated` text needs `count of a`"
+  "a: list in p (b: u8)"                  => "the record needs `count of a`"
   "a: text in p maybe"                    => "unexpected `maybe`"
   "a: list[2] (b: u8)"                    => "the record needs `count of a`"
   "a: list[2] ()"                         => "a list's items can't be empty"

@@ -5,6 +5,7 @@ import ./document {
 import ./layout { Addressing, Encoding, Field, Layout, Link, Place, Section, Shape, Storage }
 import ./references { is_closed, refers_to }
 import ./sections { Damaged, Span, states }
+import ./slot { Slot }
 
 part reader_proofs
 
@@ -195,7 +196,9 @@ fn Reader.cell(edit self, field: Field, record: [u8], edit dictionary: Dictionar
   claim dictionary.extends(old dictionary) and @indexes == old @indexes and @layout == old @layout
 
   // A string is read as none exactly if the file has the number that means none.
-  claim if succeeds and field.kind is :string(Storage { place: :in_pool(link), .. }, _) {
+  claim if succeeds
+      and field.kind
+        is :string(:counted(:in_pool(link), _) | :up_to_zero(link) | :terminated(link, _), _) {
     (result == nothing) == link.is_null_in(record)
   }
 
@@ -210,8 +213,8 @@ fn Reader.cell(edit self, field: Field, record: [u8], edit dictionary: Dictionar
   }
 
   // A terminated text is only accepted with its zero. The merged file is read back this way too.
-  claim if succeeds and field.kind is :string(storage, _) and storage.is_terminated {
-    result == nothing or @has_closing_zero(storage, record)
+  claim if succeeds and field.kind is :string(:terminated(link, count), _) {
+    result == nothing or @has_closing_zero(link, count, record)
   }
 
   match field.kind {
@@ -233,9 +236,9 @@ fn Reader.cell(edit self, field: Field, record: [u8], edit dictionary: Dictionar
       bytes = @string(field, storage, encoding, record) else return nothing
       dictionary.add_string(bytes)
     }
-    :list(storage, item) => {
-      count = (storage.count else panic("a list has a count")).load(record)
-      items = @items(field, storage.place, count, item.size, record)
+    :list(place, count_slot, item) => {
+      count = count_slot.load(record)
+      items = @items(field, place, count, item.size, record)
       @group(Int(count), item, items, Int(count), edit dictionary)
     }
     :union(tag_slot, at, cases) => {
@@ -293,8 +296,7 @@ spec fn Reader.leads_to(
 }
 
 // Whether there's a zero inside a text's pool, at its offset plus its count.
-spec fn Reader.has_closing_zero(self, storage: Storage, record: [u8]) -> Bool {
-  (:in_pool(link), some(count_slot)) = (storage.place, storage.count) else return true
+spec fn Reader.has_closing_zero(self, link: Link, count_slot: Slot, record: [u8]) -> Bool {
   offset = link.slot.number_in(record) else return false
   count = count_slot.number_in(record) else return false
   pool = @spans.get(link.target) else return false
@@ -310,30 +312,26 @@ fn Reader.string(
   encoding: Encoding,
   record: [u8],
 ) -> [u8]? {
-  if storage.place is :in_pool(link) and link.slot.load(record) == link.null {
-    if storage.count is some(count) and count.load(record) > 0 { fail @outside(link) }
+  if storage.link() is some(link) and link.slot.load(record) == link.null {
+    if storage.count() is some(count) and count.load(record) > 0 { fail @outside(link) }
     return none
   }
 
-  if storage.count is some(count) {
-    if storage.is_terminated and storage.place is :in_pool(link) {
-      return @terminated_text(link, count.load(record), record)
-    }
-
-    return @items(field, storage.place, count.load(record), 1, record)
-  }
-
-  match storage.place {
-    :in_record(at, capacity) => {
+  match storage {
+    :fixed(at, capacity) => {
       room = record[at..at + capacity]
       if encoding is :text { room[..room.find_or_end(0)] } else { room }
     }
-    :in_pool(link) => {
-      start = @follow(link, record)
-      size = @file[start..@spans[link.target].end].find(0) else fail @outside(link)
-      @describe(start, size)
-    }
+    :counted(place, count) => @items(field, place, count.load(record), 1, record)
+    :up_to_zero(link) => @text_up_to_zero(link, record)
+    :terminated(link, count) => @terminated_text(link, count.load(record), record)
   }
+}
+
+fn Reader.text_up_to_zero(edit self, link: Link, record: [u8]) -> [u8] {
+  start = @follow(link, record)
+  size = @file[start..@spans[link.target].end].find(0) else fail @outside(link)
+  @describe(start, size)
 }
 
 // Returns the text without its zero. Even an empty one has that, so its offset matters.

@@ -24,13 +24,23 @@ type DraftField { name: Text, kind: DraftKind, line: Int }
 
 type DraftKind =
   | complete(Kind)
-  | reference(Slot, Addressing, table: Size, null: Text?)
-  | string(DraftPlace, Encoding)
-  | terminated_text(DraftPlace)
+  | reference(Slot, DraftLink, Addressing)
+  | string_in_record(at: Size, capacity: Length, Encoding)
+  | string_in_pool(DraftLink, PooledType)
   | list(DraftPlace, Shape)
   | union(at: Size, cases: List<Case>)
 
-type DraftPlace = in_record(at: Size, capacity: Length) | in_pool(pool: Size, null: Text?)
+type DraftPlace = in_record(at: Size, capacity: Length) | in_pool(DraftLink)
+
+// A Link, before its slot is known.
+type DraftLink { target: Size, null: Text? }
+
+// The types of a string in a pool, which differ in how its end is found.
+table PooledType  | encoding: Encoding {
+  text            | :text
+  terminated_text | :text
+  bytes           | :bytes
+}
 
 // A record, as far as its lines have been read.
 type Draft {
@@ -46,11 +56,7 @@ type Draft {
 fn Parser.draft(self, opener: Line, allows_key: Bool) -> Draft fails LayoutError {
   var draft = Draft {}
   for line in opener.inner_lines() {
-    if misuses_terminated(line) { fail line.error("only text in a pool can be `terminated`") }
-    if line.block is not none and not takes_block(line) {
-      fail line.error("this line can't have a block")
-    }
-
+    check_form(line)
     match line.words {
       ["pad", size] => _ = draft.reserve(line, parse_size(line, size))
       ["key", name, ":", ..] => {
@@ -58,8 +64,8 @@ fn Parser.draft(self, opener: Line, allows_key: Bool) -> Draft fails LayoutError
         if draft.key_column is not none { fail line.error("a table has only one key") }
         kind = @kind(edit draft, line, line.words[3..])
         if kind is not :complete(:number(_, :unsigned | :signed))
-            | :string(:in_record(_, _) | :in_pool(_, none), _)
-            | :terminated_text(:in_pool(_, none)) {
+            | :string_in_record(_, _, _)
+            | :string_in_pool(DraftLink { null: none, .. }, _) {
           fail line.error("a key has to be an integer, text or bytes, with no `or`")
         }
 
@@ -93,10 +99,19 @@ fn Parser.draft(self, opener: Line, allows_key: Bool) -> Draft fails LayoutError
   draft
 }
 
-fn misuses_terminated(line: Line) -> Bool {
-  colon = line.words.find(":") else return false
-  type_words = line.words[colon + 1..]
-  type_words is ["terminated", ..] and type_words is not [_, "text", "in", ..]
+// These mistakes can be made on any kind of line, and are reported before its others. Otherwise
+// `a: terminated list in p {` would be blamed for its block.
+fn check_form(line: Line) {
+  if line.words.find(":") is some(colon) {
+    type_words = line.words[colon + 1..]
+    if type_words is ["terminated", ..] and pooled_type(type_words) is none {
+      fail line.error("only text in a pool can be `terminated`")
+    }
+  }
+
+  if line.block is not none and not takes_block(line) {
+    fail line.error("this line can't have a block")
+  }
 }
 
 fn takes_block(line: Line) -> Bool {
@@ -115,12 +130,10 @@ fn Parser.kind(self, edit draft: Draft, line: Line, type_words: [Text]) -> Draft
       :complete(:number(@slot(edit draft, line, number.width), number.format))
     [word, "[", size, "]"] if Encoding.from_name(word) is some(encoding) => {
       capacity = parse_size(line, size)
-      :string(:in_record(draft.reserve(line, capacity), capacity), encoding)
+      :string_in_record(draft.reserve(line, capacity), capacity, encoding)
     }
-    [word, "in", pool, ..] if Encoding.from_name(word) is some(encoding) =>
-      :string(@pool_place(line, pool, type_words[3..]), encoding)
-    ["terminated", "text", "in", pool, ..] =>
-      :terminated_text(@pool_place(line, pool, type_words[4..]))
+    _ if pooled_type(type_words) is some((pooled, rest)) and rest is [pool, ..] =>
+      :string_in_pool(@link(line, "pool", pool, rest[1..]), pooled)
     [type_name, word, "of", table, ..] if Addressing.from_name(word) is some(addressing) => {
       width = if addressing is :key {
         @key_width(line, table, type_name)
@@ -129,19 +142,15 @@ fn Parser.kind(self, edit draft: Draft, line: Line, type_words: [Text]) -> Draft
       }
 
       slot = @slot(edit draft, line, width)
-      :reference(
-        slot,
-        addressing,
-        @find_section(line, "table", table),
-        null_word(line, type_words[4..]),
-      )
+      :reference(slot, @link(line, "table", table, type_words[4..]), addressing)
     }
     ["list", "[", size, "]"] => {
       item = @item_shape(line)
       capacity = parse_size(line, size)
       :list(:in_record(draft.reserve(line, capacity * item.size), capacity), item)
     }
-    ["list", "in", pool, ..] => :list(@pool_place(line, pool, type_words[3..]), @item_shape(line))
+    ["list", "in", pool, ..] =>
+      :list(:in_pool(@link(line, "pool", pool, type_words[3..])), @item_shape(line))
     ["union"] => {
       cases = @cases(line)
       size = cases.map(case => case.shape.size).max() else fail line.error("a union needs a case")
@@ -159,8 +168,19 @@ fn Parser.key_width(self, line: Line, table: Str, type_name: Str) -> Width {
   fail line.error("the key of `{table}` isn't a {type_name}")
 }
 
-fn Parser.pool_place(self, line: Line, pool: Str, rest: [Text]) -> DraftPlace {
-  :in_pool(@find_section(line, "pool", pool), null_word(line, rest))
+// Reads the start of a type such as `text in extra`, and returns the words after `in` too.
+fn pooled_type(type_words: [Text]) -> (PooledType, [Text])? {
+  match type_words {
+    ["text", "in", ..] => (:text, type_words[2..])
+    ["terminated", "text", "in", ..] => (:terminated_text, type_words[3..])
+    ["bytes", "in", ..] => (:bytes, type_words[2..])
+    else => none
+  }
+}
+
+// `keyword` is "table" or "pool", and `rest` is what follows that section's name.
+fn Parser.link(self, line: Line, keyword: Str, name: Str, rest: [Text]) -> DraftLink {
+  DraftLink { target: @find_section(line, keyword, name), null: null_word(line, rest) }
 }
 
 fn Parser.item_shape(self, opener: Line) -> Shape {
@@ -232,8 +252,11 @@ fn Draft.take_derived(edit self, measure: Measure, subject: Str) -> Slot? {
 }
 
 fn Draft.need_derived(edit self, measure: Measure, field: DraftField) -> Slot {
-  @take_derived(measure, field.name)
-    else fail field.error("the record needs `{measure.name} of {field.name}`")
+  @take_derived(measure, field.name) else fail field.lacks(measure)
+}
+
+fn DraftField.lacks(self, measure: Measure) -> LayoutError {
+  @error("the record needs `{measure.name} of {@name}`")
 }
 
 fn DraftField.error(self, message: Str) -> LayoutError { LayoutError { line: @line, message } }
@@ -241,18 +264,16 @@ fn DraftField.error(self, message: Str) -> LayoutError { LayoutError { line: @li
 fn Draft.complete(edit self, field: DraftField) -> Kind {
   match field.kind {
     :complete(kind) => kind
-    :reference(slot, addressing, table, null) =>
-      :reference(field.link(slot, table, null), addressing)
-    :string(place, encoding) => {
-      needs_count = encoding is :bytes and place is :in_pool(_, _)
-      :string(@storage(field, place, needs_count), encoding)
+    :reference(slot, link, addressing) => :reference(field.link(slot, link), addressing)
+    :string_in_record(at, capacity, encoding) => match @take_derived(:count, field.name) {
+      some(count) => :string(:counted(:in_record(at, capacity), count), encoding)
+      none => :string(:fixed(at, capacity), encoding)
     }
-    :terminated_text(place) => {
-      count = @take_derived(:count, field.name)
-        else fail field.error("a `terminated` text needs `count of {field.name}`")
-      :string(Storage { place: @place(field, place), count, is_terminated: true }, :text)
+    :string_in_pool(link, pooled) => :string(@pool_storage(field, link, pooled), pooled.encoding)
+    :list(place, item) => {
+      count = @need_derived(:count, field)
+      :list(@place(field, place), count, item)
     }
-    :list(place, item) => :list(@storage(field, place, needs_count: true), item)
     :union(at, cases) => {
       tag = @need_derived(:tag, field)
       if cases.first_where(case => case.tag > tag.width.largest) is some(case) {
@@ -264,26 +285,36 @@ fn Draft.complete(edit self, field: DraftField) -> Kind {
   }
 }
 
-fn Draft.storage(edit self, field: DraftField, place: DraftPlace, needs_count: Bool) -> Storage {
-  count: Slot? = if needs_count {
-    @need_derived(:count, field)
-  } else {
-    @take_derived(:count, field.name)
+fn Draft.pool_storage(
+  edit self,
+  field: DraftField,
+  link: DraftLink,
+  pooled: PooledType,
+) -> Storage {
+  match (pooled, @take_derived(:count, field.name)) {
+    (:text, none) => :up_to_zero(@offset(field, link))
+    (:text | :bytes, some(count)) => :counted(:in_pool(@offset(field, link)), count)
+    (:terminated_text, some(count)) => :terminated(@offset(field, link), count)
+    (:terminated_text, none) =>
+      fail field.error("a `terminated` text needs `count of {field.name}`")
+    (:bytes, none) => fail field.lacks(:count)
   }
-
-  Storage { place: @place(field, place), count }
 }
 
 fn Draft.place(edit self, field: DraftField, place: DraftPlace) -> Place {
   match place {
     :in_record(at, capacity) => :in_record(at, capacity)
-    :in_pool(pool, null) => :in_pool(field.link(@need_derived(:offset, field), pool, null))
+    :in_pool(link) => :in_pool(@offset(field, link))
   }
 }
 
-fn DraftField.link(self, slot: Slot, target: Size, null: Text?) -> Link {
-  link = Link { field_name: @name, slot, target, null: none }
-  word = null else return link
+fn Draft.offset(edit self, field: DraftField, link: DraftLink) -> Link {
+  field.link(@need_derived(:offset, field), link)
+}
+
+fn DraftField.link(self, slot: Slot, draft: DraftLink) -> Link {
+  link = Link { field_name: @name, slot, target: draft.target, null: none }
+  word = draft.null else return link
   bits = parse_bits(word, slot.width) else fail @error("`{word}` isn't a number that fits here")
   Link { ..link, null: bits }
 }

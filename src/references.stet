@@ -199,7 +199,7 @@ fn add_removed_targets(
     :reference(link, _) => if cell != nothing and tables[link.target].copies.is_removed(Key(cell)) {
       targets.push(RecordId { section: link.target, key: Key(cell) })
     }
-    :list(_, _) | :union(_, _, _) => {
+    :list(_, _, _) | :union(_, _, _) => {
       group = dictionary.group(cell)
       groups.walk(field, group, (at, inner) => {
         add_removed_targets(inner, group[at], dictionary, tables, edit targets)
@@ -214,7 +214,7 @@ pub fn can_refer(field: Field) -> Bool {
   match field.kind {
     :number(_, _) | :bits(_, _, _) | :string(_, _) => false
     :reference(_, _) => true
-    :list(_, item) => item.fields.any(can_refer)
+    :list(_, _, item) => item.fields.any(can_refer)
     :union(_, _, cases) => cases.any(case => case.shape.fields.any(can_refer))
   }
 }
@@ -227,7 +227,7 @@ pub spec fn refers_to(field: Field, cell: u64, dictionary: Dictionary, target: R
   match field.kind {
     :number(_, _) | :bits(_, _, _) | :string(_, _) => false
     :reference(link, _) => cell != nothing and target.section == link.target and target.key == cell
-    :list(_, item) => item.fields.size > 0 and any index in 0..group.size - 1 {
+    :list(_, _, item) => item.fields.size > 0 and any index in 0..group.size - 1 {
       refers_to(item.fields[index % item.fields.size], group[1 + index], dictionary, target)
     }
     :union(_, _, cases) => {

@@ -5,7 +5,7 @@ pub spec fn has_reference(field: Field) -> Bool {
   match field.kind {
     :number(_, _) | :bits(_, _, _) | :string(_, _) => false
     :reference(_, _) => true
-    :list(_, item) => any inner in item.fields { has_reference(inner) }
+    :list(_, _, item) => any inner in item.fields { has_reference(inner) }
     :union(_, _, cases) => any case in cases {
       any inner in case.shape.fields { has_reference(inner) }
     }

@@ -175,7 +175,7 @@ fn rekeyed_cell(field: Field, cell: u64, choices: [Choices], edit dictionary: Di
     :number(_, _) | :bits(_, _, _) | :string(_, _) => cell
     :reference(_, _) if cell == nothing => cell
     :reference(link, _) => u64(choices[link.target].new_key(Key(cell)))
-    :list(_, _) | :union(_, _, _) => {
+    :list(_, _, _) | :union(_, _, _) => {
       before = copy dictionary.group(cell)
       var after = copy before
       spec var done = 0
@@ -274,7 +274,7 @@ spec fn is_rekeyed(
     :reference(link, _) => link.target < choices.size
       and Key.of(before) is some(key)
       and after == choices[link.target].new_key(key)
-    :list(_, item) => is_alike and every index in 0..was.size - 1 {
+    :list(_, _, item) => is_alike and every index in 0..was.size - 1 {
       item.fields.size > 0
         and is_rekeyed(
           item.fields[index % item.fields.size],

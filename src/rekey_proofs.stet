@@ -28,7 +28,7 @@ spec fn are_rekeyed(
   }
 
   fields = match field.kind {
-    :list(_, item) => item.fields[..]
+    :list(_, _, item) => item.fields[..]
     :union(_, _, cases) if before[0] < cases.size => cases[Int(before[0])].shape.fields[..]
     else => return false
   }
@@ -84,7 +84,7 @@ proof fn targets_have_sources(
         key: Key(before),
       })
     }
-    :list(_, item) => {
+    :list(_, _, item) => {
       fields = item.fields
       prove every index in 0..was.size - 1 {
         if refers_to(fields[index % fields.size], now[1 + index], dictionary, target) {

@@ -85,7 +85,7 @@ fn Matcher.without_key(edit self, field: Field, cell: u64, key: Key) -> u64 {
   match field.kind {
     :reference(link, _) if link.target == @section and cell == key => itself
     :number(_, _) | :bits(_, _, _) | :string(_, _) | :reference(_, _) => cell
-    :list(_, _) | :union(_, _, _) => {
+    :list(_, _, _) | :union(_, _, _) => {
       before = @dictionary.group(cell)
       var after = copy before
       groups.walk(field, before, (at, inner) => {

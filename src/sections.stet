@@ -127,12 +127,12 @@ fn size_without_records(layout: Layout) -> Size {
 // the same offset, so one byte does for them.
 fn needs_closing_zero(shape: Shape, pool: Size) -> Bool {
   shape.fields.any(field => match field.kind {
-    :string(storage, _) => storage.place is :in_pool(link)
+    :string(storage, _) => storage.ends_with_zero()
+      and storage.link() is some(link)
       and link.target == pool
       and link.null != 0
-      and (storage.count is none or storage.is_terminated)
     :union(_, _, cases) => cases.any(case => case.tag == 0 and needs_closing_zero(case.shape, pool))
-    :number(_, _) | :bits(_, _, _) | :reference(_, _) | :list(_, _) => false
+    :number(_, _) | :bits(_, _, _) | :reference(_, _) | :list(_, _, _) => false
   })
 }
 

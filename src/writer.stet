@@ -1,6 +1,6 @@
 // Writes a Document as a file, working out every count, size and offset afresh. Padding is zero.
 import ./document { Dictionary, Document, Key, Table, is_well_formed, nothing }
-import ./layout { Addressing, Field, Layout, Link, Shape, Storage }
+import ./layout { Addressing, Field, Layout, Link, Place, Shape, Storage }
 import ./reader
 import ./records
 import ./slot { Slot }
@@ -144,7 +144,7 @@ fn Writer.put_cell(edit self, field: Field, cell: u64, record: Address) fails Do
     :reference(link, _) if cell == nothing => @put_null(link, record)
     :reference(link, addressing) => @put_reference(link, addressing, Key(cell), record)
     :string(storage, _) => @put_string(field, storage, cell, record)
-    :list(storage, item) => @put_list(field, storage, item, cell, record)
+    :list(place, count, item) => @put_list(field, place, count, item, cell, record)
     :union(tag_slot, at, cases) => {
       group = @dictionary.group(cell)
       case = cases[Int(group[0])]
@@ -192,42 +192,38 @@ fn Writer.put_key(edit self, link: Link, key: Key, record: Address) fails DoesNo
 fn Writer.put_string(edit self, field: Field, storage: Storage, cell: u64, record: Address) {
   from storage
 
-  if cell == nothing and storage.place is :in_pool(link) { return @put_null(link, record) }
+  if cell == nothing and storage.link() is some(link) { return @put_null(link, record) }
   bytes = @dictionary.string(cell)
-  if storage.count is some(slot) {
+  if storage.count() is some(slot) {
     put_derived(slot, edit @bytes(record), bytes.size, "count", field.name)
   }
 
-  match storage.place {
-    :in_record(at, _) => @put_bytes(bytes, record.plus(at))
-    :in_pool(link) => {
-      size = if storage.count is none or storage.is_terminated {
-        bytes.size + 1
-      } else {
-        bytes.size
-      }
-
-      start = @place(link, Entry { cell, size }, record) else return
-      @put_bytes(bytes, start)
+  start = match storage {
+    :fixed(at, _) | :counted(:in_record(at, _), _) => record.plus(at)
+    :counted(:in_pool(link), _) | :up_to_zero(link) | :terminated(link, _) => {
+      size = bytes.size + Int(storage.ends_with_zero())
+      @place(link, Entry { cell, size }, record) else return
     }
   }
+
+  @put_bytes(bytes, start)
 }
 
 fn Writer.put_list(
   edit self,
   field: Field,
-  storage: Storage,
+  place: Place,
+  count_slot: Slot,
   item: Shape,
   cell: u64,
   record: Address,
 ) {
-  from storage, item
+  from place, item
 
   group = @dictionary.group(cell)
   count = Int(group[0])
-  slot = storage.count else panic("a list has a count")
-  put_derived(slot, edit @bytes(record), count, "count", field.name)
-  start = match storage.place {
+  put_derived(count_slot, edit @bytes(record), count, "count", field.name)
+  start = match place {
     :in_record(at, _) => record.plus(at)
     :in_pool(link) if count == 0 and link.null is not none => return @put_null(link, record)
     :in_pool(link) =>
