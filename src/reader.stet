@@ -20,7 +20,7 @@ type Reader {
   file: [u8],
   spans: List<Span>,
   indexes: List<Index> = [],
-  undescribed: List<u8>,  // A copy of the file, in which each part is zeroed as it's read.
+  unread: List<u8>,       // A copy of the file, in which each part is zeroed as it's read.
   stack: List<u64> = [],  // The cells so far of the groups that are being read.
 }
 
@@ -42,7 +42,7 @@ pub fn read_document(layout: Layout, file: [u8], edit dictionary: Dictionary) ->
   header = layout.sections[0].shape
   if file.size >= header.size { check_magics(header, file) }
 
-  var reader = Reader { layout, file, spans: sections.locate(layout, file), undescribed: copy file }
+  var reader = Reader { layout, file, spans: sections.locate(layout, file), unread: copy file }
   spec spans = reader.spans
 
   // A reference may lead to any record, so all the keys are read first.
@@ -85,7 +85,7 @@ pub fn read_document(layout: Layout, file: [u8], edit dictionary: Dictionary) ->
   }
 
   proof sound_cells_are_closed(document, layout, dictionary, indexes)
-  Reading { document, stray_bytes: reader.undescribed.count(byte => byte != 0) }
+  Reading { document, stray_bytes: reader.unread.count(byte => byte != 0) }
 }
 
 // Whether the header's counts and sizes are exactly those of the document's tables and of the file.
@@ -114,7 +114,7 @@ fn Reader.index(edit self, section: Size, edit dictionary: Dictionary) -> Index 
 
   described = @layout.sections[section]
   if described.role is :pool(_, _) { return Index {} }
-  records = @describe(@spans[section].start, @spans[section].size())
+  records = @consume(@spans[section].start, @spans[section].size())
   key_field = described.key_field() else return Index { order: [0], is_present: [true] }
 
   size = described.shape.size
@@ -331,7 +331,7 @@ fn Reader.string(
 fn Reader.text_up_to_zero(edit self, link: Link, record: [u8]) -> [u8] {
   start = @follow(link, record)
   size = @file[start..@spans[link.target].end].find(0) else fail @outside(link)
-  @describe(start, size)
+  @consume(start, size)
 }
 
 // Returns the text without its zero. Even an empty one has that, so its offset matters.
@@ -342,7 +342,7 @@ fn Reader.terminated_text(edit self, link: Link, count: u64, record: [u8]) -> [u
     fail Damaged { message: "{link.field_name} isn't followed by a zero within {pool}" }
   }
 
-  @describe(start, Int(count))
+  @consume(start, Int(count))
 }
 
 // Returns the bytes of `count` items.
@@ -368,7 +368,7 @@ fn Reader.items(
       if count == 0 { return [] }  // Its offset doesn't matter.
       start = @follow(link, record)
       if i128(count) * item_size > @spans[link.target].end - start { fail @outside(link) }
-      @describe(start, Int(count) * item_size)
+      @consume(start, Int(count) * item_size)
     }
   }
 }
@@ -386,9 +386,10 @@ fn Reader.outside(self, link: Link) -> Damaged {
   Damaged { message: "{link.field_name} doesn't lie within {@layout.sections[link.target].name}" }
 }
 
-fn Reader.describe(edit self, start: Size, size: Size) -> [u8] {
+// Returns these bytes of the file, and marks them as read, so that they don't count as stray.
+fn Reader.consume(edit self, start: Size, size: Size) -> [u8] {
   if size == 0 { return [] }  // An empty table may lie past the end of the file.
-  @undescribed[start..start + size].fill(0)
+  @unread[start..start + size].fill(0)
   @file[start..start + size]
 }
 

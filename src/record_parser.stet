@@ -23,7 +23,7 @@ type Measure = count | offset | size | tag
 type DraftField { name: Text, kind: DraftKind, line: Int }
 
 type DraftKind =
-  | complete(Kind)
+  | ready(Kind)
   | reference(Slot, DraftLink, Addressing)
   | string_in_record(at: Size, capacity: Length, Encoding)
   | string_in_pool(DraftLink, PooledType)
@@ -63,7 +63,7 @@ fn Parser.draft(self, opener: Line, allows_key: Bool) -> Draft fails LayoutError
         if not allows_key { fail line.error("only a table's own fields can be its key") }
         if draft.key_column is not none { fail line.error("a table has only one key") }
         kind = @kind(edit draft, line, line.words[3..])
-        if kind is not :complete(:number(_, :unsigned | :signed))
+        if kind is not :ready(:number(_, :unsigned | :signed))
             | :string_in_record(_, _, _)
             | :string_in_pool(DraftLink { null: none, .. }, _) {
           fail line.error("a key has to be an integer, text or bytes, with no `or`")
@@ -127,7 +127,7 @@ fn Parser.add_field(self, edit draft: Draft, line: Line, name: Str, type_words: 
 fn Parser.kind(self, edit draft: Draft, line: Line, type_words: [Text]) -> DraftKind {
   match type_words {
     [word] if NumberType.from_name(word) is some(number) =>
-      :complete(:number(@slot(edit draft, line, number.width), number.format))
+      :ready(:number(@slot(edit draft, line, number.width), number.format))
     [word, "[", size, "]"] if Encoding.from_name(word) is some(encoding) => {
       capacity = parse_size(line, size)
       :string_in_record(draft.reserve(line, capacity), capacity, encoding)
@@ -218,7 +218,7 @@ fn add_bits(edit draft: Draft, opener: Line, group: Str, slot: Slot) {
     if shift + size > total { fail line.error("`{group}` has only {total} bits") }
     if line.words is [name, ":", _] {
       mask = u64.max_value() >> (64 - size)
-      draft.add_field(line, "{group}.{name}", :complete(:bits(slot, shift, mask)))
+      draft.add_field(line, "{group}.{name}", :ready(:bits(slot, shift, mask)))
     }
 
     shift += size
@@ -263,7 +263,7 @@ fn DraftField.error(self, message: Str) -> LayoutError { LayoutError { line: @li
 
 fn Draft.complete(edit self, field: DraftField) -> Kind {
   match field.kind {
-    :complete(kind) => kind
+    :ready(kind) => kind
     :reference(slot, link, addressing) => :reference(field.link(slot, link), addressing)
     :string_in_record(at, capacity, encoding) => match @take_derived(:count, field.name) {
       some(count) => :string(:counted(:in_record(at, capacity), count), encoding)
