@@ -1,24 +1,33 @@
 # binmerge
 
-Merges two edited copies of a binary record file. It matches records by key, combines changes field by field, lists the conflicts, and writes a valid file with new counts and offsets.
+When two people edit separate copies of one binary data file, such as a game's equipment table, binmerge combines their work. It matches records by key and merges them field by field, ignoring padding and shifted offsets. Then it lists the conflicts, and writes a valid file with new counts and offsets.
 
     binmerge merge LAYOUT ORIGINAL OURS THEIRS -o MERGED [--choices FILE]
     binmerge show LAYOUT FILE
 
-It exits with 0 if there's no conflict or you've settled them all, 1 if any is left (the file is still written), and 2 if it couldn't merge. `show` prints a file's records, which is the way to check a layout.
+LAYOUT is a short text file that you write once, to describe your format (see [Layouts](#layouts)). ORIGINAL is the file that you both started from, OURS is your copy, and THEIRS is the other person's. `show` prints a file's records, which is the way to check a layout.
+
+A merge exits with 0 if there's no conflict or you've settled them all. It exits with 1 if any is left, and still writes MERGED. If it can't merge, it exits with 2 and writes nothing.
 
 ## Try it
+In examples/, Ann and Bo have each edited original.bin, whose format is described by equipment.layout. From the top of this project, run:
 
     stet build -o tmp/binmerge
     cd examples
     ../tmp/binmerge merge equipment.layout original.bin ann.bin bo.bin -o ../tmp/merged.bin
-    ../tmp/binmerge show equipment.layout ../tmp/merged.bin
 
-The merge has Ann's new name for the dagger and Bo's curse on it, and prints:
+The merge prints three conflicts, and exits with 1:
 
     items[2]: ours removed it, but items[21].parts refers to it; kept the record
     items[11].price: both changed it from 90, ours to 120 and theirs to 75; kept ours
     items[20].effect: both changed it from armor {defense: 3}, ours to weapon {damage: 3, reach: 1} and theirs to armor {defense: 5}; kept ours
+
+Their other changes are combined. This shows that item 10 has both Ann's new name for the dagger and Bo's curse on it:
+
+    ../tmp/binmerge show equipment.layout ../tmp/merged.bin
+
+## How it merges
+A change that only one side made is kept, unless a conflict names it. That includes adding and removing records. There are five kinds of conflict:
 
 | Conflict | The merged file has |
 |-|-|
@@ -28,7 +37,9 @@ The merge has Ann's new name for the dagger and Bo's curse on it, and prints:
 | One removed a record that the merged file refers to | the record, and whatever that refers to |
 | Both put the records in different new orders | our order |
 
-Swap the two copies to prefer the other person's values, or settle the conflicts one at a time.
+To prefer the other person's values, swap the two copies. You can also settle the conflicts one at a time, as the next section shows.
+
+If only one side moved records, its order is kept. A record that both added counts as moved by both. Changing a record's key counts as removing it and adding another, so if the two sides give it different keys, both records are kept with no conflict.
 
 ## Settling conflicts
 After that merge, write a line for each conflict that you've decided, starting with its name. This is examples/choices.txt:
@@ -69,33 +80,28 @@ These are refused with exit code 2 and a message that gives `FILE:LINE`. No conf
 - `remove` unless just one side removed the record, or if the merged file would still refer to it.
 - `rekey` unless both added the record, or if the new key doesn't fit its field, or is used in that table by any of the three files or by another rekey.
 
-If a merged reference would need a new key that means none in it, the merge doesn't fit the layout.
-
-## Mistakes that it catches
-**A copy that's all zeros,** as a crash can leave, is refused if ORIGINAL has any record and the copy is longer than a file with no records needs, counting its alignment padding. One that's no longer than that can't be told from a copy that was really emptied, and is merged as one. A `magic` in the layout catches those too.
-
-**A record that may have been renumbered** gets a warning on standard error. That's a record of ORIGINAL whose key neither copy has, if a copy has a record with the same other fields and a key that only it has, after any rekeys. The warning names the first such record in each copy:
-
-    binmerge: warning: items[5]: ours may have changed its key to 6, and theirs to 7
-    binmerge: warning: items[5]: ours may have changed its key to 6, and theirs removed it
-
-It doesn't change the merged file, which has the record under each new key, or the conflicts or the exit code. **A record that was also edited isn't recognized,** and nor is one that refers to another record whose key changed. If just one side edited it as well, the warning says that that side removed it.
-
-**MERGED can't be where messages go.** It's refused if it's standard output or standard error under any name, as in `-o /dev/stdout` or `-o merged > merged`, even with no conflict. For a trial run, use `-o /dev/null`, which works even with `> /dev/null`. A merge is also refused if messages go to one of its input files, as with `>> choices.txt`.
-
-**`--choices` and `-o` can each be given only once.** To use two files of choices, join them into one.
-
-**If the merged records don't fit the layout,** the conflicts are still listed, since settling one may make them fit. Then it names the field that's too small, writes nothing and exits with 2.
+If a merged reference would need a new key that means none in it, the merged records don't fit the layout.
 
 ## Layouts
-A layout has `endian little` or `endian big`, a `header { … }`, and then the file's tables and pools in order. `#` starts a comment. [examples/equipment.layout](examples/equipment.layout) is a whole one.
+A layout has `endian little` or `endian big`, a `header { … }`, and then the file's tables and pools in order. This one describes a file that has a count, and then that many records of six bytes:
+
+    endian little
+    header {
+      count of items: u16
+    }
+    table items {
+      key id: u16
+      price: u32
+    }
+
+A `{` ends its line, a `}` has a line to itself, and `#` starts a comment. [examples/equipment.layout](examples/equipment.layout) uses most of the language.
 
 | Section | Meaning |
 |-|-|
 | `table items { … }` | Records of one size, with one `key` field. The header needs `count of items` or `size of items`. Add `sorted` after the name to write them in key order |
 | `pool extra` | The strings and lists that offsets lead to. The header needs `size of extra`, unless it's last. Add `relative` if offsets count from the pool's start and not the file's, and `shared` to write equal strings and lists once |
 
-A section starts at the header's `offset of NAME`, or else after the one before. `align 16` after its name aligns its start, and each entry of a pool. The header may also have `size of file`. An empty section whose offset is 0 lies where it would with no offset, and a file may leave off the padding before its last, empty sections.
+A section starts at the header's `offset of NAME`, or else after the one before. `align 16` after its name aligns its start, and each entry of a pool. The header may also have `size of file`. An empty section whose offset is 0 lies where it would with no offset. A file may leave off the padding before its last, empty sections, but none can start further out than alignment would put it.
 
 The header, records, union cases and list items are made of these lines, with no hidden padding between them:
 
@@ -115,74 +121,52 @@ The header, records, union cases and list items are made of these lines, with no
 | `parts: list in extra { … }`, `gems: list[4] { … }` | A list in a pool or in the record. It needs `count of parts`, and is merged whole |
 | `upgrade: u32 key of items` | A reference by an integer key. Or write `row of`, which counts from 0, or `offset of`. With `or -1` at the end, that number means none |
 
-A `{` ends its line, and a `}` has a line to itself. A record is at most 1 MiB, and blocks nest at most 32 deep. A layout can't describe checksums, compression, or records whose own size varies.
-
 **If your format puts a zero after a counted string, say `terminated`.** Without that word, such zeros are taken for padding, and the merged file leaves them out with no warning.
 
-## What's proved
-The proofs of merging start once the files have been read into records and fields, and end at the merged records and the list of conflicts. They hold for any layout and any choices that are accepted, in every table and in the header. After a rekey, they're about THEIRS with its new keys.
+## Mistakes that it catches
+**A copy that's all zeros,** as a crash can leave, is refused if ORIGINAL has any record and the copy is longer than a file with no records needs, counting its alignment padding. One that's no longer than that can't be told from a copy that was really emptied, and is merged as one. A `magic` in the layout catches those too.
 
-Padding isn't a field, so they don't cover a change to it. Changing a key counts as removing one record and adding another, so if the two sides give a record different keys, both are kept with no conflict. The warning about that is only tested.
+**A record that may have been renumbered** gets a warning on standard error. That's a record of ORIGINAL whose key neither copy has, if a copy has a record with the same other fields and a key that only it has, after any rekeys. The warning names the first such record in each copy:
 
-**Fields** (src/merge.stet, src/records.stet)
-- A change that only one side made is kept, unless a conflict names its field or its record. That includes adding and removing records.
-- Different changes to one field are always named in a conflict.
-- Each merged value comes whole from OURS or THEIRS, unless `original` settled its conflict.
-- A field that's in conflict has our value, or exactly the value from THEIRS or ORIGINAL if that was chosen. A record that's in conflict is kept unless `remove` was chosen.
-- A conflict over a field is only raised if both sides changed it differently. One over a record is only raised if one side removed it, and the other changed it or a merged record refers to it.
+    binmerge: warning: items[5]: ours may have changed its key to 6, and theirs to 7
+    binmerge: warning: items[5]: ours may have changed its key to 6, and theirs removed it
 
-**References** (src/references.stet)
-- Every reference in the merged records leads to a record that's kept, even from inside a list or a union.
-- If one side removed that record, a conflict names both it and the field that refers to it.
+It doesn't change the merged file, which has the record under each new key, or the conflicts or the exit code. **A record that was also edited isn't recognized,** and nor is one that refers to another record whose key changed. If just one side edited it as well, the warning says that that side removed it.
 
-**Order** (src/order.stet)
-- Each kept record is placed exactly once, and a `sorted` table is in key order. The next three rules are for tables that aren't `sorted`.
-- If only one side moved the records that both have, its order is kept, whatever the other added or removed. If both did, ours is kept unless `theirs` was chosen, and it's a conflict exactly if the two orders differ. A record that both added counts as moved by both.
-- If neither side moved a record, and they added no key in common, the original's records that are kept stay in its order. That includes those that one side removed.
-- A record that only one copy has still follows the record that it followed there, if that one is kept. Only records that the copy lacks can come between them.
+**MERGED can't be where messages go.** It's refused if it's standard output or standard error under any name, as in `-o /dev/stdout` or `-o merged > merged`, even with no conflict. For a trial run, use `-o /dev/null`, which works even with `> /dev/null`. A merge is also refused if messages go to one of its input files, as with `>> choices.txt`.
 
-**Choices** (src/merge.stet, src/rekey.stet)
-- A conflict counts as settled exactly if a line names it, or its record, with a choice that suits it. A field's own line comes before its record's.
-- `original` changes only the conflicting fields that it names. But if the old value refers to a record that one side removed, that record is kept, with a conflict of its own.
-- Whatever is chosen, a record that both sides have keeps each change to a field that just one made, or that both made alike. A record that both removed stays out.
-- `original` is never accepted for an order, for a record that both added, or if it would leave a reference to a record that both removed.
-- `remove` is only accepted for a record that just one side removed, and that record is left out. So it's never accepted if a merged record refers to it.
-- `rekey` is only accepted for a record that both added, and with a key that none of the three files has and no other record gets.
-- After rekeys, each record of THEIRS is in its row, and each of its references leads to the same record under its new key, even from inside a list or a union. No other field changes, apart from the key itself.
-- Without choices, no key changes, and merging the records is never refused. Writing them still is, if they don't fit the layout.
+**`--choices` and `-o` can each be given only once.** To use two files of choices, join them into one.
 
-**The command** (src/main.stet, src/report.stet)
-- Once the records are merged, it prints a line for each conflict and nothing else on standard output, even if they then don't fit the layout, unless the printing itself fails. Each line starts with the name of its field, record or table. A merge that's refused earlier prints nothing there.
-- A merge that finishes exits with 1 if a conflict is unsettled, and with 0 if none is. One that fails has completed no save and exits with 2, unless it crashes, and nothing else exits with 1.
-- No file is changed except MERGED, and any that you send messages to. MERGED is only saved once each input, including the choices, has been found to be a different file, and the conflicts have been printed.
-- Unless it's /dev/null, MERGED is only saved once it has been found to be a different file from /dev/stdout and /dev/stderr. That this catches each name of the place where messages go is only tested, as is the separate check of /dev/tty.
-- The files that you named as ORIGINAL, OURS, THEIRS and the choices are each read whole and used in that role. It's their merge that's written.
+**If the merged records don't fit the layout,** the conflicts are still listed, since settling one may make them fit. Then it names the field that's too small, writes nothing and exits with 2.
 
-**Reading and writing** (src/slot.stet, src/sections.stet, src/reader.stet, src/writer.stet)
-- Numbers are loaded and stored in their byte order. The code that stores a count, size or offset stores it exactly, or refuses one that's too large. That it's given the right number isn't proved, and is left to the check below.
-- A file is only accepted if its sections lie inside it without overlapping, and its header's counts and sizes are exactly those of its tables and of the file. Only an empty section can lie past the end, and no further out than alignment padding reaches.
-- A reference is read as the record that has that key, is in that row, or starts at exactly that offset. One that leads nowhere is refused.
-- A reference, or a string in a pool, is read as none exactly if it has the number that means none.
-- A terminated text is only accepted if a zero follows it inside its pool.
+## Limits
+- A layout can't describe checksums, compression, or records whose own size varies. A record is at most 1 MiB, and blocks nest at most 32 deep.
+- UTF-16 has to be described as `bytes`. Text ends at its first zero byte, so `text[8]` cuts "Axe" to "A", with no warning.
+- An array can't hold pooled strings, bits, lists or unions. Write a separate field for each item instead.
+- A `shared` pool is slow if its lists hold a union with many cases. With 200 cases, a million records took 16 seconds, against 2 without `shared`.
+- Data that many records share is read once for each of them. So 10,000 records that share a list of 10,000 items take 6 seconds, and shared lists inside shared lists multiply that. It's also written once for each record, unless the pool is `shared` and the entries are equal.
 
-The last three are proved of reading one field. That every field is read that way, and its value put in the right record, is only tested.
+Otherwise, three files of a million records and 60 MB each merge in about 3 seconds and 550 MB of memory. Settling a million conflicts, or rekeying a million records, also takes about 3 seconds. Warning of a million renumbered ones takes 2 to 6.
 
-**Checked on every run:** the code that writes the merged file isn't proved. So before the file is saved it's read back, and has to be accepted and to hold exactly the merged records, in their order. That includes the zero after each terminated text, and a rekeyed record's new key. It's proved that no file is saved without passing that check. The check uses the program's own reader, so it would miss a slip that the reader and the writer share.
+## What's proved, and what's only tested
+`stet prove` checks the proofs, and `stet test --scripts` runs the tests.
 
-**Only tested:**
-- Parsing layouts, and that a valid file is accepted and a valid merge is written.
-- Reading the lines of the choices, and whether a new key fits its field. That a line which settles nothing is refused, that a good one isn't, and what a refusal says.
-- That a merge after a rekey lists its conflicts in the same words and order as if THEIRS had always used the new key.
-- Reading the right bytes for each field. That's what ignores padding and shifted offsets, follows counts and offsets into pools, and makes a union's tag and contents one value.
-- Telling whether two keys, texts, lists or unions are the same. The proofs of merging take that as given.
-- Where a new record goes among the records that only the other side has, and the sign of a key when sorting.
-- How keys and values are put into words, and the rest of each conflict's line.
-- That a zeroed copy is refused, and an emptied one isn't. That a repeated option is refused.
-- Which records get a warning that their key may have changed, and what it says.
-- That a merge's messages never go to one of its input files.
-- That the merged file is whole or untouched after a crash or a failing disk.
+**These rules are proved,** for any layout and any choices that are accepted. Those about merging start from the records as they were read, after any rekeys, so they don't cover padding.
+- **Fields.** A change that only one side made is kept unless a conflict names its field or its record, and different changes to one field are always named. Each merged value comes whole from OURS or THEIRS, unless `original` was chosen. Every conflict has a cause, and ends as the table under "How it merges" says, or as you chose. Without choices, merging the records is never refused.
+- **References.** Every merged reference leads to a record that's kept, even from inside a list or a union. If one side removed that record, a conflict names both it and the field that refers to it.
+- **Order.** Each kept record is placed once, and a `sorted` table is in key order. In any other table, a move among the records that both sides have is kept unless there's a conflict, and a new record still comes after the one that it followed, if that's kept. If neither side moved a record or added the other's key, the original's order is kept.
+- **Choices.** A conflict is settled exactly if a line names it, or its record, with a choice that suits it. `original` undoes only the conflicting changes that it names, and `remove` leaves out a record that just one side removed. A rekey needs a record that both added and an unused key. The references in THEIRS follow that record, and no other field changes.
+- **The command.** It merges the files that you named, each in its own role, and its standard output is a line for each conflict, printed before it saves. A merge that finishes exits with 1 if a conflict is unsettled, and otherwise with 0. One that fails has completed no save, and exits with 2 unless it crashes. It saves nothing but MERGED, and only once it has found that to be none of the inputs, and neither /dev/stdout nor /dev/stderr unless it's /dev/null.
+- **Reading.** A file is only accepted if its sections don't overlap, and its header's counts and sizes are those of its tables and of the file. A field is only read as a reference if it leads to a record or means none, and as a terminated text if it has its zero.
 
-The tests compare whole merges, byte for byte, with a plain merge and an encoder that share no code with the program. They draw layouts at random, with several tables and pools, sorted or not, either byte order, text keys, terminated texts, relative and shared pools, alignment, each spelling of an empty section, and references in the header, in lists and in unions (src/drawn_merge.tests). Choices are drawn too, including wrong ones (src/drawn_choices.tests), and so are renumbered records (src/drawn_renumbering.tests). Some layouts have one-byte offsets, which a merge can outgrow. Arrays are compared with the same fields on separate lines. Counts and sizes that overflow, and `bytes` as a key, aren't drawn, and have fixed examples. A script checks large files against another encoder, in Python.
+**Writing is checked on every run.** The code that builds the merged file isn't proved, but it's proved that the file is only saved after it has been read back and found to hold exactly the merged records. That check uses the program's own reader, so it would miss a slip that the reader and the writer share.
 
-## Speed
-Three files of a million records and 60 MB each merge in about 3 seconds and 550 MB of memory. Settling a million conflicts, or rekeying a million records, also takes about 3 seconds, and warning of a million renumbered ones takes 2 to 6. Data that many records share is read once for each of them, so 10,000 records that share a list of 10,000 items take 6 seconds, and shared lists inside shared lists multiply that. It's also written once for each, unless the pool is `shared` and the entries are equal.
+**The rest is only tested.** That includes all of this:
+- The program parses layouts and choices, accepts valid files, writes valid merges, and refuses a line of the choices that settles nothing.
+- It reads the right bytes for each field, and tells whether two values are the same. That's what ignores padding and shifted offsets, and makes a union's tag and contents one value.
+- It sorts signed keys by their value, and decides where a new record goes among those that only the other side has.
+- It puts values and conflicts into words, and warns of renumbered records.
+- It refuses zeroed copies and repeated options, recognizes every name of the place where messages go, and keeps messages out of the inputs.
+- It leaves MERGED whole or untouched after a crash or a failing disk.
+
+The tests draw layouts, edits and choices at random, and compare whole merges, byte for byte, with a plain merge and an encoder that share no code with the program. Counts and sizes that overflow, and `bytes` as a key, have only fixed examples. A script checks large files against another encoder, in Python.
