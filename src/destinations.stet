@@ -44,13 +44,7 @@ fn is_among(path: Path, inputs: [Path]) -> Bool {
     every input in inputs { io.is_same_file(input, path) returned false }
   }
 
-  for at, input in inputs {
-    invariant every done in inputs[..at] { io.is_same_file(done, path) returned false }
-
-    if io.is_same_file(input, path) { return true }
-  }
-
-  false
+  inputs.any(input => io.is_same_file(input, path))
 }
 
 fn refuse_to_mix(channel: Channel, out: Path) {

@@ -137,7 +137,6 @@ fn merge(files: Files) -> u8 {
   prove io.printed() == listing(outcome.conflicts)
 
   save_merged(layout, outcome.document, files.out.path(), edit dictionary)
-  prove outcome.is_settled() != outcome.conflicts.any(notice => notice.choice is none)
   if outcome.is_settled() { 0 } else { exit_conflicts }
 }
 

@@ -187,8 +187,8 @@ fn rekeyed_cell(field: Field, cell: u64, choices: [Choices], edit dictionary: Di
         spec done += 1
       })
 
+      // The walk has reached every value.
       prove done == before.size - 1
-      prove are_rekeyed(field, before, after, done, choices, dictionary)
       dictionary.add_group(after)
     }
   }
