@@ -42,14 +42,14 @@ To prefer the other person's values, swap the two copies. You can also settle th
 If only one side moved records, its order is kept. A record that both added counts as moved by both. Changing a record's key counts as removing it and adding another, so if the two sides give it different keys, both records are kept with no conflict.
 
 ## Settling conflicts
-After that merge, write a line for each conflict that you've decided, starting with its name. This is examples/choices.txt:
+Write a file with a line for each conflict that you've decided, starting with its name. This is examples/choices.txt, which settles the three conflicts of Ann's and Bo's merge:
 
     # Bo's price, Ann's effect, and the scale stays.
     items[11].price: theirs
     items[20]: ours
     items[2]: keep
 
-Then merge the same files again:
+Then, still in examples/, merge the same files again:
 
     ../tmp/binmerge merge equipment.layout original.bin ann.bin bo.bin -o ../tmp/merged.bin --choices choices.txt
 
