@@ -1,5 +1,4 @@
 // Draws copies in which records have new keys, and says plainly which warnings they should get.
-import arrays
 import random { Rng }
 import server/scenarios
 import ./command_fixtures { merge_files, warned }
@@ -77,7 +76,8 @@ fn new_key(plain: Merge, table: Size, record: Record, side: Contents, other: Con
 }
 
 fn encode_each(format: Format, copies: [Contents; 3]) -> [List<u8>; 3] {
-  arrays.map(copies, contents => encode(format, contents, Style {}))
+  files = copies.map(contents => encode(format, contents, Style {}))
+  [files[0], files[1], files[2]]
 }
 
 // This needs no model of the rule. The record may be referred to from anywhere, even by itself.
