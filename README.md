@@ -154,7 +154,7 @@ Otherwise, three files of a million records and 60 MB each merge in about 3 seco
 **These rules are proved,** for any layout and any choices that are accepted. Those about merging start from the records as they were read, after any rekeys, so they don't cover padding.
 - **Fields.** A change that only one side made is kept unless a conflict names its field or its record, and different changes to one field are always named. Each merged value comes whole from OURS or THEIRS, unless `original` was chosen. Every conflict has a cause, and ends as the table under "How it merges" says, or as you chose. Without choices, merging the records is never refused.
 - **References.** Every merged reference leads to a record that's kept, even from inside a list or a union. If one side removed that record, a conflict names both it and the field that refers to it.
-- **Order.** Each kept record is placed once, and a `sorted` table is in key order. In any other table, a move among the records that both sides have is kept unless there's a conflict, and a new record still comes after the one that it followed, if that's kept. If neither side moved a record or added the other's key, the original's order is kept.
+- **Order.** Each kept record is placed once, and a `sorted` table is in key order. In any other table, a move among the records that both sides have is kept unless there's a conflict, and a record that only one copy has still comes after the one that it followed there, if that's kept. If neither side moved a record or added the other's key, the original's order is kept.
 - **Choices.** A conflict is settled exactly if a line names it, or its record, with a choice that suits it. `original` undoes only the conflicting changes that it names, and `remove` leaves out a record that just one side removed. A rekey needs a record that both added and an unused key. The references in THEIRS follow that record, and no other field changes.
 - **The command.** It merges the files that you named, each in its own role, and its standard output is a line for each conflict, printed before it saves. A merge that finishes exits with 1 if a conflict is unsettled, and otherwise with 0. One that fails has completed no save, and exits with 2 unless it crashes. It saves nothing but MERGED, and only once it has found that to be none of the inputs, and neither /dev/stdout nor /dev/stderr unless it's /dev/null.
 - **Reading.** A file is only accepted if its sections don't overlap, and its header's counts and sizes are those of its tables and of the file. A field is only read as a reference if it leads to a record or means none, and as a terminated text if it has its zero.
